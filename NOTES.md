@@ -1,0 +1,17 @@
+# Notes
+
+## Open questions
+- **Who may book?** The spec doesn't say. Anyone who can reach the service may sign up as an
+  organizer, and only the librarian enters the beach and the sun's table.
+- **Which times are checked?** The spec doesn't say. Every minute is, from the start through the end.
+- **What if the librarian changes the beach or the sun's table after a booking?** The change is
+  refused if it would spoil a booking that hasn't ended. The librarian can cancel that one first.
+
+## Rules that must always hold
+1. My group is only offered places that are fully in the shade at every checked time.
+2. Nobody is told to move an umbrella while it's shading another group.
+3. No mat, table or umbrella is given to two groups at once.
+4. My group sits together, and has a seat for everyone.
+5. Once my booking is confirmed it stays good, through a crash or a change to the beach or the sun's
+   table, until I or the librarian cancel it.
+6. Only I and the librarian can see or cancel my booking.
