@@ -1,0 +1,30 @@
+// Times on the beach's own clock. A day's work is counted in minutes after midnight.
+import time
+
+pub const minutes_per_day = 1440
+
+pub type Minute = Int where 0 <= it < minutes_per_day
+
+// A minute as requests and replies write it, such as "09:30".
+pub data ClockTime { minute: Minute }
+
+pub ClockTime is Shown {
+  fn text(self) -> Text { "{(@minute / 60).zero_pad(2)}:{(@minute % 60).zero_pad(2)}" }
+}
+
+pub ClockTime is FromText {
+  misfit = "must be a time such as 09:30"
+
+  fn read(text: Str) -> ClockTime? {
+    if text.size != 5 { return none }
+    parsed = try time.TimeOfDay.parse(text)
+    ClockTime { minute: parsed.hour * 60 + parsed.minute }
+  }
+}
+
+test "a time reads back as it was written" (given: ClockTime) {
+  expect ClockTime.read("{given}") == given
+}
+
+expect ClockTime.read("09:30") == ClockTime { minute: 570 }
+expect ClockTime.read(each("24:00", "9:30", "09:60", "09:30:15", "")) is none

@@ -1,0 +1,41 @@
+// These tests run the real server on a simulated network, disk and clock, which starts on
+// 2027-03-01 just after 11:00 in Bulgaria.
+import server/scenarios { TestClient, anonymous, as_user }
+
+fn with_server(scenario: fn()) {
+  settings: [Str; 2] = ["LIBRARIAN_NAME=librarian", "LIBRARIAN_PASSWORD=librarian password"]
+  scenarios.run(main, settings: settings, scenario)
+}
+
+fn sign_up(name: Str) -> TestClient {
+  as_user(name).with_login(anonymous().post("/join", "name={name}&password={name}+password", :form))
+}
+
+fn log_in(name: Str) -> TestClient {
+  as_user(name)
+    .with_login(anonymous().post("/login", "name={name}&password={name}+password", :form))
+}
+
+// The sun stays at 45 degrees, so a shadow falls as far away as its canopy is high. It's due south
+// at 13:00, and moves 15 degrees an hour.
+const sun_table = `
+  {"readings":[
+  {"date":"2027-07-01","time":"13:00","azimuth":180,"elevation":45},
+  {"date":"2027-07-01","time":"12:00","azimuth":165,"elevation":45},
+  {"date":"2027-07-01","time":"14:00","azimuth":195,"elevation":45},
+  {"date":"2027-07-01","time":"15:00","azimuth":210,"elevation":45}]}
+  `
+
+test "only the librarian enters the sun's table, and it has to make sense" with scenarios {
+  with_server(() => {
+    librarian = log_in("librarian")
+    expect anonymous().put("/sun", sun_table).status() == 401
+    expect sign_up("ann").put("/sun", sun_table).status() == 403
+    expect librarian.put("/sun", sun_table).status() == 204
+
+    expect librarian.put("/sun", sun_table.replace("210", "361")).text_at("field")
+      == "readings[3].azimuth"
+    expect librarian.put("/sun", sun_table.replace("15:00", "12:00")).body
+      == `{"error":"repeated_time","message":"2027-07-01 has two readings for one time"}`
+  })
+}

@@ -1,0 +1,47 @@
+// The routes for the table of the sun's direction.
+import error
+import json { Json }
+import time
+import server/http { Request, Response, Staff }
+import server/verbs { Verbs }
+import ./clock { ClockTime }
+import ./refusals
+import ./state { database }
+import ./sun { Azimuth, Elevation, Reading, SunDay }
+
+pub fn add_routes(edit router: http.Router<Text>) {
+  // This is room for a year's readings at five-minute steps.
+  router.with(http.Options { max_body: 10 << 20, cpu: 30s }, group => {
+    group.write("PUT /sun", replace_dates)
+  })
+}
+
+data SunRow is Json { date: time.Date, time: ClockTime, azimuth: Azimuth, elevation: Elevation }
+data SunTable is Json { readings: List<SunRow> }
+
+// Replaces the readings of each date that the table mentions, and leaves other dates alone.
+fn replace_dates(librarian: Staff<Text>, request: Request, sent: SunTable) -> Response {
+  days = by_date(sent)
+  database.write(request, librarian, (state, _) => {
+    for (date, day) in days { state.sun.put(date, day) }
+
+    http.empty(204)
+  })
+}
+
+fn by_date(sent: SunTable) -> List<(time.Date, SunDay)> {
+  var readings = Map<time.Date, List<Reading>>()
+  for row in sent.readings {
+    reading = Reading { minute: row.time.minute, azimuth: row.azimuth, elevation: row.elevation }
+    readings.get_or_insert(row.date, []).push(reading)
+  }
+
+  readings.map((date, of_date) => {
+    day = SunDay.from_unsorted(of_date) else {
+      refusal = error.bad_request(code: "repeated_time")
+      fail refusals.explained(refusal, "{date} has two readings for one time")
+    }
+
+    (date, day)
+  })
+}
