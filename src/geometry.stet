@@ -1,0 +1,123 @@
+// Shapes seen from above, in whole centimetres, with x to the east and y to the north.
+
+// This is wide enough for any shadow, and narrow enough that two squared distances fit in an Int.
+pub type Cm = Int where -1_000_000_000 <= it <= 1_000_000_000
+
+pub data Point { x: Cm, y: Cm }
+
+pub data Rect { west: Cm, south: Cm, east: Cm, north: Cm } where west < east and south < north
+
+pub data Disc { center: Point, radius: Cm } where radius > 0
+
+pub type Shadow = rect(Rect) | disc(Disc)
+
+// Whether the two share some area, and not just an edge.
+pub fn Rect.overlaps(self, other: Rect) -> Bool {
+  @west < other.east and other.west < @east and @south < other.north and other.south < @north
+}
+
+pub fn Rect.contains(self, inner: Rect) -> Bool {
+  @west <= inner.west and inner.east <= @east and @south <= inner.south and inner.north <= @north
+}
+
+pub fn Disc.contains(self, inner: Rect) -> Bool {
+  claim result == every x in inner.west..=inner.east {
+    every y in inner.south..=inner.north { @has_point(x, y) }
+  }
+
+  // No point is farther from the centre than this corner.
+  far_x = if @center.x - inner.west > inner.east - @center.x { inner.west } else { inner.east }
+  far_y = if @center.y - inner.south > inner.north - @center.y { inner.south } else { inner.north }
+  (across, along) = (far_x - @center.x, far_y - @center.y)
+  prove every x in inner.west..=inner.east { square(x - @center.x) <= square(across) }
+  prove every y in inner.south..=inner.north { square(y - @center.y) <= square(along) }
+  prove @has_point(far_x, far_y) == (across * across + along * along <= @radius * @radius)
+  across * across + along * along <= @radius * @radius
+}
+
+spec fn Disc.has_point(self, x: Int, y: Int) -> Bool {
+  square(x - @center.x) + square(y - @center.y) <= square(@radius)
+}
+
+spec fn square(n: Int) -> Int { n * n }
+
+fn Shadow.contains(self, area: Rect) -> Bool {
+  claim result == every x in area.west..area.east {
+    every y in area.south..area.north { @darkens(x, y) }
+  }
+
+  match self {
+    :rect(rect) => rect.contains(area)
+    :disc(disc) => disc.contains(area)
+  }
+}
+
+// Whether the whole square centimetre whose south-west corner is at (x, y) is in this shadow. Both
+// shapes are convex, so it is if its four corners are.
+pub spec fn Shadow.darkens(self, x: Int, y: Int) -> Bool {
+  @has_point(x, y) and @has_point(x + 1, y) and @has_point(x, y + 1) and @has_point(x + 1, y + 1)
+}
+
+spec fn Shadow.has_point(self, x: Int, y: Int) -> Bool {
+  match self {
+    :rect(rect) => rect.west <= x <= rect.east and rect.south <= y <= rect.north
+    :disc(disc) => disc.has_point(x, y)
+  }
+}
+
+// Whether the shadows together leave no part of the area in the sun.
+pub fn is_covered(area: Rect, shadows: [Shadow]) -> Bool {
+  claim result == every x in area.west..area.east {
+    every y in area.south..area.north {
+      any shadow in shadows { shadow.darkens(x, y) }
+    }
+  }
+
+  if shadows.any(shadow => shadow.contains(area)) { return true }
+  (first, second) = split(area, shadows) else return false
+  is_covered(first, shadows) and is_covered(second, shadows)
+}
+
+// Cuts an area in two, unless it's a single square centimetre. Any cut gives the same answer, but
+// one along a shadow's edge settles the seam between two awnings at once.
+fn split(area: Rect, shadows: [Shadow]) -> (Rect, Rect)? {
+  claim (result is none) == (area.east == area.west + 1 and area.north == area.south + 1)
+  claim if result is some((first, second)) {
+    (first == Rect { ..area, east: first.east } and second == Rect { ..area, west: first.east })
+      or (first == Rect { ..area, north: first.north }
+        and second == Rect { ..area, south: first.north })
+  }
+
+  for shadow in shadows {
+    :rect(rect) = shadow else continue
+    if not rect.overlaps(area) { continue }
+    if area.west < rect.west { return area.cut_at_x(rect.west) }
+    if rect.east < area.east { return area.cut_at_x(rect.east) }
+    if area.south < rect.south { return area.cut_at_y(rect.south) }
+    if rect.north < area.north { return area.cut_at_y(rect.north) }
+  }
+
+  (width, depth) = (area.east - area.west, area.north - area.south)
+  if width == 1 and depth == 1 { return none }
+  area.halves()
+}
+
+// Cuts across the longer side.
+pub fn Rect.halves(self) -> (Rect, Rect) {
+  require @east - @west > 1 or @north - @south > 1
+
+  (width, depth) = (@east - @west, @north - @south)
+  if width >= depth { @cut_at_x(@west + width / 2) } else { @cut_at_y(@south + depth / 2) }
+}
+
+fn Rect.cut_at_x(self, x: Cm) -> (Rect, Rect) {
+  require @west < x < @east
+
+  (Rect { ..self, east: x }, Rect { ..self, west: x })
+}
+
+fn Rect.cut_at_y(self, y: Cm) -> (Rect, Rect) {
+  require @south < y < @north
+
+  (Rect { ..self, north: y }, Rect { ..self, south: y })
+}
