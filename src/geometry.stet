@@ -67,6 +67,8 @@ spec fn Shadow.has_point(self, x: Int, y: Int) -> Bool {
 
 // Whether the shadows together leave no part of the area in the sun.
 pub fn is_covered(area: Rect, shadows: [Shadow]) -> Bool {
+  decreases area.east - area.west + area.north - area.south
+  claim terminates
   claim result == every x in area.west..area.east {
     every y in area.south..area.north {
       any shadow in shadows { shadow.darkens(x, y) }
@@ -75,6 +77,8 @@ pub fn is_covered(area: Rect, shadows: [Shadow]) -> Bool {
 
   if shadows.any(shadow => shadow.contains(area)) { return true }
   (first, second) = split(area, shadows) else return false
+
+  // allow(deep-input): each cut halves a side or uses up one of a shadow's four edges.
   is_covered(first, shadows) and is_covered(second, shadows)
 }
 
