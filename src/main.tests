@@ -39,3 +39,18 @@ test "only the librarian enters the sun's table, and it has to make sense" with 
       == `{"error":"repeated_time","message":"2027-07-01 has two readings for one time"}`
   })
 }
+
+test "a table replaces only the dates that it mentions" with scenarios {
+  with_server(() => {
+    (librarian, ann) = (log_in("librarian"), sign_up("ann"))
+    expect ann.get("/days/2027-07-01/sun").status() == 404
+    expect librarian.put("/sun", sun_table).status() == 204
+    expect librarian.put("/sun", sun_table.replace("07-01", "07-02")).status() == 204
+
+    one_row = `{"readings":[{"date":"2027-07-02","time":"09:00","azimuth":85.5,"elevation":34.25}]}`
+    expect librarian.put("/sun", one_row).status() == 204
+    expect ann.get("/days/2027-07-02/sun").body == one_row
+    expect ann.get("/days/2027-07-01/sun").int_at("readings.size") == 4
+    expect ann.get("/days/2027-07-01/sun").text_at("readings.0.time") == "12:00"
+  })
+}

@@ -2,7 +2,7 @@
 import error
 import json { Json }
 import time
-import server/http { Request, Response, Staff }
+import server/http { Request, Response, SignedIn, Staff }
 import server/verbs { Verbs }
 import ./clock { ClockTime }
 import ./refusals
@@ -10,6 +10,8 @@ import ./state { database }
 import ./sun { Azimuth, Elevation, Reading, SunDay }
 
 pub fn add_routes(edit router: http.Router<Text>) {
+  router.read("GET /days/:date/sun", show_date)
+
   // This is room for a year's readings at five-minute steps.
   router.with(http.Options { max_body: 10 << 20, cpu: 30s }, group => {
     group.write("PUT /sun", replace_dates)
@@ -18,6 +20,15 @@ pub fn add_routes(edit router: http.Router<Text>) {
 
 data SunRow is Json { date: time.Date, time: ClockTime, azimuth: Azimuth, elevation: Elevation }
 data SunTable is Json { readings: List<SunRow> }
+
+fn show_date(_: SignedIn<Text>, request: Request, date: time.Date) -> SunTable {
+  day = database.read(request, state => error.found(state.sun.get(date)))
+  readings = day.readings.map((Reading { minute, azimuth, elevation }) => {
+    SunRow { date, time: ClockTime { minute }, azimuth, elevation }
+  })
+
+  SunTable { readings }
+}
 
 // Replaces the readings of each date that the table mentions, and leaves other dates alone.
 fn replace_dates(librarian: Staff<Text>, request: Request, sent: SunTable) -> Response {
