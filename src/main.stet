@@ -11,12 +11,14 @@ import server/members
 import server/saved_state
 import ./access
 import ./accounts
+import ./beach_routes
 import ./refusals
 import ./state { database }
 import ./sun_routes
 
 fn add_routes(edit router: http.Router<Text>) {
   accounts.add_routes(edit router)
+  beach_routes.add_routes(edit router)
   sun_routes.add_routes(edit router)
   router.health("/healthz", () => true)
 }

@@ -1,6 +1,8 @@
 // These tests run the real server on a simulated network, disk and clock, which starts on
 // 2027-03-01 just after 11:00 in Bulgaria.
+import json
 import server/scenarios { TestClient, anonymous, as_user }
+import ./samples { small_beach }
 
 fn with_server(scenario: fn()) {
   settings: [Str; 2] = ["LIBRARIAN_NAME=librarian", "LIBRARIAN_PASSWORD=librarian password"]
@@ -52,5 +54,20 @@ test "a table replaces only the dates that it mentions" with scenarios {
     expect ann.get("/days/2027-07-02/sun").body == one_row
     expect ann.get("/days/2027-07-01/sun").int_at("readings.size") == 4
     expect ann.get("/days/2027-07-01/sun").text_at("readings.0.time") == "12:00"
+  })
+}
+
+test "only the librarian enters the beach, and it has to make sense" with scenarios {
+  with_server(() => {
+    (librarian, ann) = (log_in("librarian"), sign_up("ann"))
+    beach = json.encode(small_beach())
+    expect ann.put("/beach", beach).status() == 403
+    expect librarian.put("/beach", beach).status() == 204
+
+    expect librarian.put("/beach", beach.replace("A2", "A1")).text_at("message")
+      == "two things are named A1"
+    expect librarian.put("/beach", beach.replace(`"radius":140`, `"radius":0`)).text_at("field")
+      == "umbrellas[0].radius"
+    expect ann.get("/beach").body == beach
   })
 }

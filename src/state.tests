@@ -1,5 +1,6 @@
 // These tests break each rule in `State.rules` on purpose. The routes never do, so nothing else
 // would notice if a rule were weakened or removed.
+import ./samples { small_beach }
 
 const july_1 = time.Date { year: 2027, month: 7, day: 1 }
 
@@ -17,4 +18,10 @@ test "only the librarian changes the sun's table" {
   expect broken_rule(State {}, "lib", state => state.sun.put(july_1, SunDay {})) is none
   expect broken_rule(State {}, "ann", state => state.sun.put(july_1, SunDay {}))
     == "only the librarian changes the sun's table"
+}
+
+test "only the librarian changes the beach" {
+  expect broken_rule(State {}, "lib", state => state.beach = small_beach()) is none
+  expect broken_rule(State {}, "ann", state => state.beach = small_beach())
+    == "only the librarian changes the beach"
 }

@@ -1,0 +1,28 @@
+// Things that several modules' tests build on.
+import ./beach { Awning, Beach, Coordinate, Place, Umbrella }
+
+// It's 180 by 90 cm, and seats three.
+pub fn mat(name: Str, x: Coordinate, y: Coordinate) -> Place {
+  Place { name, kind: :mat, x, y, width: 180, depth: 90, seats: 3 }
+}
+
+// It's 6 by 4 m, and 2 m up.
+pub fn awning(name: Str, x: Coordinate, y: Coordinate) -> Awning {
+  Awning { name, x, y, width: 600, depth: 400, height: 200 }
+}
+
+// It's 2.8 m across, and 2 m up.
+pub fn umbrella(name: Str, x: Coordinate, y: Coordinate) -> Umbrella {
+  Umbrella { name, x, y, radius: 140, height: 200 }
+}
+
+// While the sun is near due south at 45 degrees, the awning shades A1 and A2. B1 is in the open.
+pub fn small_beach() -> Beach {
+  Beach {
+    width: 3_000,
+    depth: 2_000,
+    places: [mat("A1", 220, 450), mat("A2", 420, 450), mat("B1", 1_500, 450)],
+    awnings: [awning("Big", 100, 100)],
+    umbrellas: [umbrella("Red", 2_900, 100)],
+  }
+}
