@@ -12,6 +12,10 @@ type AwningSide = Int where 10 <= it <= 10_000
 type Radius = Int where 10 <= it <= 500
 type Seats = Int where 1 <= it <= 100
 
+pub data Spot { x: Coordinate, y: Coordinate }
+
+pub fn Spot.point(self) -> Point { Point { x: @x, y: @y } }
+
 pub type Kind = mat | table
 
 // A mat or a table. (x, y) is its south-west corner, and its shade is judged at its own height.
@@ -63,10 +67,17 @@ pub fn Awning.area(self) -> Rect {
   Rect { west: @x, south: @y, east: @x + @width, north: @y + @depth }
 }
 
-pub fn Umbrella.home(self) -> Point { Point { x: @x, y: @y } }
+pub fn Umbrella.home(self) -> Spot { Spot { x: @x, y: @y } }
 
-pub fn Beach.has_point(self, point: Point) -> Bool {
-  0 <= point.x <= @width and 0 <= point.y <= @depth
+pub fn Beach.has_spot(self, spot: Spot) -> Bool { spot.x <= @width and spot.y <= @depth }
+
+pub fn Beach.umbrella(self, name: Str) -> read Umbrella? {
+  claim if result is some(found) { @umbrellas.has(found) and found.name == name }
+  claim if result is none {
+    every umbrella in @umbrellas { umbrella.name != name }
+  }
+
+  @umbrellas.first_where(umbrella => umbrella.name == name)
 }
 
 // Says what's wrong with a beach that the librarian has entered, if anything is.
@@ -89,7 +100,7 @@ pub fn Beach.mistake(self) -> Text? {
   }
 
   for umbrella in @umbrellas {
-    if not @has_point(umbrella.home()) { return "{umbrella.name} isn't on the beach" }
+    if not @has_spot(umbrella.home()) { return "{umbrella.name} isn't on the beach" }
   }
 
   none

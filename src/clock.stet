@@ -5,6 +5,11 @@ pub const minutes_per_day = 1440
 
 pub type Minute = Int where 0 <= it < minutes_per_day
 
+// The minutes from `start` up to `end`. Another period may start as this one ends.
+pub data Period { start: Minute, end: Minute } where start < end
+
+pub fn Period.has(self, minute: Int) -> Bool { @start <= minute < @end }
+
 // A minute as requests and replies write it, such as "09:30".
 pub data ClockTime { minute: Minute }
 

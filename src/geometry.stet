@@ -52,6 +52,22 @@ fn Shadow.contains(self, area: Rect) -> Bool {
   }
 }
 
+pub fn Rect.moved(self, by: Point) -> Rect {
+  Rect { west: @west + by.x, south: @south + by.y, east: @east + by.x, north: @north + by.y }
+}
+
+pub fn Shadow.moved(self, by: Point) -> Shadow {
+  claim every x: Int {
+    every y: Int { result.darkens(x, y) == @darkens(x - by.x, y - by.y) }
+  }
+
+  match self {
+    :rect(rect) => :rect(rect.moved(by))
+    :disc(Disc { center, radius }) =>
+      :disc(Disc { center: Point { x: center.x + by.x, y: center.y + by.y }, radius })
+  }
+}
+
 // Whether the whole square centimetre whose south-west corner is at (x, y) is in this shadow. Both
 // shapes are convex, so it is if its four corners are.
 pub spec fn Shadow.darkens(self, x: Int, y: Int) -> Bool {

@@ -1,5 +1,7 @@
 // Things that several modules' tests build on.
 import ./beach { Awning, Beach, Coordinate, Place, Umbrella }
+import ./clock { Minute, Period, minutes_per_day }
+import ./sun { Ray, Sky }
 
 // It's 180 by 90 cm, and seats three.
 pub fn mat(name: Str, x: Coordinate, y: Coordinate) -> Place {
@@ -26,3 +28,10 @@ pub fn small_beach() -> Beach {
     umbrellas: [umbrella("Red", 2_900, 100)],
   }
 }
+
+// The sun stays due south at 45 degrees, so a canopy 2 m up shades the sand 2 m north of it.
+pub fn steady_sky() -> Sky {
+  Sky { rays: List.filled(minutes_per_day, some(Ray { east: 0, north: 10_000 })) }
+}
+
+pub fn between(start: Minute, end: Minute) -> Period { Period { start, end } }
