@@ -16,6 +16,14 @@ pub data Spot { x: Coordinate, y: Coordinate }
 
 pub fn Spot.point(self) -> Point { Point { x: @x, y: @y } }
 
+// Two poles are never closer than this, though their canopies may overlap.
+pub const pole_gap = 100
+
+pub fn Spot.crowds(self, other: Spot) -> Bool {
+  (across, along) = (@x - other.x, @y - other.y)
+  across * across + along * along < pole_gap * pole_gap
+}
+
 pub type Kind = mat | table
 
 // A mat or a table. (x, y) is its south-west corner, and its shade is judged at its own height.
@@ -63,13 +71,23 @@ pub fn Place.area(self) -> Rect {
   Rect { west: @x, south: @y, east: @x + @width, north: @y + @depth }
 }
 
+// Places adjoin if the gap between them is no more than this, both east to west and north to south.
+const widest_gap = 50
+
+pub fn Place.adjoins(self, other: Place) -> Bool {
+  @x - (other.x + other.width) <= widest_gap
+    and other.x - (@x + @width) <= widest_gap
+    and @y - (other.y + other.depth) <= widest_gap
+    and other.y - (@y + @depth) <= widest_gap
+}
+
 pub fn Awning.area(self) -> Rect {
   Rect { west: @x, south: @y, east: @x + @width, north: @y + @depth }
 }
 
 pub fn Umbrella.home(self) -> Spot { Spot { x: @x, y: @y } }
 
-pub fn Beach.has_spot(self, spot: Spot) -> Bool { spot.x <= @width and spot.y <= @depth }
+fn Beach.has_spot(self, spot: Spot) -> Bool { spot.x <= @width and spot.y <= @depth }
 
 pub fn Beach.umbrella(self, name: Str) -> read Umbrella? {
   claim if result is some(found) { @umbrellas.has(found) and found.name == name }
@@ -78,6 +96,16 @@ pub fn Beach.umbrella(self, name: Str) -> read Umbrella? {
   }
 
   @umbrellas.first_where(umbrella => umbrella.name == name)
+}
+
+// Whether the umbrella's pole may stand at the spot. Other umbrellas' homes are always kept clear,
+// since a cancellation can leave one at home.
+pub fn Beach.has_room_for(self, umbrella: Umbrella, spot: Spot) -> Bool {
+  if spot == umbrella.home() { return true }
+  @has_spot(spot)
+    and not @places.any(place => place.area().surrounds(spot.point()))
+    and not @awnings.any(awning => awning.area().surrounds(spot.point()))
+    and not @umbrellas.any(other => other.home().crowds(spot) and other.name != umbrella.name)
 }
 
 // Says what's wrong with a beach that the librarian has entered, if anything is.

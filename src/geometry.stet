@@ -16,6 +16,11 @@ pub fn Rect.overlaps(self, other: Rect) -> Bool {
   @west < other.east and other.west < @east and @south < other.north and other.south < @north
 }
 
+// Whether the point is inside, and not just on an edge.
+pub fn Rect.surrounds(self, point: Point) -> Bool {
+  @west < point.x < @east and @south < point.y < @north
+}
+
 pub fn Rect.contains(self, inner: Rect) -> Bool {
   @west <= inner.west and inner.east <= @east and @south <= inner.south and inner.north <= @north
 }
