@@ -10,6 +10,8 @@ pub data Period { start: Minute, end: Minute } where start < end
 
 pub fn Period.has(self, minute: Int) -> Bool { @start <= minute < @end }
 
+pub fn Period.overlaps(self, other: Period) -> Bool { @start < other.end and other.start < @end }
+
 // A minute as requests and replies write it, such as "09:30".
 pub data ClockTime { minute: Minute }
 

@@ -7,5 +7,14 @@ pub type People = Int where it >= 1
 // An umbrella is reserved for this period, and stands open at this spot throughout.
 pub data Stand { umbrella: Name, spot: Spot, period: Period }
 
+pub fn Stand.clashes(self, other: Stand) -> Bool {
+  @period.overlaps(other.period) and (@umbrella == other.umbrella or @spot.crowds(other.spot))
+}
+
 // An umbrella that has to follow the sun has several stands, one after another.
 pub data Plan { people: People, period: Period, places: List<Name>, stands: List<Stand> }
+
+pub fn Plan.clashes(self, other: Plan) -> Bool {
+  shares_place = @period.overlaps(other.period) and @places.any(place => other.places.has(place))
+  shares_place or @stands.any(mine => other.stands.any(theirs => mine.clashes(theirs)))
+}

@@ -1,0 +1,66 @@
+// One day's confirmed bookings. Only this module can change them, and it never lets two clash.
+import server/store
+import ./plan { Plan, Stand }
+
+pub type Title = Text where it.char_count() <= 200
+
+pub data Booking { id: Text, organizer: Text, title: Title, plan: Plan }
+
+pub type Schedule { pub readonly bookings: List<Booking> = [] }
+  // No two bookings have the same id.
+  // allow(slow-guard): only the store reads a Schedule, and a day has few bookings.
+  claim every i in 0..@bookings.size {
+    every j in 0..i { @bookings[i].id != @bookings[j].id }
+  }
+  // No mat or table is assigned twice at once.
+  // allow(slow-guard): as above.
+  claim every a in @bookings, b in @bookings {
+    if a.id != b.id
+        and a.plan.period.start < b.plan.period.end
+        and b.plan.period.start < a.plan.period.end {
+      every place in a.plan.places { not b.plan.places.has(place) }
+    }
+  }
+  // No umbrella is wanted by two groups, or at two spots, at once.
+  // allow(slow-guard): as above.
+  claim every a in @bookings, b in @bookings {
+    every one in a.plan.stands, other in b.plan.stands {
+      if one.umbrella == other.umbrella
+          and one.period.start < other.period.end
+          and other.period.start < one.period.end {
+        a.id == b.id and one == other
+      }
+    }
+  }
+
+pub Schedule is store.Row
+pub Schedule is Equal
+
+pub fn Schedule.new() -> Schedule { Schedule {} }
+
+pub fn Schedule.find(self, id: Str) -> read Booking? {
+  @bookings.first_where(booking => booking.id == id)
+}
+
+// Whether the plan can be carried out along with all that's already booked.
+pub fn Schedule.has_room_for(self, plan: Plan) -> Bool {
+  plan.stands.all(one => plan.stands.all(other => one == other or not one.clashes(other)))
+    and @bookings.all(booking => not booking.plan.clashes(plan))
+}
+
+// Returns false, and changes nothing, if the booking clashes or its id is in use.
+pub fn Schedule.add(edit self, take booking: Booking) -> Bool {
+  claim result
+    == ((old self).find(old booking.id) is none and (old self).has_room_for(old booking.plan))
+  claim @bookings == if result { old @bookings + [old booking] } else { old @bookings }
+
+  if @find(booking.id) is not none or not @has_room_for(booking.plan) { return false }
+  @bookings.push(booking)
+  true
+}
+
+pub fn Schedule.remove(edit self, id: Str) {
+  claim @bookings == (old @bookings).filter(booking => booking.id != id)
+
+  @bookings.retain(booking => booking.id != id)
+}
