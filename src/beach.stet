@@ -20,8 +20,7 @@ pub fn Spot.point(self) -> Point { Point { x: @x, y: @y } }
 pub const pole_gap = 100
 
 pub fn Spot.crowds(self, other: Spot) -> Bool {
-  (across, along) = (@x - other.x, @y - other.y)
-  across * across + along * along < pole_gap * pole_gap
+  @point().squared_distance(other.point()) < pole_gap * pole_gap
 }
 
 pub type Kind = mat | table

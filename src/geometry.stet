@@ -11,6 +11,13 @@ pub data Disc { center: Point, radius: Cm } where radius > 0
 
 pub type Shadow = rect(Rect) | disc(Disc)
 
+pub fn Point.squared_distance(self, other: Point) -> Int {
+  (across, along) = (@x - other.x, @y - other.y)
+  across * across + along * along
+}
+
+pub fn Rect.center(self) -> Point { Point { x: (@west + @east) / 2, y: (@south + @north) / 2 } }
+
 // Whether the two share some area, and not just an edge.
 pub fn Rect.overlaps(self, other: Rect) -> Bool {
   @west < other.east and other.west < @east and @south < other.north and other.south < @north

@@ -1,0 +1,66 @@
+import ./beach { Name }
+import ./samples { awning, between, mat, small_beach, steady_sky }
+import ./schedule { Booking }
+
+const morning = between(600, 660)
+
+fn places_for(beach: Beach, people: People, schedule: Schedule = Schedule()) -> List<Name>? {
+  find_plan(beach, steady_sky(), schedule, morning, people).map(plan => plan.places.sorted())
+}
+
+fn without_umbrellas() -> Beach { Beach { ..small_beach(), umbrellas: [] } }
+
+test "a group gets as many shaded places as it needs" {
+  expect places_for(without_umbrellas(), 3) == ["A1"]
+  expect places_for(without_umbrellas(), 4) == ["A1", "A2"]
+  expect places_for(without_umbrellas(), each(7, Int.max_value())) is none
+  expect places_for(Beach.empty(), 1) is none
+}
+
+test "a place that's booked isn't offered" {
+  var schedule = Schedule()
+  plan = Plan { people: 1, period: between(659, 700), places: ["A1"], stands: [] }
+  expect schedule.add(Booking { id: "1", organizer: "ann", title: "", plan })
+  expect places_for(without_umbrellas(), 3, schedule) == ["A2"]
+  expect places_for(without_umbrellas(), 4, schedule) is none
+}
+
+test "a small group leaves the large table for others" {
+  var beach = without_umbrellas()
+  beach.places[0] = Place { ..beach.places[0], kind: :table, height: 75, seats: 8 }
+  expect places_for(beach, 2) == ["A2"]
+  expect places_for(beach, 5) == ["A1"]
+}
+
+type Cell = Int where 0 <= it < 12
+type Crowd = Int where 1 <= it <= 20
+
+// The mats are on a grid of four by three, where neighbors adjoin, even at a corner. Two awnings
+// shade all of it but the east column.
+test "under awnings, a group is refused only if no places would do" (
+  cells: Set<Cell>,
+  people: Crowd,
+) {
+  beach = Beach {
+    ..without_umbrellas(),
+    places: cells.map(cell => mat("{cell}", 100 + cell % 4 * 200, 450 + cell / 4 * 130)),
+    awnings: [awning("South", 100, 0), awning("North", 100, 400)],
+  }
+
+  var largest = 0
+  for first in cells {
+    if first % 4 == 3 { continue }
+    var joined = Set.of([first])
+    for _ in 0..12 {
+      for cell in cells {
+        is_near =
+          joined.any(it => (it % 4 - cell % 4).abs() <= 1 and (it / 4 - cell / 4).abs() <= 1)
+        if cell % 4 != 3 and is_near { joined.add(cell) }
+      }
+    }
+
+    largest = max(largest, joined.size)
+  }
+
+  expect (places_for(beach, people) is not none) == (people <= largest * 3)
+}
