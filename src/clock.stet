@@ -1,5 +1,6 @@
 // Times on the beach's own clock. A day's work is counted in minutes after midnight.
 import time
+import zone
 
 pub const minutes_per_day = 1440
 
@@ -27,6 +28,29 @@ pub ClockTime is FromText {
     parsed = try time.TimeOfDay.parse(text)
     ClockTime { minute: parsed.hour * 60 + parsed.minute }
   }
+}
+
+const bulgaria = zone.parse_posix("EET-2EEST,M3.5.0/3,M10.5.0/4") else panic("that's a time zone")
+
+pub data Now { date: time.Date, minute: Minute }
+
+pub fn Now.at(moment: Moment) -> Now {
+  local = bulgaria.to_local(moment)
+  Now { date: local.date, minute: local.time.hour * 60 + local.time.minute }
+}
+
+pub fn Now.has_reached(self, date: time.Date, minute: Int) -> Bool {
+  date < @date or (date == @date and minute <= @minute)
+}
+
+test "the beach keeps Bulgarian time, in winter and in summer" {
+  (utc, local) = each(
+    ("2027-01-09T10:00:59Z", "2027-01-09 12:00"),
+    ("2027-07-01T10:00:00Z", "2027-07-01 13:00"),
+    ("2027-07-01T21:30:00Z", "2027-07-02 00:30"),
+  )
+  now = Now.at(time.parse(utc) else panic("that's a time"))
+  expect "{now.date} {ClockTime { minute: now.minute }}" == local
 }
 
 test "a time reads back as it was written" (given: ClockTime) {

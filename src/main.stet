@@ -12,6 +12,7 @@ import server/saved_state
 import ./access
 import ./accounts
 import ./beach_routes
+import ./booking_routes
 import ./refusals
 import ./state { database }
 import ./sun_routes
@@ -19,6 +20,7 @@ import ./sun_routes
 fn add_routes(edit router: http.Router<Text>) {
   accounts.add_routes(edit router)
   beach_routes.add_routes(edit router)
+  booking_routes.add_routes(edit router)
   sun_routes.add_routes(edit router)
   router.health("/healthz", () => true)
 }

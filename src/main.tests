@@ -1,7 +1,8 @@
 // These tests run the real server on a simulated network, disk and clock, which starts on
 // 2027-03-01 just after 11:00 in Bulgaria.
 import json
-import server/scenarios { TestClient, anonymous, as_user }
+import time
+import server/scenarios { Reply, TestClient, anonymous, as_user, move_clock }
 import ./samples { small_beach }
 
 fn with_server(scenario: fn()) {
@@ -69,5 +70,49 @@ test "only the librarian enters the beach, and it has to make sense" with scenar
     expect librarian.put("/beach", beach.replace(`"radius":140`, `"radius":0`)).text_at("field")
       == "umbrellas[0].radius"
     expect ann.get("/beach").body == beach
+  })
+}
+
+// Enters the small beach and the sun's table, and returns the librarian.
+fn open_beach() -> TestClient {
+  librarian = log_in("librarian")
+  expect librarian.put("/beach", json.encode(small_beach())).status() == 204
+  expect librarian.put("/sun", sun_table).status() == 204
+  librarian
+}
+
+// Moves the clock to that time on 2027-07-01 in Bulgaria. Sessions from March have ended by then.
+fn skip_to(local_time: Str) {
+  moment = time.parse("2027-07-01T{local_time}:00+03:00") else panic("that's a time")
+  move_clock(moment - Clock.now())
+}
+
+fn ask(client: TestClient, start: Str, end: Str, people: Int) -> Reply {
+  client.get("/offer?date=2027-07-01&start={start}&end={end}&people={people}")
+}
+
+test "an offer has places that stay shaded, or says why there's none" with scenarios {
+  with_server(() => {
+    _ = open_beach()
+    ann = sign_up("ann")
+    expect ask(ann, "12:00", "14:00", 6).body
+      == `{"date":"2027-07-01","start":"12:00","end":"14:00","people":6,"places":["A1","A2"],"umbrellas":[]}`
+
+    expect ask(ann, "12:00", "14:00", 7).text_at("error") == "no_shade"
+    expect ask(ann, "11:59", "14:00", 1).text_at("error") == "no_sun"
+    expect ask(ann, "14:00", "15:01", 1).text_at("error") == "no_sun"
+    expect ask(ann, "13:00", "13:00", 1).text_at("error") == "bad_times"
+    expect ask(ann, "12:00", "13:00", 0).status() == 400
+    expect ask(anonymous(), "12:00", "13:00", 1).status() == 401
+  })
+}
+
+test "volunteers need five minutes' notice" with scenarios {
+  with_server(() => {
+    _ = open_beach()
+    skip_to("12:30")
+    ann = sign_up("ann")
+    expect ask(ann, "12:35", "13:00", 1).text_at("error") == "too_late"
+    expect ask(ann, "12:36", "13:00", 1).status() == 200
   })
 }

@@ -4,6 +4,9 @@ import ./clock { Period }
 
 pub type People = Int where it >= 1
 
+// Volunteers get this long to put an umbrella up before its shade is needed.
+pub const set_up_minutes = 5
+
 // An umbrella is reserved for this period, and stands open at this spot throughout.
 pub data Stand { umbrella: Name, spot: Spot, period: Period }
 

@@ -4,7 +4,7 @@ import server/saved_state { Tx }
 import server/store
 import ./access
 import ./beach { Beach }
-import ./sun { SunDay }
+import ./sun { Sky, SunDay }
 
 pub type State {
   pub beach: Beach = Beach.empty(),
@@ -14,6 +14,8 @@ pub type State {
 pub State is store.Tables
 
 pub const database = saved_state.Database<State>.new()
+
+pub fn State.sky(self, date: time.Date) -> Sky { (@sun.get(date) else SunDay {}).sky() }
 
 pub State is saved_state.Stored {
   keeps_members = true

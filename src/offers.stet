@@ -1,0 +1,35 @@
+// Answers a request for a time and a group size, from what's stored.
+import error
+import time
+import server/http
+import ./clock { ClockTime, Now, Period }
+import ./plan { People, Plan, set_up_minutes }
+import ./planner
+import ./schedule { Schedule }
+import ./state { State }
+
+pub data Wanted is http.Query { date: time.Date, start: ClockTime, end: ClockTime, people: People }
+
+// Returns the plan that a booking made now would get, or fails with the reason that there's none.
+pub fn find(state: State, now: Now, wanted: Wanted) -> Plan {
+  (start, end) = (wanted.start.minute, wanted.end.minute)
+  if end <= start {
+    fail error.bad_request("a gathering ends after it starts", code: "bad_times")
+  }
+
+  if now.has_reached(wanted.date, start - set_up_minutes) {
+    fail error.conflict("book more than {set_up_minutes} minutes ahead", code: "too_late")
+  }
+
+  sky = state.sky(wanted.date)
+  if sky.rays[start..=end].has(none) {
+    fail error.conflict(
+      "the sun's table doesn't cover that time, or the sun is too low",
+      code: "no_sun",
+    )
+  }
+
+  period = Period { start, end }
+  planner.find_plan(state.beach, sky, Schedule(), period, wanted.people)
+    else fail error.conflict("no adjoining places were found that stay shaded", code: "no_shade")
+}
