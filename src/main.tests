@@ -1,8 +1,10 @@
 // These tests run the real server on a simulated network, disk and clock, which starts on
 // 2027-03-01 just after 11:00 in Bulgaria.
 import json
+import tasks
 import time
 import server/scenarios { Reply, TestClient, anonymous, as_user, move_clock }
+import ./beach
 import ./samples { small_beach }
 
 fn with_server(scenario: fn()) {
@@ -114,5 +116,63 @@ test "volunteers need five minutes' notice" with scenarios {
     ann = sign_up("ann")
     expect ask(ann, "12:35", "13:00", 1).text_at("error") == "too_late"
     expect ask(ann, "12:36", "13:00", 1).status() == 200
+  })
+}
+
+fn book(client: TestClient, start: Str, end: Str, people: Int) -> Reply {
+  body = json.object().put("date", "2027-07-01").put("start", start).put("end", end)
+  client.post("/bookings", body.put("people", people).put("title", "{client.name} reads").finish())
+}
+
+test "a booking takes what was offered, and is shown only to its organizer and the librarian"
+    with scenarios {
+  with_server(() => {
+    librarian = open_beach()
+    (ann, bo) = (sign_up("ann"), sign_up("bo"))
+    offered = ask(ann, "12:00", "13:00", 5)
+    booked = book(ann, "12:00", "13:00", 5)
+    expect booked.status() == 201 and booked.json_at("places") == offered.json_at("places")
+    expect booked.text_at("title") == "ann reads"
+
+    id = booked.text_at("id")
+    expect ann.get("/bookings/{id}").body == booked.body
+    expect librarian.get("/bookings/{id}").body == booked.body
+    expect bo.get("/bookings/{id}").body == bo.get("/bookings/unknown").body
+    expect bo.get("/bookings/{id}").status() == 404
+
+    expect book(bo, "12:59", "14:00", 5).text_at("error") == "no_shade"
+    expect book(bo, "13:00", "14:00", 5).status() == 201
+  })
+}
+
+test "organizers who ask at once never get the same place" with scenarios {
+  with_server(() => {
+    librarian = open_beach()
+    expect librarian.put("/beach", json.encode(beach.Beach { ..small_beach(), umbrellas: [] }))
+        .status()
+      == 204
+    organizers = [sign_up("ann"), sign_up("bo"), sign_up("cy")]
+    replies =
+      simulate(only: [], () => tasks.map_index(3, i => book(organizers[i], "12:00", "13:00", 3)))
+    outcomes =
+      replies.map(reply => reply.text_at(if reply.status() == 201 { "places.0" } else { "error" }))
+    expect outcomes.sorted() == ["A1", "A2", "no_shade"]
+  })
+}
+
+test "whatever fails, a confirmed booking is kept and a retry doesn't book twice" with scenarios {
+  with_server(() => {
+    _ = open_beach()
+    ann = sign_up("ann")
+    clients = [ann.with_header("idempotency-key", "a"), ann.with_header("idempotency-key", "b")]
+    replies = simulate(() => tasks.map_index(2, i => book(clients[i], "12:00", "13:00", 3)))
+    for reply in replies {
+      if reply.end is :status(201) {
+        expect ann.get("/bookings/{reply.text_at("id")}").body == reply.body
+      }
+    }
+
+    retries = tasks.map_index(2, i => book(clients[i], "12:00", "13:00", 3))
+    expect retries.map(reply => reply.text_at("places.0")).sorted() == ["A1", "A2"]
   })
 }

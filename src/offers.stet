@@ -5,7 +5,6 @@ import server/http
 import ./clock { ClockTime, Now, Period }
 import ./plan { People, Plan, set_up_minutes }
 import ./planner
-import ./schedule { Schedule }
 import ./state { State }
 
 pub data Wanted is http.Query { date: time.Date, start: ClockTime, end: ClockTime, people: People }
@@ -30,6 +29,6 @@ pub fn find(state: State, now: Now, wanted: Wanted) -> Plan {
   }
 
   period = Period { start, end }
-  planner.find_plan(state.beach, sky, Schedule(), period, wanted.people)
+  planner.find_plan(state.beach, sky, state.schedule(wanted.date), period, wanted.people)
     else fail error.conflict("no adjoining places were found that stay shaded", code: "no_shade")
 }

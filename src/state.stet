@@ -4,11 +4,22 @@ import server/saved_state { Tx }
 import server/store
 import ./access
 import ./beach { Beach }
+import ./faults
+import ./schedule { Booking, Schedule }
 import ./sun { Sky, SunDay }
+
+pub data ScheduleIndexes { booking_id: store.Index<Text> }
+
+pub ScheduleIndexes is store.Indexes<time.Date, Schedule> {
+  fn add_keys(edit self, _date: time.Date, schedule: Schedule) {
+    for booking in schedule.bookings { @booking_id.add_unique(booking.id) }
+  }
+}
 
 pub type State {
   pub beach: Beach = Beach.empty(),
   pub sun: store.Table<time.Date, SunDay> = store.Table(),
+  pub schedules: store.Table<time.Date, Schedule, store.InMemory, ScheduleIndexes> = store.Table(),
 }
 
 pub State is store.Tables
@@ -17,18 +28,45 @@ pub const database = saved_state.Database<State>.new()
 
 pub fn State.sky(self, date: time.Date) -> Sky { (@sun.get(date) else SunDay {}).sky() }
 
+pub fn State.schedule(self, date: time.Date) -> Schedule { @schedules.get(date) else Schedule() }
+
+pub fn State.booking(self, id: Str) -> (time.Date, Booking)? {
+  (date, schedule) = try @schedules.find(it => it.booking_id, id)
+  (date, schedule.find(id) else panic("the index has only the schedule's own ids"))
+}
+
 pub State is saved_state.Stored {
   keeps_members = true
 
   fn rules(before: State, after: State, edit tx: Tx) {
     // A new table won't compile until it's listed here.
-    State { beach, sun } = after
+    State { beach, sun, schedules } = after
 
-    is_librarian = tx.role >= access.librarian_role
+    is_librarian = access.is_librarian(tx.role)
     is_same_beach = beach == before.beach
     tx.guard_rule("only the librarian changes the beach", is_librarian or is_same_beach)
 
     is_same_sun = sun.all_changes(before.sun, (_, was, now) => was == now)
     tx.guard_rule("only the librarian changes the sun's table", is_librarian or is_same_sun)
+
+    are_own = schedules.all_changes(before.schedules, (_, was, now) => {
+      touched = only_in(was, now) + only_in(now, was)
+      touched.all(booking => access.may_manage(tx.user_id, tx.role, booking))
+    })
+
+    tx.guard_rule("only its organizer or the librarian changes a booking", are_own)
+
+    are_sound = schedules.all_changes(before.schedules, (date, was, now) => {
+      sky = after.sky(date)
+      only_in(now, was).all(booking => faults.find(beach, sky, booking.plan) is none)
+    })
+
+    tx.guard_rule("a booking is shaded, joined and large enough when it's saved", are_sound)
   }
+}
+
+// The bookings that one schedule has, and the other doesn't have in just that form.
+fn only_in(one: Schedule?, other: Schedule?) -> List<Booking> {
+  schedule = one else return []
+  schedule.bookings.filter(booking => not (other is some(it) and it.bookings.has(booking)))
 }

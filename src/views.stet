@@ -1,9 +1,11 @@
 // Plans and bookings as replies show them.
+import format
 import json { Json }
 import time
 import ./beach { Name }
 import ./clock { ClockTime }
 import ./plan { Plan }
+import ./schedule { Booking }
 
 data StandView { umbrella: Name, x: Int, y: Int, from: ClockTime, until: ClockTime }
 
@@ -32,5 +34,15 @@ pub fn of_plan(date: time.Date, plan: Plan) -> PlanView {
     people: plan.people,
     places: plan.places,
     umbrellas,
+  }
+}
+
+pub data BookingView is Json { id: Text, title: Text, plan: format.Flat<PlanView> }
+
+pub fn of_booking(date: time.Date, booking: Booking) -> BookingView {
+  BookingView {
+    id: booking.id,
+    title: booking.title,
+    plan: format.Flat { value: of_plan(date, booking.plan) },
   }
 }
