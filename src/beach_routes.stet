@@ -3,14 +3,19 @@ import error
 import server/http { Request, Response, SignedIn, Staff }
 import server/verbs { Verbs }
 import ./beach { Beach }
+import ./clock { Now }
 import ./refusals
+import ./spoiled
 import ./state { database }
 
 pub fn add_routes(edit router: http.Router<Text>) {
   router.read("GET /beach", show)
 
-  // allow(mass-assignment): every field of the beach is the librarian's to set.
-  router.write("PUT /beach", replace_beach)
+  // A new beach is tried against every booking that's left in the season.
+  router.with(http.Options { cpu: 60s, time_limit: 120s }, group => {
+    // allow(mass-assignment): every field of the beach is the librarian's to set.
+    group.write("PUT /beach", replace_beach)
+  })
 }
 
 fn show(_: SignedIn<Text>, request: Request) -> Beach {
@@ -22,8 +27,9 @@ fn replace_beach(librarian: Staff<Text>, request: Request, sent: Beach) -> Respo
     fail refusals.explained(error.bad_request(code: "bad_beach"), mistake)
   }
 
-  database.write(request, librarian, (state, _) => {
+  database.write(request, librarian, (state, tx) => {
     state.beach = sent
+    if spoiled.first(state, Now.at(tx.now), _ => true) is some(it) { fail it.refusal() }
     http.empty(204)
   })
 }

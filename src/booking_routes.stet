@@ -2,12 +2,12 @@
 import error
 import json { Json }
 import time
-import server/http { Created, Reply, Request, Response, SignedIn }
+import server/http { Created, Reply, Request, Response, SignedIn, Staff }
 import server/verbs { Verbs }
 import ./access
 import ./clock { ClockTime, Now }
 import ./offers { Wanted }
-import ./plan { People }
+import ./plan { People, set_up_minutes }
 import ./schedule { Booking, Title }
 import ./state { database, State }
 import ./views { BookingView, PlanView }
@@ -15,7 +15,10 @@ import ./views { BookingView, PlanView }
 pub fn add_routes(edit router: http.Router<Text>) {
   router.read("GET /offer", show_offer)
   router.write("POST /bookings", book)
+  router.read("GET /bookings", list_own)
   router.read("GET /bookings/:id", show)
+  router.write("DELETE /bookings/:id", cancel)
+  router.read("GET /days/:date/bookings", list_day)
 }
 
 // An offer reserves nothing.
@@ -36,7 +39,15 @@ data NewBooking is Json {
 fn book(caller: SignedIn<Text>, request: Request, new: NewBooking) -> Response {
   NewBooking { date, start, end, people, title } = new
   database.write(request, caller, (state, tx) => {
-    plan = offers.find(state, Now.at(tx.now), Wanted { date, start, end, people })
+    now = Now.at(tx.now)
+    if not access.may_book_more(tx.role, state.upcoming(tx.user_id, now).size) {
+      fail error.conflict(
+        "you can hold {access.most_upcoming} bookings at once",
+        code: "too_many_bookings",
+      )
+    }
+
+    plan = offers.find(state, now, Wanted { date, start, end, people })
     booking = Booking { id: tx.new_id(), organizer: tx.user_id, title, plan }
     var schedule = state.schedule(date)
     if not schedule.add(booking) { panic("the schedule has room for what's offered") }
@@ -49,6 +60,35 @@ fn show(caller: SignedIn<Text>, request: Request, id: Str) -> BookingView {
   database.read(request, state => {
     (date, booking) = find_booking(state, caller.id, caller.role, id)
     views.of_booking(date, booking)
+  })
+}
+
+data Bookings is Json { bookings: List<BookingView> }
+
+fn list_own(caller: SignedIn<Text>, request: Request) -> Bookings {
+  now = Now.at(Clock.now())
+  upcoming = database.read(request, state => state.upcoming(caller.id, now))
+  Bookings { bookings: upcoming.map(((date, booking)) => views.of_booking(date, booking)) }
+}
+
+fn list_day(_: Staff<Text>, request: Request, date: time.Date) -> Bookings {
+  schedule = database.read(request, state => state.schedule(date))
+  in_order = schedule.bookings.sorted_by(booking => booking.plan.period.start)
+  Bookings { bookings: in_order.map(booking => views.of_booking(date, booking)) }
+}
+
+// Once set-up has begun, umbrellas may be out, and the volunteers' list has to keep them.
+fn cancel(caller: SignedIn<Text>, request: Request, id: Str) -> Response {
+  database.write(request, caller, (state, tx) => {
+    (date, booking) = find_booking(state, tx.user_id, tx.role, id)
+    if Now.at(tx.now).has_reached(date, booking.plan.period.start - set_up_minutes) {
+      fail error.conflict("this gathering has begun, or is being set up", code: "begun")
+    }
+
+    var schedule = state.schedule(date)
+    schedule.remove(id)
+    state.schedules.put(date, schedule)
+    http.empty(204)
   })
 }
 

@@ -5,6 +5,7 @@ import tasks
 import time
 import server/scenarios { Reply, TestClient, anonymous, as_user, move_clock }
 import ./beach
+import ./clock { ClockTime }
 import ./samples { small_beach }
 
 fn with_server(scenario: fn()) {
@@ -84,8 +85,9 @@ fn open_beach() -> TestClient {
 }
 
 // Moves the clock to that time on 2027-07-01 in Bulgaria. Sessions from March have ended by then.
+// It aims a second into the minute, since `move_clock` can fall a fraction of a millisecond short.
 fn skip_to(local_time: Str) {
-  moment = time.parse("2027-07-01T{local_time}:00+03:00") else panic("that's a time")
+  moment = time.parse("2027-07-01T{local_time}:01+03:00") else panic("that's a time")
   move_clock(moment - Clock.now())
 }
 
@@ -174,5 +176,113 @@ test "whatever fails, a confirmed booking is kept and a retry doesn't book twice
 
     retries = tasks.map_index(2, i => book(clients[i], "12:00", "13:00", 3))
     expect retries.map(reply => reply.text_at("places.0")).sorted() == ["A1", "A2"]
+  })
+}
+
+test "an organizer or the librarian can cancel a booking, which frees its places" with scenarios {
+  with_server(() => {
+    librarian = open_beach()
+    (ann, bo) = (sign_up("ann"), sign_up("bo"))
+    id = book(ann, "12:00", "13:00", 6).text_at("id")
+    expect bo.delete("/bookings/{id}").status() == 404
+    expect ask(bo, "12:00", "13:00", 6).status() == 409
+
+    expect [ann, librarian][each(0, 1)].delete("/bookings/{id}").status() == 204
+    expect ann.get("/bookings/{id}").status() == 404
+    expect book(bo, "12:00", "13:00", 6).status() == 201
+  })
+}
+
+test "a booking can't be cancelled once its set-up has begun" with scenarios {
+  with_server(() => {
+    _ = open_beach()
+    skip_to("12:00")
+    ann = sign_up("ann")
+    (early, late) = (book(ann, "12:35", "13:00", 3), book(ann, "12:36", "13:00", 3))
+    skip_to("12:30")
+    expect ann.delete("/bookings/{early.text_at("id")}").text_at("error") == "begun"
+    expect ann.delete("/bookings/{late.text_at("id")}").status() == 204
+  })
+}
+
+fn starts(list: Reply) -> List<Text> {
+  List.filled_by(list.int_at("bookings.size"), i => list.text_at("bookings.{i}.start"))
+}
+
+test "an organizer lists what they have coming, and the librarian lists a whole day"
+    with scenarios {
+  with_server(() => {
+    _ = open_beach()
+    skip_to("09:00")
+    (librarian, ann, bo) = (log_in("librarian"), sign_up("ann"), sign_up("bo"))
+    for (client, start, end) in [
+      (ann, "13:00", "14:00"),
+      (bo, "12:30", "13:00"),
+      (ann, "12:00", "12:30"),
+    ] {
+      expect book(client, start, end, 1).status() == 201
+    }
+
+    expect starts(ann.get("/bookings")) == ["12:00", "13:00"]
+    skip_to("12:30")
+    expect starts(ann.get("/bookings")) == ["13:00"]
+    expect starts(librarian.get("/days/2027-07-01/bookings")) == ["12:00", "12:30", "13:00"]
+    expect ann.get("/days/2027-07-01/bookings").status() == 403
+  })
+}
+
+fn book_minute(client: TestClient, minute: clock.Minute) -> Reply {
+  book(client, "{ClockTime { minute }}", "{ClockTime { minute: minute + 1 }}", 1)
+}
+
+test "an organizer holds at most 50 bookings, and a day at most 200" with scenarios {
+  with_server(() => {
+    (librarian, ann) = (open_beach(), sign_up("ann"))
+    for i in 0..50 { expect book_minute(ann, 720 + i).status() == 201 }
+
+    expect book_minute(ann, 770).text_at("error") == "too_many_bookings"
+    for i in 50..200 { expect book_minute(librarian, 720 + i % 100).status() == 201 }
+
+    expect book_minute(librarian, 830).text_at("error") == "day_full"
+  })
+}
+
+test "the librarian can't take a booking's shade away until it has ended" with scenarios {
+  with_server(() => {
+    librarian = open_beach()
+    id = book(sign_up("ann"), "12:00", "13:00", 6).text_at("id")
+    (path, body) = each(
+      ("/beach", json.encode(beach.Beach { ..small_beach(), awnings: [] })),
+      ("/sun", sun_table.replace("165", "100")),
+    )
+    refused = librarian.put(path, body)
+    expect refused.status() == 409
+      and refused.text_at("message")
+        == "this would spoil booking {id} on 2027-07-01 at 12:00: it isn't shaded throughout"
+    expect ask(librarian, "12:00", "13:00", 6).text_at("error") == "no_shade"
+    expect librarian.get("/beach").int_at("awnings.size") == 1
+    expect librarian.get("/days/2027-07-01/sun").json_at("readings.0.azimuth") == "165"
+    expect librarian.put("/sun", sun_table.replace("165", "166")).status() == 204
+
+    skip_to("12:59")
+    expect log_in("librarian").put(path, body).status() == 409
+    skip_to("13:00")
+    expect log_in("librarian").put(path, body).status() == 204
+  })
+}
+
+test "a booking and a change to the beach that would spoil it never both succeed" with scenarios {
+  with_server(() => {
+    (librarian, ann) = (open_beach(), sign_up("ann"))
+    bare = json.encode(beach.Beach { ..small_beach(), awnings: [], umbrellas: [] })
+    statuses = simulate(only: [], () => tasks.map_index(2, i => {
+      if i == 0 {
+        book(ann, "12:00", "13:00", 6).status()
+      } else {
+        librarian.put("/beach", bare).status()
+      }
+    }))
+
+    expect statuses == [201, 409] or statuses == [409, 204]
   })
 }

@@ -5,6 +5,7 @@ import server/http
 import ./clock { ClockTime, Now, Period }
 import ./plan { People, Plan, set_up_minutes }
 import ./planner
+import ./schedule { most_bookings }
 import ./state { State }
 
 pub data Wanted is http.Query { date: time.Date, start: ClockTime, end: ClockTime, people: People }
@@ -28,7 +29,12 @@ pub fn find(state: State, now: Now, wanted: Wanted) -> Plan {
     )
   }
 
+  schedule = state.schedule(wanted.date)
+  if schedule.bookings.size >= most_bookings {
+    fail error.conflict("a day can have {most_bookings} bookings", code: "day_full")
+  }
+
   period = Period { start, end }
-  planner.find_plan(state.beach, sky, state.schedule(wanted.date), period, wanted.people)
+  planner.find_plan(state.beach, sky, schedule, period, wanted.people)
     else fail error.conflict("no adjoining places were found that stay shaded", code: "no_shade")
 }

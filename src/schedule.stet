@@ -6,6 +6,9 @@ pub type Title = Text where it.char_count() <= 200
 
 pub data Booking { id: Text, organizer: Text, title: Title, plan: Plan }
 
+// A server refuses more, since a whole day is saved and checked as one row.
+pub const most_bookings = 200
+
 pub type Schedule { pub readonly bookings: List<Booking> = [] }
   // No two bookings have the same id.
   // allow(slow-guard): only the store reads a Schedule, and a day has few bookings.

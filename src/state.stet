@@ -4,8 +4,10 @@ import server/saved_state { Tx }
 import server/store
 import ./access
 import ./beach { Beach }
+import ./clock { Now }
 import ./faults
 import ./schedule { Booking, Schedule }
+import ./spoiled
 import ./sun { Sky, SunDay }
 
 pub data ScheduleIndexes { booking_id: store.Index<Text> }
@@ -35,6 +37,21 @@ pub fn State.booking(self, id: Str) -> (time.Date, Booking)? {
   (date, schedule.find(id) else panic("the index has only the schedule's own ids"))
 }
 
+// The organizer's bookings that haven't ended, earliest first.
+pub fn State.upcoming(self, organizer: Str, now: Now) -> List<(time.Date, Booking)> {
+  var found = List<(time.Date, Booking)>()
+  for row in @schedules.all().from(now.date) {
+    (date, schedule) = (row.key(), row.value())
+    for booking in schedule.bookings {
+      if booking.organizer == organizer and not now.has_reached(date, booking.plan.period.end) {
+        found.push((date, booking))
+      }
+    }
+  }
+
+  found.sorted_by(((date, booking)) => (date, booking.plan.period.start))
+}
+
 pub State is saved_state.Stored {
   keeps_members = true
 
@@ -62,6 +79,14 @@ pub State is saved_state.Stored {
     })
 
     tx.guard_rule("a booking is shaded, joined and large enough when it's saved", are_sound)
+
+    are_kept = (is_same_beach and is_same_sun)
+      or spoiled.first(
+        after,
+        Now.at(tx.now),
+        date => not is_same_beach or sun.get(date) != before.sun.get(date),
+      ) is none
+    tx.guard_rule("a change to the beach or the sun's table spoils no booking", are_kept)
   }
 }
 

@@ -65,3 +65,13 @@ test "not even the librarian can save a booking in the sun" {
   expect broken_rule(with_anns_booking(), "lib", state => book(edit state, "lib", "B1"))
     == "a booking is shaded, joined and large enough when it's saved"
 }
+
+test "a change to the beach or the sun's table spoils no booking" {
+  (before, rule) =
+    (with_anns_booking(), "a change to the beach or the sun's table spoils no booking")
+  expect broken_rule(before, "lib", state => state.beach.umbrellas.clear()) is none
+  expect broken_rule(before, "lib", state => state.beach.awnings.clear()) == rule
+  expect broken_rule(before, "lib", state => state.sun.put(july_1, sun_at(185.0))) is none
+  expect broken_rule(before, "lib", state => state.sun.put(july_1, sun_at(90.0))) == rule
+  expect broken_rule(before, "lib", state => state.sun.remove(july_1)) == rule
+}

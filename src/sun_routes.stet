@@ -4,16 +4,18 @@ import json { Json }
 import time
 import server/http { Request, Response, SignedIn, Staff }
 import server/verbs { Verbs }
-import ./clock { ClockTime }
+import ./clock { ClockTime, Now }
 import ./refusals
+import ./spoiled
 import ./state { database }
 import ./sun { Azimuth, Elevation, Reading, SunDay }
 
 pub fn add_routes(edit router: http.Router<Text>) {
   router.read("GET /days/:date/sun", show_date)
 
-  // This is room for a year's readings at five-minute steps.
-  router.with(http.Options { max_body: 10 << 20, cpu: 30s }, group => {
+  // This is room for a year's readings at five-minute steps, and time to try them against every
+  // booking.
+  router.with(http.Options { max_body: 10 << 20, cpu: 60s, time_limit: 120s }, group => {
     group.write("PUT /sun", replace_dates)
   })
 }
@@ -33,9 +35,12 @@ fn show_date(_: SignedIn<Text>, request: Request, date: time.Date) -> SunTable {
 // Replaces the readings of each date that the table mentions, and leaves other dates alone.
 fn replace_dates(librarian: Staff<Text>, request: Request, sent: SunTable) -> Response {
   days = by_date(sent)
-  database.write(request, librarian, (state, _) => {
+  database.write(request, librarian, (state, tx) => {
     for (date, day) in days { state.sun.put(date, day) }
 
+    found =
+      spoiled.first(state, Now.at(tx.now), date => days.any(((changed, _)) => changed == date))
+    if found is some(it) { fail it.refusal() }
     http.empty(204)
   })
 }
