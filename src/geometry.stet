@@ -64,6 +64,21 @@ fn Shadow.contains(self, area: Rect) -> Bool {
   }
 }
 
+// The smallest rectangle that contains both.
+pub fn Rect.joined(self, other: Rect) -> Rect {
+  Rect {
+    west: min(@west, other.west),
+    south: min(@south, other.south),
+    east: max(@east, other.east),
+    north: max(@north, other.north),
+  }
+}
+
+pub fn Rect.fits_circle(self, radius: Int) -> Bool {
+  (width, depth) = (@east - @west, @north - @south)
+  width * width + depth * depth <= 4 * radius * radius
+}
+
 pub fn Rect.moved(self, by: Point) -> Rect {
   Rect { west: @west + by.x, south: @south + by.y, east: @east + by.x, north: @north + by.y }
 }

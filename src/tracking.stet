@@ -1,0 +1,100 @@
+// Works out where one umbrella has to stand, and when it has to move, as the sun goes round.
+import ./beach { Beach, Spot, Umbrella }
+import ./clock { Minute, Period }
+import ./geometry { Disc, Rect }
+import ./plan { Stand, set_up_minutes }
+
+// Volunteers aren't asked to move an umbrella again sooner than this many minutes.
+const shortest_stand = 15
+
+// Poles go at multiples of this many centimetres, which are easy to measure out.
+const grid = 10
+
+// For each minute from `start`, the rectangle that the canopy has to be over, so that its shadow
+// lands where it's wanted.
+pub data Duty { start: Minute, targets: List<Rect> } where targets.size > 0
+
+fn Duty.end(self) -> Minute { @start + @targets.size }
+
+// Keeps the umbrella at each spot for as long as it can stay. `taken` has all the other stands of
+// the day. Returns none if the umbrella is busy, too small, or has nowhere to stand.
+pub fn follow(beach: Beach, umbrella: Umbrella, duty: Duty, taken: [Stand]) -> List<Stand>? {
+  whole = Period { start: max(duty.start - set_up_minutes, 0), end: duty.end() }
+  if taken.any(stand => stand.period.overlaps(whole) and stand.umbrella == umbrella.name) {
+    return none
+  }
+
+  var stands = List<Stand>(), start = whole.start
+  while start < whole.end {
+    stand = try longest_stand(beach, umbrella, duty, start, taken)
+    start = stand.period.end
+    stands.push(stand)
+  }
+
+  stands
+}
+
+fn longest_stand(
+  beach: Beach,
+  umbrella: Umbrella,
+  duty: Duty,
+  start: Minute,
+  taken: [Stand],
+) -> Stand? {
+  first = max(start, duty.start)
+  sweeps = sweeps_within(duty.targets[first - duty.start..], umbrella.radius)
+  shortest = min(shortest_stand, duty.end() - first)
+  least = try sweeps.get(shortest - 1)
+  reach = Period { start, end: first + sweeps.size }
+  others = taken.filter(stand => stand.period.overlaps(reach))
+
+  // The longest stand wins, then one at home, and then the one that's best centred on its work.
+  var best: Stand? = none, best_score = (0, false, 0)
+  for spot in spots_over(least, umbrella) {
+    disc = Disc { center: spot.point(), radius: umbrella.radius }
+    var end = first + sweeps.partition_point(sweep => disc.contains(sweep))
+    for other in others {
+      if other.spot.crowds(spot) { end = min(end, other.period.start) }
+    }
+
+    if end - first < shortest { continue }
+    off_center = disc.center.squared_distance(sweeps[end - first - 1].center())
+    score = (end, spot == umbrella.home(), -off_center)
+    if score > best_score and beach.has_room_for(umbrella, spot) {
+      best = Stand { umbrella: umbrella.name, spot, period: Period { start, end } }
+      best_score = score
+    }
+  }
+
+  best
+}
+
+// The box around the first target, around the first two, and so on while a canopy can span it.
+fn sweeps_within(targets: [Rect], radius: Int) -> List<Rect> {
+  var sweeps = List<Rect>()
+  for target in targets {
+    sweep = target.joined(sweeps.last() else target)
+    if not sweep.fits_circle(radius) { break }
+    sweeps.push(sweep)
+  }
+
+  sweeps
+}
+
+// The umbrella's home, and each point of the grid from which its canopy is over the target.
+fn spots_over(target: Rect, umbrella: Umbrella) -> List<Spot> {
+  var spots: List<Spot> = [umbrella.home()]
+  radius = umbrella.radius
+  for x in (target.east - radius).round_up(grid)..=target.west + radius by grid {
+    for y in (target.north - radius).round_up(grid)..=target.south + radius by grid {
+      spot = Spot {
+        x: beach.Coordinate.of(x) else continue,
+        y: beach.Coordinate.of(y) else continue,
+      }
+
+      if Disc { center: spot.point(), radius }.contains(target) { spots.push(spot) }
+    }
+  }
+
+  spots
+}
