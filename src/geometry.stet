@@ -74,6 +74,19 @@ pub fn Rect.joined(self, other: Rect) -> Rect {
   }
 }
 
+// The pieces that are left when a hole is cut out.
+pub fn Rect.without(self, hole: Rect) -> List<Rect> {
+  if not @overlaps(hole) { return [self] }
+  var pieces = List<Rect>()
+  if @west < hole.west { pieces.push(Rect { ..self, east: hole.west }) }
+  if hole.east < @east { pieces.push(Rect { ..self, west: hole.east }) }
+
+  middle = Rect { ..self, west: max(@west, hole.west), east: min(@east, hole.east) }
+  if @south < hole.south { pieces.push(Rect { ..middle, north: hole.south }) }
+  if hole.north < @north { pieces.push(Rect { ..middle, south: hole.north }) }
+  pieces
+}
+
 pub fn Rect.fits_circle(self, radius: Int) -> Bool {
   (width, depth) = (@east - @west, @north - @south)
   width * width + depth * depth <= 4 * radius * radius

@@ -286,3 +286,24 @@ test "a booking and a change to the beach that would spoil it never both succeed
     expect statuses == [201, 409] or statuses == [409, 204]
   })
 }
+
+test "a group gets an umbrella once the awning is full, and nobody else gets that one"
+    with scenarios {
+  with_server(() => {
+    librarian = open_beach()
+    var larger = small_beach()
+    larger.places.push(samples.mat("C1", 2_200, 450))
+    expect librarian.put("/beach", json.encode(larger)).status() == 204
+
+    ann = sign_up("ann")
+    expect book(ann, "12:00", "14:00", 6).json_at("umbrellas") == "[]"
+    sunny = book(ann, "12:00", "13:00", 3)
+    expect sunny.text_at("places.0") == "B1"
+    expect sunny.json_at("umbrellas")
+      == `[{"umbrella":"Red","x":1620,"y":300,"from":"11:55","until":"13:00"}]`
+
+    expect book(ann, "12:30", "13:30", 3).text_at("error") == "no_shade"
+    expect book(ann, "13:04", "14:00", 3).text_at("error") == "no_shade"
+    expect book(ann, "13:05", "14:00", 3).text_at("umbrellas.0.from") == "13:00"
+  })
+}

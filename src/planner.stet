@@ -3,11 +3,12 @@ import ./beach { Beach, Place }
 import ./clock { Period }
 import ./faults
 import ./plan { People, Plan }
+import ./rigging { Patch, Rigging, Scene }
 import ./schedule { Schedule }
-import ./shade
-import ./sun { Sky }
+import ./sun { Ray, Sky }
 
-// Returns the best plan that the search finds, which leaves the fewest seats empty.
+// Returns the best plan that the search finds, which has the fewest umbrellas, then the fewest
+// empty seats, and then the fewest moves.
 pub fn find_plan(
   beach: Beach,
   sky: Sky,
@@ -23,7 +24,13 @@ pub fn find_plan(
   }
 
   group = try best_group(beach, sky, schedule, period, people)
-  plan = Plan { people, period, places: group.places.map(place => place.name), stands: [] }
+  plan = Plan {
+    people,
+    period,
+    places: group.places.map(place => place.name),
+    stands: group.rigging.stands(),
+  }
+
   if faults.find(beach, sky, plan) is some(fault) {
     panic("the search proposed a bad plan: {fault}")
   }
@@ -32,14 +39,33 @@ pub fn find_plan(
   plan
 }
 
-data Group { places: List<Place> = [] }
+// A free place, and what umbrellas would have to shade of it.
+data Candidate { place: Place, patches: List<Patch> }
+
+data Group { places: List<Place> = [], rigging: Rigging = Rigging {} }
 
 fn Group.seats(self) -> Int { @places.sum(place => Int(place.seats)) }
 
 // Less is better.
-fn Group.cost(self) -> (Int, Int) { (@seats(), @places.size) }
+fn Group.cost(self) -> (Int, Int, Int, Int) {
+  (@rigging.rigs.size, @seats(), @rigging.stands().size, @places.size)
+}
 
-// Grows a group from each usable place in turn.
+// Adds the place if it can be kept in the shade along with the others.
+fn Group.try_add(edit self, scene: Scene, candidate: Candidate) {
+  if not candidate.patches.is_empty() {
+    var trial = copy @rigging
+    for patch in candidate.patches {
+      if not trial.cover(scene, patch) { return }
+    }
+
+    @rigging = trial
+  }
+
+  @places.push(candidate.place)
+}
+
+// Grows a group from each candidate in turn.
 fn best_group(
   beach: Beach,
   sky: Sky,
@@ -47,23 +73,43 @@ fn best_group(
   period: Period,
   people: People,
 ) -> Group? {
-  usable = beach.places.filter(place => {
-    alone = Plan { people, period, places: [place.name], stands: [] }
-    schedule.has_room_for(alone) and shade.is_shaded(beach, sky, alone)
+  var rays = List<Ray>()
+  for ray in sky.rays[period.start..=period.end] { rays.push(try ray) }
+
+  scene = Scene { beach, period, rays, booked: schedule.stands() }
+  candidates = beach.places.filter_map(place => {
+    if not schedule.has_room_for(Plan { people, period, places: [place.name], stands: [] }) {
+      return none
+    }
+
+    Candidate { place, patches: try scene.patches(place) }
   })
 
-  groups = usable.filter_map(seed => grow(seed, usable, people))
-  groups.min_by(group => group.cost())
+  var best: Group? = none
+  for seed in candidates {
+    group = grow(scene, seed, candidates, people) else continue
+    if best is not some(known) or group.cost() < known.cost() { best = group }
+  }
+
+  best
 }
 
-// Adds adjoining places, nearest to the seed first, until there's a seat for everyone.
-fn grow(seed: Place, usable: [Place], people: People) -> Group? {
-  var group = Group { places: [seed] }
-  var untried = usable.filter(place => place.name != seed.name)
-  untried.sort_by(place => place.area().center().squared_distance(seed.area().center()))
+// Adds adjoining places until there's a seat for everyone. Those under awnings come first, so no
+// umbrella is used while they'd do, and then those nearest to the seed.
+fn grow(scene: Scene, seed: Candidate, candidates: [Candidate], people: People) -> Group? {
+  center = seed.place.area().center()
+  var untried = List.filled_by(candidates.size, i => i)
+  untried.retain(i => candidates[i].place.name != seed.place.name)
+  untried.sort_by(i => {
+    Candidate { place, patches } = candidates[i]
+    (not patches.is_empty(), place.area().center().squared_distance(center))
+  })
+
+  var group = Group {}
+  group.try_add(scene, seed)
   while group.seats() < people {
-    next = try untried.find_where(place => group.places.any(member => member.adjoins(place)))
-    group.places.push(untried.remove(next))
+    next = try untried.find_where(i => group.places.any(it => it.adjoins(candidates[i].place)))
+    group.try_add(scene, candidates[untried.remove(next)])
   }
 
   group

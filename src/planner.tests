@@ -1,5 +1,5 @@
 import ./beach { Name }
-import ./samples { awning, between, mat, small_beach, steady_sky }
+import ./samples { awning, between, mat, small_beach, steady_sky, umbrella }
 import ./schedule { Booking }
 
 const morning = between(600, 660)
@@ -30,6 +30,40 @@ test "a small group leaves the large table for others" {
   beach.places[0] = Place { ..beach.places[0], kind: :table, height: 75, seats: 8 }
   expect places_for(beach, 2) == ["A2"]
   expect places_for(beach, 5) == ["A1"]
+}
+
+fn plan_on(beach: Beach, people: People, sky: Sky = steady_sky()) -> Plan {
+  find_plan(beach, sky, Schedule(), morning, people) else panic("there's no plan")
+}
+
+fn open_sand(take places: List<Place>) -> Beach {
+  umbrellas = [umbrella("Red", 2_900, 100), umbrella("Blue", 2_900, 300)]
+  Beach { ..small_beach(), places, awnings: [], umbrellas: umbrellas.list() }
+}
+
+test "no umbrella is reserved while the awnings will do" {
+  expect plan_on(small_beach(), each(1..=6)).stands.is_empty()
+}
+
+test "two mats side by side share an umbrella, and two end to end get one each" {
+  expect plan_on(open_sand([mat("A", 500, 500), mat("B", 500, 590)]), 6).stands.size == 1
+  expect plan_on(open_sand([mat("A", 500, 500), mat("B", 680, 500)]), 6).stands.size == 2
+  expect places_for(open_sand([mat("A", 500, 500), mat("B", 680, 500), mat("C", 860, 500)]), 9)
+    is none
+}
+
+test "a long table gets two umbrellas" {
+  long = Place { ..mat("T", 500, 500), kind: :table, width: 400, height: 75, seats: 12 }
+  expect plan_on(open_sand([long]), 12).stands.map(stand => stand.umbrella) == ["Blue", "Red"]
+}
+
+test "an umbrella shades just what an awning misses, and only while it does" {
+  // The rug is too large for the umbrella. At 10:40 the awning's shadow slips off its east end.
+  var beach = small_beach(), sky = steady_sky()
+  beach.places = [Place { ..mat("Rug", 200, 520), width: 500, depth: 150 }]
+  for minute in 640..=660 { sky.rays[minute] = Ray { east: -2_000, north: 10_000 } }
+
+  expect plan_on(beach, 1, sky).stands.map(stand => stand.period) == [between(634, 660)]
 }
 
 type Cell = Int where 0 <= it < 12

@@ -45,6 +45,8 @@ pub fn Schedule.find(self, id: Str) -> read Booking? {
   @bookings.first_where(booking => booking.id == id)
 }
 
+pub fn Schedule.stands(self) -> List<Stand> { @bookings.flat_map(booking => booking.plan.stands) }
+
 // Whether the plan can be carried out along with all that's already booked.
 pub fn Schedule.has_room_for(self, plan: Plan) -> Bool {
   plan.stands.all(one => plan.stands.all(other => one == other or not one.clashes(other)))

@@ -1,0 +1,127 @@
+// Shares out umbrellas among the parts of a group's places that the awnings leave in the sun.
+import ./beach { Beach, Height, Place, Umbrella }
+import ./clock { Period }
+import ./geometry { Point, Rect }
+import ./plan { Stand }
+import ./sun { Ray }
+import ./tracking { Duty }
+
+// What a search has to work with. `rays` runs from the period's start through its end, and `booked`
+// has the other groups' stands.
+pub data Scene { beach: Beach, period: Period, rays: List<Ray>, booked: List<Stand> }
+
+// A place, or a part of one, that one umbrella is to shade. For each of the scene's rays, `sunlit`
+// has a box around what the awnings miss.
+pub data Patch { center: Point, level: Height, sunlit: List<Rect?> }
+
+// Returns what umbrellas have to shade for this place to be used, which is nothing if awnings do.
+// Returns none if the free umbrellas can't do it. A large place is cut into as many as four
+// patches.
+pub fn Scene.patches(self, place: Place) -> List<Patch>? {
+  @patches_of(place.area(), place.height, 2)
+}
+
+fn Scene.patches_of(self, area: Rect, level: Height, cuts_left: Size) -> List<Patch>? {
+  decreases cuts_left
+
+  sunlit = @rays.map(ray => sunlit_part(@beach, ray, area, level))
+  if sunlit.all(part => part is none) { return [] }
+  patch = Patch { center: area.center(), level, sunlit }
+  var trial = Rigging {}
+  if trial.cover(self, patch) { return [patch] }
+
+  if cuts_left == 0 { return none }
+  (first, second) = area.halves()
+  (try @patches_of(first, level, cuts_left - 1)) + (try @patches_of(second, level, cuts_left - 1))
+}
+
+fn sunlit_part(beach: Beach, ray: Ray, area: Rect, level: Height) -> Rect? {
+  var pieces: List<Rect> = [area]
+  for awning in beach.awnings {
+    if awning.height <= level { continue }
+    shadow = awning.area().moved(ray.offset(awning.height - level))
+    if shadow.overlaps(area) { pieces = pieces.flat_map(piece => piece.without(shadow)) }
+  }
+
+  var around: Rect? = none
+  for piece in pieces { around = joined(around, piece) }
+
+  around
+}
+
+fn joined(one: Rect?, other: Rect?) -> Rect? {
+  if one is some(a) and other is some(b) { a.joined(b) } else { one else other }
+}
+
+// An umbrella at work. For each minute of the scene, `targets` has what its canopy has to be over.
+data Rig { umbrella: Umbrella, targets: List<Rect?>, stands: List<Stand> }
+
+// The umbrellas that one group has so far.
+pub data Rigging { rigs: List<Rig> = [] }
+
+pub fn Rigging.stands(self) -> List<Stand> { @rigs.flat_map(rig => rig.stands) }
+
+// Shades one more patch, with an umbrella that the group already has if it can. Returns false, and
+// changes nothing, if it finds no way.
+pub fn Rigging.cover(edit self, scene: Scene, patch: Patch) -> Bool {
+  for i in 0..@rigs.size {
+    @rigs[i] = @extended(scene, @rigs[i], patch) else continue
+    return true
+  }
+
+  // A large umbrella is likeliest to shade the next place too, and a near one is easiest to fetch.
+  var spare = scene.beach.umbrellas.filter(it => not @rigs.any(rig => rig.umbrella.name == it.name))
+  spare.sort_by(it => (-it.radius, it.home().point().squared_distance(patch.center)))
+  for umbrella in spare {
+    idle = Rig {
+      umbrella,
+      targets: List.filled(scene.period.end - scene.period.start, none),
+      stands: [],
+    }
+
+    @rigs.push(@extended(scene, idle, patch) else continue)
+    return true
+  }
+
+  false
+}
+
+// Plans the rig's umbrella afresh, to shade the patch as well as what it shades already.
+fn Rigging.extended(self, scene: Scene, rig: Rig, patch: Patch) -> Rig? {
+  umbrella = rig.umbrella
+  if umbrella.height <= patch.level { return none }
+
+  var targets = List<Rect?>()
+  for i, earlier in rig.targets {
+    // The shade has to be there both as the minute begins and as it ends.
+    var target = earlier
+    for at in i..=i + 1 {
+      part = patch.sunlit[at] else continue
+      offset = scene.rays[at].offset(umbrella.height - patch.level)
+      target = joined(target, part.moved(Point { x: -offset.x, y: -offset.y }))
+    }
+
+    if target is some(wanted) and not wanted.fits_circle(umbrella.radius) { return none }
+    targets.push(target)
+  }
+
+  var taken = copy scene.booked
+  for other in @rigs {
+    if other.umbrella.name != umbrella.name { taken.extend(other.stands) }
+  }
+
+  stands = try tracking.follow(scene.beach, umbrella, duty_for(scene.period, targets), taken)
+  Rig { umbrella, targets, stands }
+}
+
+// An umbrella is on duty from the first minute that it's needed through the last. Where it isn't
+// needed in between, it stays where it was.
+fn duty_for(period: Period, targets: [Rect?]) -> Duty {
+  first =
+    targets.find_where(target => target is not none) else panic("a patch is sunlit at some time")
+  last = targets.find_last_where(target => target is not none) else panic("it has a first")
+  var filled = List<Rect>()
+  for target in targets[first..=last] { filled.push(target else filled[filled.size - 1]) }
+
+  Duty { start: period.start + first, targets: filled }
+}
