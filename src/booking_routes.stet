@@ -1,4 +1,4 @@
-// The routes by which organizers find and book places.
+// The routes by which organizers find and book places, and volunteers learn what to move.
 import error
 import json { Json }
 import time
@@ -6,11 +6,12 @@ import server/http { Created, Reply, Request, Response, SignedIn, Staff }
 import server/verbs { Verbs }
 import ./access
 import ./clock { ClockTime, Now }
+import ./moves
 import ./offers { Wanted }
 import ./plan { People, set_up_minutes }
 import ./schedule { Booking, Title }
 import ./state { database, State }
-import ./views { BookingView, PlanView }
+import ./views { BookingView, MoveView, PlanView }
 
 pub fn add_routes(edit router: http.Router<Text>) {
   router.read("GET /offer", show_offer)
@@ -19,6 +20,7 @@ pub fn add_routes(edit router: http.Router<Text>) {
   router.read("GET /bookings/:id", show)
   router.write("DELETE /bookings/:id", cancel)
   router.read("GET /days/:date/bookings", list_day)
+  router.read("GET /days/:date/moves", list_moves)
 }
 
 // An offer reserves nothing.
@@ -75,6 +77,17 @@ fn list_day(_: Staff<Text>, request: Request, date: time.Date) -> Bookings {
   schedule = database.read(request, state => state.schedule(date))
   in_order = schedule.bookings.sorted_by(booking => booking.plan.period.start)
   Bookings { bookings: in_order.map(booking => views.of_booking(date, booking)) }
+}
+
+data Moves is Json { moves: List<MoveView> }
+
+// Any member may volunteer, so the list says nothing of whose gathering a move is for.
+fn list_moves(_: SignedIn<Text>, request: Request, date: time.Date) -> Moves {
+  database.read(request, state => {
+    Moves {
+      moves: moves.of_day(state.schedule(date)).map(move => views.of_move(state.beach, move)),
+    }
+  })
 }
 
 // Once set-up has begun, umbrellas may be out, and the volunteers' list has to keep them.

@@ -307,3 +307,33 @@ test "a group gets an umbrella once the awning is full, and nobody else gets tha
     expect book(ann, "13:05", "14:00", 3).text_at("umbrellas.0.from") == "13:00"
   })
 }
+
+// Each of the day's moves, as "11:55 put_up Red".
+fn moves_for(client: TestClient) -> List<Text> {
+  list = client.get("/days/2027-07-01/moves")
+  List.filled_by(list.int_at("moves.size"), i => {
+    ["time", "action", "umbrella"].map(field => list.text_at("moves.{i}.{field}")).join(" ")
+  })
+}
+
+test "volunteers get the day's moves in order, and a cancellation changes them" with scenarios {
+  with_server(() => {
+    _ = open_beach()
+    (ann, volunteer) = (sign_up("ann"), sign_up("vi"))
+    expect moves_for(volunteer).is_empty()
+    expect book(ann, "12:00", "14:00", 6).status() == 201
+    second = book(ann, "13:05", "14:00", 3).text_at("id")
+    expect book(ann, "12:00", "13:00", 3).status() == 201
+
+    // The umbrella goes straight from one group to the next.
+    expect moves_for(volunteer) == ["11:55 put_up Red", "13:00 put_up Red", "14:00 put_away Red"]
+
+    expect ann.delete("/bookings/{second}").status() == 204
+    list = volunteer.get("/days/2027-07-01/moves")
+    expect list.int_at("moves.size") == 2
+    expect list.json_at("moves.0")
+      == `{"time":"11:55","umbrella":"Red","action":"put_up","to":{"x":1620,"y":300}}`
+    expect list.json_at("moves.1")
+      == `{"time":"13:00","umbrella":"Red","action":"put_away","to":{"x":2900,"y":100}}`
+  })
+}

@@ -14,6 +14,11 @@ pub fn Stand.clashes(self, other: Stand) -> Bool {
   @period.overlaps(other.period) and (@umbrella == other.umbrella or @spot.crowds(other.spot))
 }
 
+// Whether the umbrella goes straight from the earlier stand to this one.
+pub fn Stand.follows(self, earlier: Stand) -> Bool {
+  @umbrella == earlier.umbrella and @period.start == earlier.period.end
+}
+
 // An umbrella that has to follow the sun has several stands, one after another.
 pub data Plan { people: People, period: Period, places: List<Name>, stands: List<Stand> }
 

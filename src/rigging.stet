@@ -32,6 +32,8 @@ fn Scene.patches_of(self, area: Rect, level: Height, cuts_left: Size) -> List<Pa
 
   if cuts_left == 0 { return none }
   (first, second) = area.halves()
+
+  // allow(deep-input): there are only two cuts.
   (try @patches_of(first, level, cuts_left - 1)) + (try @patches_of(second, level, cuts_left - 1))
 }
 

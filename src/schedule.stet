@@ -45,7 +45,17 @@ pub fn Schedule.find(self, id: Str) -> read Booking? {
   @bookings.first_where(booking => booking.id == id)
 }
 
-pub fn Schedule.stands(self) -> List<Stand> { @bookings.flat_map(booking => booking.plan.stands) }
+pub fn Schedule.stands(self) -> List<Stand> {
+  claim every booking in @bookings {
+    every stand in booking.plan.stands { result.has(stand) }
+  }
+
+  claim every one in result, other in result {
+    if one.umbrella == other.umbrella and one.period.overlaps(other.period) { one == other }
+  }
+
+  @bookings.flat_map(booking => booking.plan.stands)
+}
 
 // Whether the plan can be carried out along with all that's already booked.
 pub fn Schedule.has_room_for(self, plan: Plan) -> Bool {

@@ -1,9 +1,10 @@
-// Plans and bookings as replies show them.
+// Plans, bookings and moves as replies show them.
 import format
 import json { Json }
 import time
-import ./beach { Name }
+import ./beach { Beach, Name, Spot }
 import ./clock { ClockTime }
+import ./moves { Move }
 import ./plan { Plan }
 import ./schedule { Booking }
 
@@ -44,5 +45,19 @@ pub fn of_booking(date: time.Date, booking: Booking) -> BookingView {
     id: booking.id,
     title: booking.title,
     plan: format.Flat { value: of_plan(date, booking.plan) },
+  }
+}
+
+type Action = put_up | put_away
+
+// `to` is left out only for an umbrella that has since been taken off the beach, and has no home.
+pub data MoveView is Json { time: ClockTime, umbrella: Name, action: Action, to: Spot? }
+
+pub fn of_move(beach: Beach, move: Move) -> MoveView {
+  MoveView {
+    time: ClockTime { minute: move.minute },
+    umbrella: move.umbrella,
+    action: if move.to is none { :put_away } else { :put_up },
+    to: move.to else beach.umbrella(move.umbrella).map(umbrella => umbrella.home()),
   }
 }
