@@ -8,7 +8,7 @@ import ./access
 import ./clock { ClockTime, Now }
 import ./moves
 import ./offers { Wanted }
-import ./plan { People, set_up_minutes }
+import ./plan { People }
 import ./schedule { Booking, Title }
 import ./state { database, State }
 import ./views { BookingView, MoveView, PlanView }
@@ -19,6 +19,7 @@ pub fn add_routes(edit router: http.Router<Text>) {
   router.read("GET /bookings", list_own)
   router.read("GET /bookings/:id", show)
   router.write("DELETE /bookings/:id", cancel)
+  router.write("POST /bookings/:id/end", end_early)
   router.read("GET /days/:date/bookings", list_day)
   router.read("GET /days/:date/moves", list_moves)
 }
@@ -94,14 +95,37 @@ fn list_moves(_: SignedIn<Text>, request: Request, date: time.Date) -> Moves {
 fn cancel(caller: SignedIn<Text>, request: Request, id: Str) -> Response {
   database.write(request, caller, (state, tx) => {
     (date, booking) = find_booking(state, tx.user_id, tx.role, id)
-    if Now.at(tx.now).has_reached(date, booking.plan.period.start - set_up_minutes) {
-      fail error.conflict("this gathering has begun, or is being set up", code: "begun")
+    if booking.plan.has_begun(date, Now.at(tx.now)) {
+      fail error.conflict("set-up has begun, so it can only be ended early", code: "begun")
     }
 
     var schedule = state.schedule(date)
     schedule.remove(id)
     state.schedules.put(date, schedule)
     http.empty(204)
+  })
+}
+
+// Frees the places and umbrellas from the next minute, or after the gathering's first minute.
+fn end_early(caller: SignedIn<Text>, request: Request, id: Str) -> Response {
+  database.write(request, caller, (state, tx) => {
+    (date, booking) = find_booking(state, tx.user_id, tx.role, id)
+    now = Now.at(tx.now)
+    if not booking.plan.has_begun(date, now) {
+      fail error.conflict("this gathering hasn't begun, so cancel it instead", code: "not_begun")
+    }
+
+    if booking.plan.has_ended(date, now) {
+      fail error.conflict("this gathering is over", code: "over")
+    }
+
+    end = max(now.minute, booking.plan.period.start) + 1
+    shorter = Booking { ..booking, plan: booking.plan.until(end) }
+    var schedule = state.schedule(date)
+    schedule.remove(id)
+    if not schedule.add(shorter) { panic("a shorter booking fits where the whole one did") }
+    state.schedules.put(date, schedule)
+    http.json_of(200, views.of_booking(date, shorter))
   })
 }
 

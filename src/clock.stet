@@ -13,6 +13,12 @@ pub fn Period.has(self, minute: Int) -> Bool { @start <= minute < @end }
 
 pub fn Period.overlaps(self, other: Period) -> Bool { @start < other.end and other.start < @end }
 
+pub fn Period.until(self, end: Int) -> Period {
+  require end > @start
+
+  Period { start: @start, end: min(@end, end) }
+}
+
 // A minute as requests and replies write it, such as "09:30".
 pub data ClockTime { minute: Minute }
 

@@ -1,11 +1,13 @@
 // These tests run the real server on a simulated network, disk and clock, which starts on
 // 2027-03-01 just after 11:00 in Bulgaria.
 import json
+import random
 import tasks
 import time
 import server/scenarios { Reply, TestClient, anonymous, as_user, move_clock }
 import ./beach
 import ./clock { ClockTime }
+import ./replay
 import ./samples { small_beach }
 
 fn with_server(scenario: fn()) {
@@ -335,5 +337,55 @@ test "volunteers get the day's moves in order, and a cancellation changes them" 
       == `{"time":"11:55","umbrella":"Red","action":"put_up","to":{"x":1620,"y":300}}`
     expect list.json_at("moves.1")
       == `{"time":"13:00","umbrella":"Red","action":"put_away","to":{"x":2900,"y":100}}`
+  })
+}
+
+test "a gathering that ends early frees its place, and its umbrella is put away" with scenarios {
+  with_server(() => {
+    _ = open_beach()
+    skip_to("11:54")
+    (ann, bo) = (sign_up("ann"), sign_up("bo"))
+    expect book(ann, "12:00", "14:00", 6).status() == 201
+    id = book(ann, "12:00", "14:00", 3).text_at("id")
+    expect ann.post("/bookings/{id}/end", "").text_at("error") == "not_begun"
+
+    (now, end) = each(("11:55", "12:01"), ("12:20", "12:21"))
+    skip_to(now)
+    expect bo.post("/bookings/{id}/end", "").status() == 404
+    expect ann.post("/bookings/{id}/end", "").text_at("end") == end
+    expect moves_for(bo) == ["11:55 put_up Red", "{end} put_away Red"]
+    expect book(bo, "12:30", "13:00", 3).text_at("places.0") == "B1"
+
+    skip_to(end)
+    expect ann.post("/bookings/{id}/end", "").text_at("error") == "over"
+  })
+}
+
+test "volunteers who follow the list keep every group in real shade all day" with scenarios {
+  var rng = random.new(each(1..=20))
+  layout = replay.random_layout(edit rng)
+  requests = List.filled_by(40, _ => (450 + rng.below(540), 10 + rng.below(170), 1 + rng.below(12)))
+  with_server(() => {
+    librarian = log_in("librarian")
+    expect librarian.put("/beach", json.encode(layout)).status() == 204
+    expect librarian.put("/sun", replay.real_sun_table()).status() == 204
+
+    var ids = List<Text>()
+    for i, (start, length, people) in requests {
+      reply = book(librarian, replay.clock_text(start), replay.clock_text(start + length), people)
+      if reply.status() == 201 {
+        ids.push(reply.text_at("id"))
+      } else {
+        expect reply.text_at("error") == "no_shade"
+      }
+
+      if i % 10 == 9 {
+        expect librarian.delete("/bookings/{ids.remove(0)}").status() == 204
+      }
+    }
+
+    moves = librarian.get("/days/2027-07-01/moves")
+    expect ids.size >= 5 and moves.int_at("moves.size") >= 10
+    replay.expect_good_day(layout, librarian.get("/days/2027-07-01/bookings").body, moves.body)
   })
 }

@@ -1,6 +1,7 @@
 // What a group asks for, and what it's given.
+import time
 import ./beach { Name, Spot }
-import ./clock { Period }
+import ./clock { Now, Period }
 
 pub type People = Int where it >= 1
 
@@ -25,4 +26,25 @@ pub data Plan { people: People, period: Period, places: List<Name>, stands: List
 pub fn Plan.clashes(self, other: Plan) -> Bool {
   shares_place = @period.overlaps(other.period) and @places.any(place => other.places.has(place))
   shares_place or @stands.any(mine => other.stands.any(theirs => mine.clashes(theirs)))
+}
+
+// The same plan, with nothing reserved from `end` on.
+pub fn Plan.until(self, end: Int) -> Plan {
+  require end > @period.start
+
+  begun = @stands.filter(stand => stand.period.start < end)
+  Plan {
+    ..self,
+    period: @period.until(end),
+    stands: begun.map(stand => Stand { ..stand, period: stand.period.until(end) }),
+  }
+}
+
+// From then on umbrellas may be out for this group.
+pub fn Plan.has_begun(self, date: time.Date, now: Now) -> Bool {
+  now.has_reached(date, @period.start - set_up_minutes)
+}
+
+pub fn Plan.has_ended(self, date: time.Date, now: Now) -> Bool {
+  now.has_reached(date, @period.end)
 }

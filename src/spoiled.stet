@@ -17,7 +17,7 @@ pub fn first(state: State, now: Now, is_affected: fn(time.Date) -> Bool) -> Spoi
     if not is_affected(date) { continue }
     sky = state.sky(date)
     for booking in schedule.bookings {
-      if now.has_reached(date, booking.plan.period.end) { continue }
+      if booking.plan.has_ended(date, now) { continue }
       if faults.find(state.beach, sky, booking.plan) is some(fault) {
         return Spoiled { date, booking, fault }
       }

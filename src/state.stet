@@ -43,7 +43,7 @@ pub fn State.upcoming(self, organizer: Str, now: Now) -> List<(time.Date, Bookin
   for row in @schedules.all().from(now.date) {
     (date, schedule) = (row.key(), row.value())
     for booking in schedule.bookings {
-      if booking.organizer == organizer and not now.has_reached(date, booking.plan.period.end) {
+      if booking.organizer == organizer and not booking.plan.has_ended(date, now) {
         found.push((date, booking))
       }
     }
