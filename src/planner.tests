@@ -1,6 +1,8 @@
-import ./beach { Name }
+import random
+import ./beach { Awning, Name, Umbrella }
 import ./samples { awning, between, mat, small_beach, steady_sky, umbrella }
 import ./schedule { Booking }
+import ./sun { Reading, SunDay }
 
 const morning = between(600, 660)
 
@@ -97,4 +99,46 @@ test "under awnings, a group is refused only if no places would do" (
   }
 
   expect (places_for(beach, people) is not none) == (people <= largest * 3)
+}
+
+// `find_plan` panics if its search proposes a bad plan. These beaches are cramped, and have low
+// suns, low canopies, tall tables and shadows that fall off the edge.
+test "the search never proposes a bad plan, however odd the beach" {
+  var rng = random.new(each(0..300))
+  var beach = Beach { ..Beach.empty(), width: 900, depth: 900 }
+  for i in 0..12 {
+    var larger = copy beach
+    (x, y, height) = (rng.below(700), rng.below(700), rng.below(300))
+    (width, depth) = (10 + rng.below(300), 10 + rng.below(300))
+    match i % 4 {
+      0 => larger.awnings.push(Awning {
+        name: "{i}",
+        x,
+        y,
+        width: width * 2,
+        depth: depth * 2,
+        height,
+      })
+      1 => larger.umbrellas.push(Umbrella { name: "{i}", x, y, radius: width, height })
+      else => larger.places.push(Place { ..mat("{i}", x, y), width, depth, height: height / 3 })
+    }
+
+    if larger.mistake() is none { beach = larger }
+  }
+
+  first = each(0, 1_319)
+  (azimuth, elevation) = (F64(rng.below(330)), F64(2 + rng.below(70)))
+  readings = List.filled_by(3, i => Reading {
+    minute: first + i * 60,
+    azimuth: azimuth + F64(i * 15),
+    elevation: elevation + F64(i * 9),
+  })
+
+  var schedule = Schedule()
+  sky = SunDay { readings }.sky()
+  for i in 0..8 {
+    period = between(first + i * 10, first + i * 10 + 50)
+    plan = find_plan(beach, sky, schedule, period, 1 + rng.below(6)) else continue
+    expect schedule.add(Booking { id: "{i}", organizer: "ann", title: "", plan })
+  }
 }
