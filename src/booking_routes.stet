@@ -14,8 +14,12 @@ import ./state { database, State }
 import ./views { BookingView, MoveView, PlanView }
 
 pub fn add_routes(edit router: http.Router<Text>) {
-  router.read("GET /offer", show_offer)
-  router.write("POST /bookings", book)
+  // Most searches take milliseconds, but one that fills the largest beach all day takes seconds.
+  router.with(http.Options { cpu: 20s }, group => {
+    group.read("GET /offer", show_offer)
+    group.write("POST /bookings", book)
+  })
+
   router.read("GET /bookings", list_own)
   router.read("GET /bookings/:id", show)
   router.write("DELETE /bookings/:id", cancel)

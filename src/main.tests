@@ -4,6 +4,8 @@ import json
 import random
 import tasks
 import time
+import server/access_test { Customer }
+import server/request_search
 import server/scenarios { Reply, TestClient, anonymous, as_user, move_clock }
 import ./beach
 import ./clock { ClockTime }
@@ -388,4 +390,55 @@ test "volunteers who follow the list keep every group in real shade all day" wit
     expect ids.size >= 5 and moves.int_at("moves.size") >= 10
     replay.expect_good_day(layout, librarian.get("/days/2027-07-01/bookings").body, moves.body)
   })
+}
+
+// It's noon on a day that has a beach and a sun, so that gatherings can be booked and can begin.
+// These tests repeat the set-up's booking many times, so the awning is long enough for them all.
+fn with_open_beach(scenario: fn()) {
+  with_server(() => {
+    skip_to("12:00")
+    librarian = open_beach()
+    var larger = small_beach()
+    larger.awnings[0].depth = 1_800
+    for i in 0..24 {
+      larger.places.push(samples.mat("M{i}", 220 + i % 2 * 200, 550 + i / 2 * 100))
+    }
+
+    expect librarian.put("/beach", json.encode(larger)).status() == 204
+    scenario()
+  })
+}
+
+fn set_up_organizer(name: Str) -> Customer {
+  (organizer, spare, librarian) = (sign_up(name), log_in(name), log_in("librarian"))
+  expect librarian.put("/sun", sun_table).status() == 204
+  expect ask(organizer, "13:30", "13:40", 1).status() == 200
+  expect book(organizer, "13:00", "13:30", 1).status() == 201
+
+  // One gathering is under way, so that it can be ended early.
+  soon = clock.Now.at(Clock.now()).minute + 7
+  id = book(organizer, replay.clock_text(soon), replay.clock_text(soon + 20), 1).text_at("id")
+  move_clock(2m)
+  expect organizer.post("/bookings/{id}/end", "").status() == 200
+  Customer {
+    people: [organizer],
+    staff: [librarian],
+    staff_only: ["PUT /beach", "PUT /sun", "GET /days/:date/bookings"],
+    leavers: [(spare, spare.new_request("POST", "/logout", ""))],
+  }
+}
+
+test "each route keeps organizers apart" with scenarios {
+  set_time_limit(5m)
+
+  // Everyone shares one beach, and so its offers and its list of moves.
+  access_test.run(with_open_beach, set_up_organizer, [
+    :shared_reply("GET /beach"),
+    :shared_reply("GET /offer"),
+    :shared_reply("GET /days/:date/moves"),
+  ])
+}
+
+test "no sequence of requests breaks a rule or panics" (seed: request_search.Seed) with scenarios {
+  request_search.run(with_open_beach, seed, set_up_organizer)
 }

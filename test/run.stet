@@ -1,0 +1,102 @@
+// Runs the built server at its largest sizes: a year of readings, the fullest beach, and one group
+// that needs umbrellas over all of it for ten hours. Then it kills the server, and looks again.
+import exec
+import json { Json }
+import settings
+import time
+import unix
+import web
+
+data Login is Json { name: Text, password: Text }
+data Session is Json { token: Text }
+data Reading is Json { date: time.Date, time: Text, azimuth: F64, elevation: F64 }
+data Place is Json { name: Text, kind: Text, x: Int, y: Int, width: Int, depth: Int, seats: Int }
+data Awning is Json { name: Text, x: Int, y: Int, width: Int, depth: Int, height: Int }
+data Umbrella is Json { name: Text, x: Int, y: Int, radius: Int, height: Int }
+data Wanted is Json { date: time.Date, start: Text, end: Text, people: Int }
+data Booking is Json { id: Text, places: List<Text> }
+data Move is Json { time: Text, umbrella: Text }
+data Moves is Json { moves: List<Move> }
+
+const librarian = Login { name: "librarian", password: "a long password" }
+
+fn start() -> exec.Child {
+  program = settings.program("PROGRAM") else panic("PROGRAM isn't set")
+  options = exec.Start {
+    output: :pipe,
+    error: :inherit,
+    overrides: exec.any_environment(),
+    env: [
+      exec.Variable { name: "LIBRARIAN_NAME", value: librarian.name },
+      exec.Variable { name: "LIBRARIAN_PASSWORD", value: librarian.password },
+    ],
+  }
+
+  :started(server) = exec.start(program, options) else panic("the server didn't start")
+  if Exec.stream(server, :output)?.next() is none { panic("the server didn't start") }
+  server
+}
+
+fn year_of_sun(first: time.Date) -> Text {
+  var readings = List<Reading>()
+  for date in first.through(first.plus_days(365) else panic("the calendar has ended")) {
+    for minute in 0..1_440 by 5 {
+      readings.push(Reading {
+        date,
+        time: "{(minute / 60).zero_pad(2)}:{(minute % 60).zero_pad(2)}",
+        azimuth: F64(minute) / 4.0,
+        elevation: 70.0 - F64((minute - 720).abs()) / 8.0,
+      })
+    }
+  }
+
+  json.object().put("readings", readings).finish()
+}
+
+fn fullest_beach() -> Text {
+  places = List.filled_by(100, i => {
+    (x, y) = (5_000 + i % 10 * 220, 5_000 + i / 10 * 130)
+    Place { name: "P{i}", kind: "mat", x, y, width: 180, depth: 90, seats: 3 }
+  })
+
+  awnings = List.filled_by(30, i => Awning {
+    name: "A{i}",
+    x: i * 300,
+    y: 9_000,
+    width: 300,
+    depth: 300,
+    height: 240,
+  })
+
+  umbrellas =
+    List.filled_by(30, i => Umbrella { name: "U{i}", x: i * 110, y: 0, radius: 500, height: 220 })
+  size = json.object().put("width", 10_000).put("depth", 10_000)
+  size.put("places", places).put("awnings", awnings).put("umbrellas", umbrellas).finish()
+}
+
+fn main() {
+  url = settings.url("URL") else panic("URL isn't set")
+  var api = web.Client { site: web.site(url), timeout: 60s }, server = start()
+  token = api.post_json<Session>("/login", json.encode(librarian)).token
+  api.auth = web.bearer_from_secret(copy token, url)
+
+  date = time.date(Clock.now() + 48h)
+  _ = api.request("/sun", web.Request { method: "PUT", body: :json(year_of_sun(date)) })
+  _ = api.request("/beach", web.Request { method: "PUT", body: :json(fullest_beach()) })
+  wanted = Wanted { date, start: "07:00", end: "17:00", people: 300 }
+  booking = api.post_json<Booking>("/bookings", json.encode(wanted))
+  if booking.places.size != 100 { panic("the group didn't get every place") }
+  moves = api.get_json<Moves>("/days/{date}/moves")
+  if moves.moves.is_empty() { panic("no umbrella was reserved") }
+
+  _ = exec.stop(server, :kill, 0s)
+  server = start()
+  if api.get_json<Booking>("/bookings/{booking.id}") != booking { panic("the booking is lost") }
+  if api.get_json<Moves>("/days/{date}/moves") != moves { panic("the moves have changed") }
+
+  // On Windows, :term is a kill.
+  stopped = exec.stop(server, :term, 10s)
+  if stopped is not :exited(0) and Process.system() is not :windows {
+    panic("the server didn't stop cleanly")
+  }
+}
