@@ -6,6 +6,8 @@
 - **Which times are checked?** The spec doesn't say. Every minute is, from the start through the end.
 - **What if the librarian changes the beach or the sun's table after a booking?** The change is
   refused if it would spoil a booking that hasn't ended. The librarian can cancel that one first.
+- **Can an account be closed?** The spec doesn't ask for it, so there's no route to remove a member
+  or reset a password. The librarian can cancel anyone's bookings.
 
 ## Rules that must always hold
 1. My group is only offered places that are fully in the shade at every checked time.
@@ -25,3 +27,16 @@
 - A group's shade comes only from awnings and its own umbrellas.
 - Between two readings up to an hour apart, the sun's direction is interpolated. Nothing is offered
   outside those times, or while the sun is lower than about one degree, even after dark.
+- Of the plans that are found, the one with the fewest umbrellas wins, then the one with the fewest
+  empty seats, and then the one with the fewest moves. A confirmed booking is never rearranged.
+- A gathering lies within one date, and is booked more than five minutes ahead. Places can be booked
+  back to back.
+- An umbrella is reserved from five minutes before its shade is first needed until it's last needed.
+  It's then put away at its home, unless another group needs it at once.
+- Within a booking, an umbrella stays at a spot for at least 15 minutes before it's moved to another.
+  Spots are on a 10 cm grid, or at its home.
+- A gathering that's ended early stops at the next minute, or after its first if it hasn't started.
+- An organizer can hold 50 bookings that haven't ended, and the librarian any number. A day can have
+  200.
+- Everything on the beach has a name of its own, and bookings go by those names, so renaming a thing
+  is like removing it. Places can't overlap, and a table needs a height.

@@ -1,3 +1,99 @@
 # Reading in the Shade
 
-An HTTP service that books a beach library's mats and tables by where the shade will fall.
+An HTTP service that books a beach library's mats and tables by where the shade will fall. The
+librarian enters the beach and a table of the sun's direction. An organizer asks for a time and a
+group size, and gets adjoining places that are fully shaded at every minute, with umbrellas reserved
+where the awnings fall short. Volunteers get a list of when and where to move them.
+
+## Running it
+
+    stet build
+    LIBRARIAN_NAME=librarian LIBRARIAN_PASSWORD='a long password' tmp/main
+
+It listens on 127.0.0.1:8080 (`HOST`, `PORT`) and keeps its data in data/ (`DATA`). The two
+`LIBRARIAN_` settings make the librarian's account on the first run.
+
+In another shell, enter a beach and the sun. Use a later date if this one has passed.
+
+    log_in() { curl -s 127.0.0.1:8080/$1 --json "{\"name\":\"$2\",\"password\":\"a long password\"}" |
+      sed 's/.*"token":"\([^"]*\)".*/Authorization: Bearer \1/'; }
+    librarian=$(log_in login librarian)
+
+    curl -X PUT 127.0.0.1:8080/beach -H "$librarian" --json '{
+      "width": 3000, "depth": 2000,
+      "places": [
+        {"name": "M1", "kind": "mat", "x": 600, "y": 700, "width": 180, "depth": 90, "seats": 3},
+        {"name": "T1", "kind": "table", "x": 600, "y": 830, "width": 120, "depth": 80,
+         "height": 75, "seats": 4}],
+      "awnings": [{"name": "Big", "x": 700, "y": 400, "width": 600, "depth": 400, "height": 240}],
+      "umbrellas": [{"name": "Red", "x": 100, "y": 100, "radius": 120, "height": 220}]}'
+
+    curl -X PUT 127.0.0.1:8080/sun -H "$librarian" --json '{"readings": [
+      {"date": "2027-07-01", "time": "09:00", "azimuth": 90.6, "elevation": 35.0},
+      {"date": "2027-07-01", "time": "10:00", "azimuth": 101.6, "elevation": 45.8},
+      {"date": "2027-07-01", "time": "11:00", "azimuth": 115.9, "elevation": 56.2}]}'
+
+Then sign up as an organizer, book, and read the volunteers' list:
+
+    ann=$(log_in join ann)
+    curl 127.0.0.1:8080/bookings -H "$ann" --json \
+      '{"date": "2027-07-01", "start": "09:00", "end": "11:00", "people": 7, "title": "Story hour"}'
+    curl 127.0.0.1:8080/days/2027-07-01/moves -H "$ann"
+
+## Routes
+
+| Route | Who | What it does |
+|-|-|-|
+| `POST /join`, `/login` | anyone | Takes a `name` and a `password`, and returns a bearer `token` |
+| `POST /logout` | a member | Ends the session |
+| `PUT /beach` | the librarian | Replaces the whole beach |
+| `PUT /sun` | the librarian | Replaces the readings of each date that it mentions |
+| `GET /beach`, `/days/:date/sun` | a member | Shows what the librarian entered |
+| `GET /offer?date=&start=&end=&people=` | a member | Shows what a booking would get, and reserves nothing |
+| `POST /bookings` | a member | Finds places and umbrellas, and confirms them |
+| `GET /bookings` | a member | Lists their bookings that haven't ended |
+| `GET /bookings/:id` | its organizer, or the librarian | Shows a booking |
+| `DELETE /bookings/:id` | the same | Cancels it, until set-up begins five minutes before the start |
+| `POST /bookings/:id/end` | the same | After that, ends it early |
+| `GET /days/:date/bookings` | the librarian | Lists a day's bookings |
+| `GET /days/:date/moves` | a member | Lists when and where to `put_up` and `put_away` each umbrella |
+| `GET /healthz` | anyone | Says that the server is up |
+
+A refusal has an `error` code and a `message`. A request for places may get 409 with `no_shade`,
+`no_sun`, `too_late`, `day_full` or `too_many_bookings`. A change to the beach or the sun gets 409
+`spoils_booking`, and names the booking, if one that hasn't ended would no longer be good. The list
+of moves changes with each booking and cancellation, so volunteers should work from a fresh one.
+
+Dates and times are Bulgarian local time. Lengths are whole centimetres, with x to the east and y to
+the north of the beach's south-west corner. Places and awnings are level rectangles along those
+axes, given by their south-west corners. An umbrella is a level disc, and its x and y are its home.
+Azimuth is in degrees clockwise from north, and elevation in degrees above the horizon. A beach can
+have 100 places, 30 awnings and 30 umbrellas.
+
+## What's proved, and what's tested
+
+Proved:
+- The shade check accepts a plan exactly when every square centimetre of its places is under an
+  awning or one of its own umbrellas, at every minute from its start through its end. That takes the
+  sunlight's slope at each minute as given, and rounds each shadow to the nearest centimetre.
+- A day's schedule never has a mat, a table or an umbrella in two bookings at once, or an umbrella at
+  two spots.
+- The day's moves bring each umbrella to wherever a booking counts on it, and none takes it away
+  while that booking still does.
+
+Checked at run time:
+- The search isn't proved. Each plan that it finds is checked for shade, seats, adjoining places and
+  room for its poles before it's offered, and again before it's saved.
+- Every change to the stored data is checked to come from someone who may make it, and to spoil no
+  booking that hasn't ended.
+
+Only tested:
+- Turning the sun's table into slopes, what counts as adjoining or as room for a pole, and writing
+  the replies. One test follows the volunteers' list through whole days, and traces the real sun with
+  none of the server's code.
+- That the search finds places. With awnings alone it finds them whenever they exist. With umbrellas
+  it's greedy, and may refuse a group that a cleverer arrangement would seat.
+- Who may see a booking, requests that race, and keeping bookings through crashes and disk faults.
+
+On the fullest beach, a search for an hour's gathering takes under a second, and one that fills the
+beach with umbrellas all day about four. Other writes wait for a booking's search.
