@@ -41,7 +41,11 @@ pub fn Disc.contains(self, inner: Rect) -> Bool {
   far_x = if @center.x - inner.west > inner.east - @center.x { inner.west } else { inner.east }
   far_y = if @center.y - inner.south > inner.north - @center.y { inner.south } else { inner.north }
   (across, along) = (far_x - @center.x, far_y - @center.y)
+
+  // That holds from west to east,
   prove every x in inner.west..=inner.east { square(x - @center.x) <= square(across) }
+
+  // and from south to north.
   prove every y in inner.south..=inner.north { square(y - @center.y) <= square(along) }
   prove @has_point(far_x, far_y) == (across * across + along * along <= @radius * @radius)
   across * across + along * along <= @radius * @radius

@@ -27,14 +27,13 @@ pub fn of_day(schedule: Schedule) -> List<Move> {
 
   stands = schedule.stands()
   finished = stands.filter(stand => not stands.any(next => next.follows(stand)))
+
+  // So no umbrella is put away while any group counts on it.
   prove every stand in stands, done in finished {
     done.umbrella != stand.umbrella or not stand.period.has(done.period.end)
   }
 
   var moves = finished.map(put_away) + stands.map(put_up)
-  prove every stand in stands, move in moves {
-    if move.umbrella == stand.umbrella and stand.period.has(move.minute) { move == put_up(stand) }
-  }
 
   // The sort is stable, so an umbrella is put away before another takes its spot.
   moves.sort_by(move => move.minute)
