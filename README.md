@@ -79,7 +79,8 @@ Proved:
 - A day's schedule never has a mat, a table or an umbrella in two bookings at once, or an umbrella at
   two spots.
 - The day's moves bring each umbrella to wherever a booking counts on it, and none takes it away
-  while that booking still does.
+  while that booking still does. They're in time order, they're just the ones that the bookings call
+  for, and each umbrella's last move puts it away.
 
 Checked at run time:
 - The search isn't proved. Each plan that it finds is checked for shade, seats, adjoining places and

@@ -25,6 +25,32 @@ pub fn of_day(schedule: Schedule) -> List<Move> {
     }
   }
 
+  // The list is in time order, and an umbrella is put away before another takes its spot.
+  claim every j in 0..result.size {
+    every i in 0..j {
+      result[i].minute < result[j].minute
+        or (result[i].minute == result[j].minute
+          and (result[i].to is none or result[j].to is not none))
+    }
+  }
+
+  // It has just the moves that the bookings call for.
+  claim every move: Move { result.has(move) == is_called_for(schedule, move) }
+
+  // No umbrella is left where a group has finished with it.
+  claim every booking in schedule.bookings {
+    every stand in booking.plan.stands {
+      any move in result {
+        move.umbrella == stand.umbrella and move.minute == stand.period.end
+      }
+    }
+  }
+
+  // Each umbrella's last move puts it away.
+  claim every i in 0..result.size {
+    result[i].to is none or any j in i + 1..result.size { result[j].umbrella == result[i].umbrella }
+  }
+
   stands = schedule.stands()
   finished = stands.filter(stand => not stands.any(next => next.follows(stand)))
 
@@ -37,7 +63,38 @@ pub fn of_day(schedule: Schedule) -> List<Move> {
 
   // The sort is stable, so an umbrella is put away before another takes its spot.
   moves.sort_by(move => move.minute)
+
+  // Each stand begins with a move, and ends with one of its own or with the next stand's.
+  prove every stand in stands { moves.has(put_up(stand)) }
+  prove every done in finished { moves.has(put_away(done)) }
+  prove every stand in stands {
+    finished.has(stand) or any next in stands { next.follows(stand) }
+  }
+
+  prove every stand: Stand { schedule.reserves(stand) == stands.has(stand) }
   moves
+}
+
+// An umbrella is put up as a stand begins. It's put away as one ends, unless another begins then.
+spec fn is_called_for(schedule: Schedule, move: Move) -> Bool {
+  match move.to {
+    some(spot) => any stand: Stand {
+      schedule.reserves(stand)
+        and stand.umbrella == move.umbrella
+        and stand.period.start == move.minute
+        and stand.spot == spot
+    }
+    none => (any stand: Stand {
+      schedule.reserves(stand)
+        and stand.umbrella == move.umbrella
+        and stand.period.end == move.minute
+    })
+      and not any stand: Stand {
+        schedule.reserves(stand)
+          and stand.umbrella == move.umbrella
+          and stand.period.start == move.minute
+      }
+  }
 }
 
 fn put_up(stand: Stand) -> Move {

@@ -45,11 +45,16 @@ pub fn Schedule.find(self, id: Str) -> read Booking? {
   @bookings.first_where(booking => booking.id == id)
 }
 
+pub spec fn Schedule.reserves(self, stand: Stand) -> Bool {
+  any booking in @bookings { booking.plan.stands.has(stand) }
+}
+
 pub fn Schedule.stands(self) -> List<Stand> {
   claim every booking in @bookings {
     every stand in booking.plan.stands { result.has(stand) }
   }
 
+  claim every stand in result { @reserves(stand) }
   claim every one in result, other in result {
     if one.umbrella == other.umbrella and one.period.overlaps(other.period) { one == other }
   }
