@@ -76,6 +76,8 @@ Proved:
 - The shade check accepts a plan exactly when every square centimetre of its places is under an
   awning or one of its own umbrellas, at every minute from its start through its end. That takes the
   sunlight's slope at each minute as given, and rounds each shadow to the nearest centimetre.
+- A plan passes its check exactly when it's shaded in that way, its places are joined and seat
+  everyone, and each of its poles has room on the beach.
 - A day's schedule never has a mat, a table or an umbrella in two bookings at once, or an umbrella at
   two spots.
 - The day's moves bring each umbrella to wherever a booking counts on it, and none takes it away
@@ -89,9 +91,8 @@ Checked at run time:
   booking that hasn't ended.
 
 Only tested:
-- Turning the sun's table into slopes, what counts as adjoining or as room for a pole, and writing
-  the replies. One test follows the volunteers' list through whole days, and traces the real sun with
-  none of the server's code.
+- Turning the sun's table into slopes, and writing the replies. One test follows the volunteers' list
+  through whole days, and traces the real sun with none of the server's code.
 - That the search finds places. With awnings alone it finds them whenever they exist. With umbrellas
   it's greedy, and may refuse a group that a cleverer arrangement would seat.
 - Who may see a booking, requests that race, and keeping bookings through crashes and disk faults.

@@ -20,7 +20,13 @@ pub fn Spot.point(self) -> Point { Point { x: @x, y: @y } }
 pub const pole_gap = 100
 
 pub fn Spot.crowds(self, other: Spot) -> Bool {
+  claim result == not @is_a_metre_from(other)
+
   @point().squared_distance(other.point()) < pole_gap * pole_gap
+}
+
+pub spec fn Spot.is_a_metre_from(self, other: Spot) -> Bool {
+  (@x - other.x) * (@x - other.x) + (@y - other.y) * (@y - other.y) >= 100 * 100
 }
 
 pub type Kind = mat | table
@@ -74,10 +80,18 @@ pub fn Place.area(self) -> Rect {
 const widest_gap = 50
 
 pub fn Place.adjoins(self, other: Place) -> Bool {
+  claim result == @is_near(other)
+
   @x - (other.x + other.width) <= widest_gap
     and other.x - (@x + @width) <= widest_gap
     and @y - (other.y + other.depth) <= widest_gap
     and other.y - (@y + @depth) <= widest_gap
+}
+
+// The specs spell out the limits in NOTES.md, so that a slip in a constant doesn't change them too.
+pub spec fn Place.is_near(self, other: Place) -> Bool {
+  max(@x, other.x) - min(@x + @width, other.x + other.width) <= 50
+    and max(@y, other.y) - min(@y + @depth, other.y + other.depth) <= 50
 }
 
 pub fn Awning.area(self) -> Rect {
@@ -100,11 +114,30 @@ pub fn Beach.umbrella(self, name: Str) -> read Umbrella? {
 // Whether the umbrella's pole may stand at the spot. Other umbrellas' homes are always kept clear,
 // since a cancellation can leave one at home.
 pub fn Beach.has_room_for(self, umbrella: Umbrella, spot: Spot) -> Bool {
+  claim result == @is_clear_for(umbrella, spot)
+
   if spot == umbrella.home() { return true }
   @has_spot(spot)
     and not @places.any(place => place.area().surrounds(spot.point()))
     and not @awnings.any(awning => awning.area().surrounds(spot.point()))
     and not @umbrellas.any(other => other.home().crowds(spot) and other.name != umbrella.name)
+}
+
+pub spec fn Beach.is_clear_for(self, umbrella: Umbrella, spot: Spot) -> Bool {
+  Spot { x, y } = spot
+  is_home = x == umbrella.x and y == umbrella.y
+  is_on_place = any it in @places { it.x < x < it.x + it.width and it.y < y < it.y + it.depth }
+  is_under_awning = any it in @awnings { it.x < x < it.x + it.width and it.y < y < it.y + it.depth }
+  is_clear_of_homes = every it in @umbrellas {
+    it.name == umbrella.name or Spot { x: it.x, y: it.y }.is_a_metre_from(spot)
+  }
+
+  is_home
+    or (x <= @width
+      and y <= @depth
+      and not is_on_place
+      and not is_under_awning
+      and is_clear_of_homes)
 }
 
 // Says what's wrong with a beach that the librarian has entered, if anything is.

@@ -11,15 +11,7 @@ import ./sun { Ray, Sky }
 // Each minute is checked as it begins and as it ends. So the end of the gathering is checked too,
 // and so is an umbrella's old spot at the moment when it's moved.
 pub fn is_shaded(beach: Beach, sky: Sky, plan: Plan) -> Bool {
-  claim result
-    == ((every name in plan.places {
-      any place in beach.places { place.name == name }
-    })
-      and every minute in plan.period.start..plan.period.end {
-        every place in beach.places {
-          if plan.places.has(place.name) { stays_shaded(beach, sky, plan.stands, minute, place) }
-        }
-      })
+  claim result == keeps_off_sun(beach, sky, plan)
 
   if not plan.places.all(name => beach.places.any(place => place.name == name)) { return false }
   places = beach.places.filter(place => plan.places.has(place.name))
@@ -52,6 +44,17 @@ fn are_shaded_for(
   }
 
   true
+}
+
+pub spec fn keeps_off_sun(beach: Beach, sky: Sky, plan: Plan) -> Bool {
+  (every name in plan.places {
+    any place in beach.places { place.name == name }
+  })
+    and every minute in plan.period.start..plan.period.end {
+      every place in beach.places {
+        if plan.places.has(place.name) { stays_shaded(beach, sky, plan.stands, minute, place) }
+      }
+    }
 }
 
 spec fn stays_shaded(beach: Beach, sky: Sky, stands: [Stand], minute: Int, place: Place) -> Bool {
