@@ -78,8 +78,9 @@ Proved:
   sunlight's slope at each minute as given, and rounds each shadow to the nearest centimetre.
 - A plan passes its check exactly when it's shaded in that way, its places are joined and seat
   everyone, and each of its poles has room on the beach.
-- A day's schedule never has a mat, a table or an umbrella in two bookings at once, or an umbrella at
-  two spots.
+- A day's schedule never has a mat, a table or an umbrella in two bookings at once, an umbrella at
+  two spots, or two open umbrellas' poles less than a metre apart. It takes any booking that breaks
+  none of those.
 - The day's moves bring each umbrella to wherever a booking counts on it, and none takes it away
   while that booking still does. They're in time order, they're just the ones that the bookings call
   for, and each umbrella's last move puts it away.

@@ -15,6 +15,13 @@ pub fn Stand.clashes(self, other: Stand) -> Bool {
   @period.overlaps(other.period) and (@umbrella == other.umbrella or @spot.crowds(other.spot))
 }
 
+// Both can be had: they're at different times, or are different umbrellas with room between them.
+pub spec fn Stand.goes_with(self, other: Stand) -> Bool {
+  @period.end <= other.period.start
+    or other.period.end <= @period.start
+    or (@umbrella != other.umbrella and @spot.is_a_metre_from(other.spot))
+}
+
 // Whether the umbrella goes straight from the earlier stand to this one.
 pub fn Stand.follows(self, earlier: Stand) -> Bool {
   @umbrella == earlier.umbrella and @period.start == earlier.period.end
@@ -26,6 +33,16 @@ pub data Plan { people: People, period: Period, places: List<Name>, stands: List
 pub fn Plan.clashes(self, other: Plan) -> Bool {
   shares_place = @period.overlaps(other.period) and @places.any(place => other.places.has(place))
   shares_place or @stands.any(mine => other.stands.any(theirs => mine.clashes(theirs)))
+}
+
+pub spec fn Plan.is_consistent(self) -> Bool {
+  every one in @stands, other in @stands { one == other or one.goes_with(other) }
+}
+
+pub spec fn Plan.goes_with(self, other: Plan) -> Bool {
+  is_apart = @period.end <= other.period.start or other.period.end <= @period.start
+  (is_apart or every place in @places { not other.places.has(place) })
+    and every mine in @stands, theirs in other.stands { mine.goes_with(theirs) }
 }
 
 // The same plan, with nothing reserved from `end` on.

@@ -35,6 +35,17 @@ pub type Schedule { pub readonly bookings: List<Booking> = [] }
       }
     }
   }
+  // Two umbrellas that are open at once have their poles at least a metre apart.
+  // allow(slow-guard): as above.
+  claim every a in @bookings, b in @bookings {
+    every one in a.plan.stands, other in b.plan.stands {
+      if one.period.start < other.period.end
+          and other.period.start < one.period.end
+          and one.umbrella != other.umbrella {
+        one.spot.is_a_metre_from(other.spot)
+      }
+    }
+  }
 
 pub Schedule is store.Row
 pub Schedule is Equal
@@ -42,6 +53,11 @@ pub Schedule is Equal
 pub fn Schedule.new() -> Schedule { Schedule {} }
 
 pub fn Schedule.find(self, id: Str) -> read Booking? {
+  claim if result is some(found) { @bookings.has(found) and found.id == id }
+  claim if result is none {
+    every booking in @bookings { booking.id != id }
+  }
+
   @bookings.first_where(booking => booking.id == id)
 }
 
@@ -64,6 +80,9 @@ pub fn Schedule.stands(self) -> List<Stand> {
 
 // Whether the plan can be carried out along with all that's already booked.
 pub fn Schedule.has_room_for(self, plan: Plan) -> Bool {
+  claim result
+    == (plan.is_consistent() and every booking in @bookings { booking.plan.goes_with(plan) })
+
   plan.stands.all(one => plan.stands.all(other => one == other or not one.clashes(other)))
     and @bookings.all(booking => not booking.plan.clashes(plan))
 }
