@@ -84,6 +84,8 @@ Proved:
 - The day's moves bring each umbrella to wherever a booking counts on it, and none takes it away
   while that booking still does. They're in time order, they're just the ones that the bookings call
   for, and each umbrella's last move puts it away.
+- A gathering that's ended early keeps its places, and its umbrellas and shade until its new end. It
+  always fits the schedule, and no other booking changes.
 
 Checked at run time:
 - The search isn't proved. Each plan that it finds is checked for shade, seats, adjoining places and

@@ -126,8 +126,7 @@ fn end_early(caller: SignedIn<Text>, request: Request, id: Str) -> Response {
     end = max(now.minute, booking.plan.period.start) + 1
     shorter = Booking { ..booking, plan: booking.plan.until(end) }
     var schedule = state.schedule(date)
-    schedule.remove(id)
-    if not schedule.add(shorter) { panic("a shorter booking fits where the whole one did") }
+    schedule.shorten(id, end)
     state.schedules.put(date, schedule)
     http.json_of(200, views.of_booking(date, shorter))
   })

@@ -42,6 +42,14 @@ pub spec fn is_good(beach: Beach, sky: Sky, plan: Plan) -> Bool {
     }
 }
 
+// A gathering that's ended early keeps its places, and its shade for as long as it lasts.
+pub proof fn stays_good_if_cut(beach: Beach, sky: Sky, whole: Plan, part: Plan, end: Int) {
+  require is_good(beach, sky, whole), part.is_cut_from(whole, end)
+  claim is_good(beach, sky, part)
+
+  shade.stays_off_sun_if_cut(beach, sky, whole, part, end)
+}
+
 // The places can't be split into two groups that don't adjoin each other anywhere.
 pub spec fn sit_together(places: [Place]) -> Bool {
   every side: List<Place> {

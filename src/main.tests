@@ -363,6 +363,25 @@ test "a gathering that ends early frees its place, and its umbrella is put away"
   })
 }
 
+test "ending early leaves the moves that are already made in their order" with scenarios {
+  with_server(() => {
+    skip_to("11:54")
+    librarian = open_beach()
+    var open_sand = beach.Beach { ..small_beach(), awnings: [] }
+    open_sand.umbrellas.push(samples.umbrella("Blue", 2_900, 300))
+    expect librarian.put("/beach", json.encode(open_sand)).status() == 204
+
+    ann = sign_up("ann")
+    first = book(ann, "12:00", "13:00", 3).text_at("id")
+    expect book(ann, "12:00", "13:00", 3).status() == 201
+    skip_to("12:20")
+    made = moves_for(ann)[..2]
+    expect made.all(move => move.starts_with("11:55 put_up"))
+    expect ann.post("/bookings/{first}/end", "").status() == 200
+    expect moves_for(ann)[..2] == made
+  })
+}
+
 test "volunteers who follow the list keep every group in real shade all day" with scenarios {
   var rng = random.new(each(1..=20))
   layout = replay.random_layout(edit rng)

@@ -48,6 +48,7 @@ pub spec fn Plan.goes_with(self, other: Plan) -> Bool {
 // The same plan, with nothing reserved from `end` on.
 pub fn Plan.until(self, end: Int) -> Plan {
   require end > @period.start
+  claim result.is_cut_from(self, end)
 
   begun = @stands.filter(stand => stand.period.start < end)
   Plan {
@@ -55,6 +56,27 @@ pub fn Plan.until(self, end: Int) -> Plan {
     period: @period.until(end),
     stands: begun.map(stand => Stand { ..stand, period: stand.period.until(end) }),
   }
+}
+
+// It has the whole plan's people, places and start, and the part of each stand that's before `end`.
+pub spec fn Plan.is_cut_from(self, whole: Plan, end: Int) -> Bool {
+  @people == whole.people
+    and @places == whole.places
+    and @period.start == whole.period.start
+    and @period.end == min(whole.period.end, end)
+    and (every part in @stands {
+      any stand in whole.stands { part.is_cut_from(stand, end) }
+    })
+    and every stand in whole.stands {
+      stand.period.start >= end or any part in @stands { part.is_cut_from(stand, end) }
+    }
+}
+
+pub spec fn Stand.is_cut_from(self, whole: Stand, end: Int) -> Bool {
+  @umbrella == whole.umbrella
+    and @spot == whole.spot
+    and @period.start == whole.period.start
+    and @period.end == min(whole.period.end, end)
 }
 
 // From then on umbrellas may be out for this group.

@@ -103,3 +103,16 @@ pub fn Schedule.remove(edit self, id: Str) {
 
   @bookings.retain(booking => booking.id != id)
 }
+
+// Ends the booking at `end`. It keeps its turn in the list, which settles the order of the moves
+// within a minute.
+pub fn Schedule.shorten(edit self, id: Str, end: Int) {
+  require @find(id) is some(booking) and end > booking.plan.period.start
+  claim @bookings.size == (old @bookings).size
+  claim every i, was in old @bookings {
+    @bookings[i] == if was.id == id { Booking { ..was, plan: was.plan.until(end) } } else { was }
+  }
+
+  at = @bookings.find_where(booking => booking.id == id) else panic("it was found")
+  @bookings[at].plan = @bookings[at].plan.until(end)
+}

@@ -57,6 +57,16 @@ pub spec fn keeps_off_sun(beach: Beach, sky: Sky, plan: Plan) -> Bool {
     }
 }
 
+pub proof fn stays_off_sun_if_cut(beach: Beach, sky: Sky, whole: Plan, part: Plan, end: Int) {
+  require keeps_off_sun(beach, sky, whole), part.is_cut_from(whole, end)
+  claim keeps_off_sun(beach, sky, part)
+
+  // Until then, the same umbrellas are open at the same spots.
+  prove every minute in part.period.start..part.period.end, canopy: Canopy {
+    canopy.is_up(beach, part.stands, minute) == canopy.is_up(beach, whole.stands, minute)
+  }
+}
+
 spec fn stays_shaded(beach: Beach, sky: Sky, stands: [Stand], minute: Int, place: Place) -> Bool {
   sky.rays.get(minute) is some(some(first))
     and sky.rays.get(minute + 1) is some(some(last))
