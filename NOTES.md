@@ -15,7 +15,8 @@
 3. No mat, table or umbrella is given to two groups at once.
 4. My group sits together, and has a seat for everyone.
 5. Once my booking is confirmed it stays good, through a crash or a change to the beach or the sun's
-   table, until I or the librarian cancel it.
+   table, until I or the librarian cancel it. It's never rearranged, and once set-up has begun it can
+   only be ended early.
 6. Only I and the librarian can see or cancel my booking.
 
 ## Other rules
@@ -28,7 +29,7 @@
 - Between two readings up to an hour apart, the sun's direction is interpolated. Nothing is offered
   outside those times, or while the sun is lower than about one degree, even after dark.
 - Of the plans that are found, the one with the fewest umbrellas wins, then the one with the fewest
-  empty seats, and then the one with the fewest moves. A confirmed booking is never rearranged.
+  empty seats, and then the one with the fewest moves.
 - A gathering lies within one date, and is booked more than five minutes ahead. Places can be booked
   back to back.
 - An umbrella is reserved from five minutes before its shade is first needed until it's last needed.

@@ -91,7 +91,8 @@ Checked at run time:
 - The search isn't proved. Each plan that it finds is checked for shade, seats, adjoining places and
   room for its poles before it's offered, and again before it's saved.
 - Every change to the stored data is checked to come from someone who may make it, and to spoil no
-  booking that hasn't ended.
+  booking that hasn't ended. A booking is only made or cancelled before its set-up begins, keeps its
+  date, and only changes by ending early.
 
 Only tested:
 - Turning the sun's table into slopes, and writing the replies. One test follows the volunteers' list

@@ -6,6 +6,7 @@ import ./access
 import ./beach { Beach }
 import ./clock { Now }
 import ./faults
+import ./promises { Change }
 import ./schedule { Booking, Schedule }
 import ./spoiled
 import ./sun { Sky, SunDay }
@@ -80,6 +81,23 @@ pub State is saved_state.Stored {
 
     tx.guard_rule("a booking is shaded, joined and large enough when it's saved", are_sound)
 
+    are_made_in_time = after.all_days(before, tx.now, change => change.books_in_time())
+    tx.guard_rule("a booking is made before its set-up begins", are_made_in_time)
+
+    are_cancelled_in_time = after.all_days(before, tx.now, change => change.cancels_in_time())
+    tx.guard_rule("a booking stays once its set-up has begun", are_cancelled_in_time)
+
+    are_as_confirmed = after.all_days(before, tx.now, change => change.rearranges_nothing())
+    tx.guard_rule("a booking only changes by ending early", are_as_confirmed)
+
+    keep_dates = schedules.all_changes(before.schedules, (date, was, now) => {
+      only_in(now, was).all(booking => {
+        before.booking(booking.id) is not some((booked_for, _)) or booked_for == date
+      })
+    })
+
+    tx.guard_rule("a booking keeps its date", keep_dates)
+
     are_kept = (is_same_beach and is_same_sun)
       or spoiled.first(
         after,
@@ -88,6 +106,14 @@ pub State is saved_state.Stored {
       ) is none
     tx.guard_rule("a change to the beach or the sun's table spoils no booking", are_kept)
   }
+}
+
+// Whether the rule holds for each day whose schedule has changed.
+inline fn State.all_days(self, before: State, moment: Moment, rule: fn(Change) -> Bool) -> Bool {
+  (now, empty) = (Now.at(moment), Schedule())
+  @schedules.all_changes(before.schedules, (date, was, is_now) => {
+    rule(Change { date, now, before: was else empty, after: is_now else empty })
+  })
 }
 
 // The bookings that one schedule has, and the other doesn't have in just that form.

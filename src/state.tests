@@ -1,7 +1,7 @@
 // These tests break each rule in `State.rules` on purpose. The routes never do, so nothing else
 // would notice if a rule were weakened or removed.
-import ./beach { Name }
-import ./plan { Plan }
+import ./beach { Name, Spot }
+import ./plan { Plan, Stand }
 import ./samples { between, small_beach }
 import ./sun { Reading }
 
@@ -10,8 +10,14 @@ const july_1 = time.Date { year: 2027, month: 7, day: 1 }
 // Returns the name of the rule that refuses this edit, if any does. The user "lib" is the
 // librarian.
 fn broken_rule(before: State, user_id: Str, make_edit: fn(edit State)) -> Text? {
+  broken_at("00:00", before, user_id, make_edit)
+}
+
+// The same, at a time on July 1.
+fn broken_at(local_time: Str, before: State, user_id: Str, make_edit: fn(edit State)) -> Text? {
+  moment = time.parse("2027-07-01T{local_time}:00+03:00") else panic("that's a time")
   role = if user_id == "lib" { access.librarian_role } else { 0 }
-  var after = copy before, tx = saved_state.fake_tx(user_id, Moment.epoch(), role)
+  var after = copy before, tx = saved_state.fake_tx(user_id, moment, role)
   make_edit(edit after)
   saved_state.run_rules(before, after, edit tx)
   tx.broken_rule.map(broken => "{broken}")
@@ -74,4 +80,94 @@ test "a change to the beach or the sun's table spoils no booking" {
   expect broken_rule(before, "lib", state => state.sun.put(july_1, sun_at(185.0))) is none
   expect broken_rule(before, "lib", state => state.sun.put(july_1, sun_at(90.0))) == rule
   expect broken_rule(before, "lib", state => state.sun.remove(july_1)) == rule
+}
+
+test "a booking is made before its set-up begins" {
+  (before, user) = (with_anns_booking(), each("bo", "lib"))
+  expect broken_at("09:54", before, user, state => book(edit state, user, "A2")) is none
+  expect broken_at(each("09:55", "12:00"), before, user, state => book(edit state, user, "A2"))
+    == "a booking is made before its set-up begins"
+}
+
+test "a booking stays once its set-up has begun" {
+  (before, user) = (with_anns_booking(), each("ann", "lib"))
+  (late, rule) = (each("09:55", "10:30", "12:00"), "a booking stays once its set-up has begun")
+  expect broken_at("09:54", before, user, state => state.schedules.remove(july_1)) is none
+  expect broken_at(late, before, user, state => state.schedules.remove(july_1)) == rule
+  expect broken_at(late, before, user, state => state.schedules.put(july_1, Schedule())) == rule
+}
+
+// Replaces the day's only booking with an edited copy.
+fn rewrite(edit state: State, make_edit: fn(edit Booking)) {
+  var booking = copy state.schedule(july_1).bookings[0], schedule = Schedule()
+  make_edit(edit booking)
+  expect schedule.add(booking)
+  state.schedules.put(july_1, schedule)
+}
+
+// Ann also has an umbrella that she could do without, so none of the edits below spoils her plan.
+fn with_spare_umbrella() -> State {
+  var state = with_anns_booking()
+  stand = Stand { umbrella: "Red", spot: Spot { x: 1_000, y: 1_000 }, period: between(600, 660) }
+  rewrite(edit state, booking => booking.plan.stands.push(stand))
+  state
+}
+
+type Edit = place | start | people | spot | no_umbrella | title | organizer
+
+test "a booking is never rearranged, even as it's ended early" {
+  (change, end, at) = (each(Edit.all), each(660, 640), each("09:00", "10:20"))
+  broken = broken_at(at, with_spare_umbrella(), "lib", state => rewrite(edit state, booking => {
+    booking.plan = booking.plan.until(end)
+    match change {
+      :place => booking.plan.places = ["A2"]
+      :start => booking.plan.period.start = 601
+      :people => booking.plan.people = 2
+      :spot => booking.plan.stands[0].spot.x = 1_010
+      :no_umbrella => booking.plan.stands.clear()
+      :title => booking.title = "another"
+      :organizer => booking.organizer = "bo"
+    }
+  }))
+
+  expect broken == "a booking only changes by ending early"
+}
+
+fn may_end(local_time: Str, end: Int) -> Bool {
+  broken = broken_at(local_time, with_spare_umbrella(), "ann", state => {
+    rewrite(edit state, booking => booking.plan = booking.plan.until(end))
+  })
+
+  expect broken is none or broken == "a booking only changes by ending early"
+  broken is none
+}
+
+test may_end {
+  "09:54", 630 => false  // It hasn't begun.
+  "09:55", 601 => true
+  "10:20", 621 => true
+  "10:20", 620 => false  // That minute has come.
+  "12:00", 630 => false
+}
+
+test "a booking isn't made longer" {
+  var before = with_anns_booking()
+  rewrite(edit before, booking => booking.plan.period.end = 630)
+  broken = broken_at("10:20", before, "ann", state => {
+    rewrite(edit state, booking => booking.plan.period.end = 631)
+  })
+
+  expect broken == "a booking only changes by ending early"
+}
+
+test "a booking keeps its date" {
+  var before = with_anns_booking()
+  july_2 = time.Date { ..july_1, day: 2 }
+  before.sun.put(july_2, sun_at(180.0))
+  broken = broken_rule(before, each("ann", "lib"), state => {
+    state.schedules.remove(july_1)
+    state.schedules.put(july_2, before.schedule(july_1))
+  })
+
+  expect broken == "a booking keeps its date"
 }
