@@ -86,13 +86,14 @@ Proved:
   for, and each umbrella's last move puts it away.
 - A gathering that's ended early keeps its places, and its umbrellas and shade until its new end. It
   always fits the schedule, and no other booking changes.
+- No route lets anyone but the librarian change the beach or the sun's table, or anyone but its
+  organizer and the librarian change a booking. None makes or cancels a booking once its set-up has
+  begun, or changes one other than by ending it early. Each write is checked for these too.
 
 Checked at run time:
 - The search isn't proved. Each plan that it finds is checked for shade, seats, adjoining places and
   room for its poles before it's offered, and again before it's saved.
-- Every change to the stored data is checked to come from someone who may make it, and to spoil no
-  booking that hasn't ended. A booking is only made or cancelled before its set-up begins, keeps its
-  date, and only changes by ending early.
+- No write spoils a booking that hasn't ended, or moves one to another date.
 
 Only tested:
 - Turning the sun's table into slopes, and writing the replies. One test follows the volunteers' list

@@ -62,17 +62,22 @@ pub State is saved_state.Stored {
 
     is_librarian = access.is_librarian(tx.role)
     is_same_beach = beach == before.beach
-    tx.guard_rule("only the librarian changes the beach", is_librarian or is_same_beach)
+    guards_beach =
+      tx.keeps_rule("only the librarian changes the beach", is_librarian or is_same_beach)
+    proved require guards_beach
 
     is_same_sun = sun.all_changes(before.sun, (_, was, now) => was == now)
-    tx.guard_rule("only the librarian changes the sun's table", is_librarian or is_same_sun)
+    guards_sun =
+      tx.keeps_rule("only the librarian changes the sun's table", is_librarian or is_same_sun)
+    proved require guards_sun
 
     are_own = schedules.all_changes(before.schedules, (_, was, now) => {
       touched = only_in(was, now) + only_in(now, was)
       touched.all(booking => access.may_manage(tx.user_id, tx.role, booking))
     })
 
-    tx.guard_rule("only its organizer or the librarian changes a booking", are_own)
+    kept_own = tx.keeps_rule("only its organizer or the librarian changes a booking", are_own)
+    proved require kept_own
 
     are_sound = schedules.all_changes(before.schedules, (date, was, now) => {
       sky = after.sky(date)
@@ -82,13 +87,16 @@ pub State is saved_state.Stored {
     tx.guard_rule("a booking is shaded, joined and large enough when it's saved", are_sound)
 
     are_made_in_time = after.all_days(before, tx.now, change => change.books_in_time())
-    tx.guard_rule("a booking is made before its set-up begins", are_made_in_time)
+    kept_notice = tx.keeps_rule("a booking is made before its set-up begins", are_made_in_time)
+    proved require kept_notice
 
     are_cancelled_in_time = after.all_days(before, tx.now, change => change.cancels_in_time())
-    tx.guard_rule("a booking stays once its set-up has begun", are_cancelled_in_time)
+    kept_begun = tx.keeps_rule("a booking stays once its set-up has begun", are_cancelled_in_time)
+    proved require kept_begun
 
     are_as_confirmed = after.all_days(before, tx.now, change => change.rearranges_nothing())
-    tx.guard_rule("a booking only changes by ending early", are_as_confirmed)
+    kept_plans = tx.keeps_rule("a booking only changes by ending early", are_as_confirmed)
+    proved require kept_plans
 
     keep_dates = schedules.all_changes(before.schedules, (date, was, now) => {
       only_in(now, was).all(booking => {
