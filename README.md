@@ -89,11 +89,13 @@ Proved:
 - No route lets anyone but the librarian change the beach or the sun's table, or anyone but its
   organizer and the librarian change a booking. None makes or cancels a booking once its set-up has
   begun, or changes one other than by ending it early. Each write is checked for these too.
+- Each offer passes the plan's check, and each booking that hasn't ended still passes it after any
+  route's write, including a change to the beach or the sun's table.
 
 Checked at run time:
 - The search isn't proved. Each plan that it finds is checked for shade, seats, adjoining places and
   room for its poles before it's offered, and again before it's saved.
-- No write spoils a booking that hasn't ended, or moves one to another date.
+- No write moves a booking to another date.
 
 Only tested:
 - Turning the sun's table into slopes, and writing the replies. One test follows the volunteers' list

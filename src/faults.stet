@@ -33,6 +33,7 @@ pub fn find(beach: Beach, sky: Sky, plan: Plan) -> Fault? {
 // The group is in the shade throughout, sits together, and has a seat for everyone. Each of its
 // umbrellas exists, and has room to stand.
 pub spec fn is_good(beach: Beach, sky: Sky, plan: Plan) -> Bool {
+  opaque
   places = beach.places.filter(place => plan.places.has(place.name))
   shade.keeps_off_sun(beach, sky, plan)
     and sit_together(places)
@@ -44,7 +45,10 @@ pub spec fn is_good(beach: Beach, sky: Sky, plan: Plan) -> Bool {
 
 // A gathering that's ended early keeps its places, and its shade for as long as it lasts.
 pub proof fn stays_good_if_cut(beach: Beach, sky: Sky, whole: Plan, part: Plan, end: Int) {
+  about is_good(beach, sky, whole), part.is_cut_from(whole, end)
+
   require is_good(beach, sky, whole), part.is_cut_from(whole, end)
+
   claim is_good(beach, sky, part)
 
   shade.stays_off_sun_if_cut(beach, sky, whole, part, end)

@@ -3,6 +3,7 @@ import error
 import time
 import server/http
 import ./clock { ClockTime, Now, Period }
+import ./faults
 import ./plan { People, Plan, set_up_minutes }
 import ./planner
 import ./schedule { most_bookings }
@@ -12,6 +13,15 @@ pub data Wanted is http.Query { date: time.Date, start: ClockTime, end: ClockTim
 
 // Returns the plan that a booking made now would get, or fails with the reason that there's none.
 pub fn find(state: State, now: Now, wanted: Wanted) -> Plan {
+  claim if succeeds {
+    faults.is_good(state.beach, state.sky(wanted.date), result)
+      and state.schedule(wanted.date).has_room_for(result)
+      and result.people == wanted.people
+      and result.period.start == wanted.start.minute
+      and result.period.end == wanted.end.minute
+      and not result.has_begun(wanted.date, now)
+  }
+
   (start, end) = (wanted.start.minute, wanted.end.minute)
   if end <= start {
     fail error.bad_request("a gathering ends after it starts", code: "bad_times")

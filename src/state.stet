@@ -53,12 +53,35 @@ pub fn State.upcoming(self, organizer: Str, now: Now) -> List<(time.Date, Bookin
   found.sorted_by(((date, booking)) => (date, booking.plan.period.start))
 }
 
+// Whether each booking that hasn't ended is good, on the beach and the sun's table as they are now.
+pub spec fn State.is_good(self, now: Now) -> Bool {
+  every date: time.Date { @is_good_on(date, now) }
+}
+
+// That's so of a new server, and stays so as time passes. `State.rules` covers the writes.
+pub proof fn starts_good(now: Now) { claim State {}.is_good(now) }
+
+pub proof fn stays_good(state: State, now: Now, later: Now) {
+  require state.is_good(now), later.has_reached(now.date, now.minute)
+  claim state.is_good(later)
+}
+
+pub spec fn State.is_good_on(self, date: time.Date, now: Now) -> Bool {
+  schedule = @schedules.row(date) else return true
+  if (@sun.row(date) else SunDay {}).sky() returns sky {
+    every booking in schedule.bookings {
+      booking.plan.has_ended(date, now) or faults.is_good(@beach, sky, booking.plan)
+    }
+  }
+}
+
 pub State is saved_state.Stored {
   keeps_members = true
 
   fn rules(before: State, after: State, edit tx: Tx) {
     // A new table won't compile until it's listed here.
     State { beach, sun, schedules } = after
+    now = Now.at(tx.now)
 
     is_librarian = access.is_librarian(tx.role)
     is_same_beach = beach == before.beach
@@ -66,40 +89,40 @@ pub State is saved_state.Stored {
       tx.keeps_rule("only the librarian changes the beach", is_librarian or is_same_beach)
     proved require guards_beach
 
-    is_same_sun = sun.all_changes(before.sun, (_, was, now) => was == now)
+    is_same_sun = sun.all_changes(before.sun, (_, was, new) => was == new)
     guards_sun =
       tx.keeps_rule("only the librarian changes the sun's table", is_librarian or is_same_sun)
     proved require guards_sun
 
-    are_own = schedules.all_changes(before.schedules, (_, was, now) => {
-      touched = only_in(was, now) + only_in(now, was)
+    are_own = schedules.all_changes(before.schedules, (_, was, new) => {
+      touched = only_in(was, new) + only_in(new, was)
       touched.all(booking => access.may_manage(tx.user_id, tx.role, booking))
     })
 
     kept_own = tx.keeps_rule("only its organizer or the librarian changes a booking", are_own)
     proved require kept_own
 
-    are_sound = schedules.all_changes(before.schedules, (date, was, now) => {
+    are_sound = schedules.all_changes(before.schedules, (date, was, new) => {
       sky = after.sky(date)
-      only_in(now, was).all(booking => faults.find(beach, sky, booking.plan) is none)
+      only_in(new, was).all(booking => faults.find(beach, sky, booking.plan) is none)
     })
 
     tx.guard_rule("a booking is shaded, joined and large enough when it's saved", are_sound)
 
-    are_made_in_time = after.all_days(before, tx.now, change => change.books_in_time())
+    are_made_in_time = after.all_days(before, now, change => change.books_in_time())
     kept_notice = tx.keeps_rule("a booking is made before its set-up begins", are_made_in_time)
     proved require kept_notice
 
-    are_cancelled_in_time = after.all_days(before, tx.now, change => change.cancels_in_time())
+    are_cancelled_in_time = after.all_days(before, now, change => change.cancels_in_time())
     kept_begun = tx.keeps_rule("a booking stays once its set-up has begun", are_cancelled_in_time)
     proved require kept_begun
 
-    are_as_confirmed = after.all_days(before, tx.now, change => change.rearranges_nothing())
+    are_as_confirmed = after.all_days(before, now, change => change.rearranges_nothing())
     kept_plans = tx.keeps_rule("a booking only changes by ending early", are_as_confirmed)
     proved require kept_plans
 
-    keep_dates = schedules.all_changes(before.schedules, (date, was, now) => {
-      only_in(now, was).all(booking => {
+    keep_dates = schedules.all_changes(before.schedules, (date, was, new) => {
+      only_in(new, was).all(booking => {
         before.booking(booking.id) is not some((booked_for, _)) or booked_for == date
       })
     })
@@ -109,18 +132,23 @@ pub State is saved_state.Stored {
     are_kept = (is_same_beach and is_same_sun)
       or spoiled.first(
         after,
-        Now.at(tx.now),
+        now,
         date => not is_same_beach or sun.get(date) != before.sun.get(date),
       ) is none
     tx.guard_rule("a change to the beach or the sun's table spoils no booking", are_kept)
+
+    // Every route leaves each booking good. The `if` leaves out the tests that break rules.
+    if not tx.skips_proof {
+      proved require if before.is_good(now) { after.is_good(now) }
+    }
   }
 }
 
 // Whether the rule holds for each day whose schedule has changed.
-inline fn State.all_days(self, before: State, moment: Moment, rule: fn(Change) -> Bool) -> Bool {
-  (now, empty) = (Now.at(moment), Schedule())
-  @schedules.all_changes(before.schedules, (date, was, is_now) => {
-    rule(Change { date, now, before: was else empty, after: is_now else empty })
+inline fn State.all_days(self, before: State, now: Now, rule: fn(Change) -> Bool) -> Bool {
+  empty = Schedule()
+  @schedules.all_changes(before.schedules, (date, was, new) => {
+    rule(Change { date, now, before: was else empty, after: new else empty })
   })
 }
 

@@ -7,7 +7,7 @@ import server/verbs { Verbs }
 import ./clock { ClockTime, Now }
 import ./refusals
 import ./spoiled
-import ./state { database }
+import ./state { database, State }
 import ./sun { Azimuth, Elevation, Reading, SunDay }
 
 pub fn add_routes(edit router: http.Router<Text>) {
@@ -36,13 +36,25 @@ fn show_date(_: SignedIn<Text>, request: Request, date: time.Date) -> SunTable {
 fn replace_dates(librarian: Staff<Text>, request: Request, sent: SunTable) -> Response {
   days = by_date(sent)
   database.write(request, librarian, (state, tx) => {
-    for (date, day) in days { state.sun.put(date, day) }
-
-    found =
-      spoiled.first(state, Now.at(tx.now), date => days.any(((changed, _)) => changed == date))
-    if found is some(it) { fail it.refusal() }
+    put_days(edit state, days, Now.at(tx.now))
     http.empty(204)
   })
+}
+
+fn put_days(edit state: State, days: [(time.Date, SunDay)], now: Now) {
+  claim if succeeds and (old state).is_good(now) { state.is_good(now) }
+
+  for (date, day) in days {
+    invariant every other: time.Date {
+      days.any(((changed, _)) => changed == other)
+        or identical(state.sun.row(other), (old state).sun.row(other))
+    }
+
+    state.sun.put(date, day)
+  }
+
+  found = spoiled.first(state, now, date => days.any(((changed, _)) => changed == date))
+  if found is some(it) { fail it.refusal() }
 }
 
 fn by_date(sent: SunTable) -> List<(time.Date, SunDay)> {
