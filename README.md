@@ -79,8 +79,8 @@ Proved:
 - A plan passes its check exactly when it's shaded in that way, its places are joined and seat
   everyone, and each of its poles has room on the beach.
 - A day's schedule never has a mat, a table or an umbrella in two bookings at once, an umbrella at
-  two spots, or two open umbrellas' poles less than a metre apart. It takes any booking that breaks
-  none of those.
+  two spots, or two open umbrellas' poles less than a metre apart. An umbrella is only reserved between
+  its booking's set-up and end. The schedule takes any booking that breaks none of those.
 - The day's moves bring each umbrella to wherever a booking counts on it, and none takes it away
   while that booking still does. They're in time order, they're just the ones that the bookings call
   for, and each umbrella's last move puts it away.
@@ -89,6 +89,7 @@ Proved:
 - No route lets anyone but the librarian change the beach or the sun's table, or anyone but its
   organizer and the librarian change a booking. None makes or cancels a booking once its set-up has
   begun, or changes one other than by ending it early. Each write is checked for these too.
+- So no write adds a move that's already due, or takes one off the volunteers' list.
 - Each offer passes the plan's check, and each booking that hasn't ended still passes it after any
   route's write, including a change to the beach or the sun's table.
 

@@ -35,8 +35,17 @@ pub fn Plan.clashes(self, other: Plan) -> Bool {
   shares_place or @stands.any(mine => other.stands.any(theirs => mine.clashes(theirs)))
 }
 
+pub fn Plan.spans(self, stand: Stand) -> Bool {
+  @period.start - set_up_minutes <= stand.period.start and stand.period.end <= @period.end
+}
+
+// Its stands lie between its set-up and its end, and go with each other.
 pub spec fn Plan.is_consistent(self) -> Bool {
-  every one in @stands, other in @stands { one == other or one.goes_with(other) }
+  every one in @stands {
+    @period.start - 5 <= one.period.start
+      and one.period.end <= @period.end
+      and every other in @stands { one == other or one.goes_with(other) }
+  }
 }
 
 pub spec fn Plan.goes_with(self, other: Plan) -> Bool {

@@ -1,6 +1,8 @@
 // How one day's bookings may change, whoever changes them. `State.rules` asks these of every write.
 import time
 import ./clock { Now }
+import ./moves { Move }
+import ./plan { Stand }
 import ./schedule { Booking, Schedule }
 
 // One write's edit to the schedule of `date`.
@@ -31,4 +33,59 @@ fn Change.ends_early(self, whole: Booking, part: Booking) -> Bool {
     and not @now.has_reached(@date, end)
     and end > whole.plan.period.start
     and part == Booking { ..whole, plan: whole.plan.until(end) }
+}
+
+// So no write adds a move that's already due, or takes one off the volunteers' list.
+pub proof fn due_moves_stay(change: Change) {
+  require change.books_in_time(), change.cancels_in_time(), change.rearranges_nothing()
+  claim every move: Move {
+    if change.now.has_reached(change.date, move.minute) {
+      moves.of_day(change.after).has(move) == moves.of_day(change.before).has(move)
+    }
+  }
+
+  prove every was in change.before.bookings {
+    every stand in was.plan.stands {
+      if change.now.has_reached(change.date, stand.period.start) {
+        any other: Stand {
+          change.after.reserves(other) and change.look_alike(stand, other)
+        }
+      }
+    }
+  } by {
+    if change.after.find(was.id) is some(kept) { stands_stay(change, was, kept) }
+  }
+
+  prove every kept in change.after.bookings {
+    every stand in kept.plan.stands {
+      if change.now.has_reached(change.date, stand.period.start) {
+        any other: Stand {
+          change.before.reserves(other) and change.look_alike(stand, other)
+        }
+      }
+    }
+  } by {
+    if change.before.find(kept.id) is some(was) { stands_stay(change, was, kept) }
+  }
+}
+
+proof fn stands_stay(change: Change, was: Booking, kept: Booking) {
+  require kept == was or change.ends_early(was, kept)
+  claim every stand in was.plan.stands {
+    not change.now.has_reached(change.date, stand.period.start)
+      or any other in kept.plan.stands { change.look_alike(stand, other) }
+  }
+
+  claim every stand in kept.plan.stands {
+    any other in was.plan.stands { change.look_alike(stand, other) }
+  }
+}
+
+// Whether the stands differ only in an end that's still to come.
+spec fn Change.look_alike(self, one: Stand, other: Stand) -> Bool {
+  one.umbrella == other.umbrella
+    and one.spot == other.spot
+    and one.period.start == other.period.start
+    and (one.period.end == other.period.end
+      or not @now.has_reached(@date, min(one.period.end, other.period.end)))
 }

@@ -46,6 +46,11 @@ pub type Schedule { pub readonly bookings: List<Booking> = [] }
       }
     }
   }
+  // No umbrella is out for a booking that can still be cancelled, or for one that's over.
+  // allow(slow-guard): as above.
+  claim every booking in @bookings {
+    every stand in booking.plan.stands { booking.plan.spans(stand) }
+  }
 
 pub Schedule is store.Row
 pub Schedule is Equal
@@ -83,7 +88,8 @@ pub fn Schedule.has_room_for(self, plan: Plan) -> Bool {
   claim result
     == (plan.is_consistent() and every booking in @bookings { booking.plan.goes_with(plan) })
 
-  plan.stands.all(one => plan.stands.all(other => one == other or not one.clashes(other)))
+  plan.stands.all(stand => plan.spans(stand))
+    and plan.stands.all(one => plan.stands.all(other => one == other or not one.clashes(other)))
     and @bookings.all(booking => not booking.plan.clashes(plan))
 }
 

@@ -47,3 +47,10 @@ test "one group can't have an umbrella at two spots either" {
   expect not schedule.add(booking("a", "A1", 600, 660, [first, stand("Red", 500, 629, 660)]))
   expect schedule.add(booking("a", "A1", 600, 660, [first, stand("Red", 10, 630, 660)]))
 }
+
+test "an umbrella is only reserved from a booking's set-up until its end" {
+  var schedule = Schedule()
+  expect not schedule.add(booking("a", "A1", 600, 660, [stand("Red", 0, 594, 660)]))
+  expect not schedule.add(booking("a", "A1", 600, 660, [stand("Red", 0, 595, 661)]))
+  expect schedule.add(booking("a", "A1", 600, 660, [stand("Red", 0, 595, 660)]))
+}
