@@ -99,8 +99,9 @@ Checked at run time:
 - No write moves a booking to another date.
 
 Only tested:
-- Turning the sun's table into slopes, and writing the replies. One test follows the volunteers' list
-  through whole days, and traces the real sun with none of the server's code.
+- Turning the sun's table into slopes, and writing the replies. Two tests follow the volunteers' list
+  through whole days, as groups book, cancel and leave early, and trace the real sun with none of the
+  server's code.
 - That the search finds places. With awnings alone it finds them whenever they exist. With umbrellas
   it's greedy, and may refuse a group that a cleverer arrangement would seat.
 - Who may see a booking, requests that race, and keeping bookings through crashes and disk faults.

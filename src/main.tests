@@ -411,6 +411,59 @@ test "volunteers who follow the list keep every group in real shade all day" wit
   })
 }
 
+// The day's moves through this minute, as they're written.
+fn moves_due(client: TestClient, minute: Int) -> List<Text> {
+  list = client.get("/days/2027-07-01/moves")
+  moves = List.filled_by(list.int_at("moves.size"), i => {
+    (list.text_at("moves.{i}.time"), list.json_at("moves.{i}"))
+  })
+
+  moves.filter(((at, _)) => at <= replay.clock_text(minute)).map(((_, move)) => move)
+}
+
+test "as groups come, cancel and leave early, the list's past stays and its shade is real"
+    with scenarios {
+  var rng = random.new(each(1..=6))
+  layout = replay.random_layout(edit rng)
+  steps = List.filled_by(60, _ => (1 + rng.below(9), rng.below(3), rng.below(120)))
+  with_server(() => {
+    skip_to("08:00")
+    librarian = log_in("librarian")
+    expect librarian.put("/beach", json.encode(layout)).status() == 204
+    expect librarian.put("/sun", replay.real_sun_table()).status() == 204
+
+    var now = 480, ended = 0, cancelled = 0
+    for (minutes, action, n) in steps {
+      now += minutes
+      skip_to(replay.clock_text(now))
+      (made, held) = (moves_due(librarian, now), librarian.get("/bookings"))
+      count = held.int_at("bookings.size")
+      if action > 0 or count == 0 {
+        (start, end) = (replay.clock_text(now + 6 + n % 30), replay.clock_text(now + 40 + n))
+        reply = book(librarian, start, end, 1 + n % 8)
+        expect reply.status() == 201 or reply.text_at("error") == "no_shade"
+      } else {
+        booking = "bookings.{n % count}"
+        path = "/bookings/{held.text_at("{booking}.id")}"
+        if held.text_at("{booking}.start") > replay.clock_text(now + 5) {
+          expect librarian.delete(path).status() == 204
+          cancelled += 1
+        } else {
+          reply = librarian.post("{path}/end", "")
+          expect reply.json_at("places") == held.json_at("{booking}.places")
+          ended += 1
+        }
+      }
+
+      expect moves_due(librarian, now) == made
+    }
+
+    moves = librarian.get("/days/2027-07-01/moves")
+    expect ended > 0 and cancelled > 0 and moves.int_at("moves.size") >= 10
+    replay.expect_good_day(layout, librarian.get("/days/2027-07-01/bookings").body, moves.body)
+  })
+}
+
 // It's noon on a day that has a beach and a sun, so that gatherings can be booked and can begin.
 // These tests repeat the set-up's booking many times, so the awning is long enough for them all.
 fn with_open_beach(scenario: fn()) {
