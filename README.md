@@ -92,6 +92,8 @@ Proved:
 - So no write adds a move that's already due, or takes one off the volunteers' list.
 - Each offer passes the plan's check, and each booking that hasn't ended still passes it after any
   route's write, including a change to the beach or the sun's table.
+- An offer, its refusal and the day's moves are the same whatever the organizers, titles and ids of
+  the bookings are. Looking a booking up only finds it for its organizer or the librarian.
 
 Checked at run time:
 - The search isn't proved. Each plan that it finds is checked for shade, seats, adjoining places and

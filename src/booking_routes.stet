@@ -6,12 +6,12 @@ import server/http { Created, Reply, Request, Response, SignedIn, Staff }
 import server/verbs { Verbs }
 import ./access
 import ./clock { ClockTime, Now }
-import ./moves
 import ./offers { Wanted }
 import ./plan { People }
+import ./replies { Moves }
 import ./schedule { Booking, Title }
 import ./state { database, State }
-import ./views { BookingView, MoveView, PlanView }
+import ./views { BookingView, PlanView }
 
 pub fn add_routes(edit router: http.Router<Text>) {
   // Most searches take milliseconds, but one that fills the largest beach all day takes seconds.
@@ -31,7 +31,7 @@ pub fn add_routes(edit router: http.Router<Text>) {
 // An offer reserves nothing.
 fn show_offer(_: SignedIn<Text>, request: Request, wanted: Wanted) -> PlanView {
   now = Now.at(Clock.now())
-  views.of_plan(wanted.date, database.read(request, state => offers.find(state, now, wanted)))
+  database.read(request, state => replies.offer(state, now, wanted))
 }
 
 data NewBooking is Json {
@@ -84,15 +84,9 @@ fn list_day(_: Staff<Text>, request: Request, date: time.Date) -> Bookings {
   Bookings { bookings: in_order.map(booking => views.of_booking(date, booking)) }
 }
 
-data Moves is Json { moves: List<MoveView> }
-
 // Any member may volunteer, so the list says nothing of whose gathering a move is for.
 fn list_moves(_: SignedIn<Text>, request: Request, date: time.Date) -> Moves {
-  database.read(request, state => {
-    Moves {
-      moves: moves.of_day(state.schedule(date)).map(move => views.of_move(state.beach, move)),
-    }
-  })
+  database.read(request, state => replies.day_moves(state, date))
 }
 
 // Once set-up has begun, umbrellas may be out, and the volunteers' list has to keep them.
@@ -134,7 +128,5 @@ fn end_early(caller: SignedIn<Text>, request: Request, id: Str) -> Response {
 
 // Someone else's booking gets 404, as if it didn't exist.
 fn find_booking(state: State, member_id: Str, role: Int, id: Str) -> (time.Date, Booking) {
-  (date, booking) = error.found(state.booking(id))
-  if not access.may_manage(member_id, role, booking) { fail error.not_found() }
-  (date, booking)
+  error.found(state.booking_for(member_id, role, id))
 }

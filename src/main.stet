@@ -13,6 +13,7 @@ import ./access
 import ./accounts
 import ./beach_routes
 import ./booking_routes
+import ./privacy
 import ./refusals
 import ./state { database }
 import ./sun_routes

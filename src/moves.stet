@@ -59,10 +59,7 @@ pub fn of_day(schedule: Schedule) -> List<Move> {
     done.umbrella != stand.umbrella or not stand.period.has(done.period.end)
   }
 
-  var moves = finished.map(put_away) + stands.map(put_up)
-
-  // The sort is stable, so an umbrella is put away before another takes its spot.
-  moves.sort_by(move => move.minute)
+  moves = in_order(finished, stands)
 
   // Each stand begins with a move, and ends with one of its own or with the next stand's.
   prove every stand in stands { moves.has(put_up(stand)) }
@@ -72,6 +69,13 @@ pub fn of_day(schedule: Schedule) -> List<Move> {
   }
 
   prove every stand: Stand { schedule.reserves(stand) == stands.has(stand) }
+  moves
+}
+
+// The sort is stable, so an umbrella is put away before another takes its spot.
+fn in_order(finished: [Stand], stands: [Stand]) -> List<Move> {
+  var moves = finished.map(put_away) + stands.map(put_up)
+  moves.sort_by(move => move.minute)
   moves
 }
 

@@ -2,7 +2,7 @@
 import ./beach { Beach, Place }
 import ./clock { Period }
 import ./faults
-import ./plan { People, Plan }
+import ./plan { People, Plan, Stand }
 import ./rigging { Patch, Rigging, Scene }
 import ./schedule { Schedule }
 import ./sun { Ray, Sky }
@@ -23,7 +23,8 @@ pub fn find_plan(
       and schedule.has_room_for(plan)
   }
 
-  group = try best_group(beach, sky, schedule, period, people)
+  free = schedule.free_places(beach.places, period)
+  group = try best_group(beach, sky, free, schedule.stands(), period, people)
   plan = Plan {
     people,
     period,
@@ -65,25 +66,20 @@ fn Group.try_add(edit self, scene: Scene, candidate: Candidate) {
   @places.push(candidate.place)
 }
 
-// Grows a group from each candidate in turn.
+// Grows a group from each candidate in turn. It's told what's free, and not who has the rest.
 fn best_group(
   beach: Beach,
   sky: Sky,
-  schedule: Schedule,
+  free: [Place],
+  booked: [Stand],
   period: Period,
   people: People,
 ) -> Group? {
   var rays = List<Ray>()
   for ray in sky.rays[period.start..=period.end] { rays.push(try ray) }
 
-  scene = Scene { beach, period, rays, booked: schedule.stands() }
-  candidates = beach.places.filter_map(place => {
-    if not schedule.has_room_for(Plan { people, period, places: [place.name], stands: [] }) {
-      return none
-    }
-
-    Candidate { place, patches: try scene.patches(place) }
-  })
+  scene = Scene { beach, period, rays, booked }
+  candidates = free.filter_map(place => Candidate { place, patches: try scene.patches(place) })
 
   var best: Group? = none
   for seed in candidates {

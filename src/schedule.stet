@@ -1,5 +1,7 @@
 // One day's confirmed bookings. Only this module can change them, and it never lets two clash.
 import server/store
+import ./beach { Place }
+import ./clock { Period }
 import ./plan { Plan, Stand }
 
 pub type Title = Text where it.char_count() <= 200
@@ -81,6 +83,15 @@ pub fn Schedule.stands(self) -> List<Stand> {
   }
 
   @bookings.flat_map(booking => booking.plan.stands)
+}
+
+// Whether nobody has the place at any time in the period.
+pub fn Schedule.is_free(self, place: Place, period: Period) -> Bool {
+  not @bookings.any(it => it.plan.period.overlaps(period) and it.plan.places.has(place.name))
+}
+
+pub fn Schedule.free_places(self, places: [Place], period: Period) -> List<Place> {
+  places.filter(place => @is_free(place, period))
 }
 
 // Whether the plan can be carried out along with all that's already booked.

@@ -33,17 +33,36 @@ pub fn State.sky(self, date: time.Date) -> Sky { (@sun.get(date) else SunDay {})
 
 pub fn State.schedule(self, date: time.Date) -> Schedule { @schedules.get(date) else Schedule() }
 
-pub fn State.booking(self, id: Str) -> (time.Date, Booking)? {
+fn State.booking(self, id: Str) -> (time.Date, Booking)? {
   (date, schedule) = try @schedules.find(it => it.booking_id, id)
   (date, schedule.find(id) else panic("the index has only the schedule's own ids"))
 }
 
+// Returns none alike for someone else's booking and for an id that nobody has.
+pub fn State.booking_for(self, member_id: Str, role: Int, id: Str) -> (time.Date, Booking)? {
+  claim if result is some((date, booking)) {
+    (booking.organizer == member_id or role >= access.librarian_role)
+      and booking.id == id
+      and @schedules.row(date) is some(schedule)
+      and schedule.bookings.has(booking)
+  }
+
+  (date, booking) = try @booking(id)
+  if access.may_manage(member_id, role, booking) { (date, booking) } else { none }
+}
+
 // The organizer's bookings that haven't ended, earliest first.
 pub fn State.upcoming(self, organizer: Str, now: Now) -> List<(time.Date, Booking)> {
+  claim every (_, booking) in result { booking.organizer == organizer }
+
   var found = List<(time.Date, Booking)>()
   for row in @schedules.all().from(now.date) {
+    invariant every (_, own) in found { own.organizer == organizer }
+
     (date, schedule) = (row.key(), row.value())
     for booking in schedule.bookings {
+      invariant every (_, own) in found { own.organizer == organizer }
+
       if booking.organizer == organizer and not booking.plan.has_ended(date, now) {
         found.push((date, booking))
       }

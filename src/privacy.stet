@@ -1,0 +1,71 @@
+// Proves that the shared replies say nothing of any booking's organizer, title or id. Nothing calls
+// this code.
+import error
+import time
+import ./beach { Place }
+import ./clock { Now, Period }
+import ./offers { Wanted }
+import ./replies
+import ./schedule { Schedule }
+import ./state { State }
+import ./views { PlanView }
+
+// On this date, the two differ at most in their bookings' organizers, titles and ids.
+spec fn look_alike(one: State, other: State, date: time.Date) -> Bool {
+  identical(one.beach, other.beach)
+    and identical(one.sun, other.sun)
+    and have_same_plans(one.schedule(date), other.schedule(date))
+}
+
+spec fn have_same_plans(one: Schedule, other: Schedule) -> Bool {
+  one.bookings.size == other.bookings.size
+    and every i in 0..one.bookings.size { identical(one.bookings[i].plan, other.bookings[i].plan) }
+}
+
+pub proof fn moves_name_nobody(one: State, other: State, date: time.Date) {
+  require look_alike(one, other, date)
+  claim if replies.day_moves(one, date) returns first
+      and replies.day_moves(other, date) returns second {
+    identical(first, second)
+  }
+
+  stands_agree(one.schedule(date), other.schedule(date))
+}
+
+type Outcome = offered(PlanView) | refused(error.Error)
+
+fn outcome_of(state: State, now: Now, wanted: Wanted) -> Outcome {
+  :offered(replies.offer(state, now, wanted) catch refusal { return :refused(refusal) })
+}
+
+// `POST /bookings` gets its plan or its refusal from the same `offers.find`.
+pub proof fn offers_name_nobody(one: State, other: State, now: Now, wanted: Wanted) {
+  require look_alike(one, other, wanted.date)
+  claim if outcome_of(one, now, wanted) returns first
+      and outcome_of(other, now, wanted) returns second {
+    identical(first, second)
+  }
+
+  (start, end) = (wanted.start.minute, wanted.end.minute)
+  (day, other_day) = (one.schedule(wanted.date), other.schedule(wanted.date))
+  stands_agree(day, other_day)
+  if start < end {
+    free_places_agree(day, other_day, one.beach.places, Period { start, end })
+  }
+}
+
+proof fn stands_agree(one: Schedule, other: Schedule) {
+  require have_same_plans(one, other)
+  claim identical(one.stands(), other.stands())
+
+  flat_map_same(one.bookings, it => it.plan.stands, other.bookings, it => it.plan.stands)
+}
+
+proof fn free_places_agree(one: Schedule, other: Schedule, places: List<Place>, period: Period) {
+  require have_same_plans(one, other)
+  claim identical(one.free_places(places, period), other.free_places(places, period))
+
+  prove every place in places { one.is_free(place, period) == other.is_free(place, period) }
+
+  filter_same(places, place => one.is_free(place, period), place => other.is_free(place, period))
+}
