@@ -106,7 +106,8 @@ Only tested:
   server's code.
 - That the search finds places. With awnings alone it finds them whenever they exist. With umbrellas
   it's greedy, and may refuse a group that a cleverer arrangement would seat.
-- Who may see a booking, requests that race, and keeping bookings through crashes and disk faults.
+- That no route at all tells another organizer whose a booking is, or its title or id.
+- Requests that race, and keeping bookings through crashes and disk faults.
 
 On the fullest beach, a search for an hour's gathering takes under a second, and one that fills the
 beach with umbrellas all day about four. Other writes wait for a booking's search.

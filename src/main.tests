@@ -7,6 +7,7 @@ import time
 import server/access_test { Customer }
 import server/request_search
 import server/scenarios { Reply, TestClient, anonymous, as_user, move_clock }
+import server/two_worlds
 import ./beach
 import ./clock { ClockTime }
 import ./replay
@@ -513,4 +514,46 @@ test "each route keeps organizers apart" with scenarios {
 
 test "no sequence of requests breaks a rule or panics" (seed: request_search.Seed) with scenarios {
   request_search.run(with_open_beach, seed, set_up_organizer)
+}
+
+fn book_titled(client: TestClient, title: Str) -> Reply {
+  body = json.object().put("date", "2027-07-01").put("start", "12:00").put("end", "13:00")
+  client.post("/bookings", body.put("people", 3).put("title", title).finish())
+}
+
+type Secret = organizer | title | id
+
+// The secret booking has the beach's last place and its only umbrella, so it shows in the moves,
+// and it's the reason that Bo is refused.
+test "Bo can't tell a booking's organizer, title or id" with scenarios {
+  secret = each(Secret.all)
+  two_worlds.run(with_server, worlds => {
+    _ = open_beach()
+    (ann, bo, cy) = (sign_up("ann"), sign_up("bo"), sign_up("cy"))
+    expect book(bo, "12:00", "14:00", 6).status() == 201
+    booked = worlds.secretly_either(
+      owner: ann,
+      outsiders: [bo, anonymous()],
+      () => book_titled(ann, "Pippi"),
+      () => match secret {
+        :organizer => book_titled(cy, "Pippi")
+        :title => book_titled(ann, "Moomins")
+        :id => {
+          expect ann.delete("/bookings/{book_titled(ann, "Pippi").text_at("id")}").status() == 204
+          book_titled(ann, "Pippi")
+        }
+      },
+    )
+
+    expect moves_for(bo) == ["11:55 put_up Red", "13:00 put_away Red"]
+    expect ask(bo, "12:30", "13:30", 3).text_at("error") == "no_shade"
+    expect book(bo, "12:30", "13:30", 3).text_at("error") == "no_shade"
+    expect ask(bo, "13:05", "13:30", 3).status() == 200
+    expect book(bo, "13:05", "13:30", 3).status() == 201
+
+    path = "/bookings/{booked.text_at("id")}"
+    for reply in [bo.get(path), bo.delete(path), bo.post("{path}/end", "")] {
+      expect reply.status() == 404
+    }
+  })
 }
