@@ -104,8 +104,9 @@ Only tested:
 - Turning the sun's table into slopes, and writing the replies. Two tests follow the volunteers' list
   through whole days, as groups book, cancel and leave early, and trace the real sun with none of the
   server's code.
-- That the search finds places. With awnings alone it finds them whenever they exist. With umbrellas
-  it's greedy, and may refuse a group that a cleverer arrangement would seat.
+- That the search finds places. With awnings alone it finds them whenever they exist, which is
+  tested against every set of places on 400 uneven beaches under a moving sun. With umbrellas it's
+  greedy, and may refuse a group that a cleverer arrangement would seat.
 - That no route at all tells another organizer whose a booking is, or its title or id.
 - Requests that race, and keeping bookings through crashes and disk faults.
 

@@ -142,3 +142,84 @@ test "the search never proposes a bad plan, however odd the beach" {
     expect schedule.add(Booking { id: "{i}", organizer: "ann", title: "", plan })
   }
 }
+
+// Up to nine mats and tables of all sizes, with gaps on both sides of the limit. The awnings are at
+// several heights, and their shadows meet and part as the sun moves.
+fn patchy_beach(edit rng: random.Rng) -> Beach {
+  var beach = Beach { ..Beach.empty(), width: 2_000, depth: 2_000 }
+  for i in 0..9 {
+    if rng.below(6) == 0 { continue }
+    height = if rng.below(3) == 0 { 40 + rng.below(60) } else { 0 }
+    beach.places.push(Place {
+      name: "P{i}",
+      kind: if height == 0 { :mat } else { :table },
+      x: 700 + i % 3 * 150 + rng.below(20),
+      y: 700 + i / 3 * 150 + rng.below(20),
+      width: 70 + rng.below(60),
+      depth: 70 + rng.below(60),
+      height,
+      seats: 1 + rng.below(6),
+    })
+  }
+
+  for i in 0..5 {
+    (x, y) = (400 + rng.below(600), 400 + rng.below(600))
+    (width, depth) = (200 + rng.below(400), 200 + rng.below(400))
+    beach.awnings.push(Awning { name: "A{i}", x, y, width, depth, height: 60 + rng.below(200) })
+  }
+
+  for i in 0..rng.below(3) { beach.umbrellas.push(umbrella("U{i}", 100 + i * 200, 100)) }
+
+  beach
+}
+
+// The most that can be seated without an umbrella. It tries every set of places on the proved
+// checks, and uses none of the search.
+fn most_under_awnings(beach: Beach, sky: Sky, schedule: Schedule, period: Period) -> Int {
+  var sets: List<List<Place>> = [[]], most = 0
+  for place in beach.places { sets += sets.map(set => set + [place]) }
+
+  for places in sets {
+    seats = places.sum(place => Int(place.seats))
+    if seats <= most { continue }
+    plan = Plan { people: seats, period, places: places.map(place => place.name), stands: [] }
+    if schedule.has_room_for(plan) and faults.find(beach, sky, plan) is none { most = seats }
+  }
+
+  most
+}
+
+test "whenever awnings can seat a group it gets them, on uneven beaches under a moving sun" {
+  var rng = random.new(each(0..16)), large_groups = 0, refusals = 0
+  for _ in 0..25 {
+    beach = patchy_beach(edit rng)
+    (azimuth, elevation) = (F64(rng.below(330)), F64(40 + rng.below(30)))
+    readings = List.filled_by(3, i => Reading {
+      minute: 600 + i * 60,
+      azimuth: azimuth + F64(i * 15),
+      elevation: elevation + F64(i * 9),
+    })
+
+    var schedule = Schedule()
+    sky = SunDay { readings }.sky()
+    for i in 0..4 {
+      start = 600 + rng.below(60)
+      period = between(start, start + 1 + rng.below(60))
+      most = most_under_awnings(beach, sky, schedule, period)
+      for people in [most + 1, max(most, 1), 1 + rng.below(4)] {
+        found = find_plan(beach, sky, schedule, period, people)
+        expect (found is some(plan) and plan.stands.is_empty()) == (people <= most)
+        if found is none {
+          refusals += 1
+        } else if people == most and most > 10 {
+          large_groups += 1
+        }
+      }
+
+      plan = find_plan(beach, sky, schedule, period, 1 + rng.below(4)) else continue
+      expect schedule.add(Booking { id: "{i}", organizer: "ann", title: "", plan })
+    }
+  }
+
+  expect large_groups >= 10 and refusals >= 10
+}
