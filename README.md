@@ -89,7 +89,8 @@ Proved:
 - No route lets anyone but the librarian change the beach or the sun's table, or anyone but its
   organizer and the librarian change a booking. None makes or cancels a booking once its set-up has
   begun, or changes one other than by ending it early. Each write is checked for these too.
-- So no write adds a move that's already due, or takes one off the volunteers' list.
+- No route saves a beach on which two places overlap or share a name.
+- No write adds a move that's already due, or takes one off the volunteers' list.
 - Each offer passes the plan's check, and each booking that hasn't ended still passes it after any
   route's write, including a change to the beach or the sun's table.
 - An offer, its refusal and the day's moves are the same whatever the organizers, titles and ids of

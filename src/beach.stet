@@ -142,14 +142,20 @@ pub spec fn Beach.is_clear_for(self, umbrella: Umbrella, spot: Spot) -> Bool {
 
 // Says what's wrong with a beach that the librarian has entered, if anything is.
 pub fn Beach.mistake(self) -> Text? {
+  claim if result is none { @has_separate_places() }
+
   var names = Set<Text>()
   all_names =
     @places.map(it => it.name) + @awnings.map(it => it.name) + @umbrellas.map(it => it.name)
-  for name in all_names {
+  for at, name in all_names {
+    invariant all_names[..at].all_distinct(it => it)
+      and every seen in all_names[..at] { names.has(seen) }
+
     if names.has(name) { return "two things are named {name}" }
     names.add(name)
   }
 
+  prove every i in 0..@places.size { all_names[i] == @places[i].name }
   for i, place in @places {
     area = place.area()
     if area.east > @width or area.north > @depth { return "{place.name} isn't on the beach" }
@@ -164,4 +170,18 @@ pub fn Beach.mistake(self) -> Text? {
   }
 
   none
+}
+
+// Bookings go by names, so two names are never the same sand, and no name is two places.
+pub spec fn Beach.has_separate_places(self) -> Bool {
+  every j in 0..@places.size {
+    every i in 0..j {
+      (a, b) = (@places[i], @places[j])
+      a.name != b.name
+        and (a.x + a.width <= b.x
+          or b.x + b.width <= a.x
+          or a.y + a.depth <= b.y
+          or b.y + b.depth <= a.y)
+    }
+  }
 }

@@ -23,11 +23,11 @@ fn show(_: SignedIn<Text>, request: Request) -> Beach {
 }
 
 fn replace_beach(librarian: Staff<Text>, request: Request, sent: Beach) -> Response {
-  if sent.mistake() is some(mistake) {
-    fail refusals.explained(error.bad_request(code: "bad_beach"), mistake)
-  }
-
   database.write(request, librarian, (state, tx) => {
+    if sent.mistake() is some(mistake) {
+      fail refusals.explained(error.bad_request(code: "bad_beach"), mistake)
+    }
+
     state.beach = sent
     if spoiled.first(state, Now.at(tx.now), _ => true) is some(it) { fail it.refusal() }
     http.empty(204)

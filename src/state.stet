@@ -108,6 +108,10 @@ pub State is saved_state.Stored {
       tx.keeps_rule("only the librarian changes the beach", is_librarian or is_same_beach)
     proved require guards_beach
 
+    makes_sense = is_same_beach or beach.mistake() is none
+    kept_sense = tx.keeps_rule("the beach has no mistake, such as places that overlap", makes_sense)
+    proved require kept_sense
+
     is_same_sun = sun.all_changes(before.sun, (_, was, new) => was == new)
     guards_sun =
       tx.keeps_rule("only the librarian changes the sun's table", is_librarian or is_same_sun)

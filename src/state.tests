@@ -2,7 +2,7 @@
 // would notice if a rule were weakened or removed.
 import ./beach { Name, Spot }
 import ./plan { Plan, Stand }
-import ./samples { between, small_beach }
+import ./samples { between, mat, small_beach }
 import ./sun { Reading }
 
 const july_1 = time.Date { year: 2027, month: 7, day: 1 }
@@ -33,6 +33,13 @@ test "only the librarian changes the beach" {
   expect broken_rule(State {}, "lib", state => state.beach = small_beach()) is none
   expect broken_rule(State {}, "ann", state => state.beach = small_beach())
     == "only the librarian changes the beach"
+}
+
+test "not even the librarian can save two places with one name, or on the same sand" {
+  (before, place) = (State { beach: small_beach() }, each(mat("A1", 0, 0), mat("C", 221, 451)))
+  expect broken_rule(before, "lib", state => state.beach.places.push(mat("C", 0, 0))) is none
+  expect broken_rule(before, "lib", state => state.beach.places.push(place))
+    == "the beach has no mistake, such as places that overlap"
 }
 
 fn sun_at(azimuth: sun.Azimuth) -> SunDay {
