@@ -95,9 +95,10 @@ Proved:
   route's write, including a change to the beach or the sun's table.
 - An offer, its refusal and the day's moves are the same whatever the organizers, titles and ids of
   the bookings are. Looking a booking up only finds it for its organizer or the librarian.
+- The search never refuses a group that free, joined places under the awnings alone would seat.
 
 Checked at run time:
-- The search isn't proved. Each plan that it finds is checked for shade, seats, adjoining places and
+- Each plan that the search finds is checked for shade, seats, adjoining places and
   room for its poles before it's offered, and again before it's saved.
 - No write moves a booking to another date.
 
@@ -105,9 +106,9 @@ Only tested:
 - Turning the sun's table into slopes, and writing the replies. Two tests follow the volunteers' list
   through whole days, as groups book, cancel and leave early, and trace the real sun with none of the
   server's code.
-- That the search finds places. With awnings alone it finds them whenever they exist, which is
-  tested against every set of places on 400 uneven beaches under a moving sun. With umbrellas it's
-  greedy, and may refuse a group that a cleverer arrangement would seat.
+- That no umbrella is reserved while the awnings would do, against every set of places on 400 uneven
+  beaches under a moving sun. With umbrellas the search is greedy, and may refuse a group that a
+  cleverer arrangement would seat.
 - That no route at all tells another organizer whose a booking is, or its title or id.
 - Requests that race, and keeping bookings through crashes and disk faults.
 

@@ -80,6 +80,8 @@ pub fn Rect.joined(self, other: Rect) -> Rect {
 
 // The pieces that are left when a hole is cut out.
 pub fn Rect.without(self, hole: Rect) -> List<Rect> {
+  claim every piece in result { @contains(piece) and not piece.overlaps(hole) }
+
   if not @overlaps(hole) { return [self] }
   var pieces = List<Rect>()
   if @west < hole.west { pieces.push(Rect { ..self, east: hole.west }) }

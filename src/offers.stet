@@ -22,6 +22,26 @@ pub fn find(state: State, now: Now, wanted: Wanted) -> Plan {
       and not result.has_begun(wanted.date, now)
   }
 
+  // A request that's in time and in sunlight, on a day that isn't full, succeeds if awnings would
+  // do.
+  claim every period: Period {
+    if period.start == wanted.start.minute
+        and period.end == wanted.end.minute
+        and not now.has_reached(wanted.date, period.start - 5)
+        and state.schedule(wanted.date).bookings.size < 200
+        and state.beach.has_separate_places()
+        and not state.sky(wanted.date).rays[period.start..=period.end].has(none)
+        and planner.awnings_would_do(
+          state.beach,
+          state.sky(wanted.date),
+          state.schedule(wanted.date),
+          period,
+          wanted.people,
+        ) {
+      succeeds
+    }
+  }
+
   (start, end) = (wanted.start.minute, wanted.end.minute)
   if end <= start {
     fail error.bad_request("a gathering ends after it starts", code: "bad_times")

@@ -1,10 +1,13 @@
 // Looks for places for a group. The search only proposes, and `faults` and the schedule decide.
+part planner_proofs
+
 import ./beach { Beach, Place }
 import ./clock { Period }
 import ./faults
 import ./plan { People, Plan, Stand }
 import ./rigging { Patch, Rigging, Scene }
 import ./schedule { Schedule }
+import ./shade
 import ./sun { Ray, Sky }
 
 // Returns the best plan that the search finds, which has the fewest umbrellas, then the fewest
@@ -23,6 +26,11 @@ pub fn find_plan(
       and schedule.has_room_for(plan)
   }
 
+  claim if beach.has_separate_places() and awnings_would_do(beach, sky, schedule, period, people) {
+    result is not none
+  }
+
+  proof some_places_would_do(beach, sky, schedule, period, people)
   free = schedule.free_places(beach.places, period)
   group = try best_group(beach, sky, free, schedule.stands(), period, people)
   plan = Plan {
@@ -38,6 +46,23 @@ pub fn find_plan(
 
   if not schedule.has_room_for(plan) { panic("the search proposed a plan that clashes") }
   plan
+}
+
+// Whether there's a good plan for the group that needs no umbrella and clashes with no booking.
+pub spec fn awnings_would_do(
+  beach: Beach,
+  sky: Sky,
+  schedule: Schedule,
+  period: Period,
+  people: People,
+) -> Bool {
+  any plan: Plan {
+    plan.period == period
+      and plan.people == people
+      and plan.stands.is_empty()
+      and faults.is_good(beach, sky, plan)
+      and schedule.has_room_for(plan)
+  }
 }
 
 // A free place, and what umbrellas would have to shade of it.
@@ -75,24 +100,46 @@ fn best_group(
   period: Period,
   people: People,
 ) -> Group? {
+  claim if result is none { not has_shaded_seats(beach, sky, free, period, people) }
+
   var rays = List<Ray>()
-  for ray in sky.rays[period.start..=period.end] { rays.push(try ray) }
+  for at, ray in sky.rays[period.start..=period.end] {
+    invariant rays.size == at and every i in 0..at { sky.rays[period.start + i] == some(rays[i]) }
+
+    rays.push(try ray)
+  }
 
   scene = Scene { beach, period, rays, booked }
   candidates = free.filter_map(place => Candidate { place, patches: try scene.patches(place) })
 
+  prove every place in free {
+    if stays_under_awnings(beach, sky, period, place) {
+      scene.awnings_shade(place.area(), place.height)
+    }
+  }
+
+  prove every place in free {
+    if stays_under_awnings(beach, sky, period, place) { is_shaded_candidate(candidates, place) }
+  }
+
   var best: Group? = none
-  for seed in candidates {
+  for at, seed in candidates {
+    invariant best is not none
+      or every tried in candidates[..at] { is_hopeless(tried, candidates, people) }
+
     group = grow(scene, seed, candidates, people) else continue
     if best is not some(known) or group.cost() < known.cost() { best = group }
   }
 
+  proof one_seed_has_hope(candidates, people)
   best
 }
 
 // Adds adjoining places until there's a seat for everyone. Those under awnings come first, so no
 // umbrella is used while they'd do, and then those nearest to the seed.
 fn grow(scene: Scene, seed: Candidate, candidates: [Candidate], people: People) -> Group? {
+  claim if result is none { is_hopeless(seed, candidates, people) }
+
   center = seed.place.area().center()
   var untried = List.filled_by(candidates.size, i => i)
   untried.retain(i => candidates[i].place.name != seed.place.name)
@@ -104,6 +151,16 @@ fn grow(scene: Scene, seed: Candidate, candidates: [Candidate], people: People) 
   var group = Group {}
   group.try_add(scene, seed)
   while group.seats() < people {
+    // No place that the awnings shade is passed over.
+    invariant not seed.patches.is_empty() or group.places.has(seed.place)
+    invariant every i, candidate in candidates {
+      not candidate.patches.is_empty()
+        or candidate.place.name == seed.place.name
+        or untried.has(i)
+        or group.places.has(candidate.place)
+    }
+
+    proof grows_or_is_hopeless(group.places, seed, candidates, people)
     next = try untried.find_where(i => group.places.any(it => it.adjoins(candidates[i].place)))
     group.try_add(scene, candidates[untried.remove(next)])
   }

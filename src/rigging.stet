@@ -3,6 +3,7 @@ import ./beach { Beach, Height, Place, Umbrella }
 import ./clock { Period }
 import ./geometry { Point, Rect }
 import ./plan { Stand }
+import ./shade
 import ./sun { Ray }
 import ./tracking { Duty }
 
@@ -18,11 +19,18 @@ pub data Patch { center: Point, level: Height, sunlit: List<Rect?> }
 // Returns none if the free umbrellas can't do it. A large place is cut into as many as four
 // patches.
 pub fn Scene.patches(self, place: Place) -> List<Patch>? {
+  claim if @awnings_shade(place.area(), place.height) { result is some(found) and found.is_empty() }
+
   @patches_of(place.area(), place.height, 2)
+}
+
+pub spec fn Scene.awnings_shade(self, area: Rect, level: Height) -> Bool {
+  every ray in @rays { shade.is_under_awnings(@beach, ray, area, level) }
 }
 
 fn Scene.patches_of(self, area: Rect, level: Height, cuts_left: Size) -> List<Patch>? {
   decreases cuts_left
+  claim if @awnings_shade(area, level) { result is some(found) and found.is_empty() }
 
   sunlit = @rays.map(ray => sunlit_part(@beach, ray, area, level))
   if sunlit.all(part => part is none) { return [] }
@@ -38,13 +46,28 @@ fn Scene.patches_of(self, area: Rect, level: Height, cuts_left: Size) -> List<Pa
 }
 
 fn sunlit_part(beach: Beach, ray: Ray, area: Rect, level: Height) -> Rect? {
+  claim if shade.is_under_awnings(beach, ray, area, level) { result is none }
+
   var pieces: List<Rect> = [area]
-  for awning in beach.awnings {
+  for at, awning in beach.awnings {
+    invariant every piece in pieces {
+      area.contains(piece) and every done in beach.awnings[..at] {
+        done.height <= level
+          or not piece.overlaps(done.area().moved(ray.offset(done.height - level)))
+      }
+    }
+
     if awning.height <= level { continue }
     shadow = awning.area().moved(ray.offset(awning.height - level))
     if shadow.overlaps(area) { pieces = pieces.flat_map(piece => piece.without(shadow)) }
   }
 
+  // The corner of any piece that's left is in the sun.
+  prove every piece in pieces, awning in beach.awnings {
+    not shade.awning_blocks(awning, ray, level, piece.west, piece.south)
+  }
+
+  prove pieces.is_empty() or not shade.is_under_awnings(beach, ray, area, level)
   var around: Rect? = none
   for piece in pieces { around = joined(around, piece) }
 

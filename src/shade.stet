@@ -2,9 +2,9 @@
 //
 // Only awnings and the plan's own umbrellas count. So no group depends on an umbrella that another
 // group may move or give up.
-import ./beach { Beach, Height, Place }
+import ./beach { Awning, Beach, Height, Place }
 import ./clock { Minute, minutes_per_day }
-import ./geometry { Disc, Shadow }
+import ./geometry { Disc, Rect, Shadow }
 import ./plan { Plan, Stand }
 import ./sun { Ray, Sky }
 
@@ -72,6 +72,33 @@ spec fn stays_shaded(beach: Beach, sky: Sky, stands: [Stand], minute: Int, place
     and sky.rays.get(minute + 1) is some(some(last))
     and has_no_sunny_spot(beach, stands, minute, first, place)
     and has_no_sunny_spot(beach, stands, minute, last, place)
+}
+
+// Whether the awnings alone shade every square centimetre of the area.
+pub spec fn is_under_awnings(beach: Beach, ray: Ray, area: Rect, level: Height) -> Bool {
+  every x in area.west..area.east {
+    every y in area.south..area.north {
+      any awning in beach.awnings { awning_blocks(awning, ray, level, x, y) }
+    }
+  }
+}
+
+pub spec fn awning_blocks(awning: Awning, ray: Ray, level: Height, x: Int, y: Int) -> Bool {
+  awning.height > level
+    and awning.x <= x - ray.offset(awning.height - level).x < awning.x + awning.width
+    and awning.y <= y - ray.offset(awning.height - level).y < awning.y + awning.depth
+}
+
+pub proof fn needs_only_awnings(beach: Beach, sky: Sky, plan: Plan, place: Place, minute: Int) {
+  require keeps_off_sun(beach, sky, plan), plan.stands.is_empty()
+  require beach.places.has(place),
+    plan.places.has(place.name),
+    plan.period.start <= minute <= plan.period.end
+  claim sky.rays[minute] is some(ray) and is_under_awnings(beach, ray, place.area(), place.height)
+
+  checked = min(minute, plan.period.end - 1)
+  prove stays_shaded(beach, sky, plan.stands, checked, place)
+  prove sky.rays[minute] is some(ray) and has_no_sunny_spot(beach, plan.stands, checked, ray, place)
 }
 
 // The rule, as seen from the place: looking toward the sun from any square centimetre of it, there
