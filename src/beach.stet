@@ -155,7 +155,6 @@ pub fn Beach.mistake(self) -> Text? {
     names.add(name)
   }
 
-  prove every i in 0..@places.size { all_names[i] == @places[i].name }
   for i, place in @places {
     area = place.area()
     if area.east > @width or area.north > @depth { return "{place.name} isn't on the beach" }

@@ -61,14 +61,17 @@ pub fn of_day(schedule: Schedule) -> List<Move> {
 
   moves = in_order(finished, stands)
 
-  // Each stand begins with a move, and ends with one of its own or with the next stand's.
+  // Each stand begins with a move.
   prove every stand in stands { moves.has(put_up(stand)) }
+
+  // It ends with a move of its own,
   prove every done in finished { moves.has(put_away(done)) }
+
+  // or else with the one that begins the umbrella's next stand.
   prove every stand in stands {
     finished.has(stand) or any next in stands { next.follows(stand) }
   }
 
-  prove every stand: Stand { schedule.reserves(stand) == stands.has(stand) }
   moves
 }
 

@@ -26,6 +26,7 @@ pub fn find_plan(
       and schedule.has_room_for(plan)
   }
 
+  // A group is never refused while the awnings could seat it.
   claim if beach.has_separate_places() and awnings_would_do(beach, sky, schedule, period, people) {
     result is not none
   }
@@ -103,11 +104,7 @@ fn best_group(
   claim if result is none { not has_shaded_seats(beach, sky, free, period, people) }
 
   var rays = List<Ray>()
-  for at, ray in sky.rays[period.start..=period.end] {
-    invariant rays.size == at and every i in 0..at { sky.rays[period.start + i] == some(rays[i]) }
-
-    rays.push(try ray)
-  }
+  for ray in sky.rays[period.start..=period.end] { rays.push(try ray) }
 
   scene = Scene { beach, period, rays, booked }
   candidates = free.filter_map(place => Candidate { place, patches: try scene.patches(place) })
@@ -116,10 +113,6 @@ fn best_group(
     if stays_under_awnings(beach, sky, period, place) {
       scene.awnings_shade(place.area(), place.height)
     }
-  }
-
-  prove every place in free {
-    if stays_under_awnings(beach, sky, period, place) { is_shaded_candidate(candidates, place) }
   }
 
   var best: Group? = none

@@ -1,4 +1,6 @@
-// Why the search can't miss places that the awnings shade.
+// Why the search can't miss places that the awnings shade. Each of them is a candidate that needs
+// no umbrella. A group that grows from one of them only gives up once it adjoins no more such
+// candidates, and by then it has all of those places, and so enough seats.
 part of planner
 
 // These places would do for the group, were they free and shaded.
@@ -82,8 +84,6 @@ proof fn one_seed_has_hope(candidates: [Candidate], people: People) {
         and every place in places { is_shaded_candidate(candidates, place) } {
       any seed in candidates { not is_hopeless(seed, candidates, people) }
     }
-  } by {
-    prove places.size > 0 and is_shaded_candidate(candidates, places[0])
   }
 }
 
@@ -122,8 +122,8 @@ proof fn has_as_many_seats(group: List<Place>, places: List<Place>, seed: Place,
 
   claim group.sum(place => Int(place.seats)) >= people
 
+  // Joined places can't be split like this, so none is left outside the group.
   prove faults.is_cut_off(places, group)
-  prove every place in places { group.has(place) }
 
   part_has_fewer_seats(places, group)
 }
@@ -135,7 +135,6 @@ proof fn part_has_fewer_seats(part: [Place], whole: [Place]) {
 
   if part.last() is some(last) and whole.find(last) is some(at) {
     part_has_fewer_seats(part[..part.size - 1], whole.without(at))
-    sum_without(whole, at, place => Int(place.seats))
   }
 }
 

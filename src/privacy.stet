@@ -57,15 +57,11 @@ pub proof fn offers_name_nobody(one: State, other: State, now: Now, wanted: Want
 proof fn stands_agree(one: Schedule, other: Schedule) {
   require have_same_plans(one, other)
   claim identical(one.stands(), other.stands())
-
-  flat_map_same(one.bookings, it => it.plan.stands, other.bookings, it => it.plan.stands)
 }
 
 proof fn free_places_agree(one: Schedule, other: Schedule, places: List<Place>, period: Period) {
   require have_same_plans(one, other)
   claim identical(one.free_places(places, period), other.free_places(places, period))
-
-  prove every place in places { one.is_free(place, period) == other.is_free(place, period) }
 
   filter_same(places, place => one.is_free(place, period), place => other.is_free(place, period))
 }

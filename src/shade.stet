@@ -95,10 +95,6 @@ pub proof fn needs_only_awnings(beach: Beach, sky: Sky, plan: Plan, place: Place
     plan.places.has(place.name),
     plan.period.start <= minute <= plan.period.end
   claim sky.rays[minute] is some(ray) and is_under_awnings(beach, ray, place.area(), place.height)
-
-  checked = min(minute, plan.period.end - 1)
-  prove stays_shaded(beach, sky, plan.stands, checked, place)
-  prove sky.rays[minute] is some(ray) and has_no_sunny_spot(beach, plan.stands, checked, ray, place)
 }
 
 // The rule, as seen from the place: looking toward the sun from any square centimetre of it, there

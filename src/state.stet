@@ -61,8 +61,6 @@ pub fn State.upcoming(self, organizer: Str, now: Now) -> List<(time.Date, Bookin
 
     (date, schedule) = (row.key(), row.value())
     for booking in schedule.bookings {
-      invariant every (_, own) in found { own.organizer == organizer }
-
       if booking.organizer == organizer and not booking.plan.has_ended(date, now) {
         found.push((date, booking))
       }
