@@ -72,45 +72,56 @@ have 100 places, 30 awnings and 30 umbrellas.
 
 ## What's proved, and what's tested
 
-Proved:
-- The shade check accepts a plan exactly when every square centimetre of its places is under an
+The numbers are those of the rules in NOTES.md.
+
+Proved of plans, schedules and moves:
+- (1) The shade check accepts a plan exactly when every square centimetre of its places is under an
   awning or one of its own umbrellas, at every minute from its start through its end. That takes the
   sunlight's slope at each minute as given, and rounds each shadow to the nearest centimetre.
-- A plan passes its check exactly when it's shaded in that way, its places are joined and seat
+- (1, 4) A plan is judged *good* exactly when it's shaded in that way, its places are joined and seat
   everyone, and each of its poles has room on the beach.
-- A day's schedule never has a mat, a table or an umbrella in two bookings at once, an umbrella at
-  two spots, or two open umbrellas' poles less than a metre apart. An umbrella is only reserved between
-  its booking's set-up and end. The schedule takes any booking that breaks none of those.
-- The day's moves bring each umbrella to wherever a booking counts on it, and none takes it away
+- (2) The day's moves bring each umbrella to wherever a booking counts on it, and none takes it away
   while that booking still does. They're in time order, they're just the ones that the bookings call
   for, and each umbrella's last move puts it away.
-- A gathering that's ended early keeps its places, and its umbrellas and shade until its new end. It
-  always fits the schedule, and no other booking changes.
-- No route lets anyone but the librarian change the beach or the sun's table, or anyone but its
-  organizer and the librarian change a booking. None makes or cancels a booking once its set-up has
-  begun, or changes one other than by ending it early. Each write is checked for these too.
-- No route saves a beach on which two places overlap or share a name.
-- No write adds a move that's already due, or takes one off the volunteers' list.
-- Each offer passes the plan's check, and each booking that hasn't ended still passes it after any
-  route's write, including a change to the beach or the sun's table.
-- An offer, its refusal and the day's moves are the same whatever the organizers, titles and ids of
-  the bookings are. Looking a booking up only finds it for its organizer or the librarian.
+- (3) A day's schedule never has a mat, a table or an umbrella in two bookings at once, an umbrella
+  at two spots, or two open umbrellas' poles less than a metre apart. It only reserves an umbrella
+  between a booking's set-up and its end. It takes any new booking that breaks none of those.
+- (5) A gathering that's ended early keeps its places, and its umbrellas and shade until its new end.
+  It always fits the schedule, and no other booking changes.
+- (6) An offer, its refusal and the day's moves are the same whatever the bookings' organizers,
+  titles and ids are. Looking a booking up only finds it for its organizer or the librarian, and an
+  organizer's list has only their own. That stops at the functions which the handlers call.
 - The search never refuses a group that free, joined places under the awnings alone would seat.
 
+Proved of every route's write, and also checked as it's saved:
+- (3) No two places on the beach overlap or share a name.
+- (5) A booking is never made or cancelled once its set-up has begun, and only changes by ending
+  early. It follows that no write adds or removes a move that's already due.
+- (5) Ending early, cancelling, and changing the beach or the sun's table leave good every booking
+  that was good and hasn't ended.
+- (6) Only the librarian changes the beach or the sun's table, and only its organizer or the
+  librarian changes a booking.
+
+The proofs trust the library's store and sign-in, and that the clock isn't set back. They don't say
+that a request finishes in time, or without a panic.
+
 Checked at run time:
-- Each plan that the search finds is checked for shade, seats, adjoining places and
-  room for its poles before it's offered, and again before it's saved.
-- No write moves a booking to another date.
+- (1, 3, 4) That what the search proposes is good, and clashes with no booking. Each plan is checked
+  before it's offered, and again before it's saved.
+- (5) That no write moves a booking to another date.
 
 Only tested:
 - Turning the sun's table into slopes, and writing the replies. Two tests follow the volunteers' list
   through whole days, as groups book, cancel and leave early, and trace the real sun with none of the
-  server's code.
+  server's code. One also sees that the moves already made keep their order.
+- Reading the clock in Bulgarian time, and the minute from which a booking has begun or ended.
 - That no umbrella is reserved while the awnings would do, against every set of places on 400 uneven
   beaches under a moving sun. With umbrellas the search is greedy, and may refuse a group that a
-  cleverer arrangement would seat.
-- That no route at all tells another organizer whose a booking is, or its title or id.
-- Requests that race, and keeping bookings through crashes and disk faults.
+  cleverer arrangement would seat. Which of several plans wins is tried on examples.
+- That no reply of the whole server tells an outsider a booking's organizer, title or id. How long a
+  reply takes isn't compared.
+- That valid requests are accepted, requests that race, and keeping bookings through crashes and disk
+  faults.
 
 On the fullest beach, a search for an hour's gathering takes under a second, and one that fills the
 beach with umbrellas all day about four. Other writes wait for a booking's search.

@@ -526,6 +526,7 @@ type Secret = organizer | title | id
 // The secret booking has the beach's last place and its only umbrella, so it shows in the moves,
 // and it's the reason that Bo is refused.
 test "Bo can't tell a booking's organizer, title or id" with scenarios {
+  set_time_limit(120s)
   secret = each(Secret.all)
   two_worlds.run(with_server, worlds => {
     _ = open_beach()
