@@ -122,8 +122,11 @@ proof fn has_as_many_seats(group: List<Place>, places: List<Place>, seed: Place,
 
   claim group.sum(place => Int(place.seats)) >= people
 
-  // Joined places can't be split like this, so none is left outside the group.
+  // No place in the group adjoins one outside it,
   prove faults.is_cut_off(places, group)
+
+  // and since the places are joined, none can be outside it.
+  prove every place in places { group.has(place) }
 
   part_has_fewer_seats(places, group)
 }
