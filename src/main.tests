@@ -27,6 +27,13 @@ fn log_in(name: Str) -> TestClient {
     .with_login(anonymous().post("/login", "name={name}&password={name}+password", :form))
 }
 
+test "someone whose password is too short is told so" with scenarios {
+  with_server(() => {
+    expect anonymous().post("/join", "name=ann&password=short", :form).text_at("message")
+      == "the password is too short. It needs at least 8 characters"
+  })
+}
+
 // The sun stays at 45 degrees, so a shadow falls as far away as its canopy is high. It's due south
 // at 13:00, and moves 15 degrees an hour.
 const sun_table = `
