@@ -96,6 +96,30 @@ fn open_beach() -> TestClient {
   librarian
 }
 
+// Spoils one field of each route's body in turn. Some refusals are ours, and some are the
+// library's.
+test "every refusal says why in words" with scenarios {
+  (method, path, good) = each(
+    ("POST", "/join", `{"name":"ann","password":"sun and sand"}`),
+    ("POST", "/login", `{"name":"librarian","password":"librarian password"}`),
+    ("POST", "/bookings", `{"date":"2027-07-01","start":"12:00","end":"13:00","people":1}`),
+    ("PUT", "/beach", json.encode(small_beach())),
+    ("PUT", "/sun", sun_table),
+  )
+  with_server(() => {
+    librarian = open_beach()
+    parts = good.split('"').list()
+    for at in 1..parts.size by 2 {
+      for bad in ["", "x", "A1", "12:00", "x".repeat(5_000)] {
+        body = List.filled_by(parts.size, i => if i == at { bad } else { parts[i] }).join(`"`)
+        move_clock(10m)  // so that signing in isn't refused for its rate alone
+        reply = if method == "PUT" { librarian.put(path, body) } else { librarian.post(path, body) }
+        if reply.status() >= 400 { expect reply.text_at("message").words().count() > 1 }
+      }
+    }
+  })
+}
+
 // Moves the clock to that time on 2027-07-01 in Bulgaria. Sessions from March have ended by then.
 // It aims a second into the minute, since `move_clock` can fall a fraction of a millisecond short.
 fn skip_to(local_time: Str) {
