@@ -1,8 +1,10 @@
 // Runs the built server at its largest sizes: a year of readings, the fullest beach, and one group
-// that needs umbrellas over all of it for ten hours. Then it kills the server, and looks again.
+// that needs umbrellas over all of it for ten hours. Another group books and cancels during that
+// search. Then it kills the server, and looks again.
 import exec
 import json { Json }
 import settings
+import tasks
 import time
 import unix
 import web
@@ -74,6 +76,24 @@ fn fullest_beach() -> Text {
   size.put("places", places).put("awnings", awnings).put("umbrellas", umbrellas).finish()
 }
 
+// The large search takes seconds, so a small group that comes just after it should be done first.
+fn book_large_group(api: web.Client, date: time.Date) -> Booking {
+  large = Wanted { date, start: "07:00", end: "17:00", people: 300 }
+  small = Wanted { date, start: "17:30", end: "17:40", people: 1 }
+  ((booking, large_done), small_done) = tasks.all(
+    () => (api.post_json<Booking>("/bookings", json.encode(large)), Clock.monotonic()),
+    () => {
+      _ = tasks.sleep(200ms)
+      id = api.post_json<Booking>("/bookings", json.encode(small)).id
+      _ = api.request("/bookings/{id}", web.Request { method: "DELETE" })
+      Clock.monotonic()
+    },
+  )
+
+  if large_done < small_done { panic("a small group had to wait for a large one's search") }
+  booking
+}
+
 fn main() {
   url = settings.url("URL") else panic("URL isn't set")
   var api = web.Client { site: web.site(url), timeout: 60s }, server = start()
@@ -83,8 +103,7 @@ fn main() {
   date = time.date(Clock.now() + 48h)
   _ = api.request("/sun", web.Request { method: "PUT", body: :json(year_of_sun(date)) })
   _ = api.request("/beach", web.Request { method: "PUT", body: :json(fullest_beach()) })
-  wanted = Wanted { date, start: "07:00", end: "17:00", people: 300 }
-  booking = api.post_json<Booking>("/bookings", json.encode(wanted))
+  booking = book_large_group(api, date)
   if booking.places.size != 100 { panic("the group didn't get every place") }
   moves = api.get_json<Moves>("/days/{date}/moves")
   if moves.moves.is_empty() { panic("no umbrella was reserved") }
