@@ -13,10 +13,15 @@ import ./access
 import ./accounts
 import ./beach_routes
 import ./booking_routes
+import ./planner
 import ./privacy
 import ./refusals
 import ./state { database }
 import ./sun_routes
+
+// A search can take seconds, and every write waits for a change. So a search is only made in a
+// read.
+claim before planner.find_plan inside saved_state.Database.read { true }
 
 fn add_routes(edit router: http.Router<Text>) {
   accounts.add_routes(edit router)
