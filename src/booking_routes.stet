@@ -3,11 +3,12 @@ import error
 import json { Json }
 import time
 import server/http { Created, Reply, Request, Response, SignedIn, Staff }
+import server/slots
 import server/verbs { Verbs }
 import ./access
 import ./clock { ClockTime, Now }
 import ./offers { Wanted }
-import ./plan { People }
+import ./plan { People, Plan }
 import ./replies { Moves }
 import ./schedule { Booking, Title }
 import ./state { database, State }
@@ -42,9 +43,38 @@ data NewBooking is Json {
   title: Title = "",
 }
 
-// The search runs inside the change, so two organizers who ask at once get different places.
 fn book(caller: SignedIn<Text>, request: Request, new: NewBooking) -> Response {
+  if try_to_book(caller, request, new) is some(response) { return response }
+
+  // Groups that search at once find the same places. So those that lost take turns for the date.
+  slots.run_when_free("{new.date}", () => 1, 20s, () => {
+    loop {
+      if try_to_book(caller, request, new) is some(response) { return response }
+    }
+  }) else fail error.unavailable("many groups are booking one date")
+}
+
+// Other writes go on during the search. Returns none, and saves nothing, if what it found has gone.
+fn try_to_book(caller: SignedIn<Text>, request: Request, new: NewBooking) -> Response? {
   NewBooking { date, start, end, people, title } = new
+  (now, wanted) = (Now.at(Clock.now()), Wanted { date, start, end, people })
+  plan = database.read(request, state => offers.find(state, now, wanted)) catch refusal {
+    // A repeat may be refused for the places that it took itself. `write` knows its first reply.
+    return database.write(request, caller, (_, _) => fail refusal)
+  }
+
+  confirm(caller, request, date, title, plan) catch error.Error { code: "stale", .. } {
+    return none
+  }
+}
+
+fn confirm(
+  caller: SignedIn<Text>,
+  request: Request,
+  date: time.Date,
+  title: Title,
+  plan: Plan,
+) -> Response {
   database.write(request, caller, (state, tx) => {
     now = Now.at(tx.now)
     if not access.may_book_more(tx.role, state.upcoming(tx.user_id, now).size) {
@@ -54,10 +84,14 @@ fn book(caller: SignedIn<Text>, request: Request, new: NewBooking) -> Response {
       )
     }
 
-    plan = offers.find(state, now, Wanted { date, start, end, people })
+    if not offers.is_open(state, now, date, plan) {
+      tx.rollback()  // so that the request may write again
+      fail error.conflict(code: "stale")
+    }
+
     booking = Booking { id: tx.new_id(), organizer: tx.user_id, title, plan }
     var schedule = state.schedule(date)
-    if not schedule.add(booking) { panic("the schedule has room for what's offered") }
+    if not schedule.add(booking) { panic("the schedule has room for an open offer") }
     state.schedules.put(date, schedule)
     Created(views.of_booking(date, booking)).respond()
   })

@@ -215,6 +215,15 @@ test "whatever fails, a confirmed booking is kept and a retry doesn't book twice
   })
 }
 
+test "a repeat of the booking that took the last places gets its first reply" with scenarios {
+  with_server(() => {
+    _ = open_beach()
+    ann = sign_up("ann").with_header("idempotency-key", "a")
+    booked = book(ann, "12:00", "13:00", 6)
+    expect booked.status() == 201 and book(ann, "12:00", "13:00", 6).body == booked.body
+  })
+}
+
 test "an organizer or the librarian can cancel a booking, which frees its places" with scenarios {
   with_server(() => {
     librarian = open_beach()
@@ -510,6 +519,14 @@ fn with_open_beach(scenario: fn()) {
 
     expect librarian.put("/beach", json.encode(larger)).status() == 204
     scenario()
+  })
+}
+
+test "in a rush, everyone gets a place while there is one" with scenarios {
+  with_open_beach(() => {
+    ann = sign_up("ann")
+    replies = simulate(only: [], () => tasks.map_index(8, _ => book(ann, "13:00", "14:00", 3)))
+    expect Set.of(replies.map(reply => reply.text_at("places.0"))).size == 8
   })
 }
 

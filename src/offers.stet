@@ -20,6 +20,7 @@ pub fn find(state: State, now: Now, wanted: Wanted) -> Plan {
       and result.period.start == wanted.start.minute
       and result.period.end == wanted.end.minute
       and not result.has_begun(wanted.date, now)
+      and state.schedule(wanted.date).bookings.size < 200
   }
 
   // A request that's in time and in sunlight, on a day that isn't full, succeeds if awnings would
@@ -67,4 +68,14 @@ pub fn find(state: State, now: Now, wanted: Wanted) -> Plan {
   period = Period { start, end }
   planner.find_plan(state.beach, sky, schedule, period, wanted.people)
     else fail error.conflict("no adjoining places were found that stay shaded", code: "no_shade")
+}
+
+// Whether a plan that was found a moment ago can still be booked. `find` claims each of these, so a
+// second search only follows a change to what's stored, or to the time.
+pub fn is_open(state: State, now: Now, date: time.Date, plan: Plan) -> Bool {
+  schedule = state.schedule(date)
+  not plan.has_begun(date, now)
+    and schedule.bookings.size < most_bookings
+    and schedule.has_room_for(plan)
+    and faults.find(state.beach, state.sky(date), plan) is none
 }

@@ -1,0 +1,51 @@
+import ./samples { small_beach }
+import ./schedule { Booking }
+import ./sun { Reading, SunDay }
+
+const july_1 = time.Date { year: 2027, month: 7, day: 1 }
+
+// The sun is due south at 45 degrees, all day and all night.
+fn endless_day() -> SunDay {
+  SunDay {
+    readings: List.filled_by(clock.minutes_per_day, minute => {
+      Reading { minute, azimuth: 180.0, elevation: 45.0 }
+    }),
+  }
+}
+
+fn wanted_at(date: time.Date, start: clock.Minute) -> Wanted {
+  Wanted {
+    date,
+    start: ClockTime { minute: start },
+    end: ClockTime { minute: start + 1 },
+    people: 3,
+  }
+}
+
+fn add_booking(edit state: State, take plan: Plan) {
+  var schedule = state.schedule(july_1)
+  expect schedule.add(Booking { id: "{schedule.bookings.size}", organizer: "bo", title: "", plan })
+  state.schedules.put(july_1, schedule)
+}
+
+type Meanwhile = nothing | taken | day_filled | awning_gone | sun_gone | set_up_begun
+
+test "an offer is open until something that it counted on changes" {
+  var state = State { beach: small_beach() }, now = Now { date: july_1, minute: 594 }
+  state.sun.put(july_1, endless_day())
+  plan = find(state, now, wanted_at(july_1, 600))
+
+  meanwhile = each(Meanwhile.all)
+  match meanwhile {
+    :nothing => {}
+    :taken => add_booking(edit state, plan)
+    :day_filled => for start in 700..900 {
+      add_booking(edit state, Plan { ..plan, period: Period { start, end: start + 1 } })
+    }
+    :awning_gone => state.beach.awnings.clear()
+    :sun_gone => state.sun.remove(july_1)
+    :set_up_begun => now.minute += 1
+  }
+
+  expect is_open(state, now, july_1, plan) == (meanwhile is :nothing)
+}
