@@ -157,6 +157,17 @@ test "volunteers need five minutes' notice" with scenarios {
   })
 }
 
+test "volunteers need their notice across midnight too" with scenarios {
+  with_server(() => {
+    skip_to("23:58")
+    night = sun_table.replace("07-01", "07-02").replace("12:00", "00:00").replace("13:00", "01:00")
+    librarian = open_beach()
+    expect librarian.put("/sun", night).status() == 204
+    wanted = `{"date":"2027-07-02","start":"00:01","end":"00:30","people":1}`
+    expect librarian.post("/bookings", wanted).status() == 409
+  })
+}
+
 fn book(client: TestClient, start: Str, end: Str, people: Int) -> Reply {
   body = json.object().put("date", "2027-07-01").put("start", start).put("end", end)
   client.post("/bookings", body.put("people", people).put("title", "{client.name} reads").finish())
