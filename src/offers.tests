@@ -1,6 +1,7 @@
 import ./samples { small_beach }
 import ./schedule { Booking }
 import ./sun { Reading, SunDay }
+import ./beach
 
 const july_1 = time.Date { year: 2027, month: 7, day: 1 }
 
@@ -48,4 +49,30 @@ test "an offer is open until something that it counted on changes" {
   }
 
   expect is_open(state, now, july_1, plan) == (meanwhile is :nothing)
+}
+
+// The other two dates are those on which the clocks go forward and back.
+test "whatever is offered has five real minutes of set-up, and once begun or over it stays so" {
+  date = each(
+    july_1,
+    time.Date { ..july_1, month: 3, day: 28 },
+    time.Date { ..july_1, month: 10, day: 31 },
+  )
+  var state = State { beach: beach.Beach { ..small_beach(), awnings: [] } }
+  state.sun.put(date, endless_day())
+
+  // What the beach's clock shows at each real minute, from the evening before.
+  evening = (time.parse("{date}T00:00:00Z") else panic("that's a time")) - 6h
+  nows = List.filled_by(2_000, i => Now.at(evening + 1m * i))
+  for start in 0..clock.minutes_per_day - 1 {
+    plan = find(state, nows[0], wanted_at(date, start)) catch _ {
+      expect start < 5 * 60  // Nowhere in Bulgaria does the sun rise that early.
+      continue
+    }
+
+    expect plan.stands[0].period.start == start - 5
+    expect nows.count(now => plan.has_begun(date, now) and not now.has_reached(date, start)) == 5
+    expect nows.map(now => plan.has_begun(date, now)).is_sorted()
+    expect nows.map(now => plan.has_ended(date, now)).is_sorted()
+  }
 }
