@@ -30,8 +30,8 @@
   outside those times, or while the sun is lower than about one degree, even after dark.
 - Of the plans that are found, the one with the fewest umbrellas wins, then the one with the fewest
   empty seats, and then the one with the fewest moves.
-- A gathering lies within one date, and is booked more than five minutes ahead. Places can be booked
-  back to back.
+- A gathering lies within one date, starts at 04:05 or later, and is booked more than five minutes
+  ahead. Places can be booked back to back.
 - An umbrella is reserved from five minutes before its shade is first needed until it's last needed.
   It's then put away at its home, unless another group needs it at once.
 - Within a booking, an umbrella stays at a spot for at least 15 minutes before it's moved to another.

@@ -4,7 +4,7 @@ import time
 import server/http
 import ./clock { ClockTime, Now, Period }
 import ./faults
-import ./plan { People, Plan, set_up_minutes }
+import ./plan { People, Plan, earliest_start, set_up_minutes }
 import ./planner
 import ./schedule { most_bookings }
 import ./state { State }
@@ -19,7 +19,7 @@ pub fn find(state: State, now: Now, wanted: Wanted) -> Plan {
       and result.people == wanted.people
       and result.period.start == wanted.start.minute
       and result.period.end == wanted.end.minute
-      and not result.has_begun(wanted.date, now)
+      and result.is_in_time(wanted.date, now)
       and state.schedule(wanted.date).bookings.size < 200
   }
 
@@ -28,6 +28,7 @@ pub fn find(state: State, now: Now, wanted: Wanted) -> Plan {
   claim every period: Period {
     if period.start == wanted.start.minute
         and period.end == wanted.end.minute
+        and period.start >= 4 * 60 + 5
         and not now.has_reached(wanted.date, period.start - 5)
         and state.schedule(wanted.date).bookings.size < 200
         and state.beach.has_separate_places()
@@ -60,6 +61,10 @@ pub fn find(state: State, now: Now, wanted: Wanted) -> Plan {
     )
   }
 
+  if start < earliest_start {
+    fail error.conflict("that's before dawn, whatever the sun's table says", code: "no_sun")
+  }
+
   schedule = state.schedule(wanted.date)
   if schedule.bookings.size >= most_bookings {
     fail error.conflict("a day can have {most_bookings} bookings", code: "day_full")
@@ -74,7 +79,7 @@ pub fn find(state: State, now: Now, wanted: Wanted) -> Plan {
 // second search only follows a change to what's stored, or to the time.
 pub fn is_open(state: State, now: Now, date: time.Date, plan: Plan) -> Bool {
   schedule = state.schedule(date)
-  not plan.has_begun(date, now)
+  plan.is_in_time(date, now)
     and schedule.bookings.size < most_bookings
     and schedule.has_room_for(plan)
     and faults.find(state.beach, state.sky(date), plan) is none

@@ -8,6 +8,10 @@ pub type People = Int where it >= 1
 // Volunteers get this long to put an umbrella up before its shade is needed.
 pub const set_up_minutes = 5
 
+// The clock jumps at midnight, and between 03:00 and 04:00 twice a year. From 04:00 on, counting
+// its minutes is safe, so no set-up is earlier. In Bulgaria the sun never rises before 05:00.
+pub const earliest_start = 4 * 60 + set_up_minutes
+
 // An umbrella is reserved for this period, and stands open at this spot throughout.
 pub data Stand { umbrella: Name, spot: Spot, period: Period }
 
@@ -91,6 +95,11 @@ pub spec fn Stand.is_cut_from(self, whole: Stand, end: Int) -> Bool {
 // From then on umbrellas may be out for this group.
 pub fn Plan.has_begun(self, date: time.Date, now: Now) -> Bool {
   now.has_reached(date, @period.start - set_up_minutes)
+}
+
+// Whether the volunteers would have all of their time, were it booked now.
+pub fn Plan.is_in_time(self, date: time.Date, now: Now) -> Bool {
+  @period.start >= earliest_start and not @has_begun(date, now)
 }
 
 pub fn Plan.has_ended(self, date: time.Date, now: Now) -> Bool {

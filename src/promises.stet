@@ -10,7 +10,7 @@ pub data Change { date: time.Date, now: Now, before: read Schedule, after: read 
 
 pub fn Change.books_in_time(self) -> Bool {
   @after.bookings.all(booking => {
-    @before.find(booking.id) is not none or not booking.plan.has_begun(@date, @now)
+    @before.find(booking.id) is not none or booking.plan.is_in_time(@date, @now)
   })
 }
 

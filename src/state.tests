@@ -96,6 +96,17 @@ test "a booking is made before its set-up begins" {
     == "a booking is made before its set-up begins"
 }
 
+test "no set-up begins before 04:00, while the clock may still jump" {
+  (start, july_2) = (each(0, 244, 245), time.Date { ..july_1, day: 2 })
+  var before = State { beach: small_beach() }, schedule = Schedule()
+  readings = List.filled_by(2, i => Reading { minute: start + i, azimuth: 180.0, elevation: 45.0 })
+  before.sun.put(july_2, SunDay { readings })
+  plan = Plan { people: 3, period: between(start, start + 1), places: ["A1"], stands: [] }
+  expect schedule.add(Booking { id: "1", organizer: "lib", title: "", plan })
+  expect broken_rule(before, "lib", state => state.schedules.put(july_2, schedule))
+    == if start < 245 { "a booking is made before its set-up begins" } else { none }
+}
+
 test "a booking stays once its set-up has begun" {
   (before, user) = (with_anns_booking(), each("ann", "lib"))
   (late, rule) = (each("09:55", "10:30", "12:00"), "a booking stays once its set-up has begun")
