@@ -52,3 +52,15 @@ test "a pole keeps off mats and away from other poles" {
   expect follow(small_beach(), red, drifting(0, 60), [stand("Blue", 1_090, 1_050, 630, 700)])
     is none
 }
+
+test "a pole doesn't go where two mats or two awnings meet" {
+  // The seam runs through the middle of the target.
+  var beach = small_beach()
+  if each(true, false) {
+    beach.places.extend([mat("South", 1_000, 960), mat("North", 1_000, 1_050)])
+  } else {
+    beach.awnings.extend([samples.awning("West", 490, 800), samples.awning("East", 1_090, 800)])
+  }
+
+  expect follow(beach, red, drifting(0, 60), []) is none
+}
