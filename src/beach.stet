@@ -126,18 +126,18 @@ pub fn Beach.has_room_for(self, umbrella: Umbrella, spot: Spot) -> Bool {
 pub spec fn Beach.is_clear_for(self, umbrella: Umbrella, spot: Spot) -> Bool {
   Spot { x, y } = spot
   is_home = x == umbrella.x and y == umbrella.y
-  is_on_place = any it in @places { it.x < x < it.x + it.width and it.y < y < it.y + it.depth }
-  is_under_awning = any it in @awnings { it.x < x < it.x + it.width and it.y < y < it.y + it.depth }
+  touches_open_sand = any east in x - 1..=x, north in y - 1..=y { @is_open_sand(east, north) }
   is_clear_of_homes = every it in @umbrellas {
     it.name == umbrella.name or Spot { x: it.x, y: it.y }.is_a_metre_from(spot)
   }
 
-  is_home
-    or (x <= @width
-      and y <= @depth
-      and not is_on_place
-      and not is_under_awning
-      and is_clear_of_homes)
+  is_home or (x <= @width and y <= @depth and touches_open_sand and is_clear_of_homes)
+}
+
+// Nothing lies on, or hangs over, the square centimetre whose south-west corner is at (x, y).
+pub spec fn Beach.is_open_sand(self, x: Int, y: Int) -> Bool {
+  not (any it in @places { it.x <= x < it.x + it.width and it.y <= y < it.y + it.depth })
+    and not any it in @awnings { it.x <= x < it.x + it.width and it.y <= y < it.y + it.depth }
 }
 
 // Says what's wrong with a beach that the librarian has entered, if anything is.
