@@ -23,8 +23,8 @@
 - Places adjoin when the gap between them is at most 50 cm, both east to west and north to south.
   A group's places have to be joined by such steps.
 - A pole stands on the beach, not on a place or under an awning, and at least a metre from any other
-  open umbrella's pole and any other umbrella's home. Its own home always has room. Canopies may
-  overlap.
+  open umbrella's pole and any other umbrella's home. It may stand at an edge that has open sand
+  beside it. Its own home always has room. Canopies may overlap.
 - A group's shade comes only from awnings and its own umbrellas.
 - Between two readings up to an hour apart, the sun's direction is interpolated. Nothing is offered
   outside those times, or while the sun is lower than about one degree, even after dark.

@@ -1,7 +1,7 @@
 // What stands on the beach, as the librarian enters it. Lengths are in centimetres, and positions
 // are measured east and north from the beach's south-west corner.
 import json { Json }
-import ./geometry { Point, Rect }
+import ./geometry { Cm, Point, Rect }
 
 pub type Name = Text where 1 <= it.char_count() <= 40
 pub type Coordinate = Int where 0 <= it <= 100_000
@@ -118,9 +118,21 @@ pub fn Beach.has_room_for(self, umbrella: Umbrella, spot: Spot) -> Bool {
 
   if spot == umbrella.home() { return true }
   @has_spot(spot)
-    and not @places.any(place => place.area().surrounds(spot.point()))
-    and not @awnings.any(awning => awning.area().surrounds(spot.point()))
+    and @has_sand_at(spot)
     and not @umbrellas.any(other => other.home().crowds(spot) and other.name != umbrella.name)
+}
+
+// A pole may stand at the edge of a place or an awning, unless another begins there.
+fn Beach.has_sand_at(self, spot: Spot) -> Bool {
+  Spot { x, y } = spot
+  @is_bare(x, y) or @is_bare(x - 1, y) or @is_bare(x, y - 1) or @is_bare(x - 1, y - 1)
+}
+
+fn Beach.is_bare(self, x: Cm, y: Cm) -> Bool {
+  claim result == @is_open_sand(x, y)
+
+  not @places.any(place => place.area().has_square(x, y))
+    and not @awnings.any(awning => awning.area().has_square(x, y))
 }
 
 pub spec fn Beach.is_clear_for(self, umbrella: Umbrella, spot: Spot) -> Bool {

@@ -23,10 +23,8 @@ pub fn Rect.overlaps(self, other: Rect) -> Bool {
   @west < other.east and other.west < @east and @south < other.north and other.south < @north
 }
 
-// Whether the point is inside, and not just on an edge.
-pub fn Rect.surrounds(self, point: Point) -> Bool {
-  @west < point.x < @east and @south < point.y < @north
-}
+// Whether it has the square centimetre whose south-west corner is at (x, y).
+pub fn Rect.has_square(self, x: Cm, y: Cm) -> Bool { @west <= x < @east and @south <= y < @north }
 
 pub fn Rect.contains(self, inner: Rect) -> Bool {
   @west <= inner.west and inner.east <= @east and @south <= inner.south and inner.north <= @north

@@ -123,9 +123,12 @@ pub State is saved_state.Stored {
     kept_own = tx.keeps_rule("only its organizer or the librarian changes a booking", are_own)
     proved require kept_own
 
+    // One that was there before has only been ended early, which is allowed even if it has a fault.
     are_sound = schedules.all_changes(before.schedules, (date, was, new) => {
       sky = after.sky(date)
-      only_in(new, was).all(booking => faults.find(beach, sky, booking.plan) is none)
+      only_in(new, was).all(booking => {
+        was?.find(booking.id) is not none or faults.find(beach, sky, booking.plan) is none
+      })
     })
 
     tx.guard_rule("a booking is shaded, joined and large enough when it's saved", are_sound)

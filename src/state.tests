@@ -168,6 +168,16 @@ test may_end {
   "12:00", 630 => false
 }
 
+test "a booking that was saved under an older rule for poles can still be ended early" {
+  var before = with_spare_umbrella()
+  before.beach.places.extend([mat("South", 900, 910), mat("North", 900, 1_000)])
+  broken = broken_at("10:20", before, "ann", state => {
+    rewrite(edit state, booking => booking.plan = booking.plan.until(621))
+  })
+
+  expect broken is none
+}
+
 test "a booking isn't made longer" {
   var before = with_anns_booking()
   rewrite(edit before, booking => booking.plan.period.end = 630)
