@@ -88,6 +88,33 @@ test "only the librarian enters the beach, and it has to make sense" with scenar
   })
 }
 
+// As many things as a beach can have, each with a name of 40 characters that ends in `letter`s.
+fn fullest_beach(letter: Str) -> beach.Beach {
+  names = List.filled_by(
+    160,
+    i => "{Char(u32(0x410 + i % 32))}{Char(u32(0x410 + i / 32))}{letter.repeat(38)}",
+  )
+  beach.Beach {
+    width: 100_000,
+    depth: 100_000,
+    places: List.filled_by(100, i => samples.mat(names[i], 10_000 + i * 200, 10_000)),
+    awnings: List.filled_by(30, i => samples.awning(names[100 + i], 10_000, 20_000)),
+    umbrellas: List.filled_by(30, i => samples.umbrella(names[130 + i], 10_000, 30_000)),
+  }
+}
+
+// Many JSON writers, such as Python's, spell out all that isn't ASCII.
+fn escaped(text: Str) -> Text {
+  text.char_list().map(c => if Int(c) < 128 { "{c}" } else { `\u` + Int(c).hex(4) }).join("")
+}
+
+test "the fullest beach is accepted with Bulgarian names, indented" with scenarios {
+  with_server(() => {
+    body = escaped(json.pretty(json.encode(fullest_beach("я")), "    "))
+    expect log_in("librarian").put("/beach", body).status() == 204
+  })
+}
+
 // Enters the small beach and the sun's table, and returns the librarian.
 fn open_beach() -> TestClient {
   librarian = log_in("librarian")
