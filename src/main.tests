@@ -105,13 +105,35 @@ fn fullest_beach(letter: Str) -> beach.Beach {
 
 // Many JSON writers, such as Python's, spell out all that isn't ASCII.
 fn escaped(text: Str) -> Text {
-  text.char_list().map(c => if Int(c) < 128 { "{c}" } else { `\u` + Int(c).hex(4) }).join("")
+  text.char_list()
+    .map(c => match Int(c) {
+      0..=0x7f => "{c}"
+      0x80..=0xffff => `\u` + Int(c).hex(4)
+      else => `\u` + (0xd7c0 + Int(c) / 0x400).hex(4) + `\u` + (0xdc00 + Int(c) % 0x400).hex(4)
+    })
+    .join("")
 }
 
 test "the fullest beach is accepted with Bulgarian names, indented" with scenarios {
   with_server(() => {
     body = escaped(json.pretty(json.encode(fullest_beach("я")), "    "))
     expect log_in("librarian").put("/beach", body).status() == 204
+  })
+}
+
+// The sun's table isn't here, since it can be sent a date at a time.
+test "the largest value that a route takes fits its body, in any script" with scenarios {
+  (letter, indent) = (each("a", "я", "📚"), each("", " ".repeat(8)))
+  with_server(() => {
+    librarian = open_beach()
+    wanted = json.object().put("date", "2027-07-01").put("start", "12:00").put("end", "13:00")
+    booking = wanted.put("people", 1).put("title", letter.repeat(200)).finish()
+    id = librarian.post("/bookings", escaped(json.pretty(booking, indent))).text_at("id")
+    expect librarian.delete("/bookings/{id}").status() == 204
+
+    fullest = json.encode(fullest_beach(letter))
+    expect librarian.put("/beach", escaped(json.pretty(fullest, indent))).status() == 204
+    expect librarian.get("/beach").body == fullest
   })
 }
 
