@@ -11,8 +11,9 @@ import ./state { database }
 pub fn add_routes(edit router: http.Router<Text>) {
   router.read("GET /beach", show)
 
-  // A new beach is tried against every booking that's left in the season.
-  router.with(http.Options { cpu: 60s, time_limit: 120s }, group => {
+  // This is room for the fullest beach however it's written, and time to try it against every
+  // booking that's left in the season.
+  router.with(http.Options { max_body: 1 << 20, cpu: 60s, time_limit: 120s }, group => {
     // allow(mass-assignment): every field of the beach is the librarian's to set.
     group.write("PUT /beach", replace_beach)
   })
