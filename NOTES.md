@@ -8,6 +8,24 @@
   refused if it would spoil a booking that hasn't ended. The librarian can cancel that one first.
 - **Can an account be closed?** The spec doesn't ask for it, so there's no route to remove a member
   or reset a password. The librarian can cancel anyone's bookings.
+- **How much may one organizer take?** One booking can take the whole beach all day. Bookings that
+  have ended count toward a day's 200, so one organizer can fill today with short ones, and then not
+  even the librarian can book it. The librarian isn't shown who made a booking. The alternative is
+  for the librarian to approve organizers, or to limit each one's share of a day.
+- **How exact is "fully covered"?** A shadow is rounded to the nearest centimetre, so half a
+  centimetre of a place's edge may be sunlit. With hourly readings in July, the shadow of a 2.4 m
+  awning is up to 2 cm out from 08:00, 5 cm from 07:00 and 32 cm from 06:00. With readings every ten
+  minutes, that's 0.1, 0.2 and 3 cm. The alternative is a safety margin, which would refuse more.
+- **May umbrellas take turns over one place?** The search gives each part of a place one umbrella for
+  the whole gathering. So it refuses 10:30 to 13:00 if one umbrella is free until 12:25 and another
+  from 11:00, though two bookings back to back would succeed. The alternative is a slower search.
+- **May an umbrella's home be on a place or under an awning?** It may, as for a table with a hole for
+  it, and it may then be opened there, even on a mat. The alternative is to refuse such a beach.
+- **May the librarian move a place that's booked?** Yes, if the booking is still good. It goes with
+  the place's name, and nobody is told. The alternative is to refuse that too.
+- **What if the machine's clock is set back?** It's believed, so a booking that had begun can be
+  cancelled again. The alternative is to save the latest time seen, but then a clock that once ran
+  ahead would stop all booking until then.
 
 ## Rules that must always hold
 1. My group is only offered places that are fully in the shade at every checked time.

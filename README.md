@@ -63,12 +63,14 @@ A refusal has an `error` code and a `message`. A request for places may get 409 
 `no_sun`, `too_late`, `day_full` or `too_many_bookings`. A change to the beach or the sun gets 409
 `spoils_booking`, and names the booking, if one that hasn't ended would no longer be good. The list
 of moves changes with each booking and cancellation, so volunteers should work from a fresh one.
+A server that's too busy to search answers 503, and the request can be sent again.
 
 Dates and times are Bulgarian local time. Lengths are whole centimetres, with x to the east and y to
 the north of the beach's south-west corner. Places and awnings are level rectangles along those
 axes, given by their south-west corners. An umbrella is a level disc, and its x and y are its home.
-Azimuth is in degrees clockwise from north, and elevation in degrees above the horizon. A beach can
-have 100 places, 30 awnings and 30 umbrellas.
+Azimuth is in degrees clockwise from north, and elevation in degrees above the horizon. Give a
+reading every ten minutes if you can, since the sun between them is an estimate. A beach can have 100
+places, 30 awnings and 30 umbrellas.
 
 ## What's proved, and what's tested
 
@@ -79,7 +81,8 @@ Proved of plans, schedules and moves:
   awning or one of its own umbrellas, at every minute from its start through its end. That takes the
   sunlight's slope at each minute as given, and rounds each shadow to the nearest centimetre.
 - (1, 4) A plan is judged *good* exactly when it's shaded in that way, its places are joined and seat
-  everyone, and each of its poles has room on the beach.
+  everyone, and each of its poles is at its home, or has open sand beside it and is clear of other
+  homes.
 - (2) The day's moves bring each umbrella to wherever a booking counts on it, and none takes it away
   while that booking still does. They're in time order, they're just the ones that the bookings call
   for, and each umbrella's last move puts it away.
@@ -92,13 +95,15 @@ Proved of plans, schedules and moves:
   titles and ids are. Looking a booking up only finds it for its organizer or the librarian, and an
   organizer's list has only their own. That stops at the functions which the handlers call.
 - The search never refuses a group that free, joined places under the awnings alone would seat.
+- A search is only ever made in a read of the store, so it doesn't hold the store against writes.
 
 Proved of every route's write, and also checked as it's saved:
 - (3) No two places on the beach overlap or share a name.
 - (5) A booking is never made or cancelled once its set-up has begun, and only changes by ending
-  early. It follows that no write adds or removes a move that's already due.
-- (5) Ending early, cancelling, and changing the beach or the sun's table leave good every booking
-  that was good and hasn't ended.
+  early. It follows that no write adds or removes a move that's already due, though one that puts an
+  umbrella away always shows its home as it is now. No new booking starts before 04:05.
+- (5) If all the bookings that haven't ended are good, they still are after any write, including a
+  change to the beach or the sun's table.
 - (6) Only the librarian changes the beach or the sun's table, and only its organizer or the
   librarian changes a booking.
 
@@ -114,14 +119,17 @@ Only tested:
 - Turning the sun's table into slopes, and writing the replies. Two tests follow the volunteers' list
   through whole days, as groups book, cancel and leave early, and trace the real sun with none of the
   server's code. One also sees that the moves already made keep their order.
-- Reading the clock in Bulgarian time, and the minute from which a booking has begun or ended.
+- Reading the clock in Bulgarian time, and the minute from which a booking has begun or ended. Every
+  start is tried for five real minutes of set-up, over midnight and both changes of the clocks.
 - That no umbrella is reserved while the awnings would do, against every set of places on 400 uneven
   beaches under a moving sun. With umbrellas the search is greedy, and may refuse a group that a
   cleverer arrangement would seat. Which of several plans wins is tried on examples.
 - That no reply of the whole server tells an outsider a booking's organizer, title or id. How long a
   reply takes isn't compared.
-- That valid requests are accepted, requests that race, and keeping bookings through crashes and disk
-  faults.
+- That valid requests are accepted, up to the fullest beach, and that refusals say why in words.
+- Requests that race, and keeping bookings through crashes and disk faults.
 
 On the fullest beach, a search for an hour's gathering takes under a second, and one that fills the
-beach with umbrellas all day about four. Other writes wait for a booking's search.
+beach with umbrellas all day about four. Other requests go on meanwhile, and a booking searches again
+if one of them takes what it found. Other writes do wait while a new beach or sun's table is tried
+against the bookings, which takes about a tenth of a second for each day that's as full as that.
