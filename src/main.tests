@@ -352,6 +352,58 @@ test "an organizer holds at most 50 bookings, and a day at most 200" with scenar
   })
 }
 
+const july_1 = "2028-07-01"
+
+// Enters a beach whose only mat is shaded from 09:00 to 17:00 on the first six days of July 2028,
+// and returns the librarian.
+fn open_one_mat() -> TestClient {
+  librarian = log_in("librarian")
+  one_mat = beach.Beach {
+    width: 3_000,
+    depth: 2_000,
+    places: [samples.mat("Mat", 1_400, 950)],
+    awnings: [
+      beach.Awning { name: "Big", x: 500, y: 200, width: 2_000, depth: 1_600, height: 240 },
+    ],
+    umbrellas: [],
+  }
+
+  expect librarian.put("/beach", json.encode(one_mat)).status() == 204
+  readings = List.filled_by(6 * 9, i => {
+    at = json.object()
+      .put("date", "2028-07-0{1 + i / 9}")
+      .put("time", "{(9 + i % 9).zero_pad(2)}:00")
+    at.put("azimuth", 180).put("elevation", 60).finish()
+  })
+
+  expect librarian.put("/sun", `{"readings":[` + readings.join(",") + "]}").status() == 204
+  librarian
+}
+
+fn book_on(client: TestClient, date: Str, start: Str, end: Str) -> Reply {
+  body = json.object().put("date", date).put("start", start).put("end", end)
+  client.post("/bookings", body.put("people", 1).finish())
+}
+
+// Asks for `count` gatherings of one minute, back to back from `first`.
+fn book_minutes(client: TestClient, date: Str, first: Int, count: Int) -> List<Reply> {
+  List.filled_by(count, i => {
+    book_on(client, date, replay.clock_text(first + i), replay.clock_text(first + i + 1))
+  })
+}
+
+test "organizers who book all they can still leave the librarian a story hour" with scenarios {
+  (organizers, tries) = each((4, 50), (20, 10))
+  with_server(() => {
+    librarian = open_one_mat()
+    for i in 0..organizers {
+      _ = book_minutes(sign_up("o{i}"), july_1, 600 + i * tries, tries)
+    }
+
+    expect book_on(librarian, july_1, "15:00", "16:00").status() == 201
+  })
+}
+
 test "the librarian can't take a booking's shade away until it has ended" with scenarios {
   with_server(() => {
     librarian = open_beach()
