@@ -8,6 +8,10 @@ import ./schedule { Booking, Schedule }
 // One write's edit to the schedule of `date`.
 pub data Change { date: time.Date, now: Now, before: read Schedule, after: read Schedule }
 
+pub fn Change.adds_booking(self) -> Bool {
+  @after.bookings.any(booking => @before.find(booking.id) is none)
+}
+
 pub fn Change.books_in_time(self) -> Bool {
   @after.bookings.all(booking => {
     @before.find(booking.id) is not none or booking.plan.is_in_time(@date, @now)

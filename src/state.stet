@@ -145,6 +145,16 @@ pub State is saved_state.Stored {
     kept_plans = tx.keeps_rule("a booking only changes by ending early", are_as_confirmed)
     proved require kept_plans
 
+    // Only a new booking is judged, since those saved before there was a limit may be beyond it.
+    // The numbers are written out, so that a slip in the routes' constants isn't shared.
+    has_room = after.all_days(before, now, change => {
+      not change.adds_booking()
+        or change.after.bookings.size <= if is_librarian { 200 } else { 180 }
+    })
+
+    kept_room = tx.keeps_rule("a date's last 20 of 200 bookings are the librarian's", has_room)
+    proved require kept_room
+
     keep_dates = schedules.all_changes(before.schedules, (date, was, new) => {
       only_in(new, was).all(booking => {
         before.booking(booking.id) is not some((booked_for, _)) or booked_for == date

@@ -199,3 +199,31 @@ test "a booking keeps its date" {
 
   expect broken == "a booking keeps its date"
 }
+
+// Ann's booking, and more for one minute each until the day has `count`. Nobody checks their shade.
+fn with_bookings(count: Int, organizer_of: fn(Int) -> Text) -> State {
+  var state = with_anns_booking(), schedule = state.schedule(july_1)
+  for i in 1..count {
+    plan = Plan { people: 1, period: between(700 + i, 701 + i), places: ["A1"], stands: [] }
+    expect schedule.add(Booking { id: "{i}", organizer: organizer_of(i), title: "", plan })
+  }
+
+  state.schedules.put(july_1, schedule)
+  state
+}
+
+test "an organizer doesn't take a date past 180 bookings, nor the librarian past 200" {
+  (user, most) = each(("bo", 180), ("lib", 200))
+  (count, holder) = (each(179, 180, 199, 200), each("cy", "lib"))
+  expect broken_rule(with_bookings(count, _ => holder), user, state => book(edit state, user, "A2"))
+    == if count < most { none } else { "a date's last 20 of 200 bookings are the librarian's" }
+}
+
+test "a booking that's beyond the limits can be cancelled, or ended early" {
+  before = with_bookings(200, _ => "ann")
+  var cancelled = before.schedule(july_1), ended = before.schedule(july_1)
+  cancelled.remove("1")
+  ended.shorten("A1", 621)
+  schedule = [cancelled, ended][each(0, 1)]
+  expect broken_at("10:20", before, "ann", state => state.schedules.put(july_1, schedule)) is none
+}
