@@ -65,6 +65,9 @@ A refusal has an `error` code and a `message`. A request for places may get 409 
 of moves changes with each booking and cancellation, so volunteers should work from a fresh one.
 A server that's too busy to search answers 503, and the request can be sent again.
 
+A date can have 200 bookings. Once it has 180, whoever made them, only the librarian can book it. A
+date that's full for the caller gets `day_full`, for an offer as for a booking.
+
 Dates and times are Bulgarian local time. Lengths are whole centimetres, with x to the east and y to
 the north of the beach's south-west corner. Places and awnings are level rectangles along those
 axes, given by their south-west corners. An umbrella is a level disc, and its x and y are its home.

@@ -1,5 +1,5 @@
 // Who may do what. Every member is an organizer, and the librarian is the server's staff.
-import ./schedule { Booking }
+import ./schedule { Booking, most_bookings }
 
 pub const librarian_role = 1
 
@@ -16,4 +16,12 @@ pub const most_upcoming = 50
 
 pub fn may_book_more(role: Int, upcoming: Int) -> Bool {
   upcoming < most_upcoming or is_librarian(role)
+}
+
+// One person may have many accounts, so the rest of a date's bookings are kept for the librarian.
+const most_open_to_organizers = 180
+
+// A date that has this many bookings, whoever made them, is full for this member.
+pub fn day_limit(role: Int) -> Int {
+  if is_librarian(role) { most_bookings } else { most_open_to_organizers }
 }

@@ -30,9 +30,9 @@ pub fn add_routes(edit router: http.Router<Text>) {
 }
 
 // An offer reserves nothing.
-fn show_offer(_: SignedIn<Text>, request: Request, wanted: Wanted) -> PlanView {
+fn show_offer(caller: SignedIn<Text>, request: Request, wanted: Wanted) -> PlanView {
   now = Now.at(Clock.now())
-  database.read(request, state => replies.offer(state, now, wanted))
+  database.read(request, state => replies.offer(state, now, caller.role, wanted))
 }
 
 data NewBooking is Json {
@@ -58,7 +58,10 @@ fn book(caller: SignedIn<Text>, request: Request, new: NewBooking) -> Response {
 fn try_to_book(caller: SignedIn<Text>, request: Request, new: NewBooking) -> Response? {
   NewBooking { date, start, end, people, title } = new
   (now, wanted) = (Now.at(Clock.now()), Wanted { date, start, end, people })
-  plan = database.read(request, state => offers.find(state, now, wanted)) catch refusal {
+  plan = database.read(
+    request,
+    state => offers.find(state, now, caller.role, wanted),
+  ) catch refusal {
     // A repeat may be refused for the places that it took itself. `write` knows its first reply.
     return database.write(request, caller, (_, _) => fail refusal)
   }
@@ -77,16 +80,18 @@ fn confirm(
 ) -> Response {
   database.write(request, caller, (state, tx) => {
     now = Now.at(tx.now)
+
+    // This comes first, so that a date that has just filled gives day_full to everyone.
+    if not offers.is_open(state, now, tx.role, date, plan) {
+      tx.rollback()  // so that the request may write again
+      fail error.conflict(code: "stale")
+    }
+
     if not access.may_book_more(tx.role, state.upcoming(tx.user_id, now).size) {
       fail error.conflict(
         "you can hold {access.most_upcoming} bookings at once",
         code: "too_many_bookings",
       )
-    }
-
-    if not offers.is_open(state, now, date, plan) {
-      tx.rollback()  // so that the request may write again
-      fail error.conflict(code: "stale")
     }
 
     booking = Booking { id: tx.new_id(), organizer: tx.user_id, title, plan }

@@ -385,11 +385,38 @@ fn book_on(client: TestClient, date: Str, start: Str, end: Str) -> Reply {
   client.post("/bookings", body.put("people", 1).finish())
 }
 
+fn ask_on(client: TestClient, date: Str, start: Str, end: Str) -> Reply {
+  client.get("/offer?date={date}&start={start}&end={end}&people=1")
+}
+
 // Asks for `count` gatherings of one minute, back to back from `first`.
 fn book_minutes(client: TestClient, date: Str, first: Int, count: Int) -> List<Reply> {
   List.filled_by(count, i => {
     book_on(client, date, replay.clock_text(first + i), replay.clock_text(first + i + 1))
   })
+}
+
+fn fill_minutes(client: TestClient, date: Str, first: Int, count: Int) {
+  for reply in book_minutes(client, date, first, count) { expect reply.status() == 201 }
+}
+
+// A reply's status, and its error if it has one, as "409 day_full".
+fn outcome(reply: Reply) -> Text {
+  if reply.status() < 400 {
+    "{reply.status()}"
+  } else {
+    "{reply.status()} {reply.text_at("error")}"
+  }
+}
+
+// Sends one request for each client at once, each for another minute from 15:00 on, and returns
+// their outcomes, sorted.
+fn race(clients: [TestClient]) -> List<Text> {
+  replies = simulate(only: [], () => {
+    tasks.map_index(clients.size, i => book_minutes(clients[i], july_1, 900 + i, 1)[0])
+  })
+
+  replies.map(outcome).sorted()
 }
 
 test "organizers who book all they can still leave the librarian a story hour" with scenarios {
@@ -401,6 +428,37 @@ test "organizers who book all they can still leave the librarian a story hour" w
     }
 
     expect book_on(librarian, july_1, "15:00", "16:00").status() == 201
+  })
+}
+
+test "a date is full for organizers at 180 bookings, and for the librarian at 200" with scenarios {
+  with_server(() => {
+    (librarian, ann, newcomer) = (open_one_mat(), sign_up("Ann"), sign_up("Nia"))
+    fill_minutes(ann, july_1, 600, 10)
+    for i in 1..18 { fill_minutes(sign_up("o{i}"), july_1, 600 + i * 10, 10) }
+
+    for client in [newcomer, ann] {
+      refused = book_on(client, july_1, "14:00", "15:00")
+      expect outcome(refused) == "409 day_full"
+      expect refused.text_at("message")
+        == "organizers can't book a day that has 180 bookings or more"
+      expect ask_on(client, july_1, "14:00", "15:00").body == refused.body
+    }
+
+    expect ask_on(librarian, july_1, "14:00", "15:00").status() == 200
+    fill_minutes(librarian, july_1, 780, 20)
+    refused = book_on(librarian, july_1, "14:00", "15:00")
+    expect outcome(refused) == "409 day_full"
+    expect refused.text_at("message") == "a day can have 200 bookings"
+    expect ask_on(librarian, july_1, "14:00", "15:00").body == refused.body
+  })
+}
+
+test "of eight organizers who ask at once for a date's 180th booking, one gets it" with scenarios {
+  with_server(() => {
+    fill_minutes(open_one_mat(), july_1, 600, 179)
+    expect race(List.filled_by(8, i => sign_up("o{i}")))
+      == ["201"] + List<Text>.filled(7, "409 day_full")
   })
 }
 

@@ -2,17 +2,21 @@
 import error
 import time
 import server/http
+import ./access
 import ./clock { ClockTime, Now, Period }
 import ./faults
 import ./plan { People, Plan, earliest_start, set_up_minutes }
 import ./planner
-import ./schedule { most_bookings }
 import ./state { State }
 
 pub data Wanted is http.Query { date: time.Date, start: ClockTime, end: ClockTime, people: People }
 
-// Returns the plan that a booking made now would get, or fails with the reason that there's none.
-pub fn find(state: State, now: Now, wanted: Wanted) -> Plan {
+// Returns the plan that a booking made now by someone in this role would get, or fails with the
+// reason that there's none.
+pub fn find(state: State, now: Now, role: Int, wanted: Wanted) -> Plan {
+  spec is_full = state.schedule(wanted.date).bookings.size
+    >= if role >= access.librarian_role { 200 } else { 180 }
+
   claim if succeeds {
     faults.is_good(state.beach, state.sky(wanted.date), result)
       and state.schedule(wanted.date).has_room_for(result)
@@ -20,7 +24,7 @@ pub fn find(state: State, now: Now, wanted: Wanted) -> Plan {
       and result.period.start == wanted.start.minute
       and result.period.end == wanted.end.minute
       and result.is_in_time(wanted.date, now)
-      and state.schedule(wanted.date).bookings.size < 200
+      and not is_full
   }
 
   // A request that's in time and in sunlight, on a day that isn't full, succeeds if awnings would
@@ -30,7 +34,7 @@ pub fn find(state: State, now: Now, wanted: Wanted) -> Plan {
         and period.end == wanted.end.minute
         and period.start >= 4 * 60 + 5
         and not now.has_reached(wanted.date, period.start - 5)
-        and state.schedule(wanted.date).bookings.size < 200
+        and not is_full
         and state.beach.has_separate_places()
         and not state.sky(wanted.date).rays[period.start..=period.end].has(none)
         and planner.awnings_would_do(
@@ -66,8 +70,16 @@ pub fn find(state: State, now: Now, wanted: Wanted) -> Plan {
   }
 
   schedule = state.schedule(wanted.date)
-  if schedule.bookings.size >= most_bookings {
-    fail error.conflict("a day can have {most_bookings} bookings", code: "day_full")
+  limit = access.day_limit(role)
+  if schedule.bookings.size >= limit {
+    if access.is_librarian(role) {
+      fail error.conflict("a day can have {limit} bookings", code: "day_full")
+    }
+
+    fail error.conflict(
+      "organizers can't book a day that has {limit} bookings or more",
+      code: "day_full",
+    )
   }
 
   period = Period { start, end }
@@ -77,10 +89,10 @@ pub fn find(state: State, now: Now, wanted: Wanted) -> Plan {
 
 // Whether a plan that was found a moment ago can still be booked. `find` claims each of these, so a
 // second search only follows a change to what's stored, or to the time.
-pub fn is_open(state: State, now: Now, date: time.Date, plan: Plan) -> Bool {
+pub fn is_open(state: State, now: Now, role: Int, date: time.Date, plan: Plan) -> Bool {
   schedule = state.schedule(date)
   plan.is_in_time(date, now)
-    and schedule.bookings.size < most_bookings
+    and schedule.bookings.size < access.day_limit(role)
     and schedule.has_room_for(plan)
     and faults.find(state.beach, state.sky(date), plan) is none
 }

@@ -29,26 +29,32 @@ fn add_booking(edit state: State, take plan: Plan) {
   state.schedules.put(july_1, schedule)
 }
 
-type Meanwhile = nothing | taken | day_filled | awning_gone | sun_gone | set_up_begun
+fn add_minutes(edit state: State, plan: Plan, count: Int) {
+  for start in 700..700 + count {
+    add_booking(edit state, Plan { ..plan, period: Period { start, end: start + 1 } })
+  }
+}
+
+type Meanwhile = nothing | one_left | taken | day_filled | awning_gone | sun_gone | set_up_begun
 
 test "an offer is open until something that it counted on changes" {
+  (role, most) = each((0, 180), (access.librarian_role, 200))
   var state = State { beach: small_beach() }, now = Now { date: july_1, minute: 594 }
   state.sun.put(july_1, endless_day())
-  plan = find(state, now, wanted_at(july_1, 600))
+  plan = find(state, now, role, wanted_at(july_1, 600))
 
   meanwhile = each(Meanwhile.all)
   match meanwhile {
     :nothing => {}
     :taken => add_booking(edit state, plan)
-    :day_filled => for start in 700..900 {
-      add_booking(edit state, Plan { ..plan, period: Period { start, end: start + 1 } })
-    }
+    :one_left => add_minutes(edit state, plan, most - 1)
+    :day_filled => add_minutes(edit state, plan, most)
     :awning_gone => state.beach.awnings.clear()
     :sun_gone => state.sun.remove(july_1)
     :set_up_begun => now.minute += 1
   }
 
-  expect is_open(state, now, july_1, plan) == (meanwhile is :nothing)
+  expect is_open(state, now, role, july_1, plan) == (meanwhile is :nothing | :one_left)
 }
 
 // The other two dates are those on which the clocks go forward and back.
@@ -65,7 +71,7 @@ test "whatever is offered has five real minutes of set-up, and once begun or ove
   evening = (time.parse("{date}T00:00:00Z") else panic("that's a time")) - 6h
   nows = List.filled_by(2_000, i => Now.at(evening + 1m * i))
   for start in 0..clock.minutes_per_day - 1 {
-    plan = find(state, nows[0], wanted_at(date, start)) catch _ {
+    plan = find(state, nows[0], 0, wanted_at(date, start)) catch _ {
       expect start < 5 * 60  // Nowhere in Bulgaria does the sun rise that early.
       continue
     }

@@ -34,15 +34,15 @@ pub proof fn moves_name_nobody(one: State, other: State, date: time.Date) {
 
 type Outcome = offered(PlanView) | refused(error.Error)
 
-fn outcome_of(state: State, now: Now, wanted: Wanted) -> Outcome {
-  :offered(replies.offer(state, now, wanted) catch refusal { return :refused(refusal) })
+fn outcome_of(state: State, now: Now, role: Int, wanted: Wanted) -> Outcome {
+  :offered(replies.offer(state, now, role, wanted) catch refusal { return :refused(refusal) })
 }
 
 // `POST /bookings` gets its plan or its refusal from the same `offers.find`.
-pub proof fn offers_name_nobody(one: State, other: State, now: Now, wanted: Wanted) {
+pub proof fn offers_name_nobody(one: State, other: State, now: Now, role: Int, wanted: Wanted) {
   require look_alike(one, other, wanted.date)
-  claim if outcome_of(one, now, wanted) returns first
-      and outcome_of(other, now, wanted) returns second {
+  claim if outcome_of(one, now, role, wanted) returns first
+      and outcome_of(other, now, role, wanted) returns second {
     identical(first, second)
   }
 

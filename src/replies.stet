@@ -10,8 +10,8 @@ import ./offers { Wanted }
 import ./state { State }
 import ./views { MoveView, PlanView }
 
-pub fn offer(state: State, now: Now, wanted: Wanted) -> PlanView {
-  views.of_plan(wanted.date, offers.find(state, now, wanted))
+pub fn offer(state: State, now: Now, role: Int, wanted: Wanted) -> PlanView {
+  views.of_plan(wanted.date, offers.find(state, now, role, wanted))
 }
 
 pub data Moves is Json { moves: List<MoveView> }
