@@ -169,10 +169,11 @@ test "every refusal says why in words" with scenarios {
   })
 }
 
-// Moves the clock to that time on 2027-07-01 in Bulgaria. Sessions from March have ended by then.
-// It aims a second into the minute, since `move_clock` can fall a fraction of a millisecond short.
-fn skip_to(local_time: Str) {
-  moment = time.parse("2027-07-01T{local_time}:01+03:00") else panic("that's a time")
+// Moves the clock to that time on a summer's day in Bulgaria. Sessions from March have ended by
+// then. It aims a second into the minute, since `move_clock` can fall a fraction of a millisecond
+// short.
+fn skip_to(local_time: Str, date: Str = "2027-07-01") {
+  moment = time.parse("{date}T{local_time}:01+03:00") else panic("that's a time")
   move_clock(moment - Clock.now())
 }
 
@@ -459,6 +460,20 @@ test "of eight organizers who ask at once for a date's 180th booking, one gets i
     fill_minutes(open_one_mat(), july_1, 600, 179)
     expect race(List.filled_by(8, i => sign_up("o{i}")))
       == ["201"] + List<Text>.filled(7, "409 day_full")
+  })
+}
+
+test "one organizer who books more as the first ones end can't fill today" with scenarios {
+  with_server(() => {
+    _ = open_one_mat()
+    skip_to("09:00", july_1)
+    (ann, bo) = (sign_up("ann"), sign_up("bo"))
+    for now in 540..780 by 60 {
+      skip_to(replay.clock_text(now), july_1)
+      _ = book_minutes(ann, july_1, now + 10, 50)
+    }
+
+    expect book_on(bo, july_1, "15:00", "16:00").status() == 201
   })
 }
 
