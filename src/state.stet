@@ -155,6 +155,15 @@ pub State is saved_state.Stored {
     kept_room = tx.keeps_rule("a date's last 20 of 200 bookings are the librarian's", has_room)
     proved require kept_room
 
+    is_share = after.all_days(before, now, change => {
+      is_librarian
+        or not change.adds_booking()
+        or change.after.bookings.count(booking => booking.organizer == tx.user_id) <= 10
+    })
+
+    kept_share = tx.keeps_rule("an organizer has at most 10 bookings on a date", is_share)
+    proved require kept_share
+
     keep_dates = schedules.all_changes(before.schedules, (date, was, new) => {
       only_in(new, was).all(booking => {
         before.booking(booking.id) is not some((booked_for, _)) or booked_for == date

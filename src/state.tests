@@ -200,12 +200,12 @@ test "a booking keeps its date" {
   expect broken == "a booking keeps its date"
 }
 
-// Ann's booking, and more for one minute each until the day has `count`. Nobody checks their shade.
-fn with_bookings(count: Int, organizer_of: fn(Int) -> Text) -> State {
+// Ann's booking, and then this organizer's, of one minute each, until the day has `count`.
+fn with_bookings(count: Int, organizer: Str) -> State {
   var state = with_anns_booking(), schedule = state.schedule(july_1)
   for i in 1..count {
     plan = Plan { people: 1, period: between(700 + i, 701 + i), places: ["A1"], stands: [] }
-    expect schedule.add(Booking { id: "{i}", organizer: organizer_of(i), title: "", plan })
+    expect schedule.add(Booking { id: "{i}", organizer, title: "", plan })
   }
 
   state.schedules.put(july_1, schedule)
@@ -215,12 +215,22 @@ fn with_bookings(count: Int, organizer_of: fn(Int) -> Text) -> State {
 test "an organizer doesn't take a date past 180 bookings, nor the librarian past 200" {
   (user, most) = each(("bo", 180), ("lib", 200))
   (count, holder) = (each(179, 180, 199, 200), each("cy", "lib"))
-  expect broken_rule(with_bookings(count, _ => holder), user, state => book(edit state, user, "A2"))
+  expect broken_rule(with_bookings(count, holder), user, state => book(edit state, user, "A2"))
     == if count < most { none } else { "a date's last 20 of 200 bookings are the librarian's" }
 }
 
+test "an organizer doesn't take themselves past 10 bookings on a date" {
+  (count, rule) = (each(9, 10, 50), "an organizer has at most 10 bookings on a date")
+  before = with_bookings(count, "ann")
+  expect broken_rule(before, "ann", state => book(edit state, "ann", "A2"))
+    == if count < 10 { none } else { rule }
+  expect broken_rule(before, "bo", state => book(edit state, "bo", "A2")) is none
+  expect broken_rule(with_bookings(50, "lib"), "lib", state => book(edit state, "lib", "A2"))
+    is none
+}
+
 test "a booking that's beyond the limits can be cancelled, or ended early" {
-  before = with_bookings(200, _ => "ann")
+  before = with_bookings(200, "ann")
   var cancelled = before.schedule(july_1), ended = before.schedule(july_1)
   cancelled.remove("1")
   ended.shorten("A1", 621)
