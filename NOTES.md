@@ -15,7 +15,8 @@
    table, until I or the librarian cancel it. It's never rearranged, and once set-up has begun it can
    only be ended early.
 6. Only I and the librarian can see or cancel my booking.
-7. No organizer's request ever takes a date past 180 bookings, even when requests arrive at once.
+7. No organizer's request ever takes them past 10 bookings on a date, or takes a date past 180, even
+   when requests arrive at once.
 
 ## Other rules
 - Every minute of a gathering is checked, from its start through its end. A shadow is rounded to the
@@ -43,7 +44,8 @@
 - Within a booking, an umbrella stays at a spot for at least 15 minutes before it's moved to another.
   Spots are on a 10 cm grid, or at its home.
 - A gathering that's ended early stops at the next minute, or after its first if it hasn't started.
-- An organizer can hold 50 bookings that haven't ended, and the librarian any number.
+- A booking gets the first refusal that applies of `bad_times`, `too_late`, `no_sun`, `day_full`,
+  `no_shade` and `too_many_bookings`.
 - One booking may take the whole beach all day. The librarian can cancel it.
 - The librarian may move a booked place if the booking stays good. The booking goes with the place's
   name, and nobody is told.

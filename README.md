@@ -65,8 +65,14 @@ A refusal has an `error` code and a `message`. A request for places may get 409 
 of moves changes with each booking and cancellation, so volunteers should work from a fresh one.
 A server that's too busy to search answers 503, and the request can be sent again.
 
-A date can have 200 bookings. Once it has 180, whoever made them, only the librarian can book it. A
-date that's full for the caller gets `day_full`, for an offer as for a booking.
+There are limits on bookings. Those that have ended count toward a date's, even if they ended early,
+and cancelled ones don't.
+- A date can have 200 bookings. Once it has 180, whoever made them, only the librarian can book it. A
+  date that's full for the caller gets `day_full`, for an offer as for a booking.
+- An organizer can have 10 bookings on one date, and 50 in all that haven't ended. One more gets
+  `too_many_bookings`, unless the date is full too. An offer ignores these two limits, and the
+  librarian has neither.
+- Bookings that were saved before there was a limit all stay, and count toward it.
 
 Dates and times are Bulgarian local time. Lengths are whole centimetres, with x to the east and y to
 the north of the beach's south-west corner. Places and awnings are level rectangles along those

@@ -1,5 +1,5 @@
 // Who may do what. Every member is an organizer, and the librarian is the server's staff.
-import ./schedule { Booking, most_bookings }
+import ./schedule { Booking, Schedule, most_bookings }
 
 pub const librarian_role = 1
 
@@ -11,8 +11,15 @@ pub fn may_manage(member_id: Str, role: Int, booking: Booking) -> Bool {
 }
 
 // Anyone may sign up, so an organizer can hold only so much. The librarian books the whole season's
-// story hours, and has no such limit.
+// story hours, and has neither limit.
+pub const most_on_date = 10
 pub const most_upcoming = 50
+
+// Bookings that have ended count, or an organizer could fill today as their first ones end.
+pub fn may_book_more_on(member_id: Str, role: Int, schedule: Schedule) -> Bool {
+  schedule.bookings.count(booking => booking.organizer == member_id) < most_on_date
+    or is_librarian(role)
+}
 
 pub fn may_book_more(role: Int, upcoming: Int) -> Bool {
   upcoming < most_upcoming or is_librarian(role)

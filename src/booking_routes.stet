@@ -87,6 +87,14 @@ fn confirm(
       fail error.conflict(code: "stale")
     }
 
+    var schedule = state.schedule(date)
+    if not access.may_book_more_on(tx.user_id, tx.role, schedule) {
+      fail error.conflict(
+        "you can have {access.most_on_date} bookings on one date, counting those that have ended",
+        code: "too_many_bookings",
+      )
+    }
+
     if not access.may_book_more(tx.role, state.upcoming(tx.user_id, now).size) {
       fail error.conflict(
         "you can hold {access.most_upcoming} bookings at once",
@@ -95,7 +103,6 @@ fn confirm(
     }
 
     booking = Booking { id: tx.new_id(), organizer: tx.user_id, title, plan }
-    var schedule = state.schedule(date)
     if not schedule.add(booking) { panic("the schedule has room for an open offer") }
     state.schedules.put(date, schedule)
     Created(views.of_booking(date, booking)).respond()

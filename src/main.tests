@@ -337,22 +337,6 @@ test "an organizer lists what they have coming, and the librarian lists a whole 
   })
 }
 
-fn book_minute(client: TestClient, minute: clock.Minute) -> Reply {
-  book(client, "{ClockTime { minute }}", "{ClockTime { minute: minute + 1 }}", 1)
-}
-
-test "an organizer holds at most 50 bookings, and a day at most 200" with scenarios {
-  with_server(() => {
-    (librarian, ann) = (open_beach(), sign_up("ann"))
-    for i in 0..50 { expect book_minute(ann, 720 + i).status() == 201 }
-
-    expect book_minute(ann, 770).text_at("error") == "too_many_bookings"
-    for i in 50..200 { expect book_minute(librarian, 720 + i % 100).status() == 201 }
-
-    expect book_minute(librarian, 830).text_at("error") == "day_full"
-  })
-}
-
 const july_1 = "2028-07-01"
 
 // Enters a beach whose only mat is shaded from 09:00 to 17:00 on the first six days of July 2028,
@@ -474,6 +458,75 @@ test "one organizer who books more as the first ones end can't fill today" with 
     }
 
     expect book_on(bo, july_1, "15:00", "16:00").status() == 201
+  })
+}
+
+test "an organizer can have 10 bookings on a date, not counting cancelled ones" with scenarios {
+  with_server(() => {
+    _ = open_one_mat()
+    ann = sign_up("Ann")
+    booked = book_minutes(ann, july_1, 600, 10)
+    expect booked.all(reply => reply.status() == 201)
+
+    expect ask_on(ann, july_1, "10:10", "10:11").status() == 200
+    refused = book_on(ann, july_1, "10:10", "10:11")
+    expect outcome(refused) == "409 too_many_bookings"
+    expect refused.text_at("message")
+      == "you can have 10 bookings on one date, counting those that have ended"
+    expect book_on(ann, "2028-07-02", "10:10", "10:11").status() == 201
+
+    expect ann.delete("/bookings/{booked[9].text_at("id")}").status() == 204
+    expect book_on(ann, july_1, "10:09", "10:10").status() == 201
+    expect outcome(book_on(ann, july_1, "10:10", "10:11")) == "409 too_many_bookings"
+  })
+}
+
+test "bookings that have ended count toward the 10, even if they ended early" with scenarios {
+  with_server(() => {
+    _ = open_one_mat()
+    skip_to("09:00", july_1)
+    (ann, bo) = (sign_up("Ann"), sign_up("Bo"))
+    fill_minutes(ann, july_1, 600, 9)
+    id = book_on(ann, july_1, "10:10", "11:00").text_at("id")
+    skip_to("10:20", july_1)
+    expect ann.post("/bookings/{id}/end", "").status() == 200
+
+    skip_to("10:30", july_1)
+    expect ann.get("/bookings").int_at("bookings.size") == 0
+    expect outcome(book_on(ann, july_1, "14:00", "15:00")) == "409 too_many_bookings"
+    expect book_on(bo, july_1, "14:00", "15:00").status() == 201
+  })
+}
+
+test "of an organizer's eight requests at once for a tenth booking, one gets it" with scenarios {
+  with_server(() => {
+    _ = open_one_mat()
+    ann = sign_up("Ann")
+    fill_minutes(ann, july_1, 600, 9)
+    expect race(List.filled(8, ann)) == ["201"] + List<Text>.filled(7, "409 too_many_bookings")
+  })
+}
+
+test "a race that reaches both limits at once is refused with day_full" with scenarios {
+  with_server(() => {
+    (librarian, ann) = (open_one_mat(), sign_up("Ann"))
+    fill_minutes(ann, july_1, 600, 9)
+    fill_minutes(librarian, july_1, 609, 170)
+    expect race([ann, ann, ann]) == ["201", "409 day_full", "409 day_full"]
+  })
+}
+
+test "an organizer holds at most 50 bookings that haven't ended, and the librarian any number"
+    with scenarios {
+  with_server(() => {
+    (librarian, ann) = (open_one_mat(), sign_up("Ann"))
+    for day in 1..=5 { fill_minutes(ann, "2028-07-0{day}", 600, 10) }
+
+    expect ask_on(ann, "2028-07-06", "10:00", "10:01").status() == 200
+    refused = book_on(ann, "2028-07-06", "10:00", "10:01")
+    expect outcome(refused) == "409 too_many_bookings"
+    expect refused.text_at("message") == "you can hold 50 bookings at once"
+    fill_minutes(librarian, "2028-07-06", 600, 150)
   })
 }
 
