@@ -1,10 +1,7 @@
 # Notes
 
 ## Open questions
-- **How much may one organizer take?** Bookings that
-  have ended count toward a day's 200, so one organizer can fill today with short ones, and then not
-  even the librarian can book it. The librarian isn't shown who made a booking. The alternative is
-  for the librarian to approve organizers, or to limit each one's share of a day.
+None.
 
 ## Rules that must always hold
 1. My group is only offered places that are fully in the shade at every checked time.
@@ -14,7 +11,7 @@
 5. Once my booking is confirmed it stays good, through a crash or a change to the beach or the sun's
    table, until I or the librarian cancel it. It's never rearranged, and once set-up has begun it can
    only be ended early.
-6. Only I and the librarian can see or cancel my booking.
+6. Only I and the librarian can see or cancel my booking, or learn from the service that it's mine.
 7. No organizer's request ever takes them past 10 bookings on a date, or takes a date past 180, even
    when requests arrive at once.
 

@@ -59,6 +59,9 @@ Then sign up as an organizer, book, and read the volunteers' list:
 | `GET /days/:date/moves` | a member | Lists when and where to `put_up` and `put_away` each umbrella |
 | `GET /healthz` | anyone | Says that the server is up |
 
+Every reply that shows a booking has its `organizer`, which is the name of the account that made it,
+as it was signed up. Offers and the list of moves name nobody.
+
 A refusal has an `error` code and a `message`. A request for places may get 409 with `no_shade`,
 `no_sun`, `too_late`, `day_full` or `too_many_bookings`. A change to the beach or the sun gets 409
 `spoils_booking`, and names the booking, if one that hasn't ended would no longer be good. The list

@@ -105,15 +105,13 @@ fn confirm(
     booking = Booking { id: tx.new_id(), organizer: tx.user_id, title, plan }
     if not schedule.add(booking) { panic("the schedule has room for an open offer") }
     state.schedules.put(date, schedule)
-    Created(views.of_booking(date, booking)).respond()
+    Created(views.of_booking(tx.members, date, booking)).respond()
   })
 }
 
 fn show(caller: SignedIn<Text>, request: Request, id: Str) -> BookingView {
-  database.read(request, state => {
-    (date, booking) = find_booking(state, caller.id, caller.role, id)
-    views.of_booking(date, booking)
-  })
+  (date, booking) = database.read(request, state => find_booking(state, caller.id, caller.role, id))
+  views.of_booking(database.members(), date, booking)
 }
 
 data Bookings is Json { bookings: List<BookingView> }
@@ -121,13 +119,17 @@ data Bookings is Json { bookings: List<BookingView> }
 fn list_own(caller: SignedIn<Text>, request: Request) -> Bookings {
   now = Now.at(Clock.now())
   upcoming = database.read(request, state => state.upcoming(caller.id, now))
-  Bookings { bookings: upcoming.map(((date, booking)) => views.of_booking(date, booking)) }
+  accounts = database.members()
+  Bookings {
+    bookings: upcoming.map(((date, booking)) => views.of_booking(accounts, date, booking)),
+  }
 }
 
 fn list_day(_: Staff<Text>, request: Request, date: time.Date) -> Bookings {
   schedule = database.read(request, state => state.schedule(date))
   in_order = schedule.bookings.sorted_by(booking => booking.plan.period.start)
-  Bookings { bookings: in_order.map(booking => views.of_booking(date, booking)) }
+  accounts = database.members()
+  Bookings { bookings: in_order.map(booking => views.of_booking(accounts, date, booking)) }
 }
 
 // Any member may volunteer, so the list says nothing of whose gathering a move is for.
@@ -168,7 +170,7 @@ fn end_early(caller: SignedIn<Text>, request: Request, id: Str) -> Response {
     var schedule = state.schedule(date)
     schedule.shorten(id, end)
     state.schedules.put(date, schedule)
-    http.json_of(200, views.of_booking(date, shorter))
+    http.json_of(200, views.of_booking(tx.members, date, shorter))
   })
 }
 

@@ -6,7 +6,7 @@ import tasks
 import time
 import server/access_test { Customer }
 import server/request_search
-import server/scenarios { Reply, TestClient, anonymous, as_user, move_clock }
+import server/scenarios { Reply, TestClient, anonymous, as_user, kill, move_clock, start }
 import server/two_worlds
 import ./beach
 import ./clock { ClockTime }
@@ -244,6 +244,34 @@ test "a booking takes what was offered, and is shown only to its organizer and t
   })
 }
 
+test "every reply that shows a booking names its organizer, as they signed up" with scenarios {
+  name = each("Ann", "Мария Иванова", "Ann@Example.COM")
+  with_server(() => {
+    skip_to("11:54")
+    librarian = open_beach()
+    login = json.object().put("name", name).put("password", "sun and sand").finish()
+    organizer = as_user("organizer").with_login(anonymous().post("/join", login))
+    expect book(librarian, "12:00", "13:00", 6).text_at("organizer") == "librarian"
+    booked = book(organizer, "12:00", "13:00", 3)
+    expect booked.text_at("organizer") == name
+
+    path = "/bookings/{booked.text_at("id")}"
+    expect organizer.get(path).text_at("organizer") == name
+    expect librarian.get(path).text_at("organizer") == name
+    expect organizer.get("/bookings").text_at("bookings.0.organizer") == name
+    expect librarian.get("/days/2027-07-01/bookings").text_at("bookings.1.organizer") == name
+    for shared_path in [
+      "/offer?date=2027-07-01&start=13:00&end=14:00&people=1", "/days/2027-07-01/moves",
+    ] {
+      reply = librarian.get(shared_path)
+      expect reply.status() == 200 and not reply.contains("organizer") and not reply.contains(name)
+    }
+
+    skip_to("12:20")
+    expect [organizer, librarian][each(0, 1)].post("{path}/end", "").text_at("organizer") == name
+  })
+}
+
 test "organizers who ask at once never get the same place" with scenarios {
   with_server(() => {
     librarian = open_beach()
@@ -436,6 +464,14 @@ test "a date is full for organizers at 180 bookings, and for the librarian at 20
     expect outcome(refused) == "409 day_full"
     expect refused.text_at("message") == "a day can have 200 bookings"
     expect ask_on(librarian, july_1, "14:00", "15:00").body == refused.body
+
+    kill()
+    start([])
+    day = librarian.get("/days/{july_1}/bookings")
+    expect day.int_at("bookings.size") == 200
+    expect day.text_at("bookings.0.organizer") == "Ann"
+    expect day.text_at("bookings.199.organizer") == "librarian"
+    expect newcomer.get("/bookings/{day.text_at("bookings.0.id")}").status() == 404
   })
 }
 
@@ -466,7 +502,7 @@ test "an organizer can have 10 bookings on a date, not counting cancelled ones" 
     _ = open_one_mat()
     ann = sign_up("Ann")
     booked = book_minutes(ann, july_1, 600, 10)
-    expect booked.all(reply => reply.status() == 201)
+    expect booked.all(reply => reply.status() == 201 and reply.text_at("organizer") == "Ann")
 
     expect ask_on(ann, july_1, "10:10", "10:11").status() == 200
     refused = book_on(ann, july_1, "10:10", "10:11")
@@ -842,5 +878,22 @@ test "Bo can't tell a booking's organizer, title or id" with scenarios {
     for reply in [bo.get(path), bo.delete(path), bo.post("{path}/end", "")] {
       expect reply.status() == 404
     }
+  })
+}
+
+// A full date is too much for `two_worlds`, so this compares the two refusals itself.
+test "Bo can't tell whose booking filled a date" with scenarios {
+  with_server(() => {
+    fill_minutes(open_one_mat(), july_1, 600, 179)
+    (ann, bo, cy) = (sign_up("ann"), sign_up("bo"), sign_up("cy"))
+    refusals_seen = [ann, cy].map(holder => {
+      id = book_on(holder, july_1, "14:00", "15:00").text_at("id")
+      replies = [ask_on(bo, july_1, "15:00", "16:00"), book_on(bo, july_1, "15:00", "16:00")]
+      expect replies.all(reply => outcome(reply) == "409 day_full")
+      expect holder.delete("/bookings/{id}").status() == 204
+      replies.map(reply => reply.body)
+    })
+
+    expect refusals_seen[0] == refusals_seen[1]
   })
 }

@@ -2,6 +2,7 @@
 import format
 import json { Json }
 import time
+import server/members { Members }
 import ./beach { Beach, Name, Spot }
 import ./clock { ClockTime }
 import ./moves { Move }
@@ -38,11 +39,15 @@ pub fn of_plan(date: time.Date, plan: Plan) -> PlanView {
   }
 }
 
-pub data BookingView is Json { id: Text, title: Text, plan: format.Flat<PlanView> }
+pub data BookingView is Json { id: Text, organizer: Text, title: Text, plan: format.Flat<PlanView> }
 
-pub fn of_booking(date: time.Date, booking: Booking) -> BookingView {
+// This names the organizer, so it's only for them and the librarian. Read `accounts` after the
+// booking, since its organizer may have only just signed up.
+pub fn of_booking(accounts: Members, date: time.Date, booking: Booking) -> BookingView {
+  organizer = accounts.get(booking.organizer) else panic("no account is ever closed")
   BookingView {
     id: booking.id,
+    organizer: organizer.name,
     title: booking.title,
     plan: format.Flat { value: of_plan(date, booking.plan) },
   }
