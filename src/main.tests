@@ -566,6 +566,33 @@ test "an organizer holds at most 50 bookings that haven't ended, and the librari
   })
 }
 
+// The store's files from before organizers had limits on a date. On the beach of `open_one_mat`,
+// Ann, Bo, Cy and Di each have 50 one-minute bookings on July 1, in turn from 10:00 to 13:20.
+const before_limits = embed "../test/before_limits/"
+
+test "bookings that were saved beyond the limits stay, with their names, and count" with scenarios {
+  // A scene can't check a password that was hashed outside it, so this adds a second librarian.
+  settings: [Str; 2] = ["LIBRARIAN_NAME=deputy", "LIBRARIAN_PASSWORD=deputy password"]
+  scenarios.run(main, settings: settings, files: before_limits, () => {
+    skip_to("09:00", july_1)
+    (librarian, newcomer) = (log_in("deputy"), sign_up("Nia"))
+    day = librarian.get("/days/{july_1}/bookings")
+    expect day.int_at("bookings.size") == 200
+    for i in 0..200 {
+      expect day.text_at("bookings.{i}.organizer") == ["Ann", "Bo", "Cy", "Di"][i / 50]
+    }
+
+    expect outcome(book_on(librarian, july_1, "15:00", "16:00")) == "409 day_full"
+    expect librarian.delete("/bookings/{day.text_at("bookings.199.id")}").status() == 204
+    expect outcome(book_on(newcomer, july_1, "15:00", "16:00")) == "409 day_full"
+    expect book_on(librarian, july_1, "15:00", "16:00").status() == 201
+
+    skip_to("09:58", july_1)
+    expect librarian.post("/bookings/{day.text_at("bookings.0.id")}/end", "").text_at("organizer")
+      == "Ann"
+  })
+}
+
 test "the librarian can't take a booking's shade away until it has ended" with scenarios {
   with_server(() => {
     librarian = open_beach()

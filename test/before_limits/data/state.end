@@ -1,0 +1,2 @@
+
+3512671028 1935590 213 2 3972
