@@ -106,6 +106,7 @@ Proved of plans, schedules and moves:
 - (6) An offer, its refusal and the day's moves are the same whatever the bookings' organizers,
   titles and ids are. Looking a booking up only finds it for its organizer or the librarian, and an
   organizer's list has only their own. That stops at the functions which the handlers call.
+- (7) Nothing is offered on a date that's full for the caller.
 - The search never refuses a group that free, joined places under the awnings alone would seat.
 - A search is only ever made in a read of the store, so it doesn't hold the store against writes.
 
@@ -118,6 +119,8 @@ Proved of every route's write, and also checked as it's saved:
   change to the beach or the sun's table.
 - (6) Only the librarian changes the beach or the sun's table, and only its organizer or the
   librarian changes a booking.
+- (7) An organizer never adds a booking that leaves them with more than 10 on its date, or leaves the
+  date with more than 180. Nobody adds one that leaves a date with more than 200.
 
 The proofs trust the library's store and sign-in, and that the clock isn't set back. They don't say
 that a request finishes in time, or without a panic.
@@ -138,7 +141,10 @@ Only tested:
   cleverer arrangement would seat. Which of several plans wins is tried on examples.
 - That no reply of the whole server tells an outsider a booking's organizer, title or id. How long a
   reply takes isn't compared.
-- That valid requests are accepted, up to the fullest beach, and that refusals say why in words.
+- That each reply which shows a booking has its organizer's name.
+- That valid requests are accepted, up to the fullest beach and to each limit on bookings, and that
+  refusals have the right code and say why in words.
+- The limit of 50 bookings that haven't ended, and that data from before the other limits opens.
 - Requests that race, and keeping bookings through crashes and disk faults.
 
 On the fullest beach, a search for an hour's gathering takes under a second, and one that fills the
