@@ -50,4 +50,5 @@ None.
 - Everything on the beach has a name of its own, and bookings go by those names, so renaming a thing
   is like removing it. Places can't overlap, and a table needs a height.
 - No account is closed, and no password is reset.
-- The machine's clock is believed. If it's set back, a booking that had begun can be cancelled again.
+- The machine's clock is believed. If it's set back, a booking that had begun can be cancelled
+  again.

@@ -70,8 +70,8 @@ A server that's too busy to search answers 503, and the request can be sent agai
 
 There are limits on bookings. Those that have ended count toward a date's, even if they ended early,
 and cancelled ones don't.
-- A date can have 200 bookings. Once it has 180, whoever made them, only the librarian can book it. A
-  date that's full for the caller gets `day_full`, for an offer as for a booking.
+- A date can have 200 bookings. Once it has 180, whoever made them, only the librarian can book it.
+  A date that's full for the caller gets `day_full`, for an offer as for a booking.
 - An organizer can have 10 bookings on one date, and 50 in all that haven't ended. One more gets
   `too_many_bookings`, unless the date is full too. An offer ignores these two limits, and the
   librarian has neither.
@@ -119,8 +119,8 @@ Proved of every route's write, and also checked as it's saved:
   change to the beach or the sun's table.
 - (6) Only the librarian changes the beach or the sun's table, and only its organizer or the
   librarian changes a booking.
-- (7) An organizer never adds a booking that leaves them with more than 10 on its date, or leaves the
-  date with more than 180. Nobody adds one that leaves a date with more than 200.
+- (7) An organizer never adds a booking that leaves them with more than 10 on its date, or leaves
+  the date with more than 180. Nobody adds one that leaves a date with more than 200.
 
 The proofs trust the library's store and sign-in, and that the clock isn't set back. They don't say
 that a request finishes in time, or without a panic.
