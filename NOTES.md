@@ -9,11 +9,17 @@ None.
 3. No mat, table or umbrella is given to two groups at once.
 4. My group sits together, and has a seat for everyone.
 5. Once my booking is confirmed it stays good, through a crash or a change to the beach or the sun's
-   table, until I or the librarian cancel it. It's never rearranged, and once set-up has begun it can
-   only be ended early.
+   table, until I or the librarian cancel it. It's only rearranged if the librarian closes something
+   that it has, and once set-up has begun it can only be ended early.
 6. Only I and the librarian can see or cancel my booking, or learn from the service that it's mine.
 7. No organizer's request ever takes them past 10 bookings on a date, or takes a date past 180, even
    when requests arrive at once.
+8. No group has a mat, table or umbrella while it's closed, even when requests arrive at once. The
+   only exceptions are time already gone, and the last minutes of a gathering that's being ended
+   early.
+9. If I'm reseated, I keep my time, and still have shade and adjoining seats for everyone. I'm never
+   reseated once set-up has begun.
+10. A closure happens whole or not at all, even through a crash.
 
 ## Other rules
 - Every minute of a gathering is checked, from its start through its end. A shadow is rounded to the
@@ -46,7 +52,14 @@ None.
 - One booking may take the whole beach all day. The librarian can cancel it.
 - The librarian may move a booked place if the booking stays good. The booking goes with the place's
   name, and nobody is told.
-- A plan is judged when it's first saved, and not again as it's ended early.
+- A plan is judged when it's booked or reseated, and not again as it's ended early.
+- A closure gets the first refusal that applies of 400, `too_late`, `too_many_closures` and
+  `cannot_reseat`. A name that it repeats counts once.
+- A closure is over from its `end` on its last date. It's then forgotten, so lifting it gets 404.
+- A closure only hits bookings by its own things and times. A gathering that an earlier one has cut
+  to its first minute is stranded again only if this one closes something that it still has.
+- A stranded gathering of one minute is listed in `ended`, though it's no shorter.
+- A reseated booking keeps its turn in the order of booking, for any later closure.
 - Everything on the beach has a name of its own, and bookings go by those names, so renaming a thing
   is like removing it. Places can't overlap, and a table needs a height.
 - No account is closed, and no password is reset.
