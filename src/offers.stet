@@ -4,6 +4,7 @@ import time
 import server/http
 import ./access
 import ./clock { ClockTime, Now, Period }
+import ./closure
 import ./faults
 import ./plan { People, Plan, earliest_start, set_up_minutes }
 import ./planner
@@ -20,6 +21,7 @@ pub fn find(state: State, now: Now, role: Int, wanted: Wanted) -> Plan {
   claim if succeeds {
     faults.is_good(state.beach, state.sky(wanted.date), result)
       and state.schedule(wanted.date).has_room_for(result)
+      and closure.allow(state.closures_on(wanted.date), result)
       and result.people == wanted.people
       and result.period.start == wanted.start.minute
       and result.period.end == wanted.end.minute
@@ -41,6 +43,7 @@ pub fn find(state: State, now: Now, role: Int, wanted: Wanted) -> Plan {
           state.beach,
           state.sky(wanted.date),
           state.schedule(wanted.date),
+          state.closures_on(wanted.date),
           period,
           wanted.people,
         ) {
@@ -83,8 +86,14 @@ pub fn find(state: State, now: Now, role: Int, wanted: Wanted) -> Plan {
   }
 
   period = Period { start, end }
-  planner.find_plan(state.beach, sky, schedule, period, wanted.people)
-    else fail error.conflict("no adjoining places were found that stay shaded", code: "no_shade")
+  planner.find_plan(
+    state.beach,
+    sky,
+    schedule,
+    state.closures_on(wanted.date),
+    period,
+    wanted.people,
+  ) else fail error.conflict("no adjoining places were found that stay shaded", code: "no_shade")
 }
 
 // Whether a plan that was found a moment ago can still be booked. `find` claims each of these, so a
@@ -94,5 +103,6 @@ pub fn is_open(state: State, now: Now, role: Int, date: time.Date, plan: Plan) -
   plan.is_in_time(date, now)
     and schedule.bookings.size < access.day_limit(role)
     and schedule.has_room_for(plan)
+    and closure.allow(state.closures_on(date), plan)
     and faults.find(state.beach, state.sky(date), plan) is none
 }

@@ -1,4 +1,4 @@
-import ./samples { small_beach }
+import ./samples { closing, small_beach }
 import ./schedule { Booking }
 import ./sun { Reading, SunDay }
 import ./beach
@@ -35,7 +35,15 @@ fn add_minutes(edit state: State, plan: Plan, count: Int) {
   }
 }
 
-type Meanwhile = nothing | one_left | taken | day_filled | awning_gone | sun_gone | set_up_begun
+type Meanwhile =
+  | nothing
+  | one_left
+  | taken
+  | closed
+  | day_filled
+  | awning_gone
+  | sun_gone
+  | set_up_begun
 
 test "an offer is open until something that it counted on changes" {
   (role, most) = each((0, 180), (access.librarian_role, 200))
@@ -47,6 +55,7 @@ test "an offer is open until something that it counted on changes" {
   match meanwhile {
     :nothing => {}
     :taken => add_booking(edit state, plan)
+    :closed => state.closures.put("1", closing(plan.places))
     :one_left => add_minutes(edit state, plan, most - 1)
     :day_filled => add_minutes(edit state, plan, most)
     :awning_gone => state.beach.awnings.clear()

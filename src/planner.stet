@@ -3,6 +3,7 @@ part planner_proofs
 
 import ./beach { Beach, Place }
 import ./clock { Period }
+import ./closure { Closure }
 import ./faults
 import ./plan { People, Plan, Stand }
 import ./rigging { Patch, Rigging, Scene }
@@ -11,11 +12,12 @@ import ./shade
 import ./sun { Ray, Sky }
 
 // Returns the best plan that the search finds, which has the fewest umbrellas, then the fewest
-// empty seats, and then the fewest moves.
+// empty seats, and then the fewest moves. `closures` are those that cover the schedule's date.
 pub fn find_plan(
   beach: Beach,
   sky: Sky,
   schedule: Schedule,
+  closures: [Closure],
   period: Period,
   people: People,
 ) -> Plan? {
@@ -24,16 +26,18 @@ pub fn find_plan(
       and plan.people == people
       and faults.find(beach, sky, plan) is none
       and schedule.has_room_for(plan)
+      and closure.allow(closures, plan)
   }
 
   // A group is never refused while the awnings could seat it.
-  claim if beach.has_separate_places() and awnings_would_do(beach, sky, schedule, period, people) {
+  claim if beach.has_separate_places()
+      and awnings_would_do(beach, sky, schedule, closures, period, people) {
     result is not none
   }
 
-  proof some_places_would_do(beach, sky, schedule, period, people)
-  free = schedule.free_places(beach.places, period)
-  group = try best_group(beach, sky, free, schedule.stands(), period, people)
+  proof some_places_would_do(beach, sky, schedule, closures, period, people)
+  free = open_places(beach, schedule, closures, period)
+  group = try best_group(beach, sky, free, schedule.stands(), closures, period, people)
   plan = Plan {
     people,
     period,
@@ -46,14 +50,28 @@ pub fn find_plan(
   }
 
   if not schedule.has_room_for(plan) { panic("the search proposed a plan that clashes") }
+  if not closure.allow(closures, plan) { panic("the search proposed something that's closed") }
   plan
 }
 
-// Whether there's a good plan for the group that needs no umbrella and clashes with no booking.
+// The places that are neither booked nor closed at any time in the period.
+pub fn open_places(
+  beach: Beach,
+  schedule: Schedule,
+  closures: [Closure],
+  period: Period,
+) -> List<Place> {
+  free = schedule.free_places(beach.places, period)
+  free.filter(place => not closure.is_closed(closures, place.name, period))
+}
+
+// Whether there's a good plan for the group that needs no umbrella, clashes with no booking and has
+// nothing that's closed.
 pub spec fn awnings_would_do(
   beach: Beach,
   sky: Sky,
   schedule: Schedule,
+  closures: [Closure],
   period: Period,
   people: People,
 ) -> Bool {
@@ -63,6 +81,7 @@ pub spec fn awnings_would_do(
       and plan.stands.is_empty()
       and faults.is_good(beach, sky, plan)
       and schedule.has_room_for(plan)
+      and closure.allow(closures, plan)
   }
 }
 
@@ -98,6 +117,7 @@ fn best_group(
   sky: Sky,
   free: [Place],
   booked: [Stand],
+  closures: [Closure],
   period: Period,
   people: People,
 ) -> Group? {
@@ -106,7 +126,7 @@ fn best_group(
   var rays = List<Ray>()
   for ray in sky.rays[period.start..=period.end] { rays.push(try ray) }
 
-  scene = Scene { beach, period, rays, booked }
+  scene = Scene { beach, period, rays, booked, closures }
   candidates = free.filter_map(place => Candidate { place, patches: try scene.patches(place) })
 
   prove every place in free {

@@ -1,13 +1,13 @@
 import random
 import ./beach { Awning, Name, Umbrella }
-import ./samples { awning, between, mat, small_beach, steady_sky, umbrella }
+import ./samples { awning, between, closing, mat, small_beach, steady_sky, umbrella }
 import ./schedule { Booking }
 import ./sun { Reading, SunDay }
 
 const morning = between(600, 660)
 
 fn places_for(beach: Beach, people: People, schedule: Schedule = Schedule()) -> List<Name>? {
-  find_plan(beach, steady_sky(), schedule, morning, people).map(plan => plan.places.sorted())
+  find_plan(beach, steady_sky(), schedule, [], morning, people).map(plan => plan.places.sorted())
 }
 
 fn without_umbrellas() -> Beach { Beach { ..small_beach(), umbrellas: [] } }
@@ -35,7 +35,7 @@ test "a small group leaves the large table for others" {
 }
 
 fn plan_on(beach: Beach, people: People, sky: Sky = steady_sky()) -> Plan {
-  find_plan(beach, sky, Schedule(), morning, people) else panic("there's no plan")
+  find_plan(beach, sky, Schedule(), [], morning, people) else panic("there's no plan")
 }
 
 fn open_sand(take places: List<Place>) -> Beach {
@@ -66,6 +66,33 @@ test "an umbrella shades just what an awning misses, and only while it does" {
   for minute in 640..=660 { sky.rays[minute] = Ray { east: -2_000, north: 10_000 } }
 
   expect plan_on(beach, 1, sky).stands.map(stand => stand.period) == [between(634, 660)]
+}
+
+test "a place can be had right up to its closure, and again from its end" {
+  (start, end, place) = each((500, 600, "A1"), (500, 601, "A2"), (659, 700, "A2"), (660, 700, "A1"))
+  closures = [closing(["A1"], between(start, end))]
+  expect find_plan(small_beach(), steady_sky(), Schedule(), closures, morning, 3)?.places == [place]
+}
+
+test "an umbrella isn't reserved while it's closed, even for its set-up" {
+  (start, end, name) =
+    each((500, 595, "Blue"), (500, 596, "Red"), (659, 700, "Red"), (660, 700, "Blue"))
+  (beach, closures) = (open_sand([mat("A", 500, 500)]), [closing(["Blue"], between(start, end))])
+  expect find_plan(beach, steady_sky(), Schedule(), closures, morning, 3) is some(plan)
+    and plan.stands.map(stand => stand.umbrella) == [name]
+}
+
+test "poles keep clear of a closed mat, and of a closed umbrella's home" {
+  var beach = open_sand([mat("A", 500, 500)])
+  usual = plan_on(beach, 3).stands[0].spot
+  if each(true, false) {
+    beach.places.push(mat("Closed", usual.x - 170, usual.y - 80))
+  } else {
+    beach.umbrellas.push(umbrella("Closed", usual.x + 90, usual.y))
+  }
+
+  expect find_plan(beach, steady_sky(), Schedule(), [closing(["Closed"])], morning, 3) is some(plan)
+    and plan.stands.all(stand => stand.spot != usual and stand.umbrella != "Closed")
 }
 
 type Cell = Int where 0 <= it < 12
@@ -138,7 +165,7 @@ test "the search never proposes a bad plan, however odd the beach" {
   sky = SunDay { readings }.sky()
   for i in 0..8 {
     period = between(first + i * 10, first + i * 10 + 50)
-    plan = find_plan(beach, sky, schedule, period, 1 + rng.below(6)) else continue
+    plan = find_plan(beach, sky, schedule, [], period, 1 + rng.below(6)) else continue
     expect schedule.add(Booking { id: "{i}", organizer: "ann", title: "", plan })
   }
 }
@@ -207,7 +234,7 @@ test "whenever awnings can seat a group it gets them, on uneven beaches under a 
       period = between(start, start + 1 + rng.below(60))
       most = most_under_awnings(beach, sky, schedule, period)
       for people in [most + 1, max(most, 1), 1 + rng.below(4)] {
-        found = find_plan(beach, sky, schedule, period, people)
+        found = find_plan(beach, sky, schedule, [], period, people)
         expect (found is some(plan) and plan.stands.is_empty()) == (people <= most)
         if found is none {
           refusals += 1
@@ -216,7 +243,7 @@ test "whenever awnings can seat a group it gets them, on uneven beaches under a 
         }
       }
 
-      plan = find_plan(beach, sky, schedule, period, 1 + rng.below(4)) else continue
+      plan = find_plan(beach, sky, schedule, [], period, 1 + rng.below(4)) else continue
       expect schedule.add(Booking { id: "{i}", organizer: "ann", title: "", plan })
     }
   }

@@ -47,22 +47,25 @@ proof fn some_places_would_do(
   beach: Beach,
   sky: Sky,
   schedule: Schedule,
+  closures: [Closure],
   period: Period,
   people: People,
 ) {
-  claim if beach.has_separate_places() and awnings_would_do(beach, sky, schedule, period, people) {
-    has_shaded_seats(beach, sky, schedule.free_places(beach.places, period), period, people)
+  claim if beach.has_separate_places()
+      and awnings_would_do(beach, sky, schedule, closures, period, people) {
+    has_shaded_seats(beach, sky, open_places(beach, schedule, closures, period), period, people)
   }
 
   prove every plan: Plan {
     if beach.has_separate_places()
         and plan.stands.is_empty()
         and faults.is_good(beach, sky, plan)
-        and schedule.has_room_for(plan) {
+        and schedule.has_room_for(plan)
+        and closure.allow(closures, plan) {
       has_shaded_seats(
         beach,
         sky,
-        schedule.free_places(beach.places, plan.period),
+        open_places(beach, schedule, closures, plan.period),
         plan.period,
         plan.people,
       )
@@ -72,6 +75,7 @@ proof fn some_places_would_do(
       beach,
       sky,
       schedule,
+      closures,
       plan,
       beach.places.filter(place => plan.places.has(place.name)),
     )
@@ -145,15 +149,20 @@ proof fn plan_has_such_places(
   beach: Beach,
   sky: Sky,
   schedule: Schedule,
+  closures: [Closure],
   plan: Plan,
   places: List<Place>,
 ) {
   require beach.has_separate_places(), plan.stands.is_empty()
-  require faults.is_good(beach, sky, plan), schedule.has_room_for(plan)
+  require faults.is_good(beach, sky, plan),
+    schedule.has_room_for(plan),
+    closure.allow(closures, plan)
   require places == beach.places.filter(place => plan.places.has(place.name))
   claim can_seat(places, plan.people)
   claim every place in places {
-    schedule.is_free(place, plan.period) and stays_under_awnings(beach, sky, plan.period, place)
+    schedule.is_free(place, plan.period)
+      and not closure.is_closed(closures, place.name, plan.period)
+      and stays_under_awnings(beach, sky, plan.period, place)
   }
 
   prove every place in places, minute in plan.period.start..=plan.period.end {

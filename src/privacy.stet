@@ -14,6 +14,7 @@ import ./views { PlanView }
 spec fn look_alike(one: State, other: State, date: time.Date) -> Bool {
   identical(one.beach, other.beach)
     and identical(one.sun, other.sun)
+    and identical(one.closures, other.closures)
     and have_same_plans(one.schedule(date), other.schedule(date))
 }
 

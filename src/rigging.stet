@@ -1,15 +1,22 @@
 // Shares out umbrellas among the parts of a group's places that the awnings leave in the sun.
 import ./beach { Beach, Height, Place, Umbrella }
 import ./clock { Period }
+import ./closure { Closure }
 import ./geometry { Point, Rect }
 import ./plan { Stand }
 import ./shade
 import ./sun { Ray }
 import ./tracking { Duty }
 
-// What a search has to work with. `rays` runs from the period's start through its end, and `booked`
-// has the other groups' stands.
-pub data Scene { beach: Beach, period: Period, rays: List<Ray>, booked: List<Stand> }
+// What a search has to work with. `rays` runs from the period's start through its end, `booked`
+// has the other groups' stands, and `closures` has the date's.
+pub data Scene {
+  beach: Beach,
+  period: Period,
+  rays: List<Ray>,
+  booked: List<Stand>,
+  closures: List<Closure>,
+}
 
 // A place, or a part of one, that one umbrella is to shade. For each of the scene's rays, `sunlit`
 // has a box around what the awnings miss.
@@ -130,12 +137,15 @@ fn Rigging.extended(self, scene: Scene, rig: Rig, patch: Patch) -> Rig? {
     targets.push(target)
   }
 
+  duty = duty_for(scene.period, targets)
+  if closure.is_closed(scene.closures, umbrella.name, duty.reserved()) { return none }
+
   var taken = copy scene.booked
   for other in @rigs {
     if other.umbrella.name != umbrella.name { taken.extend(other.stands) }
   }
 
-  stands = try tracking.follow(scene.beach, umbrella, duty_for(scene.period, targets), taken)
+  stands = try tracking.follow(scene.beach, umbrella, duty, taken)
   Rig { umbrella, targets, stands }
 }
 

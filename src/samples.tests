@@ -1,6 +1,8 @@
 // Things that several modules' tests build on.
-import ./beach { Awning, Beach, Coordinate, Place, Umbrella }
+import time
+import ./beach { Awning, Beach, Coordinate, Name, Place, Umbrella }
 import ./clock { Minute, Period, minutes_per_day }
+import ./closure { Closure }
 import ./sun { Ray, Sky }
 
 // It's 180 by 90 cm, and seats three.
@@ -35,3 +37,9 @@ pub fn steady_sky() -> Sky {
 }
 
 pub fn between(start: Minute, end: Minute) -> Period { Period { start, end } }
+
+// It's for 1 July 2027 alone.
+pub fn closing(take things: List<Name>, hours: Period? = none) -> Closure {
+  date = time.Date { year: 2027, month: 7, day: 1 }
+  Closure { things, first_date: date, last_date: date, hours }
+}

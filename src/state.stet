@@ -5,6 +5,7 @@ import server/store
 import ./access
 import ./beach { Beach }
 import ./clock { Now }
+import ./closure { Closure }
 import ./faults
 import ./promises { Change }
 import ./schedule { Booking, Schedule }
@@ -23,6 +24,7 @@ pub type State {
   pub beach: Beach = Beach.empty(),
   pub sun: store.Table<time.Date, SunDay> = store.Table(),
   pub schedules: store.Table<time.Date, Schedule, store.InMemory, ScheduleIndexes> = store.Table(),
+  pub closures: store.Table<Text, Closure> = store.Table(),  // by id, and so oldest first
 }
 
 pub State is store.Tables
@@ -32,6 +34,10 @@ pub const database = saved_state.Database<State>.new()
 pub fn State.sky(self, date: time.Date) -> Sky { (@sun.get(date) else SunDay {}).sky() }
 
 pub fn State.schedule(self, date: time.Date) -> Schedule { @schedules.get(date) else Schedule() }
+
+pub fn State.closures_on(self, date: time.Date) -> List<Closure> {
+  @closures.all().values().filter(it => it.covers(date))
+}
 
 fn State.booking(self, id: Str) -> (time.Date, Booking)? {
   (date, schedule) = try @schedules.find(it => it.booking_id, id)
@@ -97,7 +103,7 @@ pub State is saved_state.Stored {
 
   fn rules(before: State, after: State, edit tx: Tx) {
     // A new table won't compile until it's listed here.
-    State { beach, sun, schedules } = after
+    State { beach, sun, schedules, closures } = after
     now = Now.at(tx.now)
 
     is_librarian = access.is_librarian(tx.role)
@@ -114,6 +120,11 @@ pub State is saved_state.Stored {
     guards_sun =
       tx.keeps_rule("only the librarian changes the sun's table", is_librarian or is_same_sun)
     proved require guards_sun
+
+    are_same_closures = closures.all_changes(before.closures, (_, was, new) => was == new)
+    guards_closures =
+      tx.keeps_rule("only the librarian changes the closures", is_librarian or are_same_closures)
+    proved require guards_closures
 
     are_own = schedules.all_changes(before.schedules, (_, was, new) => {
       touched = only_in(was, new) + only_in(new, was)

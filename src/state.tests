@@ -2,7 +2,7 @@
 // would notice if a rule were weakened or removed.
 import ./beach { Name, Spot }
 import ./plan { Plan, Stand }
-import ./samples { between, mat, small_beach }
+import ./samples { between, closing, mat, small_beach }
 import ./sun { Reading }
 
 const july_1 = time.Date { year: 2027, month: 7, day: 1 }
@@ -33,6 +33,14 @@ test "only the librarian changes the beach" {
   expect broken_rule(State {}, "lib", state => state.beach = small_beach()) is none
   expect broken_rule(State {}, "ann", state => state.beach = small_beach())
     == "only the librarian changes the beach"
+}
+
+test "only the librarian changes the closures" {
+  var closed = State {}
+  closed.closures.put("1", closing(["A1"]))
+  (user, broken) = each(("lib", none), ("ann", some("only the librarian changes the closures")))
+  expect broken_rule(State {}, user, state => state.closures.put("1", closing(["A1"]))) == broken
+  expect broken_rule(closed, user, state => state.closures.remove("1")) == broken
 }
 
 test "not even the librarian can save two places with one name, or on the same sand" {

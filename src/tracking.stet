@@ -16,10 +16,15 @@ pub data Duty { start: Minute, targets: List<Rect> } where targets.size > 0
 
 fn Duty.end(self) -> Minute { @start + @targets.size }
 
+// The umbrella is reserved for its set-up too.
+pub fn Duty.reserved(self) -> Period {
+  Period { start: max(@start - set_up_minutes, 0), end: @end() }
+}
+
 // Keeps the umbrella at each spot for as long as it can stay. `taken` has all the other stands of
 // the day. Returns none if the umbrella is busy, too small, or has nowhere to stand.
 pub fn follow(beach: Beach, umbrella: Umbrella, duty: Duty, taken: [Stand]) -> List<Stand>? {
-  whole = Period { start: max(duty.start - set_up_minutes, 0), end: duty.end() }
+  whole = duty.reserved()
   if taken.any(stand => stand.period.overlaps(whole) and stand.umbrella == umbrella.name) {
     return none
   }
