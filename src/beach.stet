@@ -111,6 +111,11 @@ pub fn Beach.umbrella(self, name: Str) -> read Umbrella? {
   @umbrellas.first_where(umbrella => umbrella.name == name)
 }
 
+// Mats, tables and umbrellas can be closed, and awnings can't.
+pub fn Beach.can_close(self, name: Str) -> Bool {
+  @places.any(place => place.name == name) or @umbrella(name) is not none
+}
+
 // Whether the umbrella's pole may stand at the spot. Other umbrellas' homes are always kept clear,
 // since a cancellation can leave one at home.
 pub fn Beach.has_room_for(self, umbrella: Umbrella, spot: Spot) -> Bool {

@@ -1,7 +1,7 @@
 // Mats, tables and umbrellas that the librarian has taken out of use for a time.
 import time
 import ./beach { Name }
-import ./clock { Period, minutes_per_day }
+import ./clock { Now, Period, minutes_per_day }
 import ./plan { Plan }
 
 pub type Reason = Text where it.char_count() <= 200
@@ -20,6 +20,32 @@ pub fn Closure.covers(self, date: time.Date) -> Bool { @first_date <= date and d
 fn Closure.start(self) -> Int { @hours?.start else 0 }
 
 fn Closure.end(self) -> Int { @hours?.end else minutes_per_day }
+
+pub fn Closure.is_over(self, now: Now) -> Bool { now.has_reached(@last_date, @end()) }
+
+// Returns the first minute, from the next on, when a plan for this date has one of the things while
+// it's closed.
+pub fn Closure.first_hit(self, date: time.Date, now: Now, plan: Plan) -> Int? {
+  claim if result is some(first) { @hits_at(date, now, plan, first) }
+  claim every minute: Int {
+    if @hits_at(date, now, plan, minute) { result is some(first) and first <= minute }
+  }
+
+  if not @covers(date) or date < now.date { return none }
+  from = if date == now.date { max(@start(), now.minute + 1) } else { @start() }
+  var held = plan.stands.filter(stand => @things.has(stand.umbrella)).map(stand => stand.period)
+  if plan.places.any(place => @things.has(place)) { held.push(plan.period) }
+
+  closed = held.filter(period => max(period.start, from) < min(period.end, @end()))
+  closed.map(period => max(period.start, from)).min()
+}
+
+pub spec fn Closure.hits_at(self, date: time.Date, now: Now, plan: Plan, minute: Int) -> Bool {
+  @first_date <= date
+    and date <= @last_date
+    and not now.has_reached(date, minute)
+    and @catches(plan, minute)
+}
 
 // The rest of this module is about one of the dates that a closure covers.
 

@@ -14,6 +14,7 @@ import ./access
 import ./accounts
 import ./beach_routes
 import ./booking_routes
+import ./closure_routes
 import ./planner
 import ./privacy
 import ./refusals
@@ -28,6 +29,7 @@ fn add_routes(edit router: http.Router<Text>) {
   accounts.add_routes(edit router)
   beach_routes.add_routes(edit router)
   booking_routes.add_routes(edit router)
+  closure_routes.add_routes(edit router)
   sun_routes.add_routes(edit router)
   router.health("/healthz", () => true)
 }

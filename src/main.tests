@@ -134,6 +134,12 @@ test "the largest value that a route takes fits its body, in any script" with sc
     fullest = json.encode(fullest_beach(letter))
     expect librarian.put("/beach", escaped(json.pretty(fullest, indent))).status() == 204
     expect librarian.get("/beach").body == fullest
+
+    beach.Beach { places, umbrellas, .. } = fullest_beach(letter)
+    things = places.map(it => it.name) + umbrellas.map(it => it.name)
+    dates = json.object().put("first_date", "2027-07-01").put("last_date", "2027-07-01")
+    closure = dates.put("things", things).put("reason", letter.repeat(200)).finish()
+    expect librarian.post("/closures", escaped(json.pretty(closure, indent))).status() == 201
   })
 }
 
@@ -152,6 +158,7 @@ test "every refusal says why in words" with scenarios {
     ("POST", "/join", `{"name":"ann","password":"sun and sand"}`),
     ("POST", "/login", `{"name":"librarian","password":"librarian password"}`),
     ("POST", "/bookings", `{"date":"2027-07-01","start":"12:00","end":"13:00","people":1}`),
+    ("POST", "/closures", closure_body(["A1"], "2027-07-01", hours: ("12:00", "13:00"))),
     ("PUT", "/beach", json.encode(small_beach())),
     ("PUT", "/sun", sun_table),
   )
@@ -382,7 +389,13 @@ fn open_one_mat() -> TestClient {
   }
 
   expect librarian.put("/beach", json.encode(one_mat)).status() == 204
-  readings = List.filled_by(6 * 9, i => {
+  enter_steady_sun(librarian, 6)
+  librarian
+}
+
+// The sun is due south at 60 degrees from 09:00 to 17:00, on the first days of July 2028.
+fn enter_steady_sun(librarian: TestClient, days: Int) {
+  readings = List.filled_by(days * 9, i => {
     at = json.object()
       .put("date", "2028-07-0{1 + i / 9}")
       .put("time", "{(9 + i % 9).zero_pad(2)}:00")
@@ -390,16 +403,15 @@ fn open_one_mat() -> TestClient {
   })
 
   expect librarian.put("/sun", `{"readings":[` + readings.join(",") + "]}").status() == 204
-  librarian
 }
 
-fn book_on(client: TestClient, date: Str, start: Str, end: Str) -> Reply {
+fn book_on(client: TestClient, date: Str, start: Str, end: Str, people: Int = 1) -> Reply {
   body = json.object().put("date", date).put("start", start).put("end", end)
-  client.post("/bookings", body.put("people", 1).finish())
+  client.post("/bookings", body.put("people", people).finish())
 }
 
-fn ask_on(client: TestClient, date: Str, start: Str, end: Str) -> Reply {
-  client.get("/offer?date={date}&start={start}&end={end}&people=1")
+fn ask_on(client: TestClient, date: Str, start: Str, end: Str, people: Int = 1) -> Reply {
+  client.get("/offer?date={date}&start={start}&end={end}&people={people}")
 }
 
 // Asks for `count` gatherings of one minute, back to back from `first`.
@@ -842,10 +854,18 @@ fn set_up_organizer(name: Str) -> Customer {
   id = book(organizer, replay.clock_text(soon), replay.clock_text(soon + 20), 1).text_at("id")
   move_clock(2m)
   expect organizer.post("/bookings/{id}/end", "").status() == 200
+  closed = close(librarian, ["A1"], "2027-07-01", hours: ("14:00", "15:00"))
+  expect closed.status() == 201
   Customer {
     people: [organizer],
     staff: [librarian],
-    staff_only: ["PUT /beach", "PUT /sun", "GET /days/:date/bookings"],
+    staff_only: [
+      "PUT /beach",
+      "PUT /sun",
+      "GET /days/:date/bookings",
+      "POST /closures",
+      "DELETE /closures/:id",
+    ],
     leavers: [(spare, spare.new_request("POST", "/logout", ""))],
   }
 }
@@ -853,9 +873,10 @@ fn set_up_organizer(name: Str) -> Customer {
 test "each route keeps organizers apart" with scenarios {
   set_time_limit(5m)
 
-  // Everyone shares one beach, and so its offers and its list of moves.
+  // Everyone shares one beach, and so its closures, its offers and its list of moves.
   access_test.run(with_open_beach, set_up_organizer, [
     :shared_reply("GET /beach"),
+    :shared_reply("GET /closures"),
     :shared_reply("GET /offer"),
     :shared_reply("GET /days/:date/moves"),
   ])
@@ -922,5 +943,162 @@ test "Bo can't tell whose booking filled a date" with scenarios {
     })
 
     expect refusals_seen[0] == refusals_seen[1]
+  })
+}
+
+// A and B are in the awning's shade, and C needs an umbrella. None adjoins another.
+fn three_mats() -> beach.Beach {
+  beach.Beach {
+    width: 3_000,
+    depth: 2_000,
+    places: [
+      samples.mat("A", 700, 950),
+      beach.Place { ..samples.mat("B", 1_100, 950), seats: 4 },
+      beach.Place { ..samples.mat("C", 2_200, 950), seats: 5 },
+    ],
+    awnings: [
+      beach.Awning { name: "Big", x: 500, y: 200, width: 1_000, depth: 1_600, height: 240 },
+    ],
+    umbrellas: [
+      beach.Umbrella { name: "Red", x: 100, y: 100, radius: 150, height: 220 },
+      beach.Umbrella { name: "Blue", x: 300, y: 100, radius: 140, height: 220 },
+    ],
+  }
+}
+
+// Enters that beach and the sun for 1 to 3 July 2028, and returns the librarian.
+fn open_three_mats() -> TestClient {
+  librarian = log_in("librarian")
+  expect librarian.put("/beach", json.encode(three_mats())).status() == 204
+  enter_steady_sun(librarian, 3)
+  librarian
+}
+
+const july_2 = "2028-07-02"
+const july_3 = "2028-07-03"
+
+fn closure_body(
+  things: List<Text>,
+  first: Str = july_1,
+  last: Str? = none,
+  hours: (Str, Str)? = none,
+) -> Text {
+  var body =
+    json.object().put("things", things).put("first_date", first).put("last_date", last else first)
+  if hours is some((start, end)) { body = body.put("start", start).put("end", end) }
+  body.finish()
+}
+
+fn close(
+  client: TestClient,
+  things: List<Text>,
+  first: Str = july_1,
+  last: Str? = none,
+  hours: (Str, Str)? = none,
+) -> Reply {
+  client.post("/closures", closure_body(things, first, last, hours))
+}
+
+test "nothing is offered while it's closed, and an umbrella's set-up counts" with scenarios {
+  with_server(() => {
+    (librarian, ann) = (open_three_mats(), sign_up("Ann"))
+    expect close(librarian, ["Red", "Blue"], july_1, july_2, ("12:00", "14:00")).status() == 201
+    for date in [july_1, july_2] {
+      expect outcome(ask_on(ann, date, "11:00", "12:00", 5)) == "200"
+      expect outcome(ask_on(ann, date, "14:05", "15:00", 5)) == "200"
+      expect outcome(ask_on(ann, date, "11:00", "12:01", 5)) == "409 no_shade"
+      expect outcome(ask_on(ann, date, "14:04", "15:00", 5)) == "409 no_shade"
+      expect outcome(book_on(ann, date, "14:04", "15:00", 5)) == "409 no_shade"
+      expect ask_on(ann, date, "12:30", "13:30", 3).json_at("places") == `["A"]`
+    }
+
+    expect outcome(ask_on(ann, july_3, "12:30", "13:30", 5)) == "200"
+  })
+}
+
+test "only the librarian closes things or lifts a closure, and it has to make sense"
+    with scenarios {
+  with_server(() => {
+    (librarian, ann) = (open_three_mats(), sign_up("Ann"))
+    expect close(ann, ["A"]).status() == 403
+    expect outcome(close(librarian, [])) == "400 bad_things"
+    expect outcome(close(librarian, ["Big"])) == "400 bad_things"
+    expect close(librarian, ["A", "Z"]).body
+      == `{"error":"bad_things","message":"the beach has no mat, table or umbrella named Z"}`
+    expect outcome(close(librarian, ["A"], july_2, july_1)) == "400 bad_dates"
+    expect outcome(close(librarian, ["A"], july_1, "2029-07-02")) == "400 bad_dates"
+    expect outcome(close(librarian, ["A"], hours: ("12:00", "12:00"))) == "400 bad_times"
+    for more in [`"start":"12:00"`, `"end":"12:00"`, `"reason":"` + "я".repeat(201) + `"`] {
+      expect librarian.post("/closures", closure_body(["A"]).replace("}", ",{more}}")).status()
+        == 400
+    }
+
+    expect outcome(close(librarian, ["A"], "2020-07-01")) == "409 too_late"
+    expect ann.get("/closures").body == `{"closures":[]}`
+
+    year = close(librarian, ["A"], july_1, "2029-07-01")
+    expect year.status() == 201
+    expect ann.delete("/closures/{year.text_at("id")}").status() == 403
+  })
+}
+
+test "members see the closures that aren't over, oldest first" with scenarios {
+  with_server(() => {
+    skip_to("09:00", july_1)
+    (librarian, ann) = (open_three_mats(), sign_up("Ann"))
+    fields = `"things":["B","A"],"first_date":"2028-07-02","last_date":"2028-07-03","reason":"wet"`
+    wet = librarian.post("/closures", "\{{fields.replace(`"A"`, `"A","B"`)}}").text_at("id")
+    noon = close(librarian, ["Red"], hours: ("11:00", "12:00")).text_at("id")
+    today = close(librarian, ["Red"]).text_at("id")
+    expect anonymous().get("/closures").status() == 401
+
+    skip_to("11:59", july_1)
+    list = ann.get("/closures")
+    expect each_at(list, "closures", "id") == [wet, noon, today]
+    expect list.json_at("closures.0") == "\{\"id\":\"{wet}\",{fields}}"
+    expect list.text_at("closures.1.start") == "11:00" and list.text_at("closures.1.end") == "12:00"
+
+    skip_to("12:00", july_1)
+    expect librarian.delete("/closures/{noon}").status() == 404
+    expect outcome(close(librarian, ["Red"], hours: ("11:00", "12:00"))) == "409 too_late"
+    skip_to("23:59", july_1)
+    expect each_at(ann.get("/closures"), "closures", "id") == [wet, today]
+    skip_to("00:00", july_2)
+    expect each_at(ann.get("/closures"), "closures", "id") == [wet]
+
+    expect librarian.delete("/closures/{wet}").status() == 204
+    expect ann.get("/closures").body == `{"closures":[]}`
+  })
+}
+
+// One field of each item in one of a reply's lists.
+fn each_at(reply: Reply, list: Str, field: Str) -> List<Text> {
+  List.filled_by(reply.int_at("{list}.size"), i => reply.text_at("{list}.{i}.{field}"))
+}
+
+test "there can be 200 closures that aren't over, even if more arrive at once" with scenarios {
+  with_server(() => {
+    skip_to("09:00", july_1)
+    librarian = open_three_mats()
+    expect close(librarian, ["A"], hours: ("09:00", "10:00")).status() == 201
+    for _ in 1..199 { expect close(librarian, ["A"]).status() == 201 }
+
+    expect tasks.map_index(3, _ => outcome(close(librarian, ["B"]))).sorted()
+      == ["201", "409 too_many_closures", "409 too_many_closures"]
+    skip_to("10:00", july_1)
+    expect outcome(close(librarian, ["B"])) == "201"
+    expect outcome(close(librarian, ["B"])) == "409 too_many_closures"
+  })
+}
+
+test "a closure that would strand a booking is refused, and shows it" with scenarios {
+  with_server(() => {
+    (librarian, ann) = (open_three_mats(), sign_up("Ann"))
+    booked = book_on(ann, july_1, "10:00", "11:00", 5)
+    refused = close(librarian, ["C"])
+    expect outcome(refused) == "409 cannot_reseat"
+    expect refused.json_at("bookings") == "[{booked.body}]"
+    expect ann.get("/closures").body == `{"closures":[]}`
+    expect close(librarian, ["C"], hours: ("09:00", "10:00")).status() == 201
   })
 }

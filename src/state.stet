@@ -39,6 +39,19 @@ pub fn State.closures_on(self, date: time.Date) -> List<Closure> {
   @closures.all().values().filter(it => it.covers(date))
 }
 
+// The closures that aren't over, with their ids, oldest first.
+pub fn State.current_closures(self, now: Now) -> List<(Text, Closure)> {
+  @closures.all().to_list().filter(((_, it)) => not it.is_over(now))
+}
+
+pub fn State.hit_by(self, closure: Closure, now: Now) -> List<(time.Date, Booking)> {
+  days = @schedules.all().from(closure.first_date).through(closure.last_date).to_list()
+  days.flat_map(((date, schedule)) => {
+    hit = schedule.bookings.filter(it => closure.first_hit(date, now, it.plan) is not none)
+    hit.map(booking => (date, booking))
+  })
+}
+
 fn State.booking(self, id: Str) -> (time.Date, Booking)? {
   (date, schedule) = try @schedules.find(it => it.booking_id, id)
   (date, schedule.find(id) else panic("the index has only the schedule's own ids"))

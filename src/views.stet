@@ -1,10 +1,11 @@
-// Plans, bookings and moves as replies show them.
+// Plans, bookings, moves and closures as replies show them.
 import format
 import json { Json }
 import time
 import server/members { Members }
 import ./beach { Beach, Name, Spot }
 import ./clock { ClockTime }
+import ./closure { Closure }
 import ./moves { Move }
 import ./plan { Plan }
 import ./schedule { Booking }
@@ -64,5 +65,27 @@ pub fn of_move(beach: Beach, move: Move) -> MoveView {
     umbrella: move.umbrella,
     action: if move.to is none { :put_away } else { :put_up },
     to: move.to else beach.umbrella(move.umbrella).map(umbrella => umbrella.home()),
+  }
+}
+
+pub data ClosureView is Json {
+  id: Text,
+  things: List<Name>,
+  first_date: time.Date,
+  last_date: time.Date,
+  start: ClockTime?,
+  end: ClockTime?,
+  reason: Text?,
+}
+
+pub fn of_closure(id: Str, closure: Closure) -> ClosureView {
+  ClosureView {
+    id,
+    things: closure.things,
+    first_date: closure.first_date,
+    last_date: closure.last_date,
+    start: closure.hours.map(hours => ClockTime { minute: hours.start }),
+    end: closure.hours.map(hours => ClockTime { minute: hours.end }),
+    reason: closure.reason,
   }
 }

@@ -1,0 +1,120 @@
+// The routes by which the librarian closes things for a time, and members see what's closed.
+import error
+import json { Json }
+import time
+import server/http { Created, Reply, Request, Response, SignedIn, Staff }
+import server/verbs { Verbs }
+import ./beach { Name }
+import ./clock { ClockTime, Now, Period }
+import ./closure { Closure, Reason }
+import ./refusals
+import ./state { database, State }
+import ./views { BookingView, ClosureView }
+
+const most_dates = 366
+const most_closures = 200
+
+pub fn add_routes(edit router: http.Router<Text>) {
+  router.read("GET /closures", list)
+  router.write("DELETE /closures/:id", lift)
+
+  // This is room for every name on the fullest beach, however it's written.
+  router.with(http.Options { max_body: 1 << 20 }, group => { group.write("POST /closures", close) })
+}
+
+data NewClosure is Json {
+  things: List<Name>,
+  first_date: time.Date,
+  last_date: time.Date,
+  start: ClockTime? = none,
+  end: ClockTime? = none,
+  reason: Reason? = none,
+}
+
+fn NewClosure.checked(self) -> Closure {
+  NewClosure { things, first_date, last_date, start, end, reason } = self
+  if things.is_empty() {
+    fail error.bad_request("name something to close", code: "bad_things")
+  }
+
+  if not (0 <= last_date.day_number() - first_date.day_number() < most_dates) {
+    fail error.bad_request("a closure covers 1 to {most_dates} dates", code: "bad_dates")
+  }
+
+  hours: Period? = match (start, end) {
+    (none, none) => none
+    (some(from), some(to)) if from.minute < to.minute => Period {
+      start: from.minute,
+      end: to.minute,
+    }
+    else => fail error.bad_request("give a start and a later end, or neither", code: "bad_times")
+  }
+
+  Closure { things: Set.of(things).keys(), first_date, last_date, hours, reason }
+}
+
+fn close(librarian: Staff<Text>, request: Request, new: NewClosure) -> Response {
+  closure = new.checked()
+  database.write(request, librarian, (state, tx) => {
+    now = Now.at(tx.now)
+    admit(state, now, closure)
+    stranded = state.hit_by(closure, now)
+    if not stranded.is_empty() {
+      return cannot_reseat(stranded.map(((date, it)) => views.of_booking(tx.members, date, it)))
+    }
+
+    id = tx.new_id()
+    forget_those_over(edit state, now)
+    state.closures.insert(id, closure)
+    Created(views.of_closure(id, closure)).respond()
+  })
+}
+
+// Fails with the reason that the closure is refused, whatever is booked.
+fn admit(state: State, now: Now, closure: Closure) {
+  if closure.things.first_where(name => not state.beach.can_close(name)) is some(name) {
+    refusal = error.bad_request(code: "bad_things")
+    fail refusals.explained(refusal, "the beach has no mat, table or umbrella named {name}")
+  }
+
+  if closure.is_over(now) {
+    fail error.conflict("that time is already over", code: "too_late")
+  }
+
+  if state.current_closures(now).size >= most_closures {
+    fail error.conflict(
+      "there can be {most_closures} closures that aren't over",
+      code: "too_many_closures",
+    )
+  }
+}
+
+// Every offer reads all the closures, so they mustn't pile up.
+fn forget_those_over(edit state: State, now: Now) {
+  for (id, closure) in state.closures.all().to_list() {
+    if closure.is_over(now) { state.closures.remove(id) }
+  }
+}
+
+fn cannot_reseat(bookings: List<BookingView>) -> Response {
+  body = json.object()
+    .put("error", "cannot_reseat")
+    .put("message", "these bookings can't be reseated, so nothing was closed")
+  http.json(409, body.put("bookings", bookings).finish())
+}
+
+data Closures is Json { closures: List<ClosureView> }
+
+fn list(_: SignedIn<Text>, request: Request) -> Closures {
+  now = Now.at(Clock.now())
+  current = database.read(request, state => state.current_closures(now))
+  Closures { closures: current.map(((id, closure)) => views.of_closure(id, closure)) }
+}
+
+fn lift(librarian: Staff<Text>, request: Request, id: Str) -> Response {
+  database.write(request, librarian, (state, tx) => {
+    if error.found(state.closures.get(id)).is_over(Now.at(tx.now)) { fail error.not_found() }
+    state.closures.remove(id)
+    http.empty(204)
+  })
+}
