@@ -47,6 +47,13 @@ pub spec fn Closure.hits_at(self, date: time.Date, now: Now, plan: Plan, minute:
     and @catches(plan, minute)
 }
 
+// Whether a plan for this date needs nothing that's closed. A gathering whose set-up has begun
+// can't be cancelled, so it's left its first minute.
+pub fn Closure.is_kept_by(self, date: time.Date, now: Now, plan: Plan) -> Bool {
+  @first_hit(date, now, plan) is none
+    or (plan.has_begun(date, now) and plan.period.end == plan.period.start + 1)
+}
+
 // The rest of this module is about one of the dates that a closure covers.
 
 // Whether any of the closures has the thing closed at some time in the period.

@@ -1,12 +1,19 @@
 // How one day's bookings may change, whoever changes them. `State.rules` asks these of every write.
 import time
 import ./clock { Now }
+import ./closure { Closure }
 import ./moves { Move }
 import ./plan { Stand }
 import ./schedule { Booking, Schedule }
 
-// One write's edit to the schedule of `date`.
-pub data Change { date: time.Date, now: Now, before: read Schedule, after: read Schedule }
+// One write's edit to the schedule of `date`. `closures` are those that cover it afterward.
+pub data Change {
+  date: time.Date,
+  now: Now,
+  before: read Schedule,
+  after: read Schedule,
+  closures: [Closure],
+}
 
 pub fn Change.adds_booking(self) -> Bool {
   @after.bookings.any(booking => @before.find(booking.id) is none)
@@ -28,6 +35,15 @@ pub fn Change.rearranges_nothing(self) -> Bool {
   @before.bookings.all(booking => {
     @after.find(booking.id) is not some(kept) or kept == booking or @ends_early(booking, kept)
   })
+}
+
+pub fn Change.gives_nothing_closed(self) -> Bool {
+  @after.bookings.all(booking => @keeps_plan_of(booking) or closure.allow(@closures, booking.plan))
+}
+
+// Whether the booking was there before, and has at most been ended early.
+fn Change.keeps_plan_of(self, booking: Booking) -> Bool {
+  @before.find(booking.id) is some(was) and (booking == was or @ends_early(was, booking))
 }
 
 // Whether the only difference is that a gathering that's under way now stops at a minute to come.

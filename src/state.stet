@@ -52,6 +52,16 @@ pub fn State.hit_by(self, closure: Closure, now: Now) -> List<(time.Date, Bookin
   })
 }
 
+fn State.keeps(self, closure: Closure, now: Now) -> Bool {
+  for row in @schedules.all().from(closure.first_date).through(closure.last_date) {
+    if not row.value().bookings.all(it => closure.is_kept_by(row.key(), now, it.plan)) {
+      return false
+    }
+  }
+
+  true
+}
+
 fn State.booking(self, id: Str) -> (time.Date, Booking)? {
   (date, schedule) = try @schedules.find(it => it.booking_id, id)
   (date, schedule.find(id) else panic("the index has only the schedule's own ids"))
@@ -169,6 +179,17 @@ pub State is saved_state.Stored {
     kept_plans = tx.keeps_rule("a booking only changes by ending early", are_as_confirmed)
     proved require kept_plans
 
+    are_open = after.all_days(before, now, change => change.gives_nothing_closed())
+    kept_open = tx.keeps_rule("no booking is given a thing while it's closed", are_open)
+    proved require kept_open
+
+    are_cleared = closures.all_changes(before.closures, (_, _, new) => {
+      new is not some(closure) or after.keeps(closure, now)
+    })
+
+    kept_clear = tx.keeps_rule("a closure leaves no booking with what it closes", are_cleared)
+    proved require kept_clear
+
     // Only a new booking is judged, since those saved before there was a limit may be beyond it.
     // The numbers are written out, so that a slip in the routes' constants isn't shared.
     has_room = after.all_days(before, now, change => {
@@ -215,7 +236,8 @@ pub State is saved_state.Stored {
 inline fn State.all_days(self, before: State, now: Now, rule: fn(Change) -> Bool) -> Bool {
   empty = Schedule()
   @schedules.all_changes(before.schedules, (date, was, new) => {
-    rule(Change { date, now, before: was else empty, after: new else empty })
+    closures = @closures_on(date)
+    rule(Change { date, now, before: was else empty, after: new else empty, closures })
   })
 }
 

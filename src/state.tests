@@ -245,3 +245,48 @@ test "a booking that's beyond the limits can be cancelled, or ended early" {
   schedule = [cancelled, ended][each(0, 1)]
   expect broken_at("10:20", before, "ann", state => state.schedules.put(july_1, schedule)) is none
 }
+
+test "not even the librarian can book a thing while it's closed" {
+  var before = with_anns_booking()
+  (start, broken) = each((660, none), (659, some("no booking is given a thing while it's closed")))
+  before.closures.put("1", closing(["A2"], between(start, 700)))
+  expect broken_rule(before, "lib", state => book(edit state, "lib", "A2")) == broken
+}
+
+// Ann has A1 and Red from 10:00 to 11:00, unless the same write ends her gathering at `until`.
+fn may_close(
+  local_time: Str,
+  thing: Name,
+  start: clock.Minute,
+  end: clock.Minute,
+  until: Int,
+) -> Bool {
+  broken = broken_at(local_time, with_spare_umbrella(), "lib", state => {
+    state.closures.put("1", closing([thing], between(start, end)))
+    rewrite(edit state, booking => booking.plan = booking.plan.until(until))
+  })
+
+  expect broken is none or broken == "a closure leaves no booking with what it closes"
+  broken is none
+}
+
+test may_close {
+  "09:00", "A2", 500, 700, 660  => true
+  "09:00", "A1", 500, 600, 660  => true
+  "09:00", "A1", 500, 601, 660  => false
+  "09:00", "Red", 659, 700, 660 => false
+  "09:00", "Red", 660, 700, 660 => true
+  "10:20", "A1", 500, 621, 660  => true  // That time has gone.
+  "10:20", "A1", 500, 622, 660  => false
+  "10:20", "A1", 630, 700, 630  => true
+  "10:20", "A1", 630, 700, 631  => false
+  "09:57", "A1", 500, 700, 601  => true  // It's left its first minute.
+  "09:57", "A1", 500, 700, 602  => false
+}
+
+test "a gathering of one minute isn't left a closed place before its set-up has begun" {
+  var before = with_anns_booking()
+  rewrite(edit before, booking => booking.plan.period.end = 601)
+  expect broken_at("09:54", before, "lib", state => state.closures.put("1", closing(["A1"])))
+    == "a closure leaves no booking with what it closes"
+}
