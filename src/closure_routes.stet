@@ -1,13 +1,17 @@
 // The routes by which the librarian closes things for a time, and members see what's closed.
 import error
+import format
 import json { Json }
 import time
 import server/http { Created, Reply, Request, Response, SignedIn, Staff }
+import server/members { Members }
 import server/verbs { Verbs }
 import ./beach { Name }
+import ./clearing { Hit }
 import ./clock { ClockTime, Now, Period }
 import ./closure { Closure, Reason }
 import ./refusals
+import ./schedule { Booking }
 import ./state { database, State }
 import ./views { BookingView, ClosureView }
 
@@ -29,10 +33,11 @@ data NewClosure is Json {
   start: ClockTime? = none,
   end: ClockTime? = none,
   reason: Reason? = none,
+  force: Bool = false,
 }
 
 fn NewClosure.checked(self) -> Closure {
-  NewClosure { things, first_date, last_date, start, end, reason } = self
+  NewClosure { things, first_date, last_date, start, end, reason, .. } = self
   if things.is_empty() {
     fail error.bad_request("name something to close", code: "bad_things")
   }
@@ -58,15 +63,13 @@ fn close(librarian: Staff<Text>, request: Request, new: NewClosure) -> Response 
   database.write(request, librarian, (state, tx) => {
     now = Now.at(tx.now)
     admit(state, now, closure)
-    stranded = state.hit_by(closure, now)
-    if not stranded.is_empty() {
-      return cannot_reseat(stranded.map(((date, it)) => views.of_booking(tx.members, date, it)))
-    }
-
-    id = tx.new_id()
     forget_those_over(edit state, now)
-    state.closures.insert(id, closure)
-    Created(views.of_closure(id, closure)).respond()
+    id = tx.new_id()
+    hits = clearing.close(edit state, id, closure, now)
+
+    // The store discards the edits of a write that's refused.
+    if not hits.is_empty() and not new.force { return cannot_reseat(tx.members, hits) }
+    Created(report(tx.members, views.of_closure(id, closure), hits)).respond()
   })
 }
 
@@ -96,7 +99,28 @@ fn forget_those_over(edit state: State, now: Now) {
   }
 }
 
-fn cannot_reseat(bookings: List<BookingView>) -> Response {
+data Report is Json {
+  closure: format.Flat<ClosureView>,
+  reseated: List<BookingView> = [],
+  ended: List<BookingView> = [],
+  cancelled: List<BookingView> = [],
+}
+
+fn report(accounts: Members, closure: ClosureView, hits: [Hit]) -> Report {
+  var lists = Report { closure: format.Flat { value: closure } }
+  for Hit { date, booking, fate } in hits {
+    match fate {
+      :ended(plan) =>
+        lists.ended.push(views.of_booking(accounts, date, Booking { ..booking, plan }))
+      :cancelled => lists.cancelled.push(views.of_booking(accounts, date, booking))
+    }
+  }
+
+  lists
+}
+
+fn cannot_reseat(accounts: Members, stranded: [Hit]) -> Response {
+  bookings = stranded.map(hit => views.of_booking(accounts, hit.date, hit.booking))
   body = json.object()
     .put("error", "cannot_reseat")
     .put("message", "these bookings can't be reseated, so nothing was closed")

@@ -667,8 +667,8 @@ test "a group gets an umbrella once the awning is full, and nobody else gets tha
 }
 
 // Each of the day's moves, as "11:55 put_up Red".
-fn moves_for(client: TestClient) -> List<Text> {
-  list = client.get("/days/2027-07-01/moves")
+fn moves_for(client: TestClient, date: Str = "2027-07-01") -> List<Text> {
+  list = client.get("/days/{date}/moves")
   List.filled_by(list.int_at("moves.size"), i => {
     ["time", "action", "umbrella"].map(field => list.text_at("moves.{i}.{field}")).join(" ")
   })
@@ -995,8 +995,10 @@ fn close(
   first: Str = july_1,
   last: Str? = none,
   hours: (Str, Str)? = none,
+  force: Bool = false,
 ) -> Reply {
-  client.post("/closures", closure_body(things, first, last, hours))
+  body = closure_body(things, first, last, hours)
+  client.post("/closures", if force { body.replace("}", `,"force":true}`) } else { body })
 }
 
 test "nothing is offered while it's closed, and an umbrella's set-up counts" with scenarios {
@@ -1091,7 +1093,7 @@ test "there can be 200 closures that aren't over, even if more arrive at once" w
   })
 }
 
-test "a closure that would strand a booking is refused, and shows it" with scenarios {
+test "a closure that would strand a booking is refused, unless it's forced" with scenarios {
   with_server(() => {
     (librarian, ann) = (open_three_mats(), sign_up("Ann"))
     booked = book_on(ann, july_1, "10:00", "11:00", 5)
@@ -1100,5 +1102,64 @@ test "a closure that would strand a booking is refused, and shows it" with scena
     expect refused.json_at("bookings") == "[{booked.body}]"
     expect ann.get("/closures").body == `{"closures":[]}`
     expect close(librarian, ["C"], hours: ("09:00", "10:00")).status() == 201
+
+    forced = close(librarian, ["C"], force: true)
+    id = forced.text_at("id")
+    expect forced.status() == 201
+    expect forced.body
+      == `{"id":"`
+        + id
+        + `","things":["C"],"first_date":"2028-07-01","last_date":"2028-07-01",`
+        + `"reseated":[],"ended":[],"cancelled":[`
+        + booked.body
+        + "]}"
+    expect ann.get("/bookings/{booked.text_at("id")}").status() == 404
+    expect moves_for(ann, july_1).is_empty()
+  })
+}
+
+// Ann has C and Red from 10:00 to 12:00, and the clock shows `now`. Returns the librarian, and her
+// booking.
+fn with_red_booked(now: Str) -> (TestClient, Reply) {
+  skip_to("09:00", july_1)
+  librarian = open_three_mats()
+  booked = book_on(sign_up("Ann"), july_1, "10:00", "12:00", 5)
+  expect booked.json_at("places") == `["C"]` and booked.text_at("umbrellas.0.umbrella") == "Red"
+  skip_to(now, july_1)
+  (librarian, booked)
+}
+
+test "a gathering that has begun is never reseated, and a forced closure ends it early"
+    with scenarios {
+  (now, hours, end) = each(
+    ("10:20", some(("11:00", "17:00")), "11:00"),
+    ("10:20", none, "10:21"),
+    ("09:57", none, "10:01"),
+    ("09:55", some(("09:00", "09:57")), "10:01"),
+  )
+  with_server(() => {
+    (librarian, booked) = with_red_booked(now)
+    refused = close(librarian, ["Red"], hours: hours)
+    expect outcome(refused) == "409 cannot_reseat"
+    expect refused.json_at("bookings") == "[{booked.body}]"
+
+    forced = close(librarian, ["Red"], hours: hours, force: true)
+    shorter = booked.body.replace("12:00", end)
+    expect forced.json_at("ended") == "[{shorter}]"
+    expect forced.json_at("reseated") == "[]" and forced.json_at("cancelled") == "[]"
+    expect librarian.get("/bookings/{booked.text_at("id")}").body == shorter
+    expect moves_for(librarian, july_1) == ["09:55 put_up Red", "{end} put_away Red"]
+
+    // What she's left with doesn't stand in the way of closing something else.
+    expect close(librarian, ["Blue"]).json_at("ended") == "[]"
+  })
+}
+
+test "a closure that ends at the next minute hits nobody" with scenarios {
+  with_server(() => {
+    (librarian, booked) = with_red_booked("10:20")
+    closed = close(librarian, ["Red"], hours: ("09:00", "10:21"), force: each(false, true))
+    expect closed.status() == 201 and closed.json_at("ended") == "[]"
+    expect librarian.get("/bookings/{booked.text_at("id")}").body == booked.body
   })
 }

@@ -44,14 +44,6 @@ pub fn State.current_closures(self, now: Now) -> List<(Text, Closure)> {
   @closures.all().to_list().filter(((_, it)) => not it.is_over(now))
 }
 
-pub fn State.hit_by(self, closure: Closure, now: Now) -> List<(time.Date, Booking)> {
-  days = @schedules.all().from(closure.first_date).through(closure.last_date).to_list()
-  days.flat_map(((date, schedule)) => {
-    hit = schedule.bookings.filter(it => closure.first_hit(date, now, it.plan) is not none)
-    hit.map(booking => (date, booking))
-  })
-}
-
 fn State.keeps(self, closure: Closure, now: Now) -> Bool {
   for row in @schedules.all().from(closure.first_date).through(closure.last_date) {
     if not row.value().bookings.all(it => closure.is_kept_by(row.key(), now, it.plan)) {
