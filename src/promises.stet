@@ -3,7 +3,7 @@ import time
 import ./clock { Now }
 import ./closure { Closure }
 import ./moves { Move }
-import ./plan { Stand }
+import ./plan { Plan, Stand }
 import ./schedule { Booking, Schedule }
 
 // One write's edit to the schedule of `date`. `closures` are those that cover it afterward.
@@ -31,9 +31,12 @@ pub fn Change.cancels_in_time(self) -> Bool {
   })
 }
 
-pub fn Change.rearranges_nothing(self) -> Bool {
+pub fn Change.only_ends_or_reseats(self) -> Bool {
   @before.bookings.all(booking => {
-    @after.find(booking.id) is not some(kept) or kept == booking or @ends_early(booking, kept)
+    @after.find(booking.id) is not some(kept)
+      or kept == booking
+      or @ends_early(booking, kept)
+      or @reseats(booking, kept)
   })
 }
 
@@ -42,7 +45,7 @@ pub fn Change.gives_nothing_closed(self) -> Bool {
 }
 
 // Whether the booking was there before, and has at most been ended early.
-fn Change.keeps_plan_of(self, booking: Booking) -> Bool {
+pub fn Change.keeps_plan_of(self, booking: Booking) -> Bool {
   @before.find(booking.id) is some(was) and (booking == was or @ends_early(was, booking))
 }
 
@@ -55,9 +58,18 @@ fn Change.ends_early(self, whole: Booking, part: Booking) -> Bool {
     and part == Booking { ..whole, plan: whole.plan.until(end) }
 }
 
+// Whether the only difference is in the places and umbrellas, of a booking that had something
+// closed and whose set-up hasn't begun.
+fn Change.reseats(self, was: Booking, moved: Booking) -> Bool {
+  Plan { places, stands, .. } = moved.plan
+  not was.plan.has_begun(@date, @now)
+    and moved == Booking { ..was, plan: Plan { ..was.plan, places, stands } }
+    and not closure.allow(@closures, was.plan)
+}
+
 // So no write adds a move that's already due, or takes one off the volunteers' list.
 pub proof fn due_moves_stay(change: Change) {
-  require change.books_in_time(), change.cancels_in_time(), change.rearranges_nothing()
+  require change.books_in_time(), change.cancels_in_time(), change.only_ends_or_reseats()
   claim every move: Move {
     if change.now.has_reached(change.date, move.minute) {
       moves.of_day(change.after).has(move) == moves.of_day(change.before).has(move)
@@ -90,7 +102,7 @@ pub proof fn due_moves_stay(change: Change) {
 }
 
 proof fn stands_stay(change: Change, was: Booking, kept: Booking) {
-  require kept == was or change.ends_early(was, kept)
+  require kept == was or change.ends_early(was, kept) or change.reseats(was, kept)
   claim every stand in was.plan.stands {
     not change.now.has_reached(change.date, stand.period.start)
       or any other in kept.plan.stands { change.look_alike(stand, other) }

@@ -149,7 +149,6 @@ pub State is saved_state.Stored {
     kept_own = tx.keeps_rule("only its organizer or the librarian changes a booking", are_own)
     proved require kept_own
 
-    // One that was there before has only been ended early, which is allowed even if it has a fault.
     are_sound = schedules.all_changes(before.schedules, (date, was, new) => {
       sky = after.sky(date)
       only_in(new, was).all(booking => {
@@ -159,6 +158,18 @@ pub State is saved_state.Stored {
 
     tx.guard_rule("a booking is shaded, joined and large enough when it's saved", are_sound)
 
+    // One that's only ended early isn't judged again, so that's allowed even if it has a fault.
+    are_reseated_well = after.all_days(before, now, change => {
+      sky = after.sky(change.date)
+      change.after.bookings.all(booking => {
+        change.before.find(booking.id) is none
+          or change.keeps_plan_of(booking)
+          or faults.find(beach, sky, booking.plan) is none
+      })
+    })
+
+    tx.guard_rule("a reseated group has shade and adjoining seats for everyone", are_reseated_well)
+
     are_made_in_time = after.all_days(before, now, change => change.books_in_time())
     kept_notice = tx.keeps_rule("a booking is made before its set-up begins", are_made_in_time)
     proved require kept_notice
@@ -167,8 +178,9 @@ pub State is saved_state.Stored {
     kept_begun = tx.keeps_rule("a booking stays once its set-up has begun", are_cancelled_in_time)
     proved require kept_begun
 
-    are_as_confirmed = after.all_days(before, now, change => change.rearranges_nothing())
-    kept_plans = tx.keeps_rule("a booking only changes by ending early", are_as_confirmed)
+    are_as_confirmed = after.all_days(before, now, change => change.only_ends_or_reseats())
+    kept_plans =
+      tx.keeps_rule("a booking only changes by ending early, or for a closure", are_as_confirmed)
     proved require kept_plans
 
     are_open = after.all_days(before, now, change => change.gives_nothing_closed())
@@ -217,9 +229,11 @@ pub State is saved_state.Stored {
       ) is none
     tx.guard_rule("a change to the beach or the sun's table spoils no booking", are_kept)
 
-    // Every route leaves each booking good. The `if` leaves out the tests that break rules.
+    // Every route leaves each booking good. A closure counts on its guard for that, since judging a
+    // season's new plans twice would hold up other writes for twice as long. The outer `if` leaves
+    // out the tests that break rules.
     if not tx.skips_proof {
-      proved require if before.is_good(now) { after.is_good(now) }
+      proved require if before.is_good(now) and are_reseated_well { after.is_good(now) }
     }
   }
 }

@@ -139,9 +139,11 @@ fn with_spare_umbrella() -> State {
   state
 }
 
+const only_ends_early = "a booking only changes by ending early, or for a closure"
+
 type Edit = place | start | people | spot | no_umbrella | title | organizer
 
-test "a booking is never rearranged, even as it's ended early" {
+test "without a closure a booking is never rearranged, even as it's ended early" {
   (change, end, at) = (each(Edit.all), each(660, 640), each("09:00", "10:20"))
   broken = broken_at(at, with_spare_umbrella(), "lib", state => rewrite(edit state, booking => {
     booking.plan = booking.plan.until(end)
@@ -156,7 +158,7 @@ test "a booking is never rearranged, even as it's ended early" {
     }
   }))
 
-  expect broken == "a booking only changes by ending early"
+  expect broken == only_ends_early
 }
 
 fn may_end(local_time: Str, end: Int) -> Bool {
@@ -164,7 +166,7 @@ fn may_end(local_time: Str, end: Int) -> Bool {
     rewrite(edit state, booking => booking.plan = booking.plan.until(end))
   })
 
-  expect broken is none or broken == "a booking only changes by ending early"
+  expect broken is none or broken == only_ends_early
   broken is none
 }
 
@@ -193,7 +195,7 @@ test "a booking isn't made longer" {
     rewrite(edit state, booking => booking.plan.period.end = 631)
   })
 
-  expect broken == "a booking only changes by ending early"
+  expect broken == only_ends_early
 }
 
 test "a booking keeps its date" {
@@ -289,4 +291,42 @@ test "a gathering of one minute isn't left a closed place before its set-up has 
   rewrite(edit before, booking => booking.plan.period.end = 601)
   expect broken_at("09:54", before, "lib", state => state.closures.put("1", closing(["A1"])))
     == "a closure leaves no booking with what it closes"
+}
+
+// One write closes the thing all day, moves Ann from A1 to A2, and makes this edit too.
+fn broken_by_reseating(local_time: Str, thing: Name, make_edit: fn(edit Booking)) -> Text? {
+  broken_at(local_time, with_anns_booking(), "lib", state => {
+    state.closures.put("1", closing([thing]))
+    rewrite(edit state, booking => {
+      booking.plan.places = ["A2"]
+      make_edit(edit booking)
+    })
+  })
+}
+
+test "a booking is only reseated if it has something closed, and its set-up hasn't begun" {
+  expect broken_by_reseating("09:54", "A1", _ => {}) is none
+  expect broken_by_reseating(each("09:55", "10:30", "12:00"), "A1", _ => {}) == only_ends_early
+  expect broken_by_reseating("09:54", "Red", _ => {}) == only_ends_early
+}
+
+test "a reseated booking keeps all but its places and umbrellas" {
+  change = each(0..5)
+  broken = broken_by_reseating("09:00", "A1", booking => match change {
+    0 => booking.plan.period.start = 601
+    1 => booking.plan.period.end = 659
+    2 => booking.plan.people = 2
+    3 => booking.title = "another"
+    else => booking.organizer = "bo"
+  })
+
+  expect broken == only_ends_early
+}
+
+test "not even the librarian can reseat a group in the sun, on nothing, or on something closed" {
+  rule = "a reseated group has shade and adjoining seats for everyone"
+  expect broken_by_reseating("09:00", "A1", booking => booking.plan.places = ["B1"]) == rule
+  expect broken_by_reseating("09:00", "A1", booking => booking.plan.places.clear()) == rule
+  expect broken_by_reseating("09:00", "A1", booking => booking.plan.places.push("A1"))
+    == "no booking is given a thing while it's closed"
 }
