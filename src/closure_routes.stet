@@ -12,6 +12,7 @@ import ./clock { ClockTime, Now, Period }
 import ./closure { Closure, Reason }
 import ./refusals
 import ./schedule { Booking }
+import ./searches { Searches }
 import ./state { database, State }
 import ./views { BookingView, ClosureView }
 
@@ -22,8 +23,11 @@ pub fn add_routes(edit router: http.Router<Text>) {
   router.read("GET /closures", list)
   router.write("DELETE /closures/:id", lift)
 
-  // This is room for every name on the fullest beach, however it's written.
-  router.with(http.Options { max_body: 1 << 20 }, group => { group.write("POST /closures", close) })
+  // This is room for every name on the fullest beach, however it's written, and time to reseat a
+  // season's bookings.
+  router.with(http.Options { max_body: 1 << 20, cpu: 60s, time_limit: 120s }, group => {
+    group.write("POST /closures", close)
+  })
 }
 
 data NewClosure is Json {
@@ -58,17 +62,42 @@ fn NewClosure.checked(self) -> Closure {
   Closure { things: Set.of(things).keys(), first_date, last_date, hours, reason }
 }
 
+// The write comes first, so that a refusal, a repeat or a closure that hits nobody needs no search.
 fn close(librarian: Staff<Text>, request: Request, new: NewClosure) -> Response {
   closure = new.checked()
+  var made = Searches()
+  loop {
+    return confirm(
+      librarian, request, closure, new.force, made,
+    ) catch error.Error { code: "stale", .. } {
+      now = Now.at(Clock.now())
+      made = database.read(request, state => made.completed(state, closure, now))
+      continue
+    }
+  }
+}
+
+fn confirm(
+  librarian: Staff<Text>,
+  request: Request,
+  closure: Closure,
+  force: Bool,
+  made: Searches,
+) -> Response {
   database.write(request, librarian, (state, tx) => {
     now = Now.at(tx.now)
     admit(state, now, closure)
-    forget_those_over(edit state, now)
     id = tx.new_id()
-    hits = clearing.close(edit state, id, closure, now)
+    hits = made.close(edit state, id, closure, now) catch _ {
+      tx.rollback()  // so that the request may write again
+      fail error.conflict(code: "stale")
+    }
 
     // The store discards the edits of a write that's refused.
-    if not hits.is_empty() and not new.force { return cannot_reseat(tx.members, hits) }
+    stranded = hits.filter(hit => hit.is_stranded())
+    if not stranded.is_empty() and not force { return cannot_reseat(tx.members, stranded) }
+
+    forget_those_over(edit state, now)
     Created(report(tx.members, views.of_closure(id, closure), hits)).respond()
   })
 }
@@ -110,6 +139,8 @@ fn report(accounts: Members, closure: ClosureView, hits: [Hit]) -> Report {
   var lists = Report { closure: format.Flat { value: closure } }
   for Hit { date, booking, fate } in hits {
     match fate {
+      :reseated(plan) =>
+        lists.reseated.push(views.of_booking(accounts, date, Booking { ..booking, plan }))
       :ended(plan) =>
         lists.ended.push(views.of_booking(accounts, date, Booking { ..booking, plan }))
       :cancelled => lists.cancelled.push(views.of_booking(accounts, date, booking))

@@ -854,7 +854,7 @@ fn set_up_organizer(name: Str) -> Customer {
   id = book(organizer, replay.clock_text(soon), replay.clock_text(soon + 20), 1).text_at("id")
   move_clock(2m)
   expect organizer.post("/bookings/{id}/end", "").status() == 200
-  closed = close(librarian, ["A1"], "2027-07-01", hours: ("14:00", "15:00"))
+  closed = close(librarian, ["A1"], "2027-07-01", hours: ("13:20", "15:00"))
   expect closed.status() == 201
   Customer {
     people: [organizer],
@@ -1161,5 +1161,136 @@ test "a closure that ends at the next minute hits nobody" with scenarios {
     closed = close(librarian, ["Red"], hours: ("09:00", "10:21"), force: each(false, true))
     expect closed.status() == 201 and closed.json_at("ended") == "[]"
     expect librarian.get("/bookings/{booked.text_at("id")}").body == booked.body
+  })
+}
+
+// Ann has A from 10:00 to 11:00 on 1 July and on 2 July, by these ids, and `viewer` may see both.
+fn expect_a_closes_and_reopens(librarian: TestClient, viewer: TestClient, first: Str, second: Str) {
+  (was, other) = (viewer.get("/bookings/{first}"), viewer.get("/bookings/{second}"))
+  expect was.json_at("places") == `["A"]` and other.json_at("places") == `["A"]`
+  moved = was.body.replace(`["A"]`, `["B"]`)
+
+  closed = close(librarian, ["A"])
+  expect closed.status() == 201 and closed.json_at("reseated") == "[{moved}]"
+  expect closed.json_at("ended") == "[]" and closed.json_at("cancelled") == "[]"
+  expect viewer.get("/bookings/{second}").body == other.body
+
+  kill()
+  start([])
+  expect ask_on(viewer, july_1, "14:00", "15:00", 3).json_at("places") == `["B"]`
+  path = "/closures/{closed.text_at("id")}"
+  expect librarian.delete(path).status() == 204
+  expect ask_on(viewer, july_1, "14:00", "15:00", 3).json_at("places") == `["A"]`
+  expect viewer.get("/bookings/{first}").body == moved
+  expect librarian.delete(path).status() == 404
+}
+
+test "a closure reseats the booking that it hits, which stays there once it's lifted"
+    with scenarios {
+  with_server(() => {
+    (librarian, ann) = (open_three_mats(), sign_up("Ann"))
+    ids = [july_1, july_2].map(date => book_on(ann, date, "10:00", "11:00", 3).text_at("id"))
+    expect_a_closes_and_reopens(librarian, ann, ids[0], ids[1])
+  })
+}
+
+// Each booking in one of a reply's lists, as "Ann C Red".
+fn seating(reply: Reply, list: Str) -> List<Text> {
+  List.filled_by(reply.int_at("{list}.size"), i => {
+    at = "{list}.{i}"
+    umbrellas = each_at(reply, "{at}.umbrellas", "umbrella")
+    ([reply.text_at("{at}.organizer"), reply.text_at("{at}.places.0")] + umbrellas).join(" ")
+  })
+}
+
+test "a group whose umbrella is closed gets another, and the closed one can then be removed"
+    with scenarios {
+  with_server(() => {
+    (librarian, ann) = (open_three_mats(), sign_up("Ann"))
+    expect book_on(ann, july_1, "10:00", "11:00", 5).text_at("umbrellas.0.umbrella") == "Red"
+    closed = close(librarian, ["Red"], july_1, july_3)
+    expect seating(closed, "reseated") == ["Ann C Blue"]
+    expect moves_for(ann, july_1) == ["09:55 put_up Blue", "11:00 put_away Blue"]
+
+    var without_red = three_mats()
+    without_red.umbrellas.retain(umbrella => umbrella.name != "Red")
+    expect librarian.put("/beach", json.encode(without_red)).status() == 204
+    expect each_at(ann.get("/closures"), "closures", "id") == [closed.text_at("id")]
+  })
+}
+
+test "whoever booked first is reseated first, and the list of closures names nobody"
+    with scenarios {
+  with_server(() => {
+    (librarian, ann, bob) = (open_three_mats(), sign_up("Ann"), sign_up("Bob"))
+    anns = book_on(ann, july_1, "10:30", "11:30", 3)
+    bobs = book_titled_on(bob, "10:00", "11:00", "Pippi")
+    expect anns.json_at("places") == `["A"]` and bobs.json_at("places") == `["B"]`
+
+    refused = close(librarian, ["A", "B"])
+    expect outcome(refused) == "409 cannot_reseat"
+      and refused.json_at("bookings") == "[{bobs.body}]"
+    expect ann.get("/bookings/{anns.text_at("id")}").body == anns.body
+    expect ann.get("/closures").body == `{"closures":[]}`
+
+    forced = close(librarian, ["A", "B"], force: true)
+    expect forced.status() == 201 and seating(forced, "reseated") == ["Ann C Red"]
+    expect forced.json_at("cancelled") == "[{bobs.body}]"
+    expect bob.get("/bookings/{bobs.text_at("id")}").status() == 404
+
+    seen = bob.get("/closures")
+    expect seen.int_at("closures.size") == 1
+    for secret in [anns.text_at("id"), bobs.text_at("id"), "Ann", "Bob", "Pippi"] {
+      expect not seen.body.contains(secret)
+    }
+  })
+}
+
+fn book_titled_on(client: TestClient, start: Str, end: Str, title: Str) -> Reply {
+  body = json.object().put("date", july_1).put("start", start).put("end", end)
+  client.post("/bookings", body.put("people", 3).put("title", title).finish())
+}
+
+test "a reseated booking keeps its turn for a later closure" with scenarios {
+  with_server(() => {
+    (librarian, ann, bob) = (open_three_mats(), sign_up("Ann"), sign_up("Bob"))
+    expect book_on(ann, july_1, "10:00", "11:00", 3).status() == 201
+    expect book_on(bob, july_1, "10:00", "11:00", 3).status() == 201
+    first = close(librarian, ["A"])
+    expect seating(first, "reseated") == ["Ann C Red"]
+    expect librarian.delete("/closures/{first.text_at("id")}").status() == 204
+
+    second = close(librarian, ["B", "C"], force: true)
+    expect seating(second, "reseated") == ["Ann A"] and seating(second, "cancelled") == ["Bob B"]
+  })
+}
+
+test "a group that's waiting holds what it had, and a stranded one frees it" with scenarios {
+  is_bob_first = each(true, false)
+  with_server(() => {
+    (librarian, ann, bob) = (open_three_mats(), sign_up("Ann"), sign_up("Bob"))
+    expect close(librarian, ["B"]).status() == 201
+    requests = [(ann, "11:00", 3), (bob, "12:00", 5)]
+    for (client, end, people) in if is_bob_first { requests.reversed() } else { requests.list() } {
+      expect book_on(client, july_1, "10:00", end, people).status() == 201
+    }
+
+    // Bob can't do without an umbrella after 11:30, and Ann can only move to his mat.
+    expect close(librarian, ["Blue"], hours: ("11:30", "12:00")).status() == 201
+    forced = close(librarian, ["A", "Red"], force: true)
+    expect seating(forced, "reseated") == if is_bob_first { ["Ann C Blue"] } else { [] }
+    expect seating(forced, "cancelled")
+      == if is_bob_first { ["Bob C Red"] } else { ["Ann A", "Bob C Red"] }
+  })
+}
+
+test "the limits on bookings don't stop a full date from being reseated" with scenarios {
+  with_server(() => {
+    librarian = open_three_mats()
+    booked = book_minutes(librarian, july_1, 600, 200)
+    expect booked.all(reply => reply.json_at("places") == `["A"]`)
+    closed = close(librarian, ["A"])
+    moved = booked.map(reply => reply.body.replace(`["A"]`, `["B"]`))
+    expect closed.status() == 201 and closed.json_at("reseated") == "[{moved.join(",")}]"
   })
 }

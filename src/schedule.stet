@@ -115,6 +115,23 @@ pub fn Schedule.add(edit self, take booking: Booking) -> Bool {
   true
 }
 
+// The same, but it takes this turn in the order of booking, and not the last.
+pub fn Schedule.insert(edit self, turn: Size, take booking: Booking) -> Bool {
+  require turn <= @bookings.size
+  claim result
+    == ((old self).find(old booking.id) is none and (old self).has_room_for(old booking.plan))
+  claim @bookings
+    == if result {
+      (old @bookings)[..turn] + [old booking] + (old @bookings)[turn..]
+    } else {
+      old @bookings
+    }
+
+  if @find(booking.id) is not none or not @has_room_for(booking.plan) { return false }
+  @bookings.insert(turn, booking)
+  true
+}
+
 pub fn Schedule.remove(edit self, id: Str) {
   claim @bookings == (old @bookings).filter(booking => booking.id != id)
 
