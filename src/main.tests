@@ -1294,3 +1294,107 @@ test "the limits on bookings don't stop a full date from being reseated" with sc
     expect closed.status() == 201 and closed.json_at("reseated") == "[{moved.join(",")}]"
   })
 }
+
+test "eight organizers who book as the librarian closes A all end up on B" with scenarios {
+  with_server(() => {
+    (librarian, organizers) = (open_three_mats(), List.filled_by(8, i => sign_up("o{i}")))
+    turn = each(0, 4, 8)
+    replies = simulate(only: [], () => tasks.map_index(9, i => {
+      if i == turn { return close(librarian, ["A"]) }
+      n = if i < turn { i } else { i - 1 }
+      (start, end) = (replay.clock_text(540 + n * 60), replay.clock_text(600 + n * 60))
+      book_on(organizers[n], july_1, start, end, 3)
+    }))
+
+    expect replies.all(reply => reply.status() == 201)
+    expect seating(librarian.get("/days/{july_1}/bookings"), "bookings")
+      == List.filled_by(8, i => "o{i} B")
+  })
+}
+
+test "a booking and a closure that want the last mat at once don't both get it" with scenarios {
+  with_server(() => {
+    (librarian, ann, bob) = (open_three_mats(), sign_up("Ann"), sign_up("Bob"))
+    expect close(librarian, ["C"]).status() == 201
+    expect book_on(ann, july_1, "10:00", "11:00", 3).status() == 201
+    outcomes = simulate(only: [], () => tasks.map_index(2, i => {
+      outcome(if i == 0 { close(librarian, ["A"]) } else { book_on(bob, july_1, "10:00", "11:00") })
+    }))
+
+    seated = seating(librarian.get("/days/{july_1}/bookings"), "bookings")
+    expect (outcomes == ["201", "409 no_shade"] and seated == ["Ann B"])
+      or (outcomes == ["409 cannot_reseat", "201"] and seated == ["Ann A", "Bob B"])
+  })
+}
+
+test "two closures at once don't reseat a group on each other's things" with scenarios {
+  with_server(() => {
+    librarian = open_three_mats()
+    expect book_on(sign_up("Ann"), july_1, "10:00", "11:00", 3).status() == 201
+    replies = simulate(only: [], () => tasks.map_index(2, i => close(librarian, [["A", "B"][i]])))
+    expect replies.all(reply => reply.status() == 201)
+    expect seating(librarian.get("/days/{july_1}/bookings"), "bookings") == ["Ann C Red"]
+  })
+}
+
+test "whatever fails, a closure happens whole or not at all, and a retry doesn't repeat it"
+    with scenarios {
+  with_server(() => {
+    (librarian, ann) = (open_three_mats(), sign_up("Ann"))
+    for (date, people) in [(july_1, 3), (july_2, 5), (july_3, 3)] {
+      expect book_on(ann, date, "10:00", "11:00", people).status() == 201
+    }
+
+    keyed = librarian.with_header("idempotency-key", "a")
+    first = simulate(() => close(keyed, ["A", "C"], july_1, july_3, force: true))
+    (count, seated) =
+      (ann.get("/closures").int_at("closures.size"), seating(ann.get("/bookings"), "bookings"))
+    expect (count == 1 and seated == ["Ann B", "Ann B"])
+      or (count == 0
+        and seated == ["Ann A", "Ann C Red", "Ann A"]
+        and first.end is not :status(201))
+
+    retry = close(keyed, ["A", "C"], july_1, july_3, force: true)
+    if first.end is :status(201) { expect retry.body == first.body }
+    expect seating(retry, "reseated") == ["Ann B", "Ann B"]
+    expect seating(retry, "cancelled") == ["Ann C Red"]
+    expect each_at(ann.get("/closures"), "closures", "id") == [retry.text_at("id")]
+  })
+}
+
+test "as things close through the day, the list's past stays and its shade is real" with scenarios {
+  var rng = random.new(each(1..=6))
+  layout = replay.random_layout(edit rng)
+  steps = List.filled_by(60, _ => (1 + rng.below(7), rng.below(120)))
+  with_server(() => {
+    skip_to("08:00")
+    librarian = log_in("librarian")
+    expect librarian.put("/beach", json.encode(layout)).status() == 204
+    expect librarian.put("/sun", replay.real_sun_table()).status() == 204
+
+    var now = 480, reseated = 0, ended = 0
+    for i, (minutes, n) in steps {
+      now += minutes
+      skip_to(replay.clock_text(now))
+      (made, held) = (moves_due(librarian, now), librarian.get("/bookings"))
+      count = held.int_at("bookings.size")
+      if i % 4 < 3 or count == 0 {
+        (start, end) = (replay.clock_text(now + 6 + n % 60), replay.clock_text(now + 70 + n))
+        reply = book(librarian, start, end, 1 + n % 8)
+        expect reply.status() == 201 or reply.text_at("error") == "no_shade"
+      } else {
+        things: List<Text> = [held.text_at("bookings.{n % count}.places.0"), "U{n % 6}"]
+        (start, end) = (replay.clock_text(now + n % 40), replay.clock_text(now + 60))
+        reply = close(librarian, things, "2027-07-01", hours: (start[..], end[..]), force: true)
+        reseated += reply.int_at("reseated.size")
+        ended += reply.int_at("ended.size")
+      }
+
+      expect moves_due(librarian, now) == made
+    }
+
+    expect reseated > 0 and ended > 0
+    moves = librarian.get("/days/2027-07-01/moves")
+    replay.expect_good_day(layout, librarian.get("/days/2027-07-01/bookings").body, moves.body)
+  })
+}
