@@ -1398,3 +1398,27 @@ test "as things close through the day, the list's past stays and its shade is re
     replay.expect_good_day(layout, librarian.get("/days/2027-07-01/bookings").body, moves.body)
   })
 }
+
+// The store's files from before there were closures. They have the beach and the sun of
+// `open_three_mats`, and these bookings, as that program showed them.
+const before_closures = embed "../test/before_closures/"
+
+const booked_before_closures: List<Text> = [
+  `{"id":"0664a32eb28838d8c56b035efbb617f7","organizer":"Ann","title":"Story hour","date":"2028-07-01","start":"10:00","end":"11:00","people":3,"places":["A"],"umbrellas":[]}`,
+  `{"id":"0664a32eb290082ab096b8bdd5ab5dbe","organizer":"Ann","title":"Story hour","date":"2028-07-02","start":"10:00","end":"11:00","people":3,"places":["A"],"umbrellas":[]}`,
+  `{"id":"0664a32eb293f0f77fd90814078cd117","organizer":"Ann","title":"Story hour","date":"2028-07-03","start":"10:00","end":"11:00","people":5,"places":["C"],"umbrellas":[{"umbrella":"Red","x":2290,"y":870,"from":"09:55","until":"11:00"}]}`,
+]
+
+test "data from before closures opens as it was, and its bookings can be reseated" with scenarios {
+  // A scene can't check a password that was hashed outside it, so this adds a second librarian.
+  settings: [Str; 2] = ["LIBRARIAN_NAME=deputy", "LIBRARIAN_PASSWORD=deputy password"]
+  scenarios.run(main, settings: settings, files: before_closures, () => {
+    librarian = log_in("deputy")
+    days = [july_1, july_2, july_3].map(date => librarian.get("/days/{date}/bookings"))
+    expect days.map(day => day.json_at("bookings")) == booked_before_closures.map(it => "[{it}]")
+    expect librarian.get("/closures").body == `{"closures":[]}`
+
+    ids = days.map(day => day.text_at("bookings.0.id"))
+    expect_a_closes_and_reopens(librarian, librarian, ids[0], ids[1])
+  })
+}

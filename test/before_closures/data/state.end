@@ -1,0 +1,2 @@
+
+2322234660 7085 13 2 3972
