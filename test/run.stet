@@ -1,6 +1,7 @@
 // Runs the built server at its largest sizes: a year of readings, the fullest beach, and one group
 // that needs umbrellas over all of it for ten hours. Another group books and cancels during that
-// search. Then it kills the server, and looks again.
+// search, and again as a mat is closed for a year of bookings. After each, it kills the server and
+// looks again.
 import exec
 import json { Json }
 import settings
@@ -19,6 +20,16 @@ data Wanted is Json { date: time.Date, start: Text, end: Text, people: Int }
 data Booking is Json { id: Text, places: List<Text> }
 data Move is Json { time: Text, umbrella: Text }
 data Moves is Json { moves: List<Move> }
+data Bookings is Json { bookings: List<Booking> }
+
+data Closure is Json {
+  things: List<Text>,
+  first_date: time.Date,
+  last_date: time.Date,
+  force: Bool,
+}
+
+data Closed is Json { reseated: List<Booking>, cancelled: List<Booking> }
 
 const librarian = Login { name: "librarian", password: "a long password" }
 
@@ -76,12 +87,11 @@ fn fullest_beach() -> Text {
   size.put("places", places).put("awnings", awnings).put("umbrellas", umbrellas).finish()
 }
 
-// The large search takes seconds, so a small group that comes just after it should be done first.
-fn book_large_group(api: web.Client, date: time.Date) -> Booking {
-  large = Wanted { date, start: "07:00", end: "17:00", people: 300 }
+// A large search takes seconds, so a small group that comes just after it should be done first.
+fn post_large<T: Json + Owned>(api: web.Client, date: time.Date, route: Str, body: Str) -> T {
   small = Wanted { date, start: "17:30", end: "17:40", people: 1 }
-  ((booking, large_done), small_done) = tasks.all(
-    () => (api.post_json<Booking>("/bookings", json.encode(large)), Clock.monotonic()),
+  ((reply, large_done), small_done) = tasks.all(
+    () => (api.post_json<T>("/{route}", body), Clock.monotonic()),
     () => {
       _ = tasks.sleep(200ms)
       id = api.post_json<Booking>("/bookings", json.encode(small)).id
@@ -90,8 +100,37 @@ fn book_large_group(api: web.Client, date: time.Date) -> Booking {
     },
   )
 
-  if large_done < small_done { panic("a small group had to wait for a large one's search") }
-  booking
+  if large_done < small_done { panic("a small group had to wait for a large search") }
+  reply
+}
+
+// Books a small group every other week, and closes their mat for all 366 dates. The large group on
+// the first date needs every mat. Returns the bookings that are left.
+fn close_for_year(api: web.Client, first_date: time.Date, large: Booking) -> List<Booking> {
+  last_date = first_date.plus_days(365) else panic("the calendar has ended")
+  dates = first_date.through(last_date)
+  booked = List.filled_by(27, i => dates[1 + i * 14]).map(date => {
+    api.post_json<Booking>("/bookings", json.encode(Wanted {
+      date,
+      start: "12:00",
+      end: "12:10",
+      people: 1,
+    }))
+  })
+
+  mat = booked[0].places[0]
+  closure = Closure { things: [mat], first_date, last_date, force: true }
+  closed = post_large<Closed>(api, first_date, "closures", json.encode(closure))
+  if closed.cancelled != [large] {
+    panic("the large group wasn't the only one that was stranded")
+  }
+
+  if closed.reseated.map(it => it.id) != booked.map(it => it.id) {
+    panic("a group wasn't reseated")
+  }
+
+  if closed.reseated.any(it => it.places.has(mat)) { panic("a group has the closed mat") }
+  closed.reseated
 }
 
 fn main() {
@@ -103,7 +142,8 @@ fn main() {
   date = time.date(Clock.now() + 48h)
   _ = api.request("/sun", web.Request { method: "PUT", body: :json(year_of_sun(date)) })
   _ = api.request("/beach", web.Request { method: "PUT", body: :json(fullest_beach()) })
-  booking = book_large_group(api, date)
+  large = Wanted { date, start: "07:00", end: "17:00", people: 300 }
+  booking = post_large<Booking>(api, date, "bookings", json.encode(large))
   if booking.places.size != 100 { panic("the group didn't get every place") }
   moves = api.get_json<Moves>("/days/{date}/moves")
   if moves.moves.is_empty() { panic("no umbrella was reserved") }
@@ -112,6 +152,11 @@ fn main() {
   server = start()
   if api.get_json<Booking>("/bookings/{booking.id}") != booking { panic("the booking is lost") }
   if api.get_json<Moves>("/days/{date}/moves") != moves { panic("the moves have changed") }
+
+  reseated = close_for_year(api, date, booking)
+  _ = exec.stop(server, :kill, 0s)
+  server = start()
+  if api.get_json<Bookings>("/bookings").bookings != reseated { panic("the reseating is lost") }
 
   // On Windows, :term is a kill.
   stopped = exec.stop(server, :term, 10s)
