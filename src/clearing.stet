@@ -1,8 +1,12 @@
 // Decides what becomes of the bookings that a new closure hits.
+part clearing_proofs
+
 import time
+import server/store
 import ./clock { Now }
 import ./closure { Closure }
 import ./plan { Plan }
+import ./promises { Change }
 import ./schedule { Booking, Schedule }
 import ./state { State }
 
@@ -23,17 +27,77 @@ pub fn close<E>(
   now: Now,
   find: fn(time.Date, Schedule, Plan) -> Plan? fails E,
 ) -> List<Hit> {
+  claim identical(state.beach, (old state).beach) and identical(state.sun, (old state).sun)
+  claim every other: Text {
+    other == id
+      or state.closures.row(other) is none
+      or identical(state.closures.row(other), (old state).closures.row(other))
+  }
+
+  claim state.closures.row(id) == closure
+  claim if succeeds {
+    every date: time.Date { is_cleared_on(old state, state, date, closure, now) }
+  }
+
+  claim if succeeds and (old state).respects_closures(now) { state.respects_closures(now) }
+
+  forget_those_over(edit state.closures, now)
   state.closures.put(id, closure)
   var hits = List<Hit>()
-  for date in state.schedules.all().from(closure.first_date).through(closure.last_date).keys() {
+  dates = state.schedules.all().keys()
+  for done, date in dates {
+    invariant every day: time.Date {
+      if dates[..done].has(day) {
+        is_cleared_on(old state, state, day, closure, now)
+      } else {
+        identical(state.schedules.row(day), (old state).schedules.row(day))
+      }
+    }
+
+    invariant every other_id: Text, day: time.Date {
+      if (old state).respects_closures(now)
+          and other_id != id
+          and state.closures.row(other_id) is some(other) {
+        state.respects_on(day, other, now)
+      }
+    }
+
+    if not closure.covers(date) {
+      proof unchanged_day_keeps_promises(
+        state.schedule(date),
+        date,
+        state.closures_on(date),
+        closure,
+        now,
+      )
+      continue
+    }
+
     var schedule = state.schedule(date)
-    of_day = clear_day(edit schedule, date, closure, state.closures_on(date), now, find)
+    in_force = state.closures_on(date)
+    of_day = clear_day(edit schedule, date, closure, in_force, now, find)
+    proof cleared_day_keeps_promises(
+      Change { date, now, before: state.schedule(date), after: schedule, closures: in_force },
+      closure,
+    )
+    proof cleared_day_respects_others(state.schedule(date), schedule, date, closure, in_force, now)
     if of_day.is_empty() { continue }
     state.schedules.put(date, schedule)
     hits.append(of_day)
   }
 
   hits
+}
+
+// Every offer reads all the closures, so they mustn't pile up.
+fn forget_those_over(edit closures: store.Table<Text, Closure>, now: Now) {
+  claim every id: Text {
+    closures.row(id) is none or identical(closures.row(id), (old closures).row(id))
+  }
+
+  for (id, closure) in closures.all().to_list() {
+    if closure.is_over(now) { closures.remove(id) }
+  }
 }
 
 // `in_force` has all of the date's closures, including the new one.
@@ -45,8 +109,29 @@ fn clear_day<E>(
   now: Now,
   find: fn(time.Date, Schedule, Plan) -> Plan? fails E,
 ) -> List<Hit> {
+  claim if succeeds { is_cleared(old schedule, schedule, date, new, in_force, now) }
+  claim if succeeds and result.is_empty() { schedule == old schedule }
+
   var hits = List<Hit>()
-  for booking in copy schedule.bookings {
+  booked = copy schedule.bookings
+  for done, booking in booked {
+    invariant not hits.is_empty() or schedule == old schedule
+    invariant every i in done..booked.size { schedule.bookings.has(booked[i]) }
+    invariant every i in 0..done {
+      may_cancel(booked[i], date, new, now)
+        or any kept in schedule.bookings { kept.id == booked[i].id }
+    }
+
+    invariant every kept in schedule.bookings {
+      any i in 0..booked.size {
+        if i < done {
+          may_become(booked[i], kept, date, new, in_force, now)
+        } else {
+          kept == booked[i]
+        }
+      }
+    }
+
     was = booking.plan
     first = new.first_hit(date, now, was) else continue
     if was.has_begun(date, now) {

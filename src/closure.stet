@@ -50,20 +50,43 @@ pub spec fn Closure.hits_at(self, date: time.Date, now: Now, plan: Plan, minute:
 // Whether a plan for this date needs nothing that's closed. A gathering whose set-up has begun
 // can't be cancelled, so it's left its first minute.
 pub fn Closure.is_kept_by(self, date: time.Date, now: Now, plan: Plan) -> Bool {
+  claim result == @is_respected(date, now, plan)
+
   @first_hit(date, now, plan) is none
     or (plan.has_begun(date, now) and plan.period.end == plan.period.start + 1)
+}
+
+pub spec fn Closure.is_respected(self, date: time.Date, now: Now, plan: Plan) -> Bool {
+  is_ending =
+    now.has_reached(date, plan.period.start - 5) and plan.period.end == plan.period.start + 1
+  is_ending or every minute: Int { not @hits_at(date, now, plan, minute) }
 }
 
 // The rest of this module is about one of the dates that a closure covers.
 
 // Whether any of the closures has the thing closed at some time in the period.
 pub fn is_closed(closures: [Closure], thing: Name, period: Period) -> Bool {
-  closures.any(it => it.start() < period.end and period.start < it.end() and it.things.has(thing))
+  closures.any(it => it.shuts(thing, period))
+}
+
+fn Closure.shuts(self, thing: Name, period: Period) -> Bool {
+  @start() < period.end and period.start < @end() and @things.has(thing)
 }
 
 // Whether the plan has nothing while it's closed.
 pub fn allow(closures: [Closure], plan: Plan) -> Bool {
   claim result == every closure in closures, minute: Int { not closure.catches(plan, minute) }
+
+  // A thing that's closed at some time in a period is closed once both have started.
+  prove every it in closures, place in plan.places {
+    if it.shuts(place, plan.period) { it.catches(plan, max(it.start(), plan.period.start)) }
+  }
+
+  prove every it in closures, stand in plan.stands {
+    if it.shuts(stand.umbrella, stand.period) {
+      it.catches(plan, max(it.start(), stand.period.start))
+    }
+  }
 
   plan.places.all(place => not is_closed(closures, place, plan.period))
     and plan.stands.all(stand => not is_closed(closures, stand.umbrella, stand.period))

@@ -97,7 +97,6 @@ fn confirm(
     stranded = hits.filter(hit => hit.is_stranded())
     if not stranded.is_empty() and not force { return cannot_reseat(tx.members, stranded) }
 
-    forget_those_over(edit state, now)
     Created(report(tx.members, views.of_closure(id, closure), hits)).respond()
   })
 }
@@ -118,13 +117,6 @@ fn admit(state: State, now: Now, closure: Closure) {
       "there can be {most_closures} closures that aren't over",
       code: "too_many_closures",
     )
-  }
-}
-
-// Every offer reads all the closures, so they mustn't pile up.
-fn forget_those_over(edit state: State, now: Now) {
-  for (id, closure) in state.closures.all().to_list() {
-    if closure.is_over(now) { state.closures.remove(id) }
   }
 }
 

@@ -1,10 +1,13 @@
 // How one day's bookings may change, whoever changes them. `State.rules` asks these of every write.
 import time
+import ./beach { Beach }
 import ./clock { Now }
 import ./closure { Closure }
+import ./faults
 import ./moves { Move }
 import ./plan { Plan, Stand }
 import ./schedule { Booking, Schedule }
+import ./sun { Sky }
 
 // One write's edit to the schedule of `date`. `closures` are those that cover it afterward.
 pub data Change {
@@ -44,13 +47,31 @@ pub fn Change.gives_nothing_closed(self) -> Bool {
   @after.bookings.all(booking => @keeps_plan_of(booking) or closure.allow(@closures, booking.plan))
 }
 
+// Whether each new plan is good. One that's only ended early isn't judged again, so that's allowed
+// even if it has a fault.
+pub fn Change.is_sound(self, beach: Beach, sky: Sky) -> Bool {
+  claim if result and are_good(@before, @date, @now, beach, sky) {
+    are_good(@after, @date, @now, beach, sky)
+  }
+
+  @after.bookings.all(
+    booking => @keeps_plan_of(booking) or faults.find(beach, sky, booking.plan) is none
+  )
+}
+
+spec fn are_good(day: Schedule, date: time.Date, now: Now, beach: Beach, sky: Sky) -> Bool {
+  every booking in day.bookings {
+    booking.plan.has_ended(date, now) or faults.is_good(beach, sky, booking.plan)
+  }
+}
+
 // Whether the booking was there before, and has at most been ended early.
-pub fn Change.keeps_plan_of(self, booking: Booking) -> Bool {
+fn Change.keeps_plan_of(self, booking: Booking) -> Bool {
   @before.find(booking.id) is some(was) and (booking == was or @ends_early(was, booking))
 }
 
 // Whether the only difference is that a gathering that's under way now stops at a minute to come.
-fn Change.ends_early(self, whole: Booking, part: Booking) -> Bool {
+pub fn Change.ends_early(self, whole: Booking, part: Booking) -> Bool {
   end = part.plan.period.end
   whole.plan.has_begun(@date, @now)
     and not @now.has_reached(@date, end)
@@ -60,7 +81,7 @@ fn Change.ends_early(self, whole: Booking, part: Booking) -> Bool {
 
 // Whether the only difference is in the places and umbrellas, of a booking that had something
 // closed and whose set-up hasn't begun.
-fn Change.reseats(self, was: Booking, moved: Booking) -> Bool {
+pub fn Change.reseats(self, was: Booking, moved: Booking) -> Bool {
   Plan { places, stands, .. } = moved.plan
   not was.plan.has_begun(@date, @now)
     and moved == Booking { ..was, plan: Plan { ..was.plan, places, stands } }
@@ -103,13 +124,15 @@ pub proof fn due_moves_stay(change: Change) {
 
 proof fn stands_stay(change: Change, was: Booking, kept: Booking) {
   require kept == was or change.ends_early(was, kept) or change.reseats(was, kept)
+  require change.before.bookings.has(was), change.after.bookings.has(kept)
   claim every stand in was.plan.stands {
     not change.now.has_reached(change.date, stand.period.start)
       or any other in kept.plan.stands { change.look_alike(stand, other) }
   }
 
   claim every stand in kept.plan.stands {
-    any other in was.plan.stands { change.look_alike(stand, other) }
+    not change.now.has_reached(change.date, stand.period.start)
+      or any other in was.plan.stands { change.look_alike(stand, other) }
   }
 }
 

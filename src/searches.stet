@@ -10,6 +10,7 @@ import ./clock { Now, Period }
 import ./closure { Closure }
 import ./plan { People, Plan, Stand, set_up_minutes }
 import ./planner
+import ./promises { Change }
 import ./schedule { Schedule }
 import ./state { State }
 import ./sun { SunDay }
@@ -82,8 +83,34 @@ pub fn Searches.close(
 ) -> List<clearing.Hit> {
   setting = Setting.of(state, closure)
   is_current = @setting == setting
-  clearing.close(edit state, id, closure, now, (date, others, was) => {
+  before = copy state
+  hits = clearing.close(edit state, id, closure, now, (date, others, was) => {
     if not is_current { fail Stale {} }
     @answers.get(Question.of(setting.beach, date, others, was)) else fail Stale {}
   })
+
+  // This is the slow part, so it waits until no search is missing.
+  if not is_sound(before, state, now) {
+    panic("a search that was made for a closure no longer holds")
+  }
+
+  hits
+}
+
+fn is_sound(before: State, after: State, now: Now) -> Bool {
+  proved require identical(before.beach, after.beach) and identical(before.sun, after.sun)
+  claim if result and before.is_good(now) { after.is_good(now) }
+
+  for row in after.schedules.all() {
+    invariant every day: time.Date {
+      _rest.rows_left().has(day) or not before.is_good_on(day, now) or after.is_good_on(day, now)
+    }
+
+    (date, was, left) = (row.key(), before.schedule(row.key()), row.value())
+    if was == left { continue }
+    change = Change { date, now, before: was, after: left, closures: [] }
+    if not change.is_sound(after.beach, after.sky(date)) { return false }
+  }
+
+  true
 }

@@ -35,8 +35,17 @@ pub fn State.sky(self, date: time.Date) -> Sky { (@sun.get(date) else SunDay {})
 
 pub fn State.schedule(self, date: time.Date) -> Schedule { @schedules.get(date) else Schedule() }
 
-pub fn State.closures_on(self, date: time.Date) -> List<Closure> {
-  @closures.all().values().filter(it => it.covers(date))
+pub fn State.closures_on(self, date: time.Date) -> List<Closure> { covering(@closures, date) }
+
+fn covering(closures: store.Table<Text, Closure>, date: time.Date) -> List<Closure> {
+  claim every it in result { it.first_date <= date and date <= it.last_date }
+  claim every id: Text {
+    if closures.row(id) is some(it) and it.first_date <= date and date <= it.last_date {
+      result.has(it)
+    }
+  }
+
+  closures.all().values().filter(it => it.covers(date))
 }
 
 // The closures that aren't over, with their ids, oldest first.
@@ -45,7 +54,14 @@ pub fn State.current_closures(self, now: Now) -> List<(Text, Closure)> {
 }
 
 fn State.keeps(self, closure: Closure, now: Now) -> Bool {
-  for row in @schedules.all().from(closure.first_date).through(closure.last_date) {
+  claim result == every date: time.Date { @respects_on(date, closure, now) }
+
+  for row in @schedules.all() {
+    invariant every date: time.Date {
+      _rest.rows_left().has(date) or @respects_on(date, closure, now)
+    }
+
+    if not closure.covers(row.key()) { continue }
     if not row.value().bookings.all(it => closure.is_kept_by(row.key(), now, it.plan)) {
       return false
     }
@@ -113,6 +129,29 @@ pub spec fn State.is_good_on(self, date: time.Date, now: Now) -> Bool {
   }
 }
 
+// Whether no booking has a thing while it's closed, from the next minute on.
+pub spec fn State.respects_closures(self, now: Now) -> Bool {
+  every id: Text, date: time.Date {
+    if @closures.row(id) is some(closure) { @respects_on(date, closure, now) }
+  }
+}
+
+// That's so of any state that has no closures, and stays so as time passes.
+pub proof fn starts_respecting(state: State, now: Now) {
+  require every id: Text { state.closures.row(id) is none }
+  claim state.respects_closures(now)
+}
+
+pub proof fn stays_respecting(state: State, now: Now, later: Now) {
+  require state.respects_closures(now), later.has_reached(now.date, now.minute)
+  claim state.respects_closures(later)
+}
+
+pub spec fn State.respects_on(self, date: time.Date, closure: Closure, now: Now) -> Bool {
+  schedule = @schedules.row(date) else return true
+  every booking in schedule.bookings { closure.is_respected(date, now, booking.plan) }
+}
+
 pub State is saved_state.Stored {
   keeps_members = true
 
@@ -149,26 +188,9 @@ pub State is saved_state.Stored {
     kept_own = tx.keeps_rule("only its organizer or the librarian changes a booking", are_own)
     proved require kept_own
 
-    are_sound = schedules.all_changes(before.schedules, (date, was, new) => {
-      sky = after.sky(date)
-      only_in(new, was).all(booking => {
-        was?.find(booking.id) is not none or faults.find(beach, sky, booking.plan) is none
-      })
-    })
-
+    are_sound =
+      after.all_days(before, now, change => change.is_sound(beach, after.sky(change.date)))
     tx.guard_rule("a booking is shaded, joined and large enough when it's saved", are_sound)
-
-    // One that's only ended early isn't judged again, so that's allowed even if it has a fault.
-    are_reseated_well = after.all_days(before, now, change => {
-      sky = after.sky(change.date)
-      change.after.bookings.all(booking => {
-        change.before.find(booking.id) is none
-          or change.keeps_plan_of(booking)
-          or faults.find(beach, sky, booking.plan) is none
-      })
-    })
-
-    tx.guard_rule("a reseated group has shade and adjoining seats for everyone", are_reseated_well)
 
     are_made_in_time = after.all_days(before, now, change => change.books_in_time())
     kept_notice = tx.keeps_rule("a booking is made before its set-up begins", are_made_in_time)
@@ -229,11 +251,11 @@ pub State is saved_state.Stored {
       ) is none
     tx.guard_rule("a change to the beach or the sun's table spoils no booking", are_kept)
 
-    // Every route leaves each booking good. A closure counts on its guard for that, since judging a
-    // season's new plans twice would hold up other writes for twice as long. The outer `if` leaves
-    // out the tests that break rules.
+    // Every route leaves each booking good, and with nothing that's closed. The `if` leaves out the
+    // tests that break rules.
     if not tx.skips_proof {
-      proved require if before.is_good(now) and are_reseated_well { after.is_good(now) }
+      proved require if before.is_good(now) { after.is_good(now) }
+      proved require if before.respects_closures(now) { after.respects_closures(now) }
     }
   }
 }

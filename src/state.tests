@@ -324,7 +324,7 @@ test "a reseated booking keeps all but its places and umbrellas" {
 }
 
 test "not even the librarian can reseat a group in the sun, on nothing, or on something closed" {
-  rule = "a reseated group has shade and adjoining seats for everyone"
+  rule = "a booking is shaded, joined and large enough when it's saved"
   expect broken_by_reseating("09:00", "A1", booking => booking.plan.places = ["B1"]) == rule
   expect broken_by_reseating("09:00", "A1", booking => booking.plan.places.clear()) == rule
   expect broken_by_reseating("09:00", "A1", booking => booking.plan.places.push("A1"))

@@ -1,0 +1,121 @@
+// What a closure may do to each booking, and why that keeps the rules in `State.rules`.
+part of clearing
+
+spec fn is_cleared_on(
+  before: State,
+  after: State,
+  date: time.Date,
+  new: Closure,
+  now: Now,
+) -> Bool {
+  match (before.schedules.row(date), after.schedules.row(date)) {
+    (some(was), some(left)) => keeps_promises(
+      Change { date, now, before: was, after: left, closures: after.closures_on(date) },
+      new,
+    )
+    (none, none) => true
+    else => false
+  }
+}
+
+spec fn is_cleared(
+  before: Schedule,
+  after: Schedule,
+  date: time.Date,
+  new: Closure,
+  in_force: [Closure],
+  now: Now,
+) -> Bool {
+  (every was in before.bookings {
+    may_cancel(was, date, new, now) or any kept in after.bookings { kept.id == was.id }
+  })
+    and every kept in after.bookings {
+      any was in before.bookings { may_become(was, kept, date, new, in_force, now) }
+    }
+}
+
+spec fn is_hit(was: Booking, date: time.Date, new: Closure, now: Now) -> Bool {
+  any minute: Int { new.hits_at(date, now, was.plan, minute) }
+}
+
+spec fn may_cancel(was: Booking, date: time.Date, new: Closure, now: Now) -> Bool {
+  is_hit(was, date, new, now) and not was.plan.has_begun(date, now)
+}
+
+// One that isn't hit stays as it is. One that has begun ends as soon as it would have a closed
+// thing, or after its first minute. Any other only changes its places and umbrellas, to open ones.
+spec fn may_become(
+  was: Booking,
+  kept: Booking,
+  date: time.Date,
+  new: Closure,
+  in_force: [Closure],
+  now: Now,
+) -> Bool {
+  if not is_hit(was, date, new, now) { return kept == was }
+  if was.plan.has_begun(date, now) {
+    return any first: Int {
+      new.hits_at(date, now, was.plan, first)
+        and (every minute: Int {
+          first <= minute or not new.hits_at(date, now, was.plan, minute)
+        })
+        and kept == Booking { ..was, plan: was.plan.until(max(first, was.plan.period.start + 1)) }
+    }
+  }
+
+  Plan { places, stands, .. } = kept.plan
+  kept == Booking { ..was, plan: Plan { ..was.plan, places, stands } }
+    and closure.allow(in_force, kept.plan)
+}
+
+spec fn keeps_promises(change: Change, new: Closure) -> Bool {
+  not change.adds_booking()
+    and change.cancels_in_time()
+    and change.only_ends_or_reseats()
+    and change.gives_nothing_closed()
+    and every kept in change.after.bookings { new.is_respected(change.date, change.now, kept.plan) }
+}
+
+proof fn unchanged_day_keeps_promises(
+  day: Schedule,
+  date: time.Date,
+  closures: [Closure],
+  new: Closure,
+  now: Now,
+) {
+  require not new.covers(date)
+  claim keeps_promises(Change { date, now, before: day, after: day, closures }, new)
+}
+
+proof fn cleared_day_keeps_promises(change: Change, new: Closure) {
+  require change.closures.has(new)
+  require is_cleared(change.before, change.after, change.date, new, change.closures, change.now)
+  claim keeps_promises(change, new)
+
+  prove every was in change.before.bookings, kept in change.after.bookings {
+    if may_become(was, kept, change.date, new, change.closures, change.now) {
+      kept.id == was.id
+        and (kept == was
+          or change.ends_early(was, kept)
+          or (change.reseats(was, kept) and closure.allow(change.closures, kept.plan)))
+        and new.is_respected(change.date, change.now, kept.plan)
+    }
+  }
+}
+
+proof fn cleared_day_respects_others(
+  before: Schedule,
+  after: Schedule,
+  date: time.Date,
+  new: Closure,
+  in_force: [Closure],
+  now: Now,
+) {
+  require is_cleared(before, after, date, new, in_force, now)
+  claim every other: Closure {
+    if (in_force.has(other) or not other.covers(date))
+        and every was in before.bookings { other.is_respected(date, now, was.plan) } {
+      every kept in after.bookings { other.is_respected(date, now, kept.plan) }
+    }
+  }
+}
