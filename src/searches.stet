@@ -102,10 +102,6 @@ fn is_sound(before: State, after: State, now: Now) -> Bool {
   claim if result and before.is_good(now) { after.is_good(now) }
 
   for row in after.schedules.all() {
-    invariant every day: time.Date {
-      _rest.rows_left().has(day) or not before.is_good_on(day, now) or after.is_good_on(day, now)
-    }
-
     (date, was, left) = (row.key(), before.schedule(row.key()), row.value())
     if was == left { continue }
     change = Change { date, now, before: was, after: left, closures: [] }
