@@ -23,11 +23,10 @@ pub fn add_routes(edit router: http.Router<Text>) {
   router.read("GET /closures", list)
   router.write("DELETE /closures/:id", lift)
 
-  // This is room for every name on the fullest beach, however it's written, and time to reseat a
-  // season's bookings.
-  router.with(http.Options { max_body: 1 << 20, cpu: 60s, time_limit: 120s }, group => {
-    group.write("POST /closures", close)
-  })
+  // This is room for every name on the fullest beach, however it's written, memory for a year of
+  // full dates, and time to reseat a season's bookings.
+  limits = http.Options { max_body: 1 << 20, memory: 1 << 30, cpu: 60s, time_limit: 120s }
+  router.with(limits, group => group.write("POST /closures", close))
 }
 
 data NewClosure is Json {
