@@ -44,8 +44,8 @@ None.
   ahead. Places can be booked back to back.
 - An umbrella is reserved from five minutes before its shade is first needed until it's last needed.
   It's then put away at its home, unless another group needs it at once.
-- Within a booking, an umbrella stays at a spot for at least 15 minutes before it's moved to another.
-  Spots are on a 10 cm grid, or at its home.
+- Within a booking, an umbrella stays at a spot for at least 15 minutes before it's moved to
+  another. Spots are on a 10 cm grid, or at its home.
 - A gathering that's ended early stops at the next minute, or after its first if it hasn't started.
 - A booking gets the first refusal that applies of `bad_times`, `too_late`, `no_sun`, `day_full`,
   `no_shade` and `too_many_bookings`.

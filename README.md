@@ -57,16 +57,19 @@ Then sign up as an organizer, book, and read the volunteers' list:
 | `POST /bookings/:id/end` | the same | After that, ends it early |
 | `GET /days/:date/bookings` | the librarian | Lists a day's bookings |
 | `GET /days/:date/moves` | a member | Lists when and where to `put_up` and `put_away` each umbrella |
+| `POST /closures` | the librarian | Closes mats, tables and umbrellas, and reseats their groups |
+| `GET /closures` | a member | Lists the closures that aren't over, oldest first |
+| `DELETE /closures/:id` | the librarian | Lifts one. No booking goes back to what it had |
 | `GET /healthz` | anyone | Says that the server is up |
 
 Every reply that shows a booking has its `organizer`, which is the name of the account that made it,
-as it was signed up. Offers and the list of moves name nobody.
+as it was signed up. Offers and the lists of moves and closures name nobody.
 
 A refusal has an `error` code and a `message`. A request for places may get 409 with `no_shade`,
 `no_sun`, `too_late`, `day_full` or `too_many_bookings`. A change to the beach or the sun gets 409
 `spoils_booking`, and names the booking, if one that hasn't ended would no longer be good. The list
-of moves changes with each booking and cancellation, so volunteers should work from a fresh one.
-A server that's too busy to search answers 503, and the request can be sent again.
+of moves changes with each booking, cancellation and closure, so volunteers should work from a fresh
+one. A server that's too busy to search answers 503, and the request can be sent again.
 
 There are limits on bookings. Those that have ended count toward a date's, even if they ended early,
 and cancelled ones don't.
@@ -81,8 +84,55 @@ Dates and times are Bulgarian local time. Lengths are whole centimetres, with x 
 the north of the beach's south-west corner. Places and awnings are level rectangles along those
 axes, given by their south-west corners. An umbrella is a level disc, and its x and y are its home.
 Azimuth is in degrees clockwise from north, and elevation in degrees above the horizon. Give a
-reading every ten minutes if you can, since the sun between them is an estimate. A beach can have 100
-places, 30 awnings and 30 umbrellas.
+reading every ten minutes if you can, since the sun between them is an estimate. A beach can have
+100 places, 30 awnings and 30 umbrellas.
+
+## Closing things
+
+    curl 127.0.0.1:8080/closures -H "$librarian" --json '{"things": ["M1", "Red"],
+      "first_date": "2027-07-01", "last_date": "2027-07-03", "start": "12:00", "end": "14:00",
+      "reason": "wind"}'
+
+A closure names mats, tables and umbrellas on the beach, and covers up to 366 dates. `start` and
+`end` apply on each date, so leave both out for whole days. `reason` is optional, has up to 200
+characters, and is shown to every member. Anything else gets 400. A closure that's already over gets
+409 `too_late`. There can be 200 that aren't over, and one more gets 409 `too_many_closures`.
+
+No offer or new booking has a thing while it's closed, and an umbrella's set-up counts. Closed
+things stay on the beach, so poles still keep clear of them. Closures go by names, may overlap, and
+never stop a change to the beach.
+
+A booking is hit if, from the next minute on, it has a thing while that's closed. Those are taken
+date by date, in the order that they were booked:
+- If its set-up hasn't begun, it's reseated on what an offer for its time and size would get, with
+  its own places and umbrellas free. The limits on bookings don't apply.
+- If nothing is found, or its set-up has begun, it's stranded. Then nothing changes, and the reply
+  is 409 `cannot_reseat`, with every stranded one in `bookings`.
+- With `"force": true`, a stranded booking is cancelled instead. If its set-up has begun, it's ended
+  when it would first have a closed thing, but not before its own first minute is over.
+
+Success is 201, with the closure and three lists of bookings: `reseated` and `ended` as they now
+are, and `cancelled` as they were. The service doesn't tell their organizers.
+
+**How long it takes.** A closure makes one search for each booking that it tries to reseat, one
+after another. These times are for the fullest beach:
+
+| A closure that reseats | Takes | Holds up other writes for |
+|-|-|-|
+| A season of 345 one-hour gatherings, under awnings | under 1 s | about 0.1 s |
+| The same season, with every place in need of umbrellas | 30 to 45 s | under 0.5 s |
+| 15 gatherings that each fill the beach with umbrellas all day | 45 s | about 1.5 s |
+
+A year of 200 one-minute bookings a day, on two mats, takes 6 s, and holds up other writes for 3.
+
+Other requests, bookings included, go on while it searches. Its result is as if it had all been done
+at the moment when it's saved. So it searches again for any group whose choices have changed
+meanwhile, and starts over if the beach has changed, or the sun's table or the closures on its
+dates.
+
+**If it runs out of time,** which is after two minutes, it answers 503 and nothing changes. Close
+fewer dates at a time. Do the same if it gets 413, which means that it would save more than 64 MiB
+of bookings.
 
 ## What's proved, and what's tested
 
@@ -92,48 +142,57 @@ Proved of plans, schedules and moves:
 - (1) The shade check accepts a plan exactly when every square centimetre of its places is under an
   awning or one of its own umbrellas, at every minute from its start through its end. That takes the
   sunlight's slope at each minute as given, and rounds each shadow to the nearest centimetre.
-- (1, 4) A plan is judged *good* exactly when it's shaded in that way, its places are joined and seat
-  everyone, and each of its poles is at its home, or has open sand beside it and is clear of other
-  homes.
+- (1, 4) A plan is judged *good* exactly when it's shaded in that way, its places are joined and
+  seat everyone, and each of its poles is at its home, or has open sand beside it and is clear of
+  other homes.
 - (2) The day's moves bring each umbrella to wherever a booking counts on it, and none takes it away
   while that booking still does. They're in time order, they're just the ones that the bookings call
   for, and each umbrella's last move puts it away.
 - (3) A day's schedule never has a mat, a table or an umbrella in two bookings at once, an umbrella
   at two spots, or two open umbrellas' poles less than a metre apart. It only reserves an umbrella
   between a booking's set-up and its end. It takes any new booking that breaks none of those.
-- (5) A gathering that's ended early keeps its places, and its umbrellas and shade until its new end.
-  It always fits the schedule, and no other booking changes.
+- (5) A gathering that's ended early keeps its places, and its umbrellas and shade until its new
+  end. It always fits the schedule, and no other booking changes.
 - (6) An offer, its refusal and the day's moves are the same whatever the bookings' organizers,
   titles and ids are. Looking a booking up only finds it for its organizer or the librarian, and an
   organizer's list has only their own. That stops at the functions which the handlers call.
 - (7) Nothing is offered on a date that's full for the caller.
-- The search never refuses a group that free, joined places under the awnings alone would seat.
+- (8) Nothing is offered while it's closed.
+- (9) A closure leaves each booking that it doesn't hit just as it was. A hit one whose set-up has
+  begun ends at the first minute that it would have a closed thing, or after its own first minute.
+  Any other is cancelled, or changes only its places and umbrellas. Which of those two happens is
+  only tested.
+- The search never refuses a group that joined places under the awnings alone would seat, if they're
+  free and aren't closed.
 - A search is only ever made in a read of the store, so it doesn't hold the store against writes.
 
 Proved of every route's write, and also checked as it's saved:
 - (3) No two places on the beach overlap or share a name.
-- (5) A booking is never made or cancelled once its set-up has begun, and only changes by ending
-  early. It follows that no write adds or removes a move that's already due, though one that puts an
-  umbrella away always shows its home as it is now. No new booking starts before 04:05.
+- (5, 9) A booking is never made, cancelled or reseated once its set-up has begun. It only changes
+  by ending early, or by getting other places and umbrellas because it had something closed. It
+  follows that no write adds or removes a move that's already due, though one that puts an umbrella
+  away always shows its home as it is now. No new booking starts before 04:05.
 - (5) If all the bookings that haven't ended are good, they still are after any write, including a
-  change to the beach or the sun's table.
-- (6) Only the librarian changes the beach or the sun's table, and only its organizer or the
-  librarian changes a booking.
+  closure, or a change to the beach or the sun's table.
+- (6) Only the librarian changes the beach, the sun's table or the closures, and only its organizer
+  or the librarian changes a booking.
 - (7) An organizer never adds a booking that leaves them with more than 10 on its date, or leaves
   the date with more than 180. Nobody adds one that leaves a date with more than 200.
+- (8) From the next minute on, no booking has a thing while it's closed, unless its set-up has begun
+  and it lasts just one minute.
 
 The proofs trust the library's store and sign-in, and that the clock isn't set back. They don't say
 that a request finishes in time, or without a panic.
 
 Checked at run time:
-- (1, 3, 4) That what the search proposes is good, and clashes with no booking. Each plan is checked
-  before it's offered, and again before it's saved.
+- (1, 3, 4, 8, 9) That what the search proposes is good, clashes with no booking and has nothing
+  closed. Each plan is checked before it's offered, and again before it's booked or reseated.
 - (5) That no write moves a booking to another date.
 
 Only tested:
-- Turning the sun's table into slopes, and writing the replies. Two tests follow the volunteers' list
-  through whole days, as groups book, cancel and leave early, and trace the real sun with none of the
-  server's code. One also sees that the moves already made keep their order.
+- Turning the sun's table into slopes, and writing the replies. Two tests follow the volunteers'
+  list through whole days, as groups book, cancel and leave early, and trace the real sun with none
+  of the server's code. One also sees that the moves already made keep their order.
 - Reading the clock in Bulgarian time, and the minute from which a booking has begun or ended. Every
   start is tried for five real minutes of set-up, over midnight and both changes of the clocks.
 - That no umbrella is reserved while the awnings would do, against every set of places on 400 uneven
@@ -145,9 +204,13 @@ Only tested:
 - That valid requests are accepted, up to the fullest beach and to each limit on bookings, and that
   refusals have the right code and say why in words.
 - The limit of 50 bookings that haven't ended, and that data from before the other limits opens.
-- Requests that race, and keeping bookings through crashes and disk faults.
+- That a closure reseats groups in order, on what an offer would give, and lists them rightly. It's
+  compared with a slow model, with other writes between its search and its saving.
+- That a closure strands nobody without `force`, its limits, and that older data opens with none.
+- (10) Requests that race, and keeping bookings and whole closures through crashes and disk faults.
 
 On the fullest beach, a search for an hour's gathering takes under a second, and one that fills the
-beach with umbrellas all day about four. Other requests go on meanwhile, and a booking searches again
-if one of them takes what it found. Other writes do wait while a new beach or sun's table is tried
-against the bookings, which takes about a tenth of a second for each day that's as full as that.
+beach with umbrellas all day about four. Other requests go on meanwhile, and a booking searches
+again if one of them takes what it found. Other writes do wait while a new beach or sun's table is
+tried against the bookings, which takes about a tenth of a second for each day that's as full as
+that.
