@@ -158,10 +158,10 @@ Proved of plans, schedules and moves:
   organizer's list has only their own. That stops at the functions which the handlers call.
 - (7) Nothing is offered on a date that's full for the caller.
 - (8) Nothing is offered while it's closed.
-- (9) A closure leaves each booking that it doesn't hit just as it was. A hit one whose set-up has
-  begun ends at the first minute that it would have a closed thing, or after its own first minute.
-  Any other is cancelled, or changes only its places and umbrellas. Which of those two happens is
-  only tested.
+- (9) The function that clears a date for a closure leaves each booking that isn't hit just as it
+  was. A hit one whose set-up has begun ends at the first minute that it would have a closed thing,
+  but not before its own first minute is over. Any other is cancelled, or changes only its places
+  and umbrellas. Which of those two happens is only tested.
 - The search never refuses a group that joined places under the awnings alone would seat, if they're
   free and aren't closed.
 - A search is only ever made in a read of the store, so it doesn't hold the store against writes.
