@@ -190,9 +190,9 @@ Checked at run time:
 - (5) That no write moves a booking to another date.
 
 Only tested:
-- Turning the sun's table into slopes, and writing the replies. Two tests follow the volunteers'
-  list through whole days, as groups book, cancel and leave early, and trace the real sun with none
-  of the server's code. One also sees that the moves already made keep their order.
+- Turning the sun's table into slopes, and writing the replies. Three tests follow the volunteers'
+  list through whole days, as groups book, cancel, leave early and are reseated, and trace the real
+  sun with none of the server's code. Two also see that the moves already made keep their order.
 - Reading the clock in Bulgarian time, and the minute from which a booking has begun or ended. Every
   start is tried for five real minutes of set-up, over midnight and both changes of the clocks.
 - That no umbrella is reserved while the awnings would do, against every set of places on 400 uneven
