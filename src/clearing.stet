@@ -7,6 +7,7 @@ import ./clock { Now }
 import ./closure { Closure }
 import ./plan { Plan }
 import ./promises { Change }
+import ./report { Entry, Report }
 import ./schedule { Booking, Schedule }
 import ./state { State }
 
@@ -17,9 +18,9 @@ pub data Hit { date: time.Date, booking: Booking, fate: Fate }
 
 pub fn Hit.is_stranded(self) -> Bool { @fate is not :reseated(_) }
 
-// Puts the closure in force, and deals with each booking that it hits, as `force` would. Returns
-// those date by date, in the order that they were booked. `find` is given a date, its other
-// bookings and a group's old plan, and returns a new one if there is any.
+// Puts the closure in force, deals with each booking that it hits, as `force` would, and saves its
+// report. Returns the hits date by date, in the order that they were booked. `find` is given a
+// date, its other bookings and a group's old plan, and returns a new one if there is any.
 pub fn close<E>(
   edit state: State,
   id: Str,
@@ -41,7 +42,7 @@ pub fn close<E>(
 
   claim if succeeds and (old state).respects_closures(now) { state.respects_closures(now) }
 
-  forget_those_over(edit state.closures, now)
+  forget_those_over(edit state.closures, edit state.reports, now)
   state.closures.put(id, closure)
   var hits = List<Hit>()
   dates = state.schedules.all().keys()
@@ -86,17 +87,37 @@ pub fn close<E>(
     hits.append(of_day)
   }
 
+  state.reports.put(id, Frozen.of(report_of(hits)))
   hits
 }
 
+fn report_of(hits: [Hit]) -> Report {
+  var lists = Report {}
+  for Hit { date, booking, fate } in hits {
+    match fate {
+      :reseated(plan) => lists.reseated.push(Entry { date, booking: Booking { ..booking, plan } })
+      :ended(plan) => lists.ended.push(Entry { date, booking: Booking { ..booking, plan } })
+      :cancelled => lists.cancelled.push(Entry { date, booking })
+    }
+  }
+
+  lists
+}
+
 // Every offer reads all the closures, so they mustn't pile up.
-fn forget_those_over(edit closures: store.Table<Text, Closure>, now: Now) {
+fn forget_those_over(
+  edit closures: store.Table<Text, Closure>,
+  edit reports: store.Table<Text, Frozen<Report>>,
+  now: Now,
+) {
   claim every id: Text {
     closures.row(id) is none or identical(closures.row(id), (old closures).row(id))
   }
 
   for (id, closure) in closures.all().to_list() {
-    if closure.is_over(now) { closures.remove(id) }
+    if not closure.is_over(now) { continue }
+    closures.remove(id)
+    reports.remove(id)
   }
 }
 

@@ -11,7 +11,7 @@ import ./clearing { Hit }
 import ./clock { ClockTime, Now, Period }
 import ./closure { Closure, Reason }
 import ./refusals
-import ./schedule { Booking }
+import ./report { Report }
 import ./searches { Searches }
 import ./state { database, State }
 import ./views { BookingView, ClosureView }
@@ -96,7 +96,7 @@ fn confirm(
     stranded = hits.filter(hit => hit.is_stranded())
     if not stranded.is_empty() and not force { return cannot_reseat(tx.members, stranded) }
 
-    Created(report(tx.members, views.of_closure(id, closure), hits)).respond()
+    Created(closed(tx.members, views.of_closure(id, closure), state.report(id))).respond()
   })
 }
 
@@ -119,26 +119,20 @@ fn admit(state: State, now: Now, closure: Closure) {
   }
 }
 
-data Report is Json {
+data Closed is Json {
   closure: format.Flat<ClosureView>,
-  reseated: List<BookingView> = [],
-  ended: List<BookingView> = [],
-  cancelled: List<BookingView> = [],
+  reseated: List<BookingView>,
+  ended: List<BookingView>,
+  cancelled: List<BookingView>,
 }
 
-fn report(accounts: Members, closure: ClosureView, hits: [Hit]) -> Report {
-  var lists = Report { closure: format.Flat { value: closure } }
-  for Hit { date, booking, fate } in hits {
-    match fate {
-      :reseated(plan) =>
-        lists.reseated.push(views.of_booking(accounts, date, Booking { ..booking, plan }))
-      :ended(plan) =>
-        lists.ended.push(views.of_booking(accounts, date, Booking { ..booking, plan }))
-      :cancelled => lists.cancelled.push(views.of_booking(accounts, date, booking))
-    }
+fn closed(accounts: Members, closure: ClosureView, report: Report) -> Closed {
+  Closed {
+    closure: format.Flat { value: closure },
+    reseated: report.reseated.map(it => views.of_booking(accounts, it.date, it.booking)),
+    ended: report.ended.map(it => views.of_booking(accounts, it.date, it.booking)),
+    cancelled: report.cancelled.map(it => views.of_booking(accounts, it.date, it.booking)),
   }
-
-  lists
 }
 
 fn cannot_reseat(accounts: Members, stranded: [Hit]) -> Response {
@@ -161,6 +155,7 @@ fn lift(librarian: Staff<Text>, request: Request, id: Str) -> Response {
   database.write(request, librarian, (state, tx) => {
     if error.found(state.closures.get(id)).is_over(Now.at(tx.now)) { fail error.not_found() }
     state.closures.remove(id)
+    state.reports.remove(id)
     http.empty(204)
   })
 }

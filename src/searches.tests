@@ -5,6 +5,7 @@ import ./access
 import ./clearing { Fate, Hit }
 import ./clock { ClockTime }
 import ./offers { Wanted }
+import ./report { Entry, Report }
 import ./samples { awning, between, mat, umbrella }
 import ./schedule { Booking }
 import ./sun { Reading }
@@ -88,7 +89,7 @@ fn has_closed_thing(plan: Plan, closure: Closure, minute: Int) -> Bool {
 
 fn close_slowly(edit state: State, closure_id: Str, closure: Closure, now: Now) -> List<Hit> {
   state.closures.put(closure_id, closure)
-  var hits = List<Hit>()
+  var hits = List<Hit>(), lists = Report {}
   for date in closure.first_date.through(closure.last_date) {
     order = state.schedule(date).bookings
     for booking in order {
@@ -108,9 +109,16 @@ fn close_slowly(edit state: State, closure_id: Str, closure: Closure, now: Now) 
 
       if fate is :ended(new) | :reseated(new) { replan(edit state, date, order, id, new) }
       hits.push(Hit { date, booking, fate })
+      entry = Entry { date, booking: state.schedule(date).find(id) else booking }
+      match fate {
+        :reseated(_) => lists.reseated.push(entry)
+        :ended(_) => lists.ended.push(entry)
+        :cancelled => lists.cancelled.push(entry)
+      }
     }
   }
 
+  state.reports.put(closure_id, Frozen.of(lists))
   hits
 }
 
@@ -155,6 +163,7 @@ test "a closure does just what the model does at its write, whatever came after 
 
     expect hits == close_slowly(edit expected, "new", closure, now)
     expect [july_1, july_2].all(date => actual.schedule(date) == expected.schedule(date))
+    expect actual.report("new") == expected.report("new")
     fates.extend(hits.map(hit => hit.fate))
   }
 
@@ -172,4 +181,15 @@ test "a booking at another time of day costs a closure no search" {
   book(edit state, "later", july_1, between(665, 700), 12)
   expect state.schedule(july_1).stands().size > 0
   expect made.close(edit state, "new", closure, june_30).map(hit => hit.booking.id) == ["hit"]
+}
+
+test "the next closure drops the reports of those that are over" {
+  var state = empty_beach()
+  for (id, end) in [("over", 660), ("current", 661)] {
+    _ = Searches().close(edit state, id, samples.closing(["M0"], between(600, end)), june_30)
+  }
+
+  _ = Searches()
+    .close(edit state, "new", samples.closing(["M1"]), Now { date: july_1, minute: 660 })
+  expect state.reports.all().keys() == ["current", "new"]
 }

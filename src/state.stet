@@ -8,6 +8,7 @@ import ./clock { Now }
 import ./closure { Closure }
 import ./faults
 import ./promises { Change }
+import ./report { Report }
 import ./schedule { Booking, Schedule }
 import ./spoiled
 import ./sun { Sky, SunDay }
@@ -25,6 +26,9 @@ pub type State {
   pub sun: store.Table<time.Date, SunDay> = store.Table(),
   pub schedules: store.Table<time.Date, Schedule, store.InMemory, ScheduleIndexes> = store.Table(),
   pub closures: store.Table<Text, Closure> = store.Table(),  // by id, and so oldest first
+
+  // These go by their closures' ids. They're kept apart, since every offer reads all the closures.
+  pub reports: store.Table<Text, Frozen<Report>> = store.Table(),
 }
 
 pub State is store.Tables
@@ -52,6 +56,9 @@ fn covering(closures: store.Table<Text, Closure>, date: time.Date) -> List<Closu
 pub fn State.current_closures(self, now: Now) -> List<(Text, Closure)> {
   @closures.all().to_list().filter(((_, it)) => not it.is_over(now))
 }
+
+// A closure from before reports were kept has an empty one.
+pub fn State.report(self, id: Str) -> Frozen<Report> { @reports.get(id) else Frozen.of(Report {}) }
 
 fn State.keeps(self, closure: Closure, now: Now) -> Bool {
   claim result == every date: time.Date { @respects_on(date, closure, now) }
@@ -157,7 +164,7 @@ pub State is saved_state.Stored {
 
   fn rules(before: State, after: State, edit tx: Tx) {
     // A new table won't compile until it's listed here.
-    State { beach, sun, schedules, closures } = after
+    State { beach, sun, schedules, closures, reports } = after
     now = Now.at(tx.now)
 
     is_librarian = access.is_librarian(tx.role)
@@ -215,6 +222,24 @@ pub State is saved_state.Stored {
 
     kept_clear = tx.keeps_rule("a closure leaves no booking with what it closes", are_cleared)
     proved require kept_clear
+
+    are_fixed = reports.all_changes(before.reports, (id, was, new) => {
+      was == new or not (before.closures.has(id) and closures.has(id))
+    })
+
+    kept_reports = tx.keeps_rule("a closure's report never changes", are_fixed)
+    proved require kept_reports
+
+    have_closures = reports.all_changes(
+      before.reports,
+      (id, _, new) => new is none or closures.has(id),
+    )
+      and closures.all_changes(
+        before.closures,
+        (id, _, new) => new is not none or not reports.has(id),
+      )
+    kept_together = tx.keeps_rule("a report goes with its closure", have_closures)
+    proved require kept_together
 
     // Only a new booking is judged, since those saved before there was a limit may be beyond it.
     // The numbers are written out, so that a slip in the routes' constants isn't shared.

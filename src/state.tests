@@ -2,6 +2,7 @@
 // would notice if a rule were weakened or removed.
 import ./beach { Name, Spot }
 import ./plan { Plan, Stand }
+import ./report { Entry }
 import ./samples { between, closing, mat, small_beach }
 import ./sun { Reading }
 
@@ -329,4 +330,41 @@ test "not even the librarian can reseat a group in the sun, on nothing, or on so
   expect broken_by_reseating("09:00", "A1", booking => booking.plan.places.clear()) == rule
   expect broken_by_reseating("09:00", "A1", booking => booking.plan.places.push("A1"))
     == "no booking is given a thing while it's closed"
+}
+
+// A report that Ann's booking was cancelled.
+fn of_anns_booking() -> Frozen<Report> {
+  booking = with_anns_booking().schedule(july_1).bookings[0]
+  Frozen.of(Report { cancelled: [Entry { date: july_1, booking }] })
+}
+
+fn close_with_report(edit state: State) {
+  state.closures.put("1", closing(["A1"]))
+  state.reports.put("1", of_anns_booking())
+}
+
+test "not even the librarian can change a closure's report, drop it or add one later" {
+  var before = State {}
+  close_with_report(edit before)
+  (user, rule) = (each("ann", "lib"), "a closure's report never changes")
+  expect broken_rule(State {}, "lib", state => close_with_report(edit state)) is none
+  expect broken_rule(before, user, state => state.reports.put("1", Frozen.of(Report {}))) == rule
+  expect broken_rule(before, user, state => state.reports.remove("1")) == rule
+
+  before.reports.remove("1")
+  expect broken_rule(before, user, state => state.reports.put("1", of_anns_booking())) == rule
+}
+
+test "no report is kept without its closure" {
+  var before = State {}
+  close_with_report(edit before)
+  rule = "a report goes with its closure"
+  lifted = broken_rule(before, "lib", state => {
+    state.closures.remove("1")
+    state.reports.remove("1")
+  })
+
+  expect lifted is none
+  expect broken_rule(before, "lib", state => state.closures.remove("1")) == rule
+  expect broken_rule(before, "lib", state => state.reports.put("2", of_anns_booking())) == rule
 }
