@@ -1,6 +1,5 @@
 // The routes by which the librarian closes things for a time, and members see what's closed.
 import error
-import format
 import json { Json }
 import time
 import server/http { Created, Reply, Request, Response, SignedIn, Staff }
@@ -11,10 +10,9 @@ import ./clearing { Hit }
 import ./clock { ClockTime, Now, Period }
 import ./closure { Closure, Reason }
 import ./refusals
-import ./report { Report }
 import ./searches { Searches }
 import ./state { database, State }
-import ./views { BookingView, ClosureView }
+import ./views { ClosureView }
 
 const most_dates = 366
 const most_closures = 200
@@ -96,7 +94,7 @@ fn confirm(
     stranded = hits.filter(hit => hit.is_stranded())
     if not stranded.is_empty() and not force { return cannot_reseat(tx.members, stranded) }
 
-    Created(closed(tx.members, views.of_closure(id, closure), state.report(id))).respond()
+    Created(views.of_closure(tx.members, id, closure, state.report(id))).respond()
   })
 }
 
@@ -119,22 +117,6 @@ fn admit(state: State, now: Now, closure: Closure) {
   }
 }
 
-data Closed is Json {
-  closure: format.Flat<ClosureView>,
-  reseated: List<BookingView>,
-  ended: List<BookingView>,
-  cancelled: List<BookingView>,
-}
-
-fn closed(accounts: Members, closure: ClosureView, report: Report) -> Closed {
-  Closed {
-    closure: format.Flat { value: closure },
-    reseated: report.reseated.map(it => views.of_booking(accounts, it.date, it.booking)),
-    ended: report.ended.map(it => views.of_booking(accounts, it.date, it.booking)),
-    cancelled: report.cancelled.map(it => views.of_booking(accounts, it.date, it.booking)),
-  }
-}
-
 fn cannot_reseat(accounts: Members, stranded: [Hit]) -> Response {
   bookings = stranded.map(hit => views.of_booking(accounts, hit.date, hit.booking))
   body = json.object()
@@ -145,10 +127,20 @@ fn cannot_reseat(accounts: Members, stranded: [Hit]) -> Response {
 
 data Closures is Json { closures: List<ClosureView> }
 
-fn list(_: SignedIn<Text>, request: Request) -> Closures {
+fn list(caller: SignedIn<Text>, request: Request) -> Closures {
   now = Now.at(Clock.now())
-  current = database.read(request, state => state.current_closures(now))
-  Closures { closures: current.map(((id, closure)) => views.of_closure(id, closure)) }
+  current = database.read(request, state => {
+    state.current_closures(now).map(((id, closure)) => {
+      (id, closure, state.report(id).seen_by(caller.id, caller.role))
+    })
+  })
+
+  accounts = database.members()
+  Closures {
+    closures: current.map(
+      ((id, closure, report)) => views.of_closure(accounts, id, closure, report)
+    ),
+  }
 }
 
 fn lift(librarian: Staff<Text>, request: Request, id: Str) -> Response {

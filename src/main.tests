@@ -6,7 +6,9 @@ import tasks
 import time
 import server/access_test { Customer }
 import server/request_search
-import server/scenarios { Reply, TestClient, anonymous, as_user, kill, move_clock, start }
+import server/scenarios {
+  Reply, TestClient, anonymous, as_user, kill, move_clock, power_loss, start,
+}
 import server/two_worlds
 import ./beach
 import ./clock { ClockTime }
@@ -1044,6 +1046,8 @@ test "only the librarian closes things or lifts a closure, and it has to make se
   })
 }
 
+const no_bookings = `"reseated":[],"ended":[],"cancelled":[]`
+
 test "members see the closures that aren't over, oldest first" with scenarios {
   with_server(() => {
     skip_to("09:00", july_1)
@@ -1057,7 +1061,7 @@ test "members see the closures that aren't over, oldest first" with scenarios {
     skip_to("11:59", july_1)
     list = ann.get("/closures")
     expect each_at(list, "closures", "id") == [wet, noon, today]
-    expect list.json_at("closures.0") == "\{\"id\":\"{wet}\",{fields}}"
+    expect list.json_at("closures.0") == "\{\"id\":\"{wet}\",{fields},{no_bookings}}"
     expect list.text_at("closures.1.start") == "11:00" and list.text_at("closures.1.end") == "12:00"
 
     skip_to("12:00", july_1)
@@ -1219,7 +1223,7 @@ test "a group whose umbrella is closed gets another, and the closed one can then
   })
 }
 
-test "whoever booked first is reseated first, and the list of closures names nobody"
+test "whoever booked first is reseated first, and the list of closures names nobody else"
     with scenarios {
   with_server(() => {
     (librarian, ann, bob) = (open_three_mats(), sign_up("Ann"), sign_up("Bob"))
@@ -1238,12 +1242,22 @@ test "whoever booked first is reseated first, and the list of closures names nob
     expect forced.json_at("cancelled") == "[{bobs.body}]"
     expect bob.get("/bookings/{bobs.text_at("id")}").status() == 404
 
-    seen = bob.get("/closures")
-    expect seen.int_at("closures.size") == 1
+    expect closures_for(librarian) == [forced.body]
+    expect closures_for(ann) == [forced.body.replace(bobs.body, "")]
+    expect closures_for(bob) == [forced.body.replace(forced.json_at("reseated.0"), "")]
+
+    seen = sign_up("Cy").get("/closures")
+    expect seen.int_at("closures.size") == 1 and seen.body.contains(no_bookings)
     for secret in [anns.text_at("id"), bobs.text_at("id"), "Ann", "Bob", "Pippi"] {
       expect not seen.body.contains(secret)
     }
   })
+}
+
+// Each closure that's listed for this client, as it's written.
+fn closures_for(client: TestClient) -> List<Text> {
+  list = client.get("/closures")
+  List.filled_by(list.int_at("closures.size"), i => list.json_at("closures.{i}"))
 }
 
 fn book_titled_on(client: TestClient, start: Str, end: Str, title: Str) -> Reply {
@@ -1292,6 +1306,7 @@ test "the limits on bookings don't stop a full date from being reseated" with sc
     closed = close(librarian, ["A"])
     moved = booked.map(reply => reply.body.replace(`["A"]`, `["B"]`))
     expect closed.status() == 201 and closed.json_at("reseated") == "[{moved.join(",")}]"
+    expect closures_for(librarian) == [closed.body]
   })
 }
 
@@ -1309,6 +1324,13 @@ test "eight organizers who book as the librarian closes A all end up on B" with 
     expect replies.all(reply => reply.status() == 201)
     expect seating(librarian.get("/days/{july_1}/bookings"), "bookings")
       == List.filled_by(8, i => "o{i} B")
+
+    // Each is shown their own booking if it came in time to be hit, and no other.
+    reseated = seating(replies[turn], "reseated")
+    for i, organizer in organizers {
+      expect seating(organizer.get("/closures"), "closures.0.reseated")
+        == reseated.filter(it => it == "o{i} B")
+    }
   })
 }
 
@@ -1358,7 +1380,7 @@ test "whatever fails, a closure happens whole or not at all, and a retry doesn't
     if first.end is :status(201) { expect retry.body == first.body }
     expect seating(retry, "reseated") == ["Ann B", "Ann B"]
     expect seating(retry, "cancelled") == ["Ann C Red"]
-    expect each_at(ann.get("/closures"), "closures", "id") == [retry.text_at("id")]
+    expect closures_for(ann) == [retry.body]
   })
 }
 
@@ -1372,7 +1394,7 @@ test "as things close through the day, the list's past stays and its shade is re
     expect librarian.put("/beach", json.encode(layout)).status() == 204
     expect librarian.put("/sun", replay.real_sun_table()).status() == 204
 
-    var now = 480, reseated = 0, ended = 0
+    var now = 480, reseated = 0, ended = 0, listed = List<(Int, Text)>()
     for i, (minutes, n) in steps {
       now += minutes
       skip_to(replay.clock_text(now))
@@ -1388,8 +1410,11 @@ test "as things close through the day, the list's past stays and its shade is re
         reply = close(librarian, things, "2027-07-01", hours: (start[..], end[..]), force: true)
         reseated += reply.int_at("reseated.size")
         ended += reply.int_at("ended.size")
+        listed.push((now + 60, reply.body))
       }
 
+      listed.retain(((end, _)) => now < end)
+      expect closures_for(librarian) == listed.map(((_, body)) => body)
       expect moves_due(librarian, now) == made
     }
 
@@ -1420,5 +1445,109 @@ test "data from before closures opens as it was, and its bookings can be reseate
 
     ids = days.map(day => day.text_at("bookings.0.id"))
     expect_a_closes_and_reopens(librarian, librarian, ids[0], ids[1])
+  })
+}
+
+test "an organizer can look up that a closure reseated them and why, even after a crash"
+    with scenarios {
+  with_server(() => {
+    (librarian, ann) = (open_three_mats(), sign_up("Ann"))
+    booked = book_titled_on(ann, "10:00", "11:00", "Story hour")
+    closed = librarian.post("/closures", closure_body(["A"]).replace("}", `,"reason":"soaked"}`))
+    list = ann.get("/closures")
+    expect list.body == `{"closures":[` + closed.body + "]}"
+    expect list.text_at("closures.0.reason") == "soaked"
+    expect list.json_at("closures.0.reseated") == "[{booked.body.replace(`["A"]`, `["B"]`)}]"
+    expect list.json_at("closures.0.ended") == "[]" and list.json_at("closures.0.cancelled") == "[]"
+
+    power_loss()
+    start([])
+    expect ann.get("/closures").body == list.body
+  })
+}
+
+test "a booking that a closure cancelled is gone, but is listed as it was" with scenarios {
+  with_server(() => {
+    (librarian, ann) = (open_three_mats(), sign_up("Ann"))
+    booked = book_on(ann, july_1, "10:00", "11:00", 5)
+    expect close(librarian, ["C"], force: true).status() == 201
+    expect ann.get("/bookings/{booked.text_at("id")}").status() == 404
+    expect ann.get("/bookings").body == `{"bookings":[]}` and moves_for(ann, july_1).is_empty()
+
+    list = ann.get("/closures")
+    expect list.json_at("closures.0.cancelled") == "[{booked.body}]"
+    expect seating(list, "closures.0.cancelled") == ["Ann C Red"]
+    expect ["from", "until"].map(
+      field => list.text_at("closures.0.cancelled.0.umbrellas.0.{field}")
+    ) == ["09:55", "11:00"]
+
+    var smaller = three_mats()
+    smaller.places.retain(place => place.name != "C")
+    smaller.umbrellas.retain(umbrella => umbrella.name != "Red")
+    expect librarian.put("/beach", json.encode(smaller)).status() == 204
+    expect ann.get("/closures").body == list.body
+
+    // It doesn't count toward her 10.
+    fill_minutes(ann, july_1, 600, 10)
+  })
+}
+
+test "a booking that two closures hit stays under both, until each is lifted" with scenarios {
+  with_server(() => {
+    (librarian, ann) = (open_three_mats(), sign_up("Ann"))
+    id = book_on(ann, july_1, "10:00", "11:00", 3).text_at("id")
+    (first, second) = (close(librarian, ["A"]), close(librarian, ["B"]))
+    expect seating(first, "reseated") == ["Ann B"] and seating(second, "reseated") == ["Ann C Red"]
+    expect closures_for(ann) == [first.body, second.body]
+
+    expect ann.delete("/bookings/{id}").status() == 204
+    expect closures_for(ann) == [first.body, second.body]
+    expect librarian.delete("/closures/{first.text_at("id")}").status() == 204
+    expect closures_for(ann) == [second.body]
+  })
+}
+
+test "a closure shows the end that it gave a gathering, until it's over" with scenarios {
+  with_server(() => {
+    (librarian, booked) = with_red_booked("10:20")
+    ann = log_in("Ann")
+    closed = close(librarian, ["Red"], hours: ("11:00", "17:00"), force: true)
+    expect closed.text_at("ended.0.end") == "11:00" and closures_for(ann) == [closed.body]
+
+    skip_to("10:30", july_1)
+    expect ann.post("/bookings/{booked.text_at("id")}/end", "").text_at("end") == "10:31"
+    skip_to("16:59", july_1)
+    expect closures_for(ann) == [closed.body]
+    skip_to("17:00", july_1)
+    expect closures_for(ann).is_empty()
+  })
+}
+
+type Fate = reseated | ended | cancelled
+
+// Bo has A later in the day, so the closure hits him too.
+test "Bo can't tell the organizer or title of another booking that a closure hit" with scenarios {
+  set_time_limit(120s)
+  fate = each(Fate.all)
+  two_worlds.run(with_server, worlds => {
+    skip_to("09:00", july_1)
+    librarian = open_three_mats()
+    (ann, bo, cy) = (sign_up("ann"), sign_up("bo"), sign_up("cy"))
+    expect book_on(bo, july_1, "14:00", "15:00").status() == 201
+    booked = worlds.secretly_either(
+      owner: ann,
+      outsiders: [bo, anonymous()],
+      () => book_titled_on(ann, "10:00", "11:00", "Pippi"),
+      () => book_titled_on(cy, "10:00", "11:00", "Moomins"),
+    )
+
+    if fate == :ended { skip_to("10:20", july_1) }
+    things: List<Text> = if fate == :cancelled { ["A", "B", "C"] } else { ["A"] }
+    closed = close(librarian, things, force: true)
+    expect each_at(closed, fate.name, "start").last() == "10:00"
+
+    list = bo.get("/closures")
+    expect Fate.all.flat_map(it => each_at(list, "closures.0.{it.name}", "organizer")) == ["bo"]
+    expect bo.post("/bookings/{booked.text_at("id")}/end", "").status() == 404
   })
 }

@@ -8,6 +8,7 @@ import ./clock { ClockTime }
 import ./closure { Closure }
 import ./moves { Move }
 import ./plan { Plan }
+import ./report { Report }
 import ./schedule { Booking }
 
 data StandView { umbrella: Name, x: Int, y: Int, from: ClockTime, until: ClockTime }
@@ -76,9 +77,13 @@ pub data ClosureView is Json {
   start: ClockTime?,
   end: ClockTime?,
   reason: Text?,
+  reseated: List<BookingView>,
+  ended: List<BookingView>,
+  cancelled: List<BookingView>,
 }
 
-pub fn of_closure(id: Str, closure: Closure) -> ClosureView {
+// This shows all of `report`, so pass only what the caller may see.
+pub fn of_closure(accounts: Members, id: Str, closure: Closure, report: Report) -> ClosureView {
   ClosureView {
     id,
     things: closure.things,
@@ -87,5 +92,8 @@ pub fn of_closure(id: Str, closure: Closure) -> ClosureView {
     start: closure.hours.map(hours => ClockTime { minute: hours.start }),
     end: closure.hours.map(hours => ClockTime { minute: hours.end }),
     reason: closure.reason,
+    reseated: report.reseated.map(it => of_booking(accounts, it.date, it.booking)),
+    ended: report.ended.map(it => of_booking(accounts, it.date, it.booking)),
+    cancelled: report.cancelled.map(it => of_booking(accounts, it.date, it.booking)),
   }
 }
