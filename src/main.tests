@@ -1551,3 +1551,25 @@ test "Bo can't tell the organizer or title of another booking that a closure hit
     expect bo.post("/bookings/{booked.text_at("id")}/end", "").status() == 404
   })
 }
+
+// The store's files from before closures had reports. On the beach of `open_three_mats`, Ann booked
+// A, and a closure reseated her on B.
+const before_reports = embed "../test/before_reports/"
+
+test "a closure from before there were reports has three empty lists" with scenarios {
+  // A scene can't check a password that was hashed outside it, so this adds a second librarian.
+  settings: [Str; 2] = ["LIBRARIAN_NAME=deputy", "LIBRARIAN_PASSWORD=deputy password"]
+  scenarios.run(main, settings: settings, files: before_reports, () => {
+    (librarian, id) = (log_in("deputy"), "0664a3d65a9379b21fd494db5ff9b4bc")
+    fields = `"things":["A"],"first_date":"2028-07-01","last_date":"2028-07-01","reason":"soaked"`
+    saved = "\{\"id\":\"{id}\",{fields},{no_bookings}}"
+    expect closures_for(librarian) == [saved] and closures_for(sign_up("Nia")) == [saved]
+    expect seating(librarian.get("/days/{july_1}/bookings"), "bookings") == ["Ann B"]
+
+    closed = close(librarian, ["B"])
+    expect seating(closed, "reseated") == ["Ann C Red"]
+    expect closures_for(librarian) == [saved, closed.body]
+    expect librarian.delete("/closures/{id}").status() == 204
+    expect closures_for(librarian) == [closed.body]
+  })
+}

@@ -1,0 +1,2 @@
+
+3055868408 6712 12 2 4165
