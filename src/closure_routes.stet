@@ -12,19 +12,24 @@ import ./closure { Closure, Reason }
 import ./refusals
 import ./searches { Searches }
 import ./state { database, State }
-import ./views { ClosureView }
+import ./views
 
 const most_dates = 366
 const most_closures = 200
 
 pub fn add_routes(edit router: http.Router<Text>) {
-  router.read("GET /closures", list)
   router.write("DELETE /closures/:id", lift)
 
   // This is room for every name on the fullest beach, however it's written, memory for a year of
   // full dates, and time to reseat a season's bookings.
   limits = http.Options { max_body: 1 << 20, memory: 1 << 30, cpu: 60s, time_limit: 120s }
   router.with(limits, group => group.write("POST /closures", close))
+
+  // Showing a closure again can take as much memory as its first reply did.
+  router.with(
+    http.Options { memory: 1 << 30, cpu: 60s },
+    group => group.stream("GET /closures", list),
+  )
 }
 
 data NewClosure is Json {
@@ -125,22 +130,25 @@ fn cannot_reseat(accounts: Members, stranded: [Hit]) -> Response {
   http.json(409, body.put("bookings", bookings).finish())
 }
 
-data Closures is Json { closures: List<ClosureView> }
-
-fn list(caller: SignedIn<Text>, request: Request) -> Closures {
+// The reports together can outgrow a request's memory, so this writes one closure at a time.
+fn list(caller: SignedIn<Text>, edit out: http.Stream, request: Request) {
   now = Now.at(Clock.now())
   current = database.read(request, state => {
-    state.current_closures(now).map(((id, closure)) => {
-      (id, closure, state.report(id).seen_by(caller.id, caller.role))
-    })
+    state.current_closures(now).map(((id, closure)) => (id, closure, state.report(id)))
   })
 
-  accounts = database.members()
-  Closures {
-    closures: current.map(
-      ((id, closure, report)) => views.of_closure(accounts, id, closure, report)
-    ),
-  }
+  out.send_with(http.json(200, ""), to => {
+    to.add(`{"closures":[`)
+    for i, (id, closure, report) in current {
+      if i > 0 { to.add(",") }
+      accounts = database.members()
+      to.add(request.compute(() => {
+        json.encode(views.of_closure(accounts, id, closure, report.seen_by(caller.id, caller.role)))
+      }))
+    }
+
+    to.add("]}")
+  })
 }
 
 fn lift(librarian: Staff<Text>, request: Request, id: Str) -> Response {

@@ -1573,3 +1573,17 @@ test "a closure from before there were reports has three empty lists" with scena
     expect closures_for(librarian) == [closed.body]
   })
 }
+
+test "a list of closures that's too long to send at once arrives whole" with scenarios {
+  with_server(() => {
+    librarian = open_three_mats()
+    for minute in 600..800 {
+      (start, end) = (replay.clock_text(minute), replay.clock_text(minute + 1))
+      expect book_titled_on(librarian, start, end, "я".repeat(200)).status() == 201
+    }
+
+    closed = [close(librarian, ["A"]).body, close(librarian, ["B"], force: true).body]
+    expect closed.all(body => body.size > 100_000)
+    expect librarian.get("/closures").body == `{"closures":[` + closed.join(",") + "]}"
+  })
+}

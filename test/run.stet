@@ -30,6 +30,7 @@ data Closure is Json {
 }
 
 data Closed is Json { reseated: List<Booking>, cancelled: List<Booking> }
+data Closures is Json { closures: List<Closed> }
 
 const librarian = Login { name: "librarian", password: "a long password" }
 
@@ -105,8 +106,8 @@ fn post_large<T: Json + Owned>(api: web.Client, date: time.Date, route: Str, bod
 }
 
 // Books a small group every other week, and closes their mat for all 366 dates. The large group on
-// the first date needs every mat. Returns the bookings that are left.
-fn close_for_year(api: web.Client, first_date: time.Date, large: Booking) -> List<Booking> {
+// the first date needs every mat. Returns what the closure did.
+fn close_for_year(api: web.Client, first_date: time.Date, large: Booking) -> Closed {
   last_date = first_date.plus_days(365) else panic("the calendar has ended")
   dates = first_date.through(last_date)
   booked = List.filled_by(27, i => dates[1 + i * 14]).map(date => {
@@ -130,7 +131,7 @@ fn close_for_year(api: web.Client, first_date: time.Date, large: Booking) -> Lis
   }
 
   if closed.reseated.any(it => it.places.has(mat)) { panic("a group has the closed mat") }
-  closed.reseated
+  closed
 }
 
 fn main() {
@@ -153,10 +154,14 @@ fn main() {
   if api.get_json<Booking>("/bookings/{booking.id}") != booking { panic("the booking is lost") }
   if api.get_json<Moves>("/days/{date}/moves") != moves { panic("the moves have changed") }
 
-  reseated = close_for_year(api, date, booking)
+  closed = close_for_year(api, date, booking)
   _ = exec.stop(server, :kill, 0s)
   server = start()
-  if api.get_json<Bookings>("/bookings").bookings != reseated { panic("the reseating is lost") }
+  if api.get_json<Bookings>("/bookings").bookings != closed.reseated {
+    panic("the reseating is lost")
+  }
+
+  if api.get_json<Closures>("/closures").closures != [closed] { panic("the report is lost") }
 
   // On Windows, :term is a kill.
   stopped = exec.stop(server, :term, 10s)
