@@ -131,7 +131,7 @@ meanwhile, and starts over if the beach has changed, or the sun's table or the c
 dates.
 
 **If it runs out of time,** which is after two minutes, it answers 503 and nothing changes. Close
-fewer dates at a time. Do the same if it gets 413, which means that it would save more than 64 MiB
+fewer dates at a time. Do the same if it gets 413, which means that it would save more than 128 MiB
 of bookings.
 
 ## What's proved, and what's tested

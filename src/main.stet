@@ -44,9 +44,13 @@ fn main() {
   port = settings.port("PORT") else 8080
   http_config = http.Config { max_body: 65_536, staff_role: access.librarian_role }
 
+  // This is twice the default, since a closure saves a booking in its report as well as on its
+  // date.
+  store_options = saved_state.Options { max_change_bytes: 128 << 20 }
+
   // Check the settings first, since opening the data may upgrade it, and that can't be undone.
   http_config.validate(host)
-  with saved_state.Store = database.open(), slots.Slots = slots.SlotTable.new() {
+  with saved_state.Store = database.open(store_options), slots.Slots = slots.SlotTable.new() {
     members.add_admin_from_env(
       "LIBRARIAN_NAME",
       "LIBRARIAN_PASSWORD",
