@@ -28,6 +28,7 @@ pub fn close<E>(
   now: Now,
   find: fn(time.Date, Schedule, Plan) -> Plan? fails E,
 ) -> List<Hit> {
+  require not state.closures.has(id)
   claim identical(state.beach, (old state).beach) and identical(state.sun, (old state).sun)
   claim every other: Text {
     other == id
@@ -41,6 +42,11 @@ pub fn close<E>(
   }
 
   claim if succeeds and (old state).respects_closures(now) { state.respects_closures(now) }
+  claim if succeeds {
+    state.reports.row(id) is some(report) and state.is_reported(old state, report)
+  }
+
+  claim every other: Text { other == id or is_kept_or_forgotten(old state, state, other) }
 
   forget_those_over(edit state.closures, edit state.reports, now)
   state.closures.put(id, closure)
@@ -60,6 +66,13 @@ pub fn close<E>(
           and other_id != id
           and state.closures.row(other_id) is some(other) {
         state.respects_on(day, other, now)
+      }
+    }
+
+    invariant every day: time.Date {
+      if (old state).schedules.row(day) is some(was) {
+        state.schedules.row(day) is some(left)
+          and every booking in was.bookings { is_accounted_for(hits, day, booking, left) }
       }
     }
 
@@ -92,8 +105,13 @@ pub fn close<E>(
 }
 
 fn report_of(hits: [Hit]) -> Report {
+  claim every hit in hits { hit.is_in(result) }
+
   var lists = Report {}
-  for Hit { date, booking, fate } in hits {
+  for done, hit in hits {
+    invariant every i in 0..done { hits[i].is_in(lists) }
+
+    Hit { date, booking, fate } = hit
     match fate {
       :reseated(plan) => lists.reseated.push(Entry { date, booking: Booking { ..booking, plan } })
       :ended(plan) => lists.ended.push(Entry { date, booking: Booking { ..booking, plan } })
@@ -114,6 +132,14 @@ fn forget_those_over(
     closures.row(id) is none or identical(closures.row(id), (old closures).row(id))
   }
 
+  claim every id: Text {
+    if closures.row(id) is none and (old closures).row(id) is not none {
+      reports.row(id) is none
+    } else {
+      identical(reports.row(id), (old reports).row(id))
+    }
+  }
+
   for (id, closure) in closures.all().to_list() {
     if not closure.is_over(now) { continue }
     closures.remove(id)
@@ -132,12 +158,16 @@ fn clear_day<E>(
 ) -> List<Hit> {
   claim if succeeds { is_cleared(old schedule, schedule, date, new, in_force, now) }
   claim if succeeds and result.is_empty() { schedule == old schedule }
+  claim if succeeds {
+    every was in (old schedule).bookings { is_accounted_for(result, date, was, schedule) }
+  }
 
   var hits = List<Hit>()
   booked = copy schedule.bookings
   for done, booking in booked {
     invariant not hits.is_empty() or schedule == old schedule
     invariant every i in done..booked.size { schedule.bookings.has(booked[i]) }
+    invariant every i in 0..done { is_accounted_for(hits, date, booked[i], schedule) }
     invariant every i in 0..done {
       may_cancel(booked[i], date, new, now)
         or any kept in schedule.bookings { kept.id == booked[i].id }
@@ -155,10 +185,12 @@ fn clear_day<E>(
 
     was = booking.plan
     first = new.first_hit(date, now, was) else continue
+    spec (earlier, before) = (hits, schedule)
     if was.has_begun(date, now) {
       end = max(first, was.period.start + 1)
       schedule.shorten(booking.id, end)
       hits.push(Hit { date, booking, fate: :ended(was.until(end)) })
+      proof hit_is_accounted_for(earlier, hits, date, booking, before, schedule)
       continue
     }
 
@@ -175,6 +207,8 @@ fn clear_day<E>(
     } else {
       hits.push(Hit { date, booking, fate: :cancelled })
     }
+
+    proof hit_is_accounted_for(earlier, hits, date, booking, before, schedule)
   }
 
   hits

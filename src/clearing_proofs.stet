@@ -68,6 +68,38 @@ spec fn may_become(
     and closure.allow(in_force, kept.plan)
 }
 
+// The booking is still there as it was, or one of the hits says truly what became of it.
+spec fn is_accounted_for(hits: [Hit], date: time.Date, was: Booking, left: Schedule) -> Bool {
+  left.bookings.has(was) or any hit in hits {
+    hit.date == date and hit.booking == was and hit.is_true_of(left)
+  }
+}
+
+spec fn Hit.is_true_of(self, left: Schedule) -> Bool {
+  match @fate {
+    :reseated(plan) | :ended(plan) => left.bookings.has(Booking { ..@booking, plan })
+    :cancelled => every kept in left.bookings { kept.id != @booking.id }
+  }
+}
+
+spec fn Hit.is_in(self, lists: Report) -> Bool {
+  Hit { date, booking, fate } = self
+  match fate {
+    :reseated(plan) => lists.reseated.has(Entry { date, booking: Booking { ..booking, plan } })
+    :ended(plan) => lists.ended.has(Entry { date, booking: Booking { ..booking, plan } })
+    :cancelled => lists.cancelled.has(Entry { date, booking })
+  }
+}
+
+// A closure's report only changes by going with it.
+spec fn is_kept_or_forgotten(before: State, after: State, id: Text) -> Bool {
+  if after.closures.row(id) is none and before.closures.row(id) is not none {
+    after.reports.row(id) is none
+  } else {
+    identical(after.reports.row(id), before.reports.row(id))
+  }
+}
+
 spec fn keeps_promises(change: Change, new: Closure) -> Bool {
   not change.adds_booking()
     and change.cancels_in_time()
@@ -116,6 +148,30 @@ proof fn cleared_day_respects_others(
     if (in_force.has(other) or not other.covers(date))
         and every was in before.bookings { other.is_respected(date, now, was.plan) } {
       every kept in after.bookings { other.is_respected(date, now, kept.plan) }
+    }
+  }
+}
+
+// Dealing with one booking accounts for it, and leaves the others accounted for.
+proof fn hit_is_accounted_for(
+  earlier: [Hit],
+  hits: [Hit],
+  date: time.Date,
+  booking: Booking,
+  before: Schedule,
+  after: Schedule,
+) {
+  require hits.last() is some(hit)
+    and hits == earlier + [hit]
+    and hit.date == date
+    and hit.booking == booking
+    and hit.is_true_of(after)
+  require every it in before.bookings { it.id == booking.id or after.bookings.has(it) }
+  require every it in after.bookings { it.id == booking.id or before.bookings.has(it) }
+  claim is_accounted_for(hits, date, booking, after)
+  claim every was: Booking {
+    if was.id != booking.id and is_accounted_for(earlier, date, was, before) {
+      is_accounted_for(hits, date, was, after)
     }
   }
 }

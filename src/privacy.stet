@@ -1,11 +1,13 @@
-// Proves that the shared replies say nothing of any booking's organizer, title or id. Nothing calls
-// this code.
+// Proves that the shared replies say nothing of any booking's organizer, title or id, and that
+// a closure's report shows an organizer just their own. Nothing calls this code.
 import error
 import time
+import ./access
 import ./beach { Place }
 import ./clock { Now, Period }
 import ./offers { Wanted }
 import ./replies
+import ./report { Entry, Report }
 import ./schedule { Schedule }
 import ./state { State }
 import ./views { PlanView }
@@ -53,6 +55,19 @@ pub proof fn offers_name_nobody(one: State, other: State, now: Now, role: Int, w
   if start < end {
     free_places_agree(day, other_day, one.beach.places, Period { start, end })
   }
+}
+
+pub proof fn organizer_sees_only_own(whole: Report, member_id: Str, role: Int) {
+  require role < access.librarian_role
+  claim if whole.seen_by(member_id, role) returns seen {
+    seen.reseated == whole.reseated.filter(it => it.booking.organizer == member_id)
+      and seen.ended == whole.ended.filter(it => it.booking.organizer == member_id)
+      and seen.cancelled == whole.cancelled.filter(it => it.booking.organizer == member_id)
+  }
+}
+
+pub proof fn librarian_sees_all(whole: Report, member_id: Str) {
+  claim whole.seen_by(member_id, access.librarian_role) == whole
 }
 
 proof fn stands_agree(one: Schedule, other: Schedule) {

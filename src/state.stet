@@ -159,6 +159,16 @@ pub spec fn State.respects_on(self, date: time.Date, closure: Closure, now: Now)
   every booking in schedule.bookings { closure.is_respected(date, now, booking.plan) }
 }
 
+// Whether the report has each booking that has changed or gone since `before`.
+pub spec fn State.is_reported(self, before: State, report: Report) -> Bool {
+  every date: time.Date {
+    if before.schedules.row(date) is some(day) {
+      @schedules.row(date) is some(left)
+        and every was in day.bookings { report.accounts_for(date, was, left) }
+    }
+  }
+}
+
 pub State is saved_state.Stored {
   keeps_members = true
 
@@ -276,11 +286,16 @@ pub State is saved_state.Stored {
       ) is none
     tx.guard_rule("a change to the beach or the sun's table spoils no booking", are_kept)
 
-    // Every route leaves each booking good, and with nothing that's closed. The `if` leaves out the
-    // tests that break rules.
+    // Every route leaves each booking good, and with nothing that's closed, and a new closure
+    // reports all that it did. The `if` leaves out the tests that break rules.
     if not tx.skips_proof {
       proved require if before.is_good(now) { after.is_good(now) }
       proved require if before.respects_closures(now) { after.respects_closures(now) }
+      proved require every id: Text {
+        if before.closures.row(id) is none and closures.row(id) is not none {
+          reports.row(id) is some(report) and after.is_reported(before, report)
+        }
+      }
     }
   }
 }
