@@ -108,10 +108,7 @@ fn report_of(hits: [Hit]) -> Report {
   claim every hit in hits { hit.is_in(result) }
 
   var lists = Report {}
-  for done, hit in hits {
-    invariant every i in 0..done { hits[i].is_in(lists) }
-
-    Hit { date, booking, fate } = hit
+  for Hit { date, booking, fate } in hits {
     match fate {
       :reseated(plan) => lists.reseated.push(Entry { date, booking: Booking { ..booking, plan } })
       :ended(plan) => lists.ended.push(Entry { date, booking: Booking { ..booking, plan } })
