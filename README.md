@@ -58,12 +58,12 @@ Then sign up as an organizer, book, and read the volunteers' list:
 | `GET /days/:date/bookings` | the librarian | Lists a day's bookings |
 | `GET /days/:date/moves` | a member | Lists when and where to `put_up` and `put_away` each umbrella |
 | `POST /closures` | the librarian | Closes mats, tables and umbrellas, and reseats their groups |
-| `GET /closures` | a member | Lists the closures that aren't over, oldest first |
+| `GET /closures` | a member | Lists the closures that aren't over, oldest first, with what each did |
 | `DELETE /closures/:id` | the librarian | Lifts one. No booking goes back to what it had |
 | `GET /healthz` | anyone | Says that the server is up |
 
 Every reply that shows a booking has its `organizer`, which is the name of the account that made it,
-as it was signed up. Offers and the lists of moves and closures name nobody.
+as it was signed up. Offers and the list of moves name nobody.
 
 A refusal has an `error` code and a `message`. A request for places may get 409 with `no_shade`,
 `no_sun`, `too_late`, `day_full` or `too_many_bookings`. A change to the beach or the sun gets 409
@@ -112,7 +112,13 @@ date by date, in the order that they were booked:
   when it would first have a closed thing, but not before its own first minute is over.
 
 Success is 201, with the closure and three lists of bookings: `reseated` and `ended` as they now
-are, and `cancelled` as they were. The service doesn't tell their organizers.
+are, and `cancelled` as they were. The service sends their organizers no message.
+
+**Looking it up later.** `GET /closures` has the same three lists under each closure. The librarian
+sees every booking in them, and an organizer sees only their own. They're a record of that moment,
+and don't follow later changes to the bookings or the beach. They go with the closure, when it's
+lifted or over, so ring round before that. A closure that was saved before the lists were kept has
+three empty ones.
 
 **How long it takes.** A closure makes one search for each booking that it tries to reseat, one
 after another. These times are for the fullest beach:
@@ -124,6 +130,8 @@ after another. These times are for the fullest beach:
 | 15 gatherings that each fill the beach with umbrellas all day | 45 s | about 1.5 s |
 
 A year of 200 one-minute bookings a day, on two mats, takes 6 s, and holds up other writes for 3.
+Keeping its lists adds up to half a second to both. It doesn't slow offers or bookings, which never
+read the lists. The librarian's `GET /closures` takes about 0.1 s for each closure of that size.
 
 Other requests, bookings included, go on while it searches. Its result is as if it had all been done
 at the moment when it's saved. So it searches again for any group whose choices have changed
@@ -132,7 +140,11 @@ dates.
 
 **If it runs out of time,** which is after two minutes, it answers 503 and nothing changes. Close
 fewer dates at a time. Do the same if it gets 413, which means that it would save more than 128 MiB
-of bookings.
+of bookings. That counts all those on each date that it changes, and those in its lists again. The
+limit was 64 MiB before the lists were kept, so a closure that reseats can be about as large as it
+was. But cancelled bookings now count too, so one that cancels over 128 MiB of them no longer fits.
+Reseating a year of full dates saves about 11 MiB, with short titles and no umbrellas. The lists
+also stay in the server's memory, where that year's take up to 60 MB.
 
 ## What's proved, and what's tested
 
@@ -156,6 +168,9 @@ Proved of plans, schedules and moves:
 - (6) An offer, its refusal and the day's moves are the same whatever the bookings' organizers,
   titles and ids are. Looking a booking up only finds it for its organizer or the librarian, and an
   organizer's list has only their own. That stops at the functions which the handlers call.
+- (6, 11) The function that picks a member's part of a closure's lists gives an organizer all of
+  their own bookings and no others, and the librarian all of them, in the same order. That the
+  route uses it is only tested.
 - (7) Nothing is offered on a date that's full for the caller.
 - (8) Nothing is offered while it's closed.
 - (9) The function that clears a date for a closure leaves each booking that isn't hit just as it
@@ -180,6 +195,12 @@ Proved of every route's write, and also checked as it's saved:
   the date with more than 180. Nobody adds one that leaves a date with more than 200.
 - (8) From the next minute on, no booking has a thing while it's closed, unless its set-up has begun
   and it lasts just one minute.
+- (12) A closure's saved lists never change while it's kept, and they're removed with it.
+
+Proved of every route's write, and not checked again:
+- (11) A write that makes a closure also saves its lists. Each booking that it changes is in
+  `reseated` or `ended` as it's left, and each that it removes is in `cancelled` as it was. That the
+  lists have nothing else, and which of the first two a booking is in, are only tested.
 
 The proofs trust the library's store and sign-in, and that the clock isn't set back. They don't say
 that a request finishes in time, or without a panic.
@@ -207,7 +228,12 @@ Only tested:
 - That a closure reseats groups in order, on what an offer would give, and lists them rightly. It's
   compared with a slow model, with other writes between its search and its saving.
 - That a closure strands nobody without `force`, its limits, and that older data opens with none.
-- (10) Requests that race, and keeping bookings and whole closures through crashes and disk faults.
+- (11, 12) That `GET /closures` shows the lists as they were in the closure's first reply, whatever
+  has happened since, and that an older closure has empty ones.
+- (10, 11) Requests that race, and keeping bookings and whole closures, with their lists, through
+  crashes and disk faults.
+
+(13) The speed of offers and bookings was only measured by hand, with and without the lists.
 
 On the fullest beach, a search for an hour's gathering takes under a second, and one that fills the
 beach with umbrellas all day about four. Other requests go on meanwhile, and a booking searches
