@@ -148,72 +148,76 @@ also stay in the server's memory, where that year's take up to 60 MB.
 
 ## What's proved, and what's tested
 
-The numbers are those of the rules in NOTES.md.
+The numbers are those of the rules in NOTES.md. A booking's *plan* is its time, its places and where
+its umbrellas stand. Its *set-up* begins five minutes before its start.
 
 Proved of plans, schedules and moves:
-- (1) The shade check accepts a plan exactly when every square centimetre of its places is under an
-  awning or one of its own umbrellas, at every minute from its start through its end. That takes the
-  sunlight's slope at each minute as given, and rounds each shadow to the nearest centimetre.
-- (1, 4) A plan is judged *good* exactly when it's shaded in that way, its places are joined and
-  seat everyone, and each of its poles is at its home, or has open sand beside it and is clear of
-  other homes.
-- (2) The day's moves bring each umbrella to wherever a booking counts on it, and none takes it away
-  while that booking still does. They're in time order, they're just the ones that the bookings call
-  for, and each umbrella's last move puts it away.
-- (3) A day's schedule never has a mat, a table or an umbrella in two bookings at once, an umbrella
-  at two spots, or two open umbrellas' poles less than a metre apart. It only reserves an umbrella
-  between a booking's set-up and its end. It takes any new booking that breaks none of those.
-- (5) A gathering that's ended early keeps its places, and its umbrellas and shade until its new
-  end. It always fits the schedule, and no other booking changes.
-- (6) An offer, its refusal and the day's moves are the same whatever the bookings' organizers,
-  titles and ids are. Looking a booking up only finds it for its organizer or the librarian, and an
-  organizer's list has only their own. That stops at the functions which the handlers call.
-- (6, 11) The function that picks a member's part of a closure's lists gives an organizer all of
-  their own bookings and no others, and the librarian all of them, in the same order. That the
-  route uses it is only tested.
+- (1) A plan counts as shaded exactly when every square centimetre of its places is in the shadow of
+  an awning or one of its own umbrellas, at every minute from its start through its end. Shadows are
+  rounded to the nearest centimetre.
+- (1, 4) A plan counts as *good* exactly when it's shaded, its places adjoin and seat everyone, and
+  each pole has room. A pole has room at its home, or on the beach beside open sand and at least a
+  metre from other umbrellas' homes.
+- (2) The volunteers' list brings each umbrella to wherever a booking needs it, and never takes it
+  away while that booking still does. The list is in time order, has no move that isn't needed, and
+  leaves every umbrella put away.
+- (3) No mat, table or umbrella is in two bookings at once. No umbrella is at two spots at once, or
+  is reserved before its booking's set-up or after its end. Open umbrellas' poles are at least a
+  metre apart. A new booking only counts as a clash if it would break one of those.
+- (5) A gathering that's ended early keeps its places, umbrellas and shade until its new end. No
+  other booking changes.
+- (6) Offers, their refusals and the volunteers' list don't depend on any booking's organizer, title
+  or id. A booking can only be looked up by its organizer or the librarian, and an organizer's list
+  of bookings has only their own.
+- (6, 11) An organizer's part of a closure's lists is all of their own bookings and no others. The
+  librarian's is all of them. Both keep the lists' order.
 - (7) Nothing is offered on a date that's full for the caller.
-- (8) Nothing is offered while it's closed.
-- (9) The function that clears a date for a closure leaves each booking that isn't hit just as it
-  was. A hit one whose set-up has begun ends at the first minute that it would have a closed thing,
-  but not before its own first minute is over. Any other is cancelled, or changes only its places
-  and umbrellas. Which of those two happens is only tested.
-- The search never refuses a group that joined places under the awnings alone would seat, if they're
-  free and aren't closed.
-- A search is only ever made in a read of the store, so it doesn't hold the store against writes.
+- (9) A closure leaves alone each booking that it doesn't hit. If it hits one whose set-up has
+  begun, that ends when it would first have a closed thing, but not before its own first minute is
+  over. If it hits one before set-up, that's either cancelled, or changes only its places and
+  umbrellas. That it's reseated when there's room is only tested.
+- The search never refuses a group that could sit together under the awnings alone, on places that
+  are free and aren't closed.
+- A search never locks the store against other requests' writes.
 
-Proved of every route's write, and also checked as it's saved:
+Checked on every call, so that a mistake fails the request and saves nothing:
+- (1, 3, 4, 8, 9) A plan that the search finds is good, clashes with no booking and has nothing
+  closed. It's proved that no plan is offered, booked or used to reseat a group unless it passes.
+  That the search's plans do pass is only tested.
+- (5) No write moves a booking to another date.
+
+Proved of every change that a route saves:
 - (3) No two places on the beach overlap or share a name.
 - (5, 9) A booking is never made, cancelled or reseated once its set-up has begun. It only changes
-  by ending early, or by getting other places and umbrellas because it had something closed. It
-  follows that no write adds or removes a move that's already due, though one that puts an umbrella
-  away always shows its home as it is now. No new booking starts before 04:05.
-- (5) If all the bookings that haven't ended are good, they still are after any write, including a
-  closure, or a change to the beach or the sun's table.
+  by ending early, or by getting other places and umbrellas because it had something closed. No new
+  booking starts before 04:05.
+- (2) A move that's already due is never added to the volunteers' list or taken off it. One that
+  puts an umbrella away does show its home as it is now.
+- (5) Good bookings stay good until they end or are cancelled, even through a closure, or a change
+  to the beach or the sun's table. This assumes that all of them were good before.
 - (6) Only the librarian changes the beach, the sun's table or the closures, and only its organizer
   or the librarian changes a booking.
 - (7) An organizer never adds a booking that leaves them with more than 10 on its date, or leaves
   the date with more than 180. Nobody adds one that leaves a date with more than 200.
-- (8) From the next minute on, no booking has a thing while it's closed, unless its set-up has begun
-  and it lasts just one minute.
-- (12) A closure's saved lists never change while it's kept, and they're removed with it.
-
-Proved of every route's write, and not checked again:
-- (11) A write that makes a closure also saves its lists. Each booking that it changes is in
-  `reseated` or `ended` as it's left, and each that it removes is in `cancelled` as it was. That the
-  lists have nothing else, and which of the first two a booking is in, are only tested.
+- (8) From the next minute on, no booking has a thing that a saved closure closes at that time. The
+  exception is a gathering of just one minute whose set-up has begun.
+- (11) A closure is saved together with its lists. Each booking that it changes is in `reseated` or
+  `ended` as the closure left it, and each that it removes is in `cancelled` as it was. That the
+  lists have nothing else, and whether a booking is in `reseated` or in `ended`, are only tested.
+- (12) A closure's lists never change while it's saved, and they're removed with it.
 
 The proofs trust the library's store and sign-in, and that the clock isn't set back. They don't say
 that a request finishes in time, or without a panic.
 
-Checked at run time:
-- (1, 3, 4, 8, 9) That what the search proposes is good, clashes with no booking and has nothing
-  closed. Each plan is checked before it's offered, and again before it's booked or reseated.
-- (5) That no write moves a booking to another date.
-
 Only tested:
-- Turning the sun's table into slopes, and writing the replies. Three tests follow the volunteers'
-  list through whole days, as groups book, cancel, leave early and are reseated, and trace the real
-  sun with none of the server's code. Two also see that the moves already made keep their order.
+- (8, 11, 12) That a closure stays saved until it's lifted or over. What's proved of closed things
+  and of a closure's lists only holds while it does.
+- Reading requests and writing replies. That includes which account counts as the librarian's, that
+  a closure is saved as it was asked for, and that a reply shows only the caller's part.
+- Working out the sunlight's direction at each minute from the sun's table, which the proofs about
+  shade take as given. Three tests follow the volunteers' list through whole days, as groups book,
+  cancel, leave early and are reseated, and trace the real sun with none of the server's code. Two
+  also see that the moves already made keep their order.
 - Reading the clock in Bulgarian time, and the minute from which a booking has begun or ended. Every
   start is tried for five real minutes of set-up, over midnight and both changes of the clocks.
 - That no umbrella is reserved while the awnings would do, against every set of places on 400 uneven
