@@ -1587,3 +1587,52 @@ test "a list of closures that's too long to send at once arrives whole" with sce
     expect librarian.get("/closures").body == `{"closures":[` + closed.join(",") + "]}"
   })
 }
+
+test "the reason for a cancellation can be looked up until its closure's last date has ended"
+    with scenarios {
+  with_server(() => {
+    skip_to("08:30", july_1)
+    (librarian, ann, bob) = (open_three_mats(), sign_up("Ann"), sign_up("Bob"))
+    booked = book_on(ann, july_1, "10:00", "12:00", 5)
+    expect booked.json_at("places") == `["C"]` and booked.text_at("umbrellas.0.umbrella") == "Red"
+    body = closure_body(["Red", "Blue"], hours: ("09:00", "09:58"))
+      .replace("}", `,"force":true,"reason":"wind"}`)
+    wind = librarian.post("/closures", body)
+    expect wind.json_at("cancelled") == "[{booked.body}]" and wind.text_at("reason") == "wind"
+
+    skip_to("09:59", july_1)
+    expect closures_for(ann) == [wind.body]
+    expect closures_for(bob) == [wind.body.replace(booked.body, "")]
+    offered = ask_on(ann, july_1, "10:05", "12:00", 5)
+    expect offered.json_at("places") == `["C"]` and offered.text_at("umbrellas.0.umbrella") == "Red"
+    expect outcome(librarian.post("/closures", body)) == "409 too_late"
+
+    skip_to("13:00", july_1)
+    later = close(librarian, ["A"], july_2)
+    kill()
+    start([])
+    skip_to("23:59", july_1)
+    expect closures_for(ann) == [wind.body, later.body]
+    skip_to("00:00", july_2)
+    expect closures_for(ann) == [later.body]
+    expect librarian.delete("/closures/{wind.text_at("id")}").status() == 404
+  })
+}
+
+test "a closure that's over is still listed and can be lifted, but isn't among the 200"
+    with scenarios {
+  with_server(() => {
+    skip_to("08:30", july_1)
+    librarian = open_three_mats()
+    ids = List.filled_by(200, _ => close(librarian, ["A"], hours: ("09:00", "10:00")).text_at("id"))
+    skip_to("09:59", july_1)
+    expect outcome(close(librarian, ["A"], hours: ("14:00", "15:00"))) == "409 too_many_closures"
+    skip_to("10:00", july_1)
+    expect outcome(close(librarian, ["A"], hours: ("14:00", "15:00"))) == "201"
+
+    expect librarian.get("/closures").int_at("closures.size") == 201
+    expect librarian.delete("/closures/{ids[0]}").status() == 204
+    expect librarian.get("/closures").int_at("closures.size") == 200
+    expect librarian.delete("/closures/{ids[0]}").status() == 404
+  })
+}
