@@ -36,6 +36,12 @@ pub fn close<E>(
       or identical(state.closures.row(other), (old state).closures.row(other))
   }
 
+  claim every other: Text {
+    if (old state).closures.row(other) is some(it) and now.date <= it.last_date {
+      state.closures.row(other) == it
+    }
+  }
+
   claim state.closures.row(id) == closure
   claim if succeeds {
     every date: time.Date { is_cleared_on(old state, state, date, closure, now) }

@@ -52,8 +52,12 @@ fn covering(closures: store.Table<Text, Closure>, date: time.Date) -> List<Closu
   closures.all().values().filter(it => it.covers(date))
 }
 
-// The closures that aren't over, with their ids, oldest first.
+// The closures that members are shown, with their ids, oldest first.
 pub fn State.current_closures(self, now: Now) -> List<(Text, Closure)> {
+  claim every id: Text, closure: Closure {
+    result.has((id, closure)) == (@closures.row(id) == closure and now.date <= closure.last_date)
+  }
+
   @closures.all().to_list().filter(((_, it)) => not it.is_over(now))
 }
 
@@ -250,6 +254,18 @@ pub State is saved_state.Stored {
       )
     kept_together = tx.keeps_rule("a report goes with its closure", have_closures)
     proved require kept_together
+
+    // A write that lifts a closure removes that one, and changes no other closure or booking.
+    is_lifting = closures.size() + 1 == before.closures.size()
+      and closures.all_changes(before.closures, (_, _, new) => new is none)
+      and schedules.all_changes(before.schedules, (_, was, new) => was == new)
+    are_listed = closures.all_changes(before.closures, (_, was, new) => {
+      was is not some(closure) or was == new or closure.last_date < now.date or is_lifting
+    })
+
+    kept_listed =
+      tx.keeps_rule("a closure stays through its last date, unless it's lifted", are_listed)
+    proved require kept_listed
 
     // Only a new booking is judged, since those saved before there was a limit may be beyond it.
     // The numbers are written out, so that a slip in the routes' constants isn't shared.

@@ -368,3 +368,27 @@ test "no report is kept without its closure" {
   expect broken_rule(before, "lib", state => state.closures.remove("1")) == rule
   expect broken_rule(before, "lib", state => state.reports.put("2", of_anns_booking())) == rule
 }
+
+test "before its last date has ended, a closure only goes by being lifted" {
+  june_30 = time.Date { ..july_1, month: 6, day: 30 }
+  (date, broken) = each<(time.Date, Text?)>(
+    (july_1, some("a closure stays through its last date, unless it's lifted")),
+    (june_30, none),
+  )
+  var before = with_anns_booking()
+  over = Closure { ..closing(["A2"], between(0, 1)), first_date: date, last_date: date }
+  for id in ["1", "2"] { before.closures.put(id, over) }
+
+  expect broken_at("23:59", before, "lib", state => state.closures.remove("1")) is none
+  also = each(0..3)
+  refused = broken_at("09:00", before, "lib", state => {
+    state.closures.remove("1")
+    match also {
+      0 => state.closures.remove("2")
+      1 => state.closures.put("3", closing(["A2"]))
+      else => state.schedules.remove(july_1)
+    }
+  })
+
+  expect refused == broken
+}
