@@ -1,9 +1,7 @@
 # Notes
 
 ## Open questions
-- Every member can read `GET /closures`, and the ticket that added its lists of bookings doesn't say
-  who sees which. Whole lists would break rule 6, so an organizer sees only their own bookings in
-  them, and the librarian sees all. Is that what the librarian meant?
+None.
 
 ## Rules that must always hold
 1. My group is only offered places that are fully in the shade at every checked time.
@@ -22,8 +20,8 @@
 9. If I'm reseated, I keep my time, and still have shade and adjoining seats for everyone. I'm never
    reseated once set-up has begun.
 10. A closure happens whole or not at all, even through a crash.
-11. If a closure reseats, ends or cancels my booking, I can look that up for as long as the closure
-    is listed, even after a crash.
+11. If a closure reseats, ends or cancels my booking, I can look that up until the closure's last
+    date has ended, even after a crash, unless it's lifted.
 12. What a closure is shown to have done never changes afterward.
 13. Offers and bookings are no slower for keeping what closures did.
 
@@ -61,8 +59,7 @@
 - A plan is judged when it's booked or reseated, and not again as it's ended early.
 - A closure gets the first refusal that applies of 400, `too_late`, `too_many_closures` and
   `cannot_reseat`. A name that it repeats counts once.
-- A closure is over from its `end` on its last date. It's then forgotten, with its lists of
-  bookings, so lifting it gets 404. Its data stays in the store until the next closure is made.
+- Once a closure is no longer listed, its data stays in the store until the next closure is made.
 - A closure only hits bookings by its own things and times. A gathering that an earlier one has cut
   to its first minute is stranded again only if this one closes something that it still has.
 - A stranded gathering of one minute is listed in `ended`, though it's no shorter.

@@ -58,7 +58,7 @@ Then sign up as an organizer, book, and read the volunteers' list:
 | `GET /days/:date/bookings` | the librarian | Lists a day's bookings |
 | `GET /days/:date/moves` | a member | Lists when and where to `put_up` and `put_away` each umbrella |
 | `POST /closures` | the librarian | Closes mats, tables and umbrellas, and reseats their groups |
-| `GET /closures` | a member | Lists the closures that aren't over, oldest first, with what each did |
+| `GET /closures` | a member | Lists the closures through their last dates, oldest first, with what each did |
 | `DELETE /closures/:id` | the librarian | Lifts one. No booking goes back to what it had |
 | `GET /healthz` | anyone | Says that the server is up |
 
@@ -95,8 +95,9 @@ reading every ten minutes if you can, since the sun between them is an estimate.
 
 A closure names mats, tables and umbrellas on the beach, and covers up to 366 dates. `start` and
 `end` apply on each date, so leave both out for whole days. `reason` is optional, has up to 200
-characters, and is shown to every member. Anything else gets 400. A closure that's already over gets
-409 `too_late`. There can be 200 that aren't over, and one more gets 409 `too_many_closures`.
+characters, and is shown to every member. Anything else gets 400. A closure is over from its `end` on
+its last date, and then closes nothing. A new one that's already over gets 409 `too_late`. There can
+be 200 that aren't over, and one more gets 409 `too_many_closures`.
 
 No offer or new booking has a thing while it's closed, and an umbrella's set-up counts. Closed
 things stay on the beach, so poles still keep clear of them. Closures go by names, may overlap, and
@@ -116,9 +117,10 @@ are, and `cancelled` as they were. The service sends their organizers no message
 
 **Looking it up later.** `GET /closures` has the same three lists under each closure. The librarian
 sees every booking in them, and an organizer sees only their own. They're a record of that moment,
-and don't follow later changes to the bookings or the beach. They go with the closure, when it's
-lifted or over, so ring round before that. A closure that was saved before the lists were kept has
-three empty ones.
+and don't follow later changes to the bookings or the beach. A closure is listed until midnight at
+the end of its last date, even if it's over sooner or hit nobody. Until then it can be lifted, and
+its lists go with it, so ring round first. After that, lifting it gets 404. A closure that was saved
+before the lists were kept has three empty ones.
 
 **How long it takes.** A closure makes one search for each booking that it tries to reseat, one
 after another. These times are for the fullest beach:
@@ -204,14 +206,15 @@ Proved of every change that a route saves:
 - (11) A closure is saved together with its lists. Each booking that it changes is in `reseated` or
   `ended` as the closure left it, and each that it removes is in `cancelled` as it was. That the
   lists have nothing else, and whether a booking is in `reseated` or in `ended`, are only tested.
+- (8, 11) A closure stays saved as it is until its last date has ended. Only a write of the
+  librarian's that removes just that closure, and changes no other closure or booking, takes it away
+  sooner. The closures that are listed are exactly the saved ones whose last date hasn't ended.
 - (12) A closure's lists never change while it's saved, and they're removed with it.
 
 The proofs trust the library's store and sign-in, and that the clock isn't set back. They don't say
 that a request finishes in time, or without a panic.
 
 Only tested:
-- (8, 11, 12) That a closure stays saved until it's lifted or over. What's proved of closed things
-  and of a closure's lists only holds while it does.
 - Reading requests and writing replies. That includes which account counts as the librarian's, that
   a closure is saved as it was asked for, and that a reply shows only the caller's part.
 - Working out the sunlight's direction at each minute from the sun's table, which the proofs about

@@ -54,7 +54,7 @@ pub fn close<E>(
 
   claim every other: Text { other == id or is_kept_or_forgotten(old state, state, other) }
 
-  forget_those_over(edit state.closures, edit state.reports, now)
+  forget_unlisted(edit state.closures, edit state.reports, now)
   state.closures.put(id, closure)
   var hits = List<Hit>()
   dates = state.schedules.all().keys()
@@ -126,13 +126,17 @@ fn report_of(hits: [Hit]) -> Report {
 }
 
 // Every offer reads all the closures, so they mustn't pile up.
-fn forget_those_over(
+fn forget_unlisted(
   edit closures: store.Table<Text, Closure>,
   edit reports: store.Table<Text, Frozen<Report>>,
   now: Now,
 ) {
   claim every id: Text {
     closures.row(id) is none or identical(closures.row(id), (old closures).row(id))
+  }
+
+  claim every id: Text {
+    if (old closures).row(id) is some(it) and now.date <= it.last_date { closures.row(id) == it }
   }
 
   claim every id: Text {
@@ -144,7 +148,7 @@ fn forget_those_over(
   }
 
   for (id, closure) in closures.all().to_list() {
-    if not closure.is_over(now) { continue }
+    if closure.is_listed(now) { continue }
     closures.remove(id)
     reports.remove(id)
   }

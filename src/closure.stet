@@ -23,6 +23,9 @@ fn Closure.end(self) -> Int { @hours?.end else minutes_per_day }
 
 pub fn Closure.is_over(self, now: Now) -> Bool { now.has_reached(@last_date, @end()) }
 
+// It outlasts its hours, since a gathering that it cancelled may be due later that day.
+pub fn Closure.is_listed(self, now: Now) -> Bool { now.date <= @last_date }
+
 // Returns the first minute, from the next on, when a plan for this date has one of the things while
 // it's closed.
 pub fn Closure.first_hit(self, date: time.Date, now: Now, plan: Plan) -> Int? {

@@ -114,7 +114,7 @@ fn admit(state: State, now: Now, closure: Closure) {
     fail error.conflict("that time is already over", code: "too_late")
   }
 
-  if state.current_closures(now).size >= most_closures {
+  if state.listed_closures(now).count(((_, it)) => not it.is_over(now)) >= most_closures {
     fail error.conflict(
       "there can be {most_closures} closures that aren't over",
       code: "too_many_closures",
@@ -133,13 +133,13 @@ fn cannot_reseat(accounts: Members, stranded: [Hit]) -> Response {
 // The reports together can outgrow a request's memory, so this writes one closure at a time.
 fn list(caller: SignedIn<Text>, edit out: http.Stream, request: Request) {
   now = Now.at(Clock.now())
-  current = database.read(request, state => {
-    state.current_closures(now).map(((id, closure)) => (id, closure, state.report(id)))
+  listed = database.read(request, state => {
+    state.listed_closures(now).map(((id, closure)) => (id, closure, state.report(id)))
   })
 
   out.send_with(http.json(200, ""), to => {
     to.add(`{"closures":[`)
-    for i, (id, closure, report) in current {
+    for i, (id, closure, report) in listed {
       if i > 0 { to.add(",") }
       accounts = database.members()
       to.add(request.compute(() => {
@@ -153,7 +153,7 @@ fn list(caller: SignedIn<Text>, edit out: http.Stream, request: Request) {
 
 fn lift(librarian: Staff<Text>, request: Request, id: Str) -> Response {
   database.write(request, librarian, (state, tx) => {
-    if error.found(state.closures.get(id)).is_over(Now.at(tx.now)) { fail error.not_found() }
+    if not error.found(state.closures.get(id)).is_listed(Now.at(tx.now)) { fail error.not_found() }
     state.closures.remove(id)
     state.reports.remove(id)
     http.empty(204)

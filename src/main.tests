@@ -1048,7 +1048,7 @@ test "only the librarian closes things or lifts a closure, and it has to make se
 
 const no_bookings = `"reseated":[],"ended":[],"cancelled":[]`
 
-test "members see the closures that aren't over, oldest first" with scenarios {
+test "members see each closure through its last date, oldest first" with scenarios {
   with_server(() => {
     skip_to("09:00", july_1)
     (librarian, ann) = (open_three_mats(), sign_up("Ann"))
@@ -1065,11 +1065,11 @@ test "members see the closures that aren't over, oldest first" with scenarios {
     expect list.text_at("closures.1.start") == "11:00" and list.text_at("closures.1.end") == "12:00"
 
     skip_to("12:00", july_1)
-    expect librarian.delete("/closures/{noon}").status() == 404
     expect outcome(close(librarian, ["Red"], hours: ("11:00", "12:00"))) == "409 too_late"
     skip_to("23:59", july_1)
-    expect each_at(ann.get("/closures"), "closures", "id") == [wet, today]
+    expect each_at(ann.get("/closures"), "closures", "id") == [wet, noon, today]
     skip_to("00:00", july_2)
+    expect librarian.delete("/closures/{noon}").status() == 404
     expect each_at(ann.get("/closures"), "closures", "id") == [wet]
 
     expect librarian.delete("/closures/{wet}").status() == 204
@@ -1394,7 +1394,7 @@ test "as things close through the day, the list's past stays and its shade is re
     expect librarian.put("/beach", json.encode(layout)).status() == 204
     expect librarian.put("/sun", replay.real_sun_table()).status() == 204
 
-    var now = 480, reseated = 0, ended = 0, listed = List<(Int, Text)>()
+    var now = 480, reseated = 0, ended = 0, listed = List<Text>()
     for i, (minutes, n) in steps {
       now += minutes
       skip_to(replay.clock_text(now))
@@ -1410,11 +1410,10 @@ test "as things close through the day, the list's past stays and its shade is re
         reply = close(librarian, things, "2027-07-01", hours: (start[..], end[..]), force: true)
         reseated += reply.int_at("reseated.size")
         ended += reply.int_at("ended.size")
-        listed.push((now + 60, reply.body))
+        listed.push(reply.body)
       }
 
-      listed.retain(((end, _)) => now < end)
-      expect closures_for(librarian) == listed.map(((_, body)) => body)
+      expect closures_for(librarian) == listed
       expect moves_due(librarian, now) == made
     }
 
@@ -1507,7 +1506,7 @@ test "a booking that two closures hit stays under both, until each is lifted" wi
   })
 }
 
-test "a closure shows the end that it gave a gathering, until it's over" with scenarios {
+test "a closure shows the end that it gave a gathering, until midnight" with scenarios {
   with_server(() => {
     (librarian, booked) = with_red_booked("10:20")
     ann = log_in("Ann")
@@ -1516,9 +1515,9 @@ test "a closure shows the end that it gave a gathering, until it's over" with sc
 
     skip_to("10:30", july_1)
     expect ann.post("/bookings/{booked.text_at("id")}/end", "").text_at("end") == "10:31"
-    skip_to("16:59", july_1)
+    skip_to("23:59", july_1)
     expect closures_for(ann) == [closed.body]
-    skip_to("17:00", july_1)
+    skip_to("00:00", july_2)
     expect closures_for(ann).is_empty()
   })
 }

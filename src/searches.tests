@@ -183,13 +183,14 @@ test "a booking at another time of day costs a closure no search" {
   expect made.close(edit state, "new", closure, june_30).map(hit => hit.booking.id) == ["hit"]
 }
 
-test "the next closure drops the reports of those that are over" {
+test "the next closure drops the reports of those whose last date has ended" {
   var state = empty_beach()
-  for (id, end) in [("over", 660), ("current", 661)] {
-    _ = Searches().close(edit state, id, samples.closing(["M0"], between(600, end)), june_30)
+  for (id, last_date) in [("ended", july_1), ("listed", july_2)] {
+    closure = Closure { ..samples.closing(["M0"], between(600, 660)), last_date }
+    _ = Searches().close(edit state, id, closure, june_30)
   }
 
-  _ = Searches()
-    .close(edit state, "new", samples.closing(["M1"]), Now { date: july_1, minute: 660 })
-  expect state.reports.all().keys() == ["current", "new"]
+  new = Closure { ..samples.closing(["M1"]), last_date: july_2 }
+  _ = Searches().close(edit state, "new", new, Now { date: july_2, minute: 660 })
+  expect state.reports.all().keys() == ["listed", "new"]
 }

@@ -53,12 +53,12 @@ fn covering(closures: store.Table<Text, Closure>, date: time.Date) -> List<Closu
 }
 
 // The closures that members are shown, with their ids, oldest first.
-pub fn State.current_closures(self, now: Now) -> List<(Text, Closure)> {
+pub fn State.listed_closures(self, now: Now) -> List<(Text, Closure)> {
   claim every id: Text, closure: Closure {
     result.has((id, closure)) == (@closures.row(id) == closure and now.date <= closure.last_date)
   }
 
-  @closures.all().to_list().filter(((_, it)) => not it.is_over(now))
+  @closures.all().to_list().filter(((_, it)) => it.is_listed(now))
 }
 
 // A closure from before reports were kept has an empty one.
