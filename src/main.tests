@@ -1635,3 +1635,71 @@ test "a closure that's over is still listed and can be lifted, but isn't among t
     expect librarian.delete("/closures/{ids[0]}").status() == 404
   })
 }
+
+// The 115 dates from 1 June 2028.
+fn season() -> List<Text> {
+  first = time.Date { year: 2028, month: 6, day: 1 }
+  first.through(time.Date { ..first, month: 9, day: 23 }).map(date => "{date}")
+}
+
+// Each date gets these readings, which are an hour, an azimuth and an elevation.
+fn enter_sun(librarian: TestClient, dates: [Text], readings: [(Int, F64, F64)]) {
+  rows = dates.flat_map(date => readings.map(((hour, azimuth, elevation)) => {
+    at = json.object().put("date", date).put("time", replay.clock_text(hour * 60))
+    at.put("azimuth", azimuth).put("elevation", elevation).finish()
+  }))
+
+  expect librarian.put("/sun", `{"readings":[` + rows.join(",") + "]}").status() == 204
+}
+
+// Closes a mat for the season, and expects each of its bookings to move to the other and no more.
+fn expect_season_moves(librarian: TestClient, booked: [Reply], from: Str, to: Str) {
+  expect booked.all(
+    it => it.json_at("places") == "[\"{from}\"]" and it.json_at("umbrellas") == "[]"
+  )
+  closed = close(librarian, [from], "2028-06-01", "2028-09-23")
+  expect closed.status() == 201
+  expect closed.json_at("reseated")
+    == "[{booked.map(it => it.body.replace("[\"{from}\"]", "[\"{to}\"]")).join(",")}]"
+}
+
+test "under a large awning, umbrellas don't hold up a closure that needs none" with scenarios {
+  with_server(() => {
+    librarian = log_in("librarian")
+    var layout = samples.large_beach(100, 40)
+    layout.awnings.push(beach.Awning {
+      name: "Big",
+      x: 4_700,
+      y: 4_700,
+      width: 2_800,
+      depth: 1_900,
+      height: 400,
+    })
+
+    expect librarian.put("/beach", json.encode(layout)).status() == 204
+    enter_sun(librarian, season(), [(18, 275.9, 28.4), (19, 285.4, 17.6)])
+    booked = season().map(date => book_on(librarian, date, "18:00", "19:00", 3))
+
+    layout.umbrellas = samples.thirty_umbrellas(300)
+    expect librarian.put("/beach", json.encode(layout)).status() == 204
+    expect ask_on(librarian, july_1, "18:00", "19:00", 3).json_at("places") == `["P6"]`
+    expect_season_moves(librarian, booked, "P5", "P6")
+  })
+}
+
+test "far-off mats that touch don't hold up a closure that needs no umbrella" with scenarios {
+  with_server(() => {
+    librarian = log_in("librarian")
+    var layout = samples.large_beach(98, 0)
+    layout.places = three_mats().places[..2] + layout.places
+    layout.awnings = three_mats().awnings
+    layout.umbrellas = samples.thirty_umbrellas(200)
+    expect librarian.put("/beach", json.encode(layout)).status() == 204
+    enter_sun(librarian, season(), List.filled_by(9, i => (9 + i, 180.0, 60.0)))
+    booked = season().flat_map(date => {
+      [10, 12, 14].map(hour => book_on(librarian, date, "{hour}:00", "{hour + 1}:00", 3))
+    })
+
+    expect_season_moves(librarian, booked, "A", "B")
+  })
+}

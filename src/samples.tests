@@ -31,6 +31,19 @@ pub fn small_beach() -> Beach {
   }
 }
 
+// It's 100 m square, and has a block of mats that are `gap` apart, ten to a row from (5000, 5000).
+pub fn large_beach(mats: Size, gap: Size) -> Beach {
+  places = List.filled_by(mats, i => {
+    mat("P{i}", 5_000 + i % 10 * (180 + gap), 5_000 + i / 10 * (90 + gap))
+  })
+
+  Beach { width: 10_000, depth: 10_000, places, awnings: [], umbrellas: [] }
+}
+
+pub fn thirty_umbrellas(radius: Int) -> List<Umbrella> {
+  List.filled_by(30, i => Umbrella { name: "U{i}", x: i * 110, y: 0, radius, height: 220 })
+}
+
 // The sun stays due south at 45 degrees, so a canopy 2 m up shades the sand 2 m north of it.
 pub fn steady_sky() -> Sky {
   Sky { rays: List.filled(minutes_per_day, some(Ray { east: 0, north: 10_000 })) }
