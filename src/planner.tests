@@ -1,6 +1,9 @@
 import random
+import tasks
 import ./beach { Awning, Name, Umbrella }
-import ./samples { awning, between, closing, mat, small_beach, steady_sky, umbrella }
+import ./samples {
+  awning, between, closing, large_beach, mat, small_beach, steady_sky, thirty_umbrellas, umbrella,
+}
 import ./schedule { Booking }
 import ./sun { Reading, SunDay }
 
@@ -249,4 +252,65 @@ test "whenever awnings can seat a group it gets them, on uneven beaches under a 
   }
 
   expect large_groups >= 10 and refusals >= 10
+}
+
+// From 10:00 to 11:00, the sun goes 15 degrees round and 9 up, from anywhere that's well up.
+fn random_sky(edit rng: random.Rng) -> Sky {
+  (azimuth, elevation) = (F64(rng.below(345)), F64(20 + rng.below(50)))
+  readings = List.filled_by(2, i => Reading {
+    minute: 600 + i * 60,
+    azimuth: azimuth + F64(i * 15),
+    elevation: elevation + F64(i * 9),
+  })
+
+  SunDay { readings }.sky()
+}
+
+// Fails the test if the search takes longer. A test's CPU time is counted in steps, so it's the
+// same on any machine, and several times what the built server takes.
+fn search_within(limit: Duration, beach: Beach, sky: Sky, people: People) -> Plan? {
+  tasks.isolated(limits: tasks.Limits { cpu: :total(limit) }, () => {
+    find_plan(beach, sky, Schedule(), [], morning, people)
+  })
+}
+
+test "a group that the awnings can seat doesn't wait for umbrellas, whatever the beach" {
+  var rng = random.new(each(0..40)), beach = large_beach(100, [0, 5, 40][rng.below(3)])
+  beach.awnings.push(Awning {
+    name: "Big",
+    x: 4_500 + rng.below(500),
+    y: 4_500 + rng.below(500),
+    width: 1_700 + rng.below(1_000),
+    depth: 1_400 + rng.below(500),
+    height: 200 + rng.below(100),
+  })
+
+  (sky, people) = (random_sky(edit rng), 1 + rng.below(12))
+  without = find_plan(beach, sky, Schedule(), [], morning, people)
+  beach.umbrellas = thirty_umbrellas(120 + rng.below(381))
+  expect without is not none and search_within(50ms, beach, sky, people) == without
+}
+
+// It works out the umbrellas for every place, and grows a group from each.
+fn plain_search(beach: Beach, sky: Sky, people: People) -> (List<Name>, List<Stand>)? {
+  rays = sky.rays[morning.start..=morning.end].filter_map(ray => ray)
+  scene = Scene { beach, period: morning, rays, booked: [], closures: [] }
+  all = beach.places.filter_map(place => Candidate { place, patches: try scene.patches(place) })
+  groups = all.filter_map(seed => grow(scene, seed, all, people))
+  best = try groups.min_by(group => group.cost())
+  (best.places.map(place => place.name), best.rigging.stands())
+}
+
+test "the search finds just what it would if it tried umbrellas everywhere" {
+  var rng = random.new(each(0..8)), with_umbrellas = 0, without = 0
+  for _ in 0..100 {
+    (beach, sky) = (patchy_beach(edit rng), random_sky(edit rng))
+    for people in [1, 2 + rng.below(6), 8 + rng.below(12)] {
+      found = find_plan(beach, sky, Schedule(), [], morning, people)
+      expect found.map(plan => (plan.places, plan.stands)) == plain_search(beach, sky, people)
+      if (found else continue).stands.is_empty() { without += 1 } else { with_umbrellas += 1 }
+    }
+  }
+
+  expect with_umbrellas >= 5 and without >= 5
 }
