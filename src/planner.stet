@@ -127,7 +127,7 @@ fn best_group(
   for ray in sky.rays[period.start..=period.end] { rays.push(try ray) }
 
   scene = Scene { beach, period, rays, booked, closures }
-  candidates = free.filter_map(place => Candidate { place, patches: try scene.patches(place) })
+  candidates = candidates_for(scene, free, people)
 
   prove every place in free {
     if stays_under_awnings(beach, sky, period, place) {
@@ -146,6 +146,40 @@ fn best_group(
 
   proof one_seed_has_hope(candidates, people)
   best
+}
+
+// No plan with an umbrella beats one without. So if the awnings can seat the group, the other
+// places are left out, and no umbrella is tried.
+fn candidates_for(scene: Scene, free: [Place], people: People) -> List<Candidate> {
+  claim every place in free {
+    if scene.awnings_shade(place.area(), place.height) { is_shaded_candidate(result, place) }
+  }
+
+  shaded = free.filter(place => scene.needs_no_umbrella(place))
+  if can_seat_together(shaded, people) {
+    return shaded.map(place => Candidate { place, patches: [] })
+  }
+
+  free.filter_map(place => Candidate {
+    place,
+    patches: if shaded.has(place) { [] } else { try scene.patches(place) },
+  })
+}
+
+// Whether some of the places are joined, and have a seat for everyone.
+fn can_seat_together(places: [Place], people: People) -> Bool {
+  var left = List.filled_by(places.size, i => i)
+  while left.pop() is some(first) {
+    var reached: List<Int> = [first], seats = 0
+    while reached.pop() is some(at) {
+      seats += places[at].seats
+      if seats >= people { return true }
+      reached.append(left.filter(i => places[at].adjoins(places[i])))
+      left.retain(i => not places[at].adjoins(places[i]))
+    }
+  }
+
+  false
 }
 
 // Adds adjoining places until there's a seat for everyone. Those under awnings come first, so no

@@ -22,6 +22,12 @@ pub data Scene {
 // has a box around what the awnings miss.
 pub data Patch { center: Point, level: Height, sunlit: List<Rect?> }
 
+pub fn Scene.needs_no_umbrella(self, place: Place) -> Bool {
+  claim if @awnings_shade(place.area(), place.height) { result }
+
+  @rays.all(ray => sunlit_part(@beach, ray, place.area(), place.height) is none)
+}
+
 // Returns what umbrellas have to shade for this place to be used, which is nothing if awnings do.
 // Returns none if the free umbrellas can't do it. A large place is cut into as many as four
 // patches.
