@@ -1703,3 +1703,17 @@ test "far-off mats that touch don't hold up a closure that needs no umbrella" wi
     expect_season_moves(librarian, booked, "A", "B")
   })
 }
+
+test "where mats touch, a large group is seated or refused in time" with scenarios {
+  with_server(() => {
+    librarian = log_in("librarian")
+    layout = beach.Beach { ..samples.large_beach(100, 0), umbrellas: samples.thirty_umbrellas(500) }
+    expect librarian.put("/beach", json.encode(layout)).status() == 204
+    enter_sun(librarian, [july_1], [(10, 101.6, 45.8), (11, 115.9, 56.2)])
+
+    offered = ask_on(librarian, july_1, "10:00", "11:00", 100)
+    expect offered.int_at("places.size") == 34 and offered.int_at("umbrellas.size") == 3
+    expect outcome(ask_on(librarian, july_1, "10:00", "11:00", 300)) == "409 no_shade"
+    expect outcome(book_on(librarian, july_1, "10:00", "11:00", 300)) == "409 no_shade"
+  })
+}
