@@ -291,6 +291,36 @@ test "a group that the awnings can seat doesn't wait for umbrellas, whatever the
   expect without is not none and search_within(50ms, beach, sky, people) == without
 }
 
+type Cover = touching_mats | narrow_gaps | awning | homes
+
+// Each of these leaves no room for a pole at most of the spots that would shade a mat.
+test "a search is quick however little room there is for poles" {
+  var rng = random.new(each(0..3))
+  cover = each(Cover.all)
+  gap = match cover {
+    :touching_mats => 0
+    :narrow_gaps => 1 + rng.below(4)
+    :awning | :homes => 20 + rng.below(30)
+  }
+
+  var beach = Beach { ..large_beach(100, gap), umbrellas: thirty_umbrellas(300 + rng.below(201)) }
+  if cover == :awning {
+    // It's too low to shade the mats, so they all need umbrellas.
+    beach.awnings.push(Awning {
+      name: "Low",
+      x: 4_900,
+      y: 4_900,
+      width: 2_500,
+      depth: 1_600,
+      height: 0,
+    })
+  } else if cover == :homes {
+    for i, edit it in beach.umbrellas { (it.x, it.y) = (5_500 + i % 6 * 140, 5_300 + i / 6 * 140) }
+  }
+
+  expect search_within(3s, beach, random_sky(edit rng), 60 + rng.below(60)) succeeds
+}
+
 // It works out the umbrellas for every place, and grows a group from each.
 fn plain_search(beach: Beach, sky: Sky, people: People) -> (List<Name>, List<Stand>)? {
   rays = sky.rays[morning.start..=morning.end].filter_map(ray => ray)

@@ -1,3 +1,5 @@
+import random
+import ./beach { Awning, Place }
 import ./samples { between, mat, small_beach, umbrella }
 
 const red = umbrella("Red", 2_900, 100)
@@ -63,4 +65,80 @@ test "a pole doesn't go where two mats or two awnings meet" {
   }
 
   expect follow(beach, red, drifting(0, 60), []) is none
+}
+
+// Tries the umbrella's home, and then every point of a small beach's grid, from west to east and
+// from south to north. The first of the best wins.
+fn plain_stand(
+  beach: Beach,
+  umbrella: Umbrella,
+  duty: Duty,
+  start: Minute,
+  taken: [Stand],
+) -> Stand? {
+  var spots: List<Spot> = [umbrella.home()]
+  for x in 0..=beach.width by 10 {
+    for y in 0..=beach.depth by 10 { spots.push(Spot { x, y }) }
+  }
+
+  first = max(start, duty.start)
+  stands = spots.filter_map(spot => {
+    disc = Disc { center: spot.point(), radius: umbrella.radius }
+    var end = first, swept = duty.targets[first - duty.start]
+    for target in duty.targets[first - duty.start..] {
+      if not disc.contains(swept.joined(target)) { break }
+      longer = Stand { umbrella: umbrella.name, spot, period: between(start, end + 1) }
+      if taken.any(other => other.clashes(longer)) { break }
+      (end, swept) = (end + 1, swept.joined(target))
+    }
+
+    if end < min(first + 15, duty.end()) or not beach.has_room_for(umbrella, spot) { return none }
+    rank = (-end, spot != umbrella.home(), spot.point().squared_distance(swept.center()))
+    (rank, Stand { umbrella: umbrella.name, spot, period: between(start, end) })
+  })
+
+  stands.min_by(((rank, _)) => rank).map(((_, best)) => best)
+}
+
+// Most edges are on the grid, so that things touch and spots tie, and the rest are a centimetre
+// off.
+fn near_grid(edit rng: random.Rng, least: Int, steps: Int) -> Int {
+  least + rng.below(steps) * 50 + [0, 0, 0, 0, 1, 9][rng.below(6)]
+}
+
+test "an umbrella stands just where it would if every spot were tried" {
+  var rng = random.new(each(0..10)), found = 0, refused = 0
+  for _ in 0..500 {
+    var beach = Beach { ..Beach.empty(), width: 600, depth: 500 }, taken = List<Stand>()
+    for i in 0..rng.below(24) {
+      (x, y) = (near_grid(edit rng, 0, 12), near_grid(edit rng, 0, 10))
+      (width, depth) = (near_grid(edit rng, 50, 5), near_grid(edit rng, 50, 5))
+      match rng.below(8) {
+        0 => beach.umbrellas.push(umbrella("{i}", x, y))
+        1 => taken.push(stand("{i}", x, y, 580 + rng.below(60), 640 + rng.below(30)))
+        2 | 3 => beach.awnings.push(Awning { name: "{i}", x, y, width, depth, height: 200 })
+        else => beach.places.push(Place { ..mat("{i}", x, y), width, depth })
+      }
+    }
+
+    own = Umbrella {
+      ..umbrella("Red", rng.below(600), rng.below(500)),
+      radius: 60 + rng.below(20) * 10,
+    }
+
+    beach.umbrellas.push(own)
+    (west, south) = (near_grid(edit rng, -100, 14), near_grid(edit rng, -100, 12))
+    (speed, minutes) = (rng.below(2) * (rng.below(9) - 4), 1 + rng.below(60))
+    targets = List.filled_by(minutes, i => {
+      Rect { west: west + speed * i, south, east: west + 100 + speed * i, north: south + 50 }
+    })
+
+    duty = Duty { start: 600, targets }
+    start = [595, 600 + rng.below(minutes)][rng.below(2)]
+    expected = plain_stand(beach, own, duty, start, taken)
+    expect longest_stand(beach, own, duty, start, taken) == expected
+    if expected is none { refused += 1 } else { found += 1 }
+  }
+
+  expect found >= 50 and refused >= 50
 }
