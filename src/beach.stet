@@ -123,8 +123,8 @@ pub fn Beach.has_room_for(self, umbrella: Umbrella, spot: Spot) -> Bool {
 
   if spot == umbrella.home() { return true }
   @has_spot(spot)
-    and @has_sand_at(spot)
     and not @umbrellas.any(other => other.home().crowds(spot) and other.name != umbrella.name)
+    and @has_sand_at(spot)
 }
 
 // A pole may stand at the edge of a place or an awning, unless another begins there.
@@ -138,6 +138,36 @@ fn Beach.is_bare(self, x: Cm, y: Cm) -> Bool {
 
   not @places.any(place => place.area().has_square(x, y))
     and not @awnings.any(awning => awning.area().has_square(x, y))
+}
+
+// The parts of the area that nothing lies on, or hangs over.
+pub fn Beach.open_sand(self, area: Rect) -> List<Rect> {
+  claim every x: Cm, y: Cm {
+    geometry.are_over(result, x, y) == (area.has_square(x, y) and @is_open_sand(x, y))
+  }
+
+  var pieces: List<Rect> = [area]
+  for at, place in @places {
+    invariant every x: Cm, y: Cm {
+      geometry.are_over(pieces, x, y)
+        == (area.has_square(x, y) and not any it in @places[..at] { it.area().has_square(x, y) })
+    }
+
+    if place.area().overlaps(area) { geometry.cut_out(edit pieces, place.area()) }
+  }
+
+  spec between_places = pieces
+  for at, awning in @awnings {
+    invariant every x: Cm, y: Cm {
+      geometry.are_over(pieces, x, y)
+        == (geometry.are_over(between_places, x, y)
+          and not any it in @awnings[..at] { it.area().has_square(x, y) })
+    }
+
+    if awning.area().overlaps(area) { geometry.cut_out(edit pieces, awning.area()) }
+  }
+
+  pieces
 }
 
 pub spec fn Beach.is_clear_for(self, umbrella: Umbrella, spot: Spot) -> Bool {

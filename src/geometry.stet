@@ -79,6 +79,9 @@ pub fn Rect.joined(self, other: Rect) -> Rect {
 // The pieces that are left when a hole is cut out.
 pub fn Rect.without(self, hole: Rect) -> List<Rect> {
   claim every piece in result { @contains(piece) and not piece.overlaps(hole) }
+  claim every x: Cm, y: Cm {
+    are_over(result, x, y) == (@has_square(x, y) and not hole.has_square(x, y))
+  }
 
   if not @overlaps(hole) { return [self] }
   var pieces = List<Rect>()
@@ -89,6 +92,23 @@ pub fn Rect.without(self, hole: Rect) -> List<Rect> {
   if @south < hole.south { pieces.push(Rect { ..middle, north: hole.south }) }
   if hole.north < @north { pieces.push(Rect { ..middle, south: hole.north }) }
   pieces
+}
+
+// Whether one of the pieces has the square centimetre whose south-west corner is at (x, y).
+pub spec fn are_over(pieces: [Rect], x: Cm, y: Cm) -> Bool {
+  any piece in pieces { piece.has_square(x, y) }
+}
+
+// Takes the hole out of each piece.
+pub fn cut_out(edit pieces: List<Rect>, hole: Rect) {
+  claim every x: Cm, y: Cm {
+    are_over(pieces, x, y) == (are_over(old pieces, x, y) and not hole.has_square(x, y))
+  }
+
+  // Most pieces aren't touched, and stay where they are.
+  left = pieces.filter(piece => piece.overlaps(hole)).flat_map(piece => piece.without(hole))
+  pieces.retain(piece => not piece.overlaps(hole))
+  pieces.append(left)
 }
 
 pub fn Rect.fits_circle(self, radius: Int) -> Bool {

@@ -1,7 +1,7 @@
 // Works out where one umbrella has to stand, and when it has to move, as the sun goes round.
 import ./beach { Beach, Spot, Umbrella }
 import ./clock { Minute, Period }
-import ./geometry { Disc, Rect }
+import ./geometry { Cm, Disc, Rect }
 import ./plan { Stand, set_up_minutes }
 
 // Volunteers aren't asked to move an umbrella again sooner than this many minutes.
@@ -48,26 +48,29 @@ fn longest_stand(
 ) -> Stand? {
   first = max(start, duty.start)
   sweeps = sweeps_within(duty.targets[first - duty.start..], umbrella.radius)
-  shortest = min(shortest_stand, duty.end() - first)
+  var shortest = min(shortest_stand, duty.end() - first)
   least = try sweeps.get(shortest - 1)
   reach = Period { start, end: first + sweeps.size }
   others = taken.filter(stand => stand.period.overlaps(reach))
 
   // The longest stand wins, then one at home, and then the one that's best centred on its work.
-  var best: Stand? = none, best_score = (0, false, 0)
-  for spot in spots_over(least, umbrella) {
+  // The westernmost, and then the southernmost, breaks a tie.
+  var best: Stand? = none, best_score = (0, false, 0, 0, 0)
+  for spot in spots_over(beach, least, umbrella) {
     disc = Disc { center: spot.point(), radius: umbrella.radius }
-    var end = first + sweeps.partition_point(sweep => disc.contains(sweep))
+    if not disc.contains(sweeps[shortest - 1]) { continue }
+    var end = first + shortest + sweeps[shortest..].partition_point(sweep => disc.contains(sweep))
     for other in others {
       if other.spot.crowds(spot) { end = min(end, other.period.start) }
     }
 
     if end - first < shortest { continue }
     off_center = disc.center.squared_distance(sweeps[end - first - 1].center())
-    score = (end, spot == umbrella.home(), -off_center)
+    score = (end, spot == umbrella.home(), -off_center, -spot.x, -spot.y)
     if score > best_score and beach.has_room_for(umbrella, spot) {
       best = Stand { umbrella: umbrella.name, spot, period: Period { start, end } }
       best_score = score
+      shortest = end - first  // No shorter stand can win now.
     }
   }
 
@@ -86,12 +89,32 @@ fn sweeps_within(targets: [Rect], radius: Int) -> List<Rect> {
   sweeps
 }
 
-// The umbrella's home, and each point of the grid from which its canopy is over the target.
-fn spots_over(target: Rect, umbrella: Umbrella) -> List<Spot> {
+// The umbrella's home, and the points of the grid from which its canopy is over the target. Places
+// that touch, or an awning, can cover thousands of those, so it only looks at the open sand.
+fn spots_over(beach: Beach, target: Rect, umbrella: Umbrella) -> List<Spot> {
   var spots: List<Spot> = [umbrella.home()]
   radius = umbrella.radius
-  for x in (target.east - radius).round_up(grid)..=target.west + radius by grid {
-    for y in (target.north - radius).round_up(grid)..=target.south + radius by grid {
+  around = Rect {
+    west: target.east - radius,
+    south: target.north - radius,
+    east: target.west + radius,
+    north: target.south + radius,
+  }
+
+  if target.fits_circle(radius - 2 * grid) {
+    for sand in beach.open_sand(around) { add_spots(edit spots, sand, target, radius) }
+  } else {
+    // The canopy only just spans the target, so it's quicker to try the few points that there are.
+    add_spots(edit spots, around, target, radius)
+  }
+
+  spots
+}
+
+// Adds each point of the grid, in the area or on its edge, from which a canopy is over the target.
+fn add_spots(edit spots: List<Spot>, area: Rect, target: Rect, radius: Cm) {
+  for x in area.west.round_up(grid)..=area.east by grid {
+    for y in area.south.round_up(grid)..=area.north by grid {
       spot = Spot {
         x: beach.Coordinate.of(x) else continue,
         y: beach.Coordinate.of(y) else continue,
@@ -100,6 +123,4 @@ fn spots_over(target: Rect, umbrella: Umbrella) -> List<Spot> {
       if Disc { center: spot.point(), radius }.contains(target) { spots.push(spot) }
     }
   }
-
-  spots
 }
