@@ -1717,3 +1717,16 @@ test "where mats touch, a large group is seated or refused in time" with scenari
     expect outcome(book_on(librarian, july_1, "10:00", "11:00", 300)) == "409 no_shade"
   })
 }
+
+test "just after the clock is set back, a booking at the edge of the notice is answered"
+    with scenarios {
+  with_server(() => {
+    skip_to("10:20", july_1)
+    _ = open_three_mats()
+    ann = sign_up("Ann")
+    expect outcome(book_on(ann, july_1, "12:30", "12:50")) == "201"
+    move_clock(-50s)
+    expect outcome(book_on(ann, july_1, "10:25", "10:50")) == "409 too_late"
+    expect outcome(book_on(ann, july_1, "10:26", "10:50")) == "201"
+  })
+}
