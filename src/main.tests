@@ -1730,3 +1730,38 @@ test "just after the clock is set back, a booking at the edge of the notice is a
     expect outcome(book_on(ann, july_1, "10:26", "10:50")) == "201"
   })
 }
+
+type Searcher = booking | closure
+
+// It's 10:20:01 at the last write. Ann has A from 10:25, and Bob has B from 10:30, so whether her
+// set-up has begun decides what a search for him is given.
+test "however far the clock is set back, a request that searches is answered by one time"
+    with scenarios {
+  searcher = each(Searcher.all)
+  (seconds, has_begun) =
+    each((0, true), (2, true), (30, true), (59, true), (61, false), (3_600, false))
+  is_restarted = each(false, true)
+  with_server(() => {
+    skip_to("09:00", july_1)
+    (librarian, ann, bob) = (open_three_mats(), sign_up("Ann"), sign_up("Bob"))
+    expect book_on(ann, july_1, "10:25", "11:00", 3).status() == 201
+    skip_to("10:20", july_1)
+    expect book_on(bob, july_1, "10:30", "11:00", 3).status() == 201
+    move_clock(-1s * seconds)
+    if is_restarted {
+      kill()
+      start([])
+    }
+
+    is_late = if is_restarted { seconds == 0 } else { has_begun }
+    match searcher {
+      :booking => expect outcome(book_on(bob, july_1, "10:25", "10:30"))
+        == if is_late { "409 too_late" } else { "201" }
+      :closure => {
+        closed = close(librarian, ["A", "B"], force: true)
+        expect seating(closed, "ended") == if is_late { ["Ann A"] } else { [] }
+        expect seating(closed, "reseated") == if is_late { ["Bob C Red"] } else { ["Ann C Red"] }
+      }
+    }
+  })
+}
