@@ -24,6 +24,9 @@ None.
     date has ended, even after a crash, unless it's lifted.
 12. What a closure is shown to have done never changes afterward.
 13. Offers and bookings are no slower for keeping what closures did.
+14. Making the search faster never changes the places, umbrellas and moves that it gives, and makes
+    no search slower.
+15. Setting the clock back never leaves a request searching until it's stopped.
 
 ## Other rules
 - Every minute of a gathering is checked, from its start through its end. A shadow is rounded to the
@@ -67,5 +70,5 @@ None.
 - Everything on the beach has a name of its own, and bookings go by those names, so renaming a thing
   is like removing it. Places can't overlap, and a table needs a height.
 - No account is closed, and no password is reset.
-- The machine's clock is believed. If it's set back, a booking that had begun can be cancelled
-  again.
+- The machine's clock is believed. If it's set back by more than a minute, or across a restart, a
+  booking that had begun can be cancelled again.

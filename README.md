@@ -80,6 +80,10 @@ and cancelled ones don't.
   librarian has neither.
 - Bookings that were saved before there was a limit all stay, and count toward it.
 
+If the clock is set back by up to a minute, writes go by the time of the last one until the clock
+catches up. So a booking at the edge of the five minutes' notice gets 409 `too_late`, though an
+offer may still show places. A larger step back, or a restart, is followed at once.
+
 Dates and times are Bulgarian local time. Lengths are whole centimetres, with x to the east and y to
 the north of the beach's south-west corner. Places and awnings are level rectangles along those
 axes, given by their south-west corners. An umbrella is a level disc, and its x and y are its home.

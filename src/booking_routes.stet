@@ -11,7 +11,7 @@ import ./offers { Wanted }
 import ./plan { People, Plan }
 import ./replies { Moves }
 import ./schedule { Booking, Title }
-import ./state { database, State }
+import ./state { database, State, write_time }
 import ./views { BookingView, PlanView }
 
 pub fn add_routes(edit router: http.Router<Text>) {
@@ -44,20 +44,20 @@ data NewBooking is Json {
 }
 
 fn book(caller: SignedIn<Text>, request: Request, new: NewBooking) -> Response {
-  if try_to_book(caller, request, new) is some(response) { return response }
+  if try_to_book(caller, request, new, Now.at(Clock.now())) is some(response) { return response }
 
   // Groups that search at once find the same places. So those that lost take turns for the date.
   slots.run_when_free("{new.date}", () => 1, 20s, () => {
     loop {
-      if try_to_book(caller, request, new) is some(response) { return response }
+      if try_to_book(caller, request, new, write_time()) is some(response) { return response }
     }
   }) else fail error.unavailable("many groups are booking one date")
 }
 
 // Other writes go on during the search. Returns none, and saves nothing, if what it found has gone.
-fn try_to_book(caller: SignedIn<Text>, request: Request, new: NewBooking) -> Response? {
+fn try_to_book(caller: SignedIn<Text>, request: Request, new: NewBooking, now: Now) -> Response? {
   NewBooking { date, start, end, people, title } = new
-  (now, wanted) = (Now.at(Clock.now()), Wanted { date, start, end, people })
+  wanted = Wanted { date, start, end, people }
   plan = database.read(
     request,
     state => offers.find(state, now, caller.role, wanted),

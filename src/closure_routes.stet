@@ -11,7 +11,7 @@ import ./clock { ClockTime, Now, Period }
 import ./closure { Closure, Reason }
 import ./refusals
 import ./searches { Searches }
-import ./state { database, State }
+import ./state { database, State, write_time }
 import ./views
 
 const most_dates = 366
@@ -72,7 +72,7 @@ fn close(librarian: Staff<Text>, request: Request, new: NewClosure) -> Response 
     return confirm(
       librarian, request, closure, new.force, made,
     ) catch error.Error { code: "stale", .. } {
-      now = Now.at(Clock.now())
+      now = write_time()
       made = database.read(request, state => made.completed(state, closure, now))
       continue
     }
