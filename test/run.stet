@@ -4,17 +4,12 @@
 // looks again.
 import exec
 import json { Json }
-import settings
 import tasks
 import time
 import unix
 import web
+import ./built { Awning, Place, Reading, librarian, log_in, start }
 
-data Login is Json { name: Text, password: Text }
-data Session is Json { token: Text }
-data Reading is Json { date: time.Date, time: Text, azimuth: F64, elevation: F64 }
-data Place is Json { name: Text, kind: Text, x: Int, y: Int, width: Int, depth: Int, seats: Int }
-data Awning is Json { name: Text, x: Int, y: Int, width: Int, depth: Int, height: Int }
 data Umbrella is Json { name: Text, x: Int, y: Int, radius: Int, height: Int }
 data Wanted is Json { date: time.Date, start: Text, end: Text, people: Int }
 data Booking is Json { id: Text, places: List<Text> }
@@ -31,25 +26,6 @@ data Closure is Json {
 
 data Closed is Json { reseated: List<Booking>, cancelled: List<Booking> }
 data Closures is Json { closures: List<Closed> }
-
-const librarian = Login { name: "librarian", password: "a long password" }
-
-fn start() -> exec.Child {
-  program = settings.program("PROGRAM") else panic("PROGRAM isn't set")
-  options = exec.Start {
-    output: :pipe,
-    error: :inherit,
-    overrides: exec.any_environment(),
-    env: [
-      exec.Variable { name: "LIBRARIAN_NAME", value: librarian.name },
-      exec.Variable { name: "LIBRARIAN_PASSWORD", value: librarian.password },
-    ],
-  }
-
-  :started(server) = exec.start(program, options) else panic("the server didn't start")
-  if Exec.stream(server, :output)?.next() is none { panic("the server didn't start") }
-  server
-}
 
 fn year_of_sun(first: time.Date) -> Text {
   var readings = List<Reading>()
@@ -135,11 +111,8 @@ fn close_for_year(api: web.Client, first_date: time.Date, large: Booking) -> Clo
 }
 
 fn main() {
-  url = settings.url("URL") else panic("URL isn't set")
-  var api = web.Client { site: web.site(url), timeout: 60s }, server = start()
-  token = api.post_json<Session>("/login", json.encode(librarian)).token
-  api.auth = web.bearer_from_secret(copy token, url)
-
+  var server = start()
+  api = log_in(librarian)
   date = time.date(Clock.now() + 48h)
   _ = api.request("/sun", web.Request { method: "PUT", body: :json(year_of_sun(date)) })
   _ = api.request("/beach", web.Request { method: "PUT", body: :json(fullest_beach()) })
