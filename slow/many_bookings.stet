@@ -1,0 +1,87 @@
+// Gives the librarian 13,500 and then 27,000 bookings of 100 mats each, which are more than a
+// request's memory could hold. It takes about ten minutes, so run it by hand:
+//
+//     stet build
+//     DATA=$(mktemp -d) PROGRAM=tmp/main URL=http://127.0.0.1:8080 stet run slow/many_bookings.stet
+import exec
+import json { Json }
+import tasks
+import time
+import web
+import ../test/built { Awning, Login, Place, Reading, librarian, log_in, start }
+
+data Wanted is Json { date: time.Date, start: Text, end: Text, people: Int, title: Text = "" }
+data Booking is Json { id: Text }
+data Bookings is Json { bookings: List<Booking> }
+
+fn clock_text(minute: Int) -> Text { "{(minute / 60).zero_pad(2)}:{(minute % 60).zero_pad(2)}" }
+
+fn beach(width: Int) -> Text {
+  places = List.filled_by(100, i => {
+    (x, y) = (5_000 + i % 10 * 220, 5_000 + i / 10 * 130)
+    name = "Постелка под голямата тента, номер {i.zero_pad(3)}"
+    Place { name, kind: "mat", x, y, width: 180, depth: 90, seats: 3 }
+  })
+
+  awnings = [Awning { name: "Big", x: 4_000, y: 4_000, width: 4_000, depth: 4_000, height: 240 }]
+  size = json.object().put("width", width).put("depth", 10_000)
+  size.put("places", places).put("awnings", awnings).put("umbrellas", List<Text>()).finish()
+}
+
+fn sun(dates: [time.Date], elevation: F64) -> Text {
+  readings = dates.flat_map(date => {
+    List.filled_by(9, i => Reading {
+      date,
+      time: clock_text(540 + i * 60),
+      azimuth: 180.0,
+      elevation,
+    })
+  })
+
+  json.object().put("readings", readings).finish()
+}
+
+fn put(api: web.Client, route: Str, body: Text) {
+  _ = api.request("/{route}", web.Request { method: "PUT", body: :json(body) })
+}
+
+// Books 45 minutes back to back on each date, and returns each date's bookings.
+fn book_minutes(api: web.Client, dates: [time.Date], first: Int) -> List<List<Booking>> {
+  tasks.map(dates, max_tasks: 4, date => List.filled_by(45, i => {
+    (from, to) = (clock_text(first + i), clock_text(first + i + 1))
+    wanted = Wanted { date, start: from, end: to, people: 300, title: "Час на приказките" }
+    api.post_json<Booking>("/bookings", json.encode(wanted))
+  }))
+}
+
+fn expect_list(api: web.Client, by_date: [List<Booking>]) {
+  reply = api.request("/bookings", web.Request { max_body: 1 << 30 })
+  if json.decode<Bookings>(reply.body).bookings != by_date.flat_map(day => day) {
+    panic("the list isn't whole, or isn't in order")
+  }
+}
+
+fn main() {
+  server = start()
+  api = log_in(librarian)
+  ann = Login { name: "ann", password: "another password" }
+  _ = api.post("/join", :json(json.encode(ann)))
+  organizer = log_in(ann)
+
+  first = time.date(Clock.now() + 48h)
+  dates = first.through(first.plus_days(299) else panic("the calendar has ended"))
+  put(api, "beach", beach(10_000))
+  put(api, "sun", sun(dates, 60.0))
+
+  early = book_minutes(api, dates, 600)
+  expect_list(api, early)
+  expect_list(organizer, [])
+
+  late = book_minutes(api, dates, 645)
+  small = json.encode(Wanted { date: first, start: "15:00", end: "16:00", people: 1 })
+  var all = List.filled_by(dates.size, i => early[i] + late[i])
+  all[0].push(api.post_json<Booking>("/bookings", small))
+  expect_list(api, all)
+
+  _ = exec.stop(server, :term, 10s)
+}
