@@ -16,11 +16,12 @@ data Bookings is Json { bookings: List<Booking> }
 
 fn clock_text(minute: Int) -> Text { "{(minute / 60).zero_pad(2)}:{(minute % 60).zero_pad(2)}" }
 
+fn mat_name(i: Int) -> Text { "Постелка под голямата тента, номер {i.zero_pad(3)}" }
+
 fn beach(width: Int) -> Text {
   places = List.filled_by(100, i => {
     (x, y) = (5_000 + i % 10 * 220, 5_000 + i / 10 * 130)
-    name = "Постелка под голямата тента, номер {i.zero_pad(3)}"
-    Place { name, kind: "mat", x, y, width: 180, depth: 90, seats: 3 }
+    Place { name: mat_name(i), kind: "mat", x, y, width: 180, depth: 90, seats: 3 }
   })
 
   awnings = [Awning { name: "Big", x: 4_000, y: 4_000, width: 4_000, depth: 4_000, height: 240 }]
@@ -61,6 +62,31 @@ fn expect_list(api: web.Client, by_date: [List<Booking>]) {
   }
 }
 
+// Each other route that reads the bookings has to succeed too.
+fn try_other_routes(api: web.Client, organizer: web.Client, dates: [time.Date]) {
+  (first, last) = (dates[0], dates[dates.size - 1])
+  wanted = json.encode(Wanted { date: first, start: "16:00", end: "17:00", people: 1 })
+  for client in [api, organizer] {
+    _ = client.get("/offer?date={first}&start=16:00&end=17:00&people=1")
+    id = client.post_json<Booking>("/bookings", wanted).id
+    _ = client.get("/bookings/{id}")
+    _ = client.request("/bookings/{id}", web.Request { method: "DELETE" })
+  }
+
+  own = organizer.post_json<Booking>("/bookings", wanted)
+  closure = json.object().put("things", [mat_name(0)]).put("start", "16:00").put("end", "17:00")
+  body = closure.put("first_date", first).put("last_date", last).finish()
+  id = api.post_json<Booking>("/closures", body).id
+  _ = api.get("/closures")
+  _ = api.request("/closures/{id}", web.Request { method: "DELETE" })
+  expect_list(organizer, [[own]])
+
+  _ = api.get("/days/{first}/bookings")
+  _ = api.get("/days/{first}/moves")
+  put(api, "beach", beach(10_001))
+  put(api, "sun", sun(dates, 61.0))
+}
+
 fn main() {
   server = start()
   api = log_in(librarian)
@@ -82,6 +108,7 @@ fn main() {
   var all = List.filled_by(dates.size, i => early[i] + late[i])
   all[0].push(api.post_json<Booking>("/bookings", small))
   expect_list(api, all)
+  try_other_routes(api, organizer, dates)
 
   _ = exec.stop(server, :term, 10s)
 }
