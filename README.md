@@ -51,7 +51,7 @@ Then sign up as an organizer, book, and read the volunteers' list:
 | `GET /beach`, `/days/:date/sun` | a member | Shows what the librarian entered |
 | `GET /offer?date=&start=&end=&people=` | a member | Shows what a booking would get, and reserves nothing |
 | `POST /bookings` | a member | Finds places and umbrellas, and confirms them |
-| `GET /bookings` | a member | Lists their bookings that haven't ended |
+| `GET /bookings` | a member | Lists their bookings that haven't ended, by date and then by start |
 | `GET /bookings/:id` | its organizer, or the librarian | Shows a booking |
 | `DELETE /bookings/:id` | the same | Cancels it, until set-up begins five minutes before the start |
 | `POST /bookings/:id/end` | the same | After that, ends it early |
@@ -79,6 +79,8 @@ and cancelled ones don't.
   `too_many_bookings`, unless the date is full too. An offer ignores these two limits, and the
   librarian has neither.
 - Bookings that were saved before there was a limit all stay, and count toward it.
+- No list of bookings is too long to send. It goes out a date at a time, as they all were when it was
+  asked for. 13,500 bookings of 100 mats each are about 100 MB, and take under a second.
 
 If the clock is set back by up to a minute, writes go by the time of the last one until the clock
 catches up. So a booking at the edge of the five minutes' notice gets 409 `too_late`, though an

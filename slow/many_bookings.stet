@@ -1,5 +1,5 @@
 // Gives the librarian 13,500 and then 27,000 bookings of 100 mats each, which are more than a
-// request's memory could hold. It takes about ten minutes, so run it by hand:
+// request's memory could hold. It takes a few minutes, so run it by hand:
 //
 //     stet build
 //     DATA=$(mktemp -d) PROGRAM=tmp/main URL=http://127.0.0.1:8080 stet run slow/many_bookings.stet

@@ -19,9 +19,9 @@ pub fn add_routes(edit router: http.Router<Text>) {
   router.with(http.Options { cpu: 20s }, group => {
     group.read("GET /offer", show_offer)
     group.write("POST /bookings", book)
+    group.stream("GET /bookings", list_own)
   })
 
-  router.read("GET /bookings", list_own)
   router.read("GET /bookings/:id", show)
   router.write("DELETE /bookings/:id", cancel)
   router.write("POST /bookings/:id/end", end_early)
@@ -95,7 +95,8 @@ fn confirm(
       )
     }
 
-    if not access.may_book_more(tx.role, state.upcoming(tx.user_id, now).size) {
+    upcoming = state.upcoming_counts(tx.user_id, now).sum(((_, count)) => count)
+    if not access.may_book_more(tx.role, upcoming) {
       fail error.conflict(
         "you can hold {access.most_upcoming} bookings at once",
         code: "too_many_bookings",
@@ -114,16 +115,28 @@ fn show(caller: SignedIn<Text>, request: Request, id: Str) -> BookingView {
   views.of_booking(database.members(), date, booking)
 }
 
-data Bookings is Json { bookings: List<BookingView> }
-
-fn list_own(caller: SignedIn<Text>, request: Request) -> Bookings {
+// The librarian's list can outgrow a request's memory, so this writes one date at a time. They all
+// come from one state, or a closure that's saved meanwhile could show as half done.
+fn list_own(caller: SignedIn<Text>, edit out: http.Stream, request: Request) {
   now = Now.at(Clock.now())
-  upcoming = database.read(request, state => state.upcoming(caller.id, now))
+  state = database.state()
   accounts = database.members()
-  Bookings {
-    bookings: upcoming.map(((date, booking)) => views.of_booking(accounts, date, booking)),
-  }
+  counts = request.compute(() => state.upcoming_counts(caller.id, now))
+  out.send_with(http.json(200, ""), to => {
+    to.add(`{"bookings":[`)
+    for i, (date, _) in counts {
+      if i > 0 { to.add(",") }
+      to.add(request.compute(() => {
+        own = state.upcoming_on(caller.id, date, now)
+        own.map(booking => json.encode(views.of_booking(accounts, date, booking))).join(",")
+      }))
+    }
+
+    to.add("]}")
+  })
 }
+
+data Bookings is Json { bookings: List<BookingView> }
 
 fn list_day(_: Staff<Text>, request: Request, date: time.Date) -> Bookings {
   schedule = database.read(request, state => state.schedule(date))

@@ -1765,3 +1765,29 @@ test "however far the clock is set back, a request that searches is answered by 
     }
   })
 }
+
+test "a list of bookings that's too long to send at once is whole, in order, and of one moment"
+    with scenarios {
+  with_server(() => {
+    (librarian, ann) = (open_three_mats(), sign_up("Ann"))
+    expect book_on(ann, july_2, "15:00", "16:00", 5).status() == 201
+    latest_first = [july_3, july_1].flat_map(date => List.filled_by(100, i => {
+      (start, end) = (replay.clock_text(799 - i), replay.clock_text(800 - i))
+      body = json.object().put("date", date).put("start", start).put("end", end).put("people", 3)
+      librarian.post("/bookings", body.put("title", "📚".repeat(200)).finish()).body
+    }))
+
+    whole = `{"bookings":[` + latest_first.reversed().join(",") + "]}"
+    expect whole.size > 150_000 and librarian.get("/bookings").body == whole
+
+    (list, closed) = simulate(
+      only: [],
+      () => tasks.all(
+        () => librarian.get("/bookings"),
+        () => close(librarian, ["A"], july_1, july_3),
+      ),
+    )
+    expect closed.int_at("reseated.size") == 200
+    expect list.body == whole or list.body == whole.replace(`["A"]`, `["B"]`)
+  })
+}

@@ -106,23 +106,37 @@ pub fn State.booking_for(self, member_id: Str, role: Int, id: Str) -> (time.Date
   if access.may_manage(member_id, role, booking) { (date, booking) } else { none }
 }
 
-// The organizer's bookings that haven't ended, earliest first.
-pub fn State.upcoming(self, organizer: Str, now: Now) -> List<(time.Date, Booking)> {
-  claim every (_, booking) in result { booking.organizer == organizer }
+// The dates on which the organizer has bookings that haven't ended, in order, and how many. The
+// librarian's bookings can outgrow a request's memory, so nothing copies more than a date's.
+pub fn State.upcoming_counts(self, organizer: Str, now: Now) -> List<(time.Date, Int)> {
+  // A walk's `value` would copy the row, and `read` doesn't.
+  @schedules.all().from(now.date).keys().filter_map(date => {
+    count = try @schedules.read(date, schedule => {
+      schedule.bookings.count(booking => is_upcoming(booking, organizer, date, now))
+    })
 
-  var found = List<(time.Date, Booking)>()
-  for row in @schedules.all().from(now.date) {
-    invariant every (_, own) in found { own.organizer == organizer }
+    if count > 0 { (date, count) } else { none }
+  })
+}
 
-    (date, schedule) = (row.key(), row.value())
-    for booking in schedule.bookings {
-      if booking.organizer == organizer and not booking.plan.has_ended(date, now) {
-        found.push((date, booking))
-      }
-    }
+// The organizer's bookings on the date that haven't ended, earliest first.
+pub fn State.upcoming_on(self, organizer: Str, date: time.Date, now: Now) -> List<Booking> {
+  claim every booking: Booking {
+    result.has(booking)
+      == (@schedule(date).bookings.has(booking)
+        and booking.organizer == organizer
+        and not now.has_reached(date, booking.plan.period.end))
   }
 
-  found.sorted_by(((date, booking)) => (date, booking.plan.period.start))
+  own = @schedules.read(date, schedule => {
+    schedule.bookings.filter(booking => is_upcoming(booking, organizer, date, now))
+  }) else return []
+
+  own.sorted_by(booking => booking.plan.period.start)
+}
+
+fn is_upcoming(booking: Booking, organizer: Str, date: time.Date, now: Now) -> Bool {
+  booking.organizer == organizer and not booking.plan.has_ended(date, now)
 }
 
 // Whether each booking that hasn't ended is good, on the beach and the sun's table as they are now.

@@ -1,5 +1,6 @@
 // These tests break each rule in `State.rules` on purpose. The routes never do, so nothing else
 // would notice if a rule were weakened or removed.
+import tasks
 import ./beach { Name, Spot }
 import ./plan { Plan, Stand }
 import ./report { Entry }
@@ -391,4 +392,28 @@ test "before its last date has ended, a closure only goes by being lifted" {
   })
 
   expect refused == broken
+}
+
+test "counting and listing bookings takes no more memory than one date's" {
+  var state = State {}
+  places = List<Name>.filled_by(100, i => "{"я".repeat(37)}{i}")
+  dates = july_1.through(time.Date { ..july_1, month: 10, day: 8 })
+  for date in dates {
+    var schedule = Schedule()
+    for start in 600..610 {
+      plan = Plan { people: 300, period: between(start, start + 1), places, stands: [] }
+      expect schedule.add(Booking { id: "{date} {start}", organizer: "lib", title: "", plan })
+    }
+
+    state.schedules.put(date, schedule)
+  }
+
+  // They take over 10 MB in all.
+  now = Now { date: july_1, minute: 603 }
+  sizes = tasks.isolated(limits: tasks.Limits { memory: 1 << 20 }, () => {
+    state.upcoming_counts("lib", now)
+      .map(((date, count)) => (count, state.upcoming_on("lib", date, now).size))
+  })
+
+  expect sizes == [(7, 7)] + List.filled(99, (10, 10))
 }

@@ -8,7 +8,17 @@ import web
 pub data Login is Json { name: Text, password: Text }
 data Session is Json { token: Text }
 pub data Reading is Json { date: time.Date, time: Text, azimuth: F64, elevation: F64 }
-pub data Place is Json { name: Text, kind: Text, x: Int, y: Int, width: Int, depth: Int, seats: Int }
+
+pub data Place is Json {
+  name: Text,
+  kind: Text,
+  x: Int,
+  y: Int,
+  width: Int,
+  depth: Int,
+  seats: Int,
+}
+
 pub data Awning is Json { name: Text, x: Int, y: Int, width: Int, depth: Int, height: Int }
 
 pub const librarian = Login { name: "librarian", password: "a long password" }
