@@ -82,11 +82,11 @@ pub fn close<E>(
       }
     }
 
-    if not closure.covers(date) {
+    if not closure.is_in_force(date, now) {
       proof unchanged_day_keeps_promises(
         state.schedule(date),
         date,
-        state.closures_on(date),
+        state.closures_on(date, now),
         closure,
         now,
       )
@@ -94,7 +94,7 @@ pub fn close<E>(
     }
 
     var schedule = state.schedule(date)
-    in_force = state.closures_on(date)
+    in_force = state.closures_on(date, now)
     of_day = clear_day(edit schedule, date, closure, in_force, now, find)
     proof cleared_day_keeps_promises(
       Change { date, now, before: state.schedule(date), after: schedule, closures: in_force },

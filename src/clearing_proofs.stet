@@ -10,7 +10,7 @@ spec fn is_cleared_on(
 ) -> Bool {
   match (before.schedules.row(date), after.schedules.row(date)) {
     (some(was), some(left)) => keeps_promises(
-      Change { date, now, before: was, after: left, closures: after.closures_on(date) },
+      Change { date, now, before: was, after: left, closures: after.closures_on(date, now) },
       new,
     )
     (none, none) => true
@@ -115,7 +115,7 @@ proof fn unchanged_day_keeps_promises(
   new: Closure,
   now: Now,
 ) {
-  require not new.covers(date)
+  require not new.is_in_force(date, now)
   claim keeps_promises(Change { date, now, before: day, after: day, closures }, new)
 }
 
@@ -145,7 +145,7 @@ proof fn cleared_day_respects_others(
 ) {
   require is_cleared(before, after, date, new, in_force, now)
   claim every other: Closure {
-    if (in_force.has(other) or not other.covers(date))
+    if (in_force.has(other) or not other.is_in_force(date, now))
         and every was in before.bookings { other.is_respected(date, now, was.plan) } {
       every kept in after.bookings { other.is_respected(date, now, kept.plan) }
     }

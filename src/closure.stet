@@ -23,6 +23,11 @@ fn Closure.end(self) -> Int { @hours?.end else minutes_per_day }
 
 pub fn Closure.is_over(self, now: Now) -> Bool { now.has_reached(@last_date, @end()) }
 
+// Whether it may still close anything on the date.
+pub fn Closure.is_in_force(self, date: time.Date, now: Now) -> Bool {
+  @covers(date) and not @is_over(now)
+}
+
 // It outlasts its hours, since a gathering that it cancelled may be due later that day.
 pub fn Closure.is_listed(self, now: Now) -> Bool { now.date <= @last_date }
 

@@ -9,7 +9,7 @@ import ./plan { Plan, Stand }
 import ./schedule { Booking, Schedule }
 import ./sun { Sky }
 
-// One write's edit to the schedule of `date`. `closures` are those that cover it afterward.
+// One write's edit to the schedule of `date`. `closures` are those in force on it afterward.
 pub data Change {
   date: time.Date,
   now: Now,

@@ -62,7 +62,8 @@ pub fn Searches.completed(self, state: State, closure: Closure, now: Now) -> Sea
   // allow(lost-edit): this is a dry run.
   _ = clearing.close(edit trial, "", closure, now, (date, others, was) => {
     answers.get_or_insert_by(Question.of(state.beach, date, others, was), () => {
-      closures = state.closures_on(date) + [copy closure]
+      // These include any that are over, in case the clock is set back before the write.
+      closures = setting.closures.filter(it => it.covers(date)) + [copy closure]
       planner.find_plan(state.beach, state.sky(date), others, closures, was.period, was.people)
     })
   })

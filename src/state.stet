@@ -46,17 +46,26 @@ pub fn State.sky(self, date: time.Date) -> Sky { (@sun.get(date) else SunDay {})
 
 pub fn State.schedule(self, date: time.Date) -> Schedule { @schedules.get(date) else Schedule() }
 
-pub fn State.closures_on(self, date: time.Date) -> List<Closure> { covering(@closures, date) }
+// The closures that cover the date, and aren't over.
+pub fn State.closures_on(self, date: time.Date, now: Now) -> List<Closure> {
+  in_force(@closures, date, now)
+}
 
-fn covering(closures: store.Table<Text, Closure>, date: time.Date) -> List<Closure> {
+// Any number that are over may still be listed, so this looks at each without copying it.
+fn in_force(closures: store.Table<Text, Closure>, date: time.Date, now: Now) -> List<Closure> {
   claim every it in result { it.first_date <= date and date <= it.last_date }
   claim every id: Text {
-    if closures.row(id) is some(it) and it.first_date <= date and date <= it.last_date {
+    if closures.row(id) is some(it)
+        and it.first_date <= date
+        and date <= it.last_date
+        and not it.is_over(now) {
       result.has(it)
     }
   }
 
-  closures.all().values().filter(it => it.covers(date))
+  closures.all().keys().filter_map(id => {
+    if try closures.read(id, it => it.is_in_force(date, now)) { closures.get(id) } else { none }
+  })
 }
 
 // The closures that members are shown, with their ids, oldest first.
@@ -341,7 +350,7 @@ pub State is saved_state.Stored {
 inline fn State.all_days(self, before: State, now: Now, rule: fn(Change) -> Bool) -> Bool {
   empty = Schedule()
   @schedules.all_changes(before.schedules, (date, was, new) => {
-    closures = @closures_on(date)
+    closures = @closures_on(date, now)
     rule(Change { date, now, before: was else empty, after: new else empty, closures })
   })
 }
