@@ -79,8 +79,14 @@ and cancelled ones don't.
   `too_many_bookings`, unless the date is full too. An offer ignores these two limits, and the
   librarian has neither.
 - Bookings that were saved before there was a limit all stay, and count toward it.
-- No list of bookings is too long to send. It goes out a date at a time, as they all were when it was
-  asked for. 13,500 bookings of 100 mats each are about 100 MB, and take under a second.
+
+A member's list of bookings is never too long to send. It goes out a date at a time, and shows them
+as they were when it was asked for. 13,500 bookings of 100 mats each are about 100 MB, and take
+under a second.
+
+**A move within a gathering is given no time.** An umbrella gets five minutes to be put up at first,
+but when it has to follow the sun, it's due at its new spot in the minute that it leaves the old.
+The group may be in the sun while it's carried.
 
 If the clock is set back by up to a minute, writes go by the time of the last one until the clock
 catches up. So a booking at the edge of the five minutes' notice gets 409 `too_late`, though an
@@ -101,13 +107,14 @@ reading every ten minutes if you can, since the sun between them is an estimate.
 
 A closure names mats, tables and umbrellas on the beach, and covers up to 366 dates. `start` and
 `end` apply on each date, so leave both out for whole days. `reason` is optional, has up to 200
-characters, and is shown to every member. Anything else gets 400. A closure is over from its `end` on
-its last date, and then closes nothing. A new one that's already over gets 409 `too_late`. There can
-be 200 that aren't over, and one more gets 409 `too_many_closures`.
+characters, and is shown to every member. Anything else gets 400. A closure is over from its `end`
+on its last date, and then closes nothing. A new one that's already over gets 409 `too_late`. There
+can be 200 that aren't over, and one more gets 409 `too_many_closures`.
 
 No offer or new booking has a thing while it's closed, and an umbrella's set-up counts. Closed
 things stay on the beach, so poles still keep clear of them. Closures go by names, may overlap, and
-never stop a change to the beach.
+never stop a change to the beach. **So renaming a closed thing opens it.** Close it again under its
+new name.
 
 A booking is hit if, from the next minute on, it has a thing while that's closed. Those are taken
 date by date, in the order that they were booked:
@@ -134,8 +141,8 @@ after another. These times are for the fullest beach:
 | A closure that reseats | Takes | Holds up other writes for |
 |-|-|-|
 | A season of 345 one-hour gatherings, under awnings | under 1 s | about 0.1 s |
-| The same season, with every place in need of umbrellas | 30 to 45 s | under 0.5 s |
-| 15 gatherings that each fill the beach with umbrellas all day | 45 s | about 1.5 s |
+| The same season, with every place in need of umbrellas | about 5 s | under 0.5 s |
+| 15 gatherings that each fill the beach with umbrellas all day | about 15 s | about 1.5 s |
 
 A year of 200 one-minute bookings a day, on two mats, takes 6 s, and holds up other writes for 3.
 Keeping its lists adds up to half a second to both. It doesn't slow offers or bookings, which never
@@ -148,11 +155,10 @@ dates.
 
 **If it runs out of time,** which is after two minutes, it answers 503 and nothing changes. Close
 fewer dates at a time. Do the same if it gets 413, which means that it would save more than 128 MiB
-of bookings. That counts all those on each date that it changes, and those in its lists again. The
-limit was 64 MiB before the lists were kept, so a closure that reseats can be about as large as it
-was. But cancelled bookings now count too, so one that cancels over 128 MiB of them no longer fits.
-Reseating a year of full dates saves about 11 MiB, with short titles and no umbrellas. The lists
-also stay in the server's memory, where that year's take up to 60 MB.
+of bookings, or that its three lists alone come to more than 64 MiB. The first counts all those on
+each date that it changes, and those in its lists again. Reseating a year of full dates saves about
+11 MiB, with short titles and no umbrellas. The lists also stay in the server's memory, where that
+year's take up to 60 MB.
 
 ## What's proved, and what's tested
 
@@ -175,8 +181,9 @@ Proved of plans, schedules and moves:
 - (5) A gathering that's ended early keeps its places, umbrellas and shade until its new end. No
   other booking changes.
 - (6) Offers, their refusals and the volunteers' list don't depend on any booking's organizer, title
-  or id. A booking can only be looked up by its organizer or the librarian, and an organizer's list
-  of bookings has only their own.
+  or id. A booking can only be looked up by its organizer or the librarian. A date's part of a
+  member's list has exactly their own bookings that haven't ended. That the list has every such
+  date, in order, is only tested.
 - (6, 11) An organizer's part of a closure's lists is all of their own bookings and no others. The
   librarian's is all of them. Both keep the lists' order.
 - (7) Nothing is offered on a date that's full for the caller.
@@ -235,6 +242,11 @@ Only tested:
 - That no reply of the whole server tells an outsider a booking's organizer, title or id. How long a
   reply takes isn't compared.
 - That each reply which shows a booking has its organizer's name.
+- (14) That the search finds what a plain one does, which tries umbrellas for every place and a pole
+  at every spot, and that its work is limited on large beaches where poles have little room.
+- (15) That bookings and closures are answered after the clock is set back, by 2 s to an hour.
+- That each route works with 27,000 large bookings. That's slow/many_bookings.stet, which takes
+  minutes and is run by hand.
 - That valid requests are accepted, up to the fullest beach and to each limit on bookings, and that
   refusals have the right code and say why in words.
 - The limit of 50 bookings that haven't ended, and that data from before the other limits opens.
@@ -246,10 +258,12 @@ Only tested:
 - (10, 11) Requests that race, and keeping bookings and whole closures, with their lists, through
   crashes and disk faults.
 
-(13) The speed of offers and bookings was only measured by hand, with and without the lists.
+(13, 14) The speed of offers and bookings was only measured by hand, with and without the lists. A
+thousand closures that are over, but still listed, add about a millisecond to a booking.
 
-On the fullest beach, a search for an hour's gathering takes under a second, and one that fills the
-beach with umbrellas all day about four. Other requests go on meanwhile, and a booking searches
-again if one of them takes what it found. Other writes do wait while a new beach or sun's table is
-tried against the bookings, which takes about a tenth of a second for each day that's as full as
-that.
+On the fullest beach, whether or not mats touch, a search takes a few milliseconds if the awnings
+can seat the group. With umbrellas, an hour's gathering usually takes well under a second, and the
+slowest of 800 on random beaches took 1.2 s. Filling the beach with umbrellas all day takes up to
+three. Other requests go on meanwhile, and a booking searches again if one of them takes what it
+found. Other writes do wait while a new beach or sun's table is tried against the bookings, which
+takes about a tenth of a second for each day that's as full as that.

@@ -16,6 +16,7 @@ import ./views { BookingView, PlanView }
 
 pub fn add_routes(edit router: http.Router<Text>) {
   // Most searches take milliseconds, but one that fills the largest beach all day takes seconds.
+  // So may a very long list.
   router.with(http.Options { cpu: 20s }, group => {
     group.read("GET /offer", show_offer)
     group.write("POST /bookings", book)
