@@ -222,7 +222,7 @@ Proved of every change that a route saves:
 - (8, 11) A closure stays saved as it is until its last date has ended. Only a write of the
   librarian's that removes just that closure, and changes no other closure or booking, takes it away
   sooner. The closures that are listed are exactly the saved ones whose last date hasn't ended.
-- (12) A closure's lists never change while it's saved, and they're removed with it.
+- (11) A closure's lists never change while it's saved, and they're removed with it.
 
 The proofs trust the library's store and sign-in, and that the clock isn't set back. They don't say
 that a request finishes in time, or without a panic.
@@ -242,9 +242,9 @@ Only tested:
 - That no reply of the whole server tells an outsider a booking's organizer, title or id. How long a
   reply takes isn't compared.
 - That each reply which shows a booking has its organizer's name.
-- (14) That the search finds what a plain one does, which tries umbrellas for every place and a pole
+- That the search finds what a plain one does, which tries umbrellas for every place and a pole
   at every spot, and that its work is limited on large beaches where poles have little room.
-- (15) That bookings and closures are answered after the clock is set back, by 2 s to an hour.
+- (12) That bookings and closures are answered after the clock is set back, by 2 s to an hour.
 - That each route works with 27,000 large bookings. That's slow/many_bookings.stet, which takes
   minutes and is run by hand.
 - That valid requests are accepted, up to the fullest beach and to each limit on bookings, and that
@@ -253,12 +253,12 @@ Only tested:
 - That a closure reseats groups in order, on what an offer would give, and lists them rightly. It's
   compared with a slow model, with other writes between its search and its saving.
 - That a closure strands nobody without `force`, its limits, and that older data opens with none.
-- (11, 12) That `GET /closures` shows the lists as they were in the closure's first reply, whatever
+- (11) That `GET /closures` shows the lists as they were in the closure's first reply, whatever
   has happened since, and that an older closure has empty ones.
 - (10, 11) Requests that race, and keeping bookings and whole closures, with their lists, through
   crashes and disk faults.
 
-(13, 14) The speed of offers and bookings was only measured by hand, with and without the lists. A
+The speed of offers and bookings was only measured by hand, with and without the lists. A
 thousand closures that are over, but still listed, add about a millisecond to a booking.
 
 On the fullest beach, whether or not mats touch, a search takes a few milliseconds if the awnings
