@@ -15,6 +15,10 @@ import ./clock { ClockTime }
 import ./replay
 import ./samples { small_beach }
 
+const july_1 = "2028-07-01"
+const july_2 = "2028-07-02"
+const july_3 = "2028-07-03"
+
 fn with_server(scenario: fn()) {
   settings: [Str; 2] = ["LIBRARIAN_NAME=librarian", "LIBRARIAN_PASSWORD=librarian password"]
   scenarios.run(main, settings: settings, scenario)
@@ -40,10 +44,10 @@ test "someone whose password is too short is told so" with scenarios {
 // at 13:00, and moves 15 degrees an hour.
 const sun_table = `
   {"readings":[
-  {"date":"2027-07-01","time":"13:00","azimuth":180,"elevation":45},
-  {"date":"2027-07-01","time":"12:00","azimuth":165,"elevation":45},
-  {"date":"2027-07-01","time":"14:00","azimuth":195,"elevation":45},
-  {"date":"2027-07-01","time":"15:00","azimuth":210,"elevation":45}]}
+  {"date":"2028-07-01","time":"13:00","azimuth":180,"elevation":45},
+  {"date":"2028-07-01","time":"12:00","azimuth":165,"elevation":45},
+  {"date":"2028-07-01","time":"14:00","azimuth":195,"elevation":45},
+  {"date":"2028-07-01","time":"15:00","azimuth":210,"elevation":45}]}
   `
 
 test "only the librarian enters the sun's table, and it has to make sense" with scenarios {
@@ -56,22 +60,22 @@ test "only the librarian enters the sun's table, and it has to make sense" with 
     expect librarian.put("/sun", sun_table.replace("210", "361")).text_at("field")
       == "readings[3].azimuth"
     expect librarian.put("/sun", sun_table.replace("15:00", "12:00")).body
-      == `{"error":"repeated_time","message":"2027-07-01 has two readings for one time"}`
+      == `{"error":"repeated_time","message":"2028-07-01 has two readings for one time"}`
   })
 }
 
 test "a table replaces only the dates that it mentions" with scenarios {
   with_server(() => {
     (librarian, ann) = (log_in("librarian"), sign_up("ann"))
-    expect ann.get("/days/2027-07-01/sun").status() == 404
+    expect ann.get("/days/{july_1}/sun").status() == 404
     expect librarian.put("/sun", sun_table).status() == 204
     expect librarian.put("/sun", sun_table.replace("07-01", "07-02")).status() == 204
 
-    one_row = `{"readings":[{"date":"2027-07-02","time":"09:00","azimuth":85.5,"elevation":34.25}]}`
+    one_row = `{"readings":[{"date":"2028-07-02","time":"09:00","azimuth":85.5,"elevation":34.25}]}`
     expect librarian.put("/sun", one_row).status() == 204
-    expect ann.get("/days/2027-07-02/sun").body == one_row
-    expect ann.get("/days/2027-07-01/sun").int_at("readings.size") == 4
-    expect ann.get("/days/2027-07-01/sun").text_at("readings.0.time") == "12:00"
+    expect ann.get("/days/{july_2}/sun").body == one_row
+    expect ann.get("/days/{july_1}/sun").int_at("readings.size") == 4
+    expect ann.get("/days/{july_1}/sun").text_at("readings.0.time") == "12:00"
   })
 }
 
@@ -128,7 +132,7 @@ test "the largest value that a route takes fits its body, in any script" with sc
   (letter, indent) = (each("a", "я", "📚"), each("", " ".repeat(8)))
   with_server(() => {
     librarian = open_beach()
-    wanted = json.object().put("date", "2027-07-01").put("start", "12:00").put("end", "13:00")
+    wanted = json.object().put("date", july_1).put("start", "12:00").put("end", "13:00")
     booking = wanted.put("people", 1).put("title", letter.repeat(200)).finish()
     id = librarian.post("/bookings", escaped(json.pretty(booking, indent))).text_at("id")
     expect librarian.delete("/bookings/{id}").status() == 204
@@ -139,7 +143,7 @@ test "the largest value that a route takes fits its body, in any script" with sc
 
     beach.Beach { places, umbrellas, .. } = fullest_beach(letter)
     things = places.map(it => it.name) + umbrellas.map(it => it.name)
-    dates = json.object().put("first_date", "2027-07-01").put("last_date", "2027-07-01")
+    dates = json.object().put("first_date", july_1).put("last_date", july_1)
     closure = dates.put("things", things).put("reason", letter.repeat(200)).finish()
     expect librarian.post("/closures", escaped(json.pretty(closure, indent))).status() == 201
   })
@@ -159,8 +163,8 @@ test "every refusal says why in words" with scenarios {
   (method, path, good) = each(
     ("POST", "/join", `{"name":"ann","password":"sun and sand"}`),
     ("POST", "/login", `{"name":"librarian","password":"librarian password"}`),
-    ("POST", "/bookings", `{"date":"2027-07-01","start":"12:00","end":"13:00","people":1}`),
-    ("POST", "/closures", closure_body(["A1"], "2027-07-01", hours: ("12:00", "13:00"))),
+    ("POST", "/bookings", `{"date":"2028-07-01","start":"12:00","end":"13:00","people":1}`),
+    ("POST", "/closures", closure_body(["A1"], hours: ("12:00", "13:00"))),
     ("PUT", "/beach", json.encode(small_beach())),
     ("PUT", "/sun", sun_table),
   )
@@ -181,13 +185,13 @@ test "every refusal says why in words" with scenarios {
 // Moves the clock to that time on a summer's day in Bulgaria. Sessions from March have ended by
 // then. It aims a second into the minute, since `move_clock` can fall a fraction of a millisecond
 // short.
-fn skip_to(local_time: Str, date: Str = "2027-07-01") {
+fn skip_to(local_time: Str, date: Str = july_1) {
   moment = time.parse("{date}T{local_time}:01+03:00") else panic("that's a time")
   move_clock(moment - Clock.now())
 }
 
-fn ask(client: TestClient, start: Str, end: Str, people: Int) -> Reply {
-  client.get("/offer?date=2027-07-01&start={start}&end={end}&people={people}")
+fn ask(client: TestClient, start: Str, end: Str, people: Int = 1, date: Str = july_1) -> Reply {
+  client.get("/offer?date={date}&start={start}&end={end}&people={people}")
 }
 
 test "an offer has places that stay shaded, or says why there's none" with scenarios {
@@ -195,7 +199,7 @@ test "an offer has places that stay shaded, or says why there's none" with scena
     _ = open_beach()
     ann = sign_up("ann")
     expect ask(ann, "12:00", "14:00", 6).body
-      == `{"date":"2027-07-01","start":"12:00","end":"14:00","people":6,"places":["A1","A2"],"umbrellas":[]}`
+      == `{"date":"2028-07-01","start":"12:00","end":"14:00","people":6,"places":["A1","A2"],"umbrellas":[]}`
 
     expect ask(ann, "12:00", "14:00", 7).text_at("error") == "no_shade"
     expect ask(ann, "11:59", "14:00", 1).text_at("error") == "no_sun"
@@ -222,14 +226,22 @@ test "volunteers need their notice across midnight too" with scenarios {
     night = sun_table.replace("07-01", "07-02").replace("12:00", "00:00").replace("13:00", "01:00")
     librarian = open_beach()
     expect librarian.put("/sun", night).status() == 204
-    wanted = `{"date":"2027-07-02","start":"00:01","end":"00:30","people":1}`
-    expect librarian.post("/bookings", wanted).status() == 409
+    expect book(librarian, "00:01", "00:30", date: july_2).status() == 409
   })
 }
 
-fn book(client: TestClient, start: Str, end: Str, people: Int) -> Reply {
-  body = json.object().put("date", "2027-07-01").put("start", start).put("end", end)
-  client.post("/bookings", body.put("people", people).put("title", "{client.name} reads").finish())
+fn book(
+  client: TestClient,
+  start: Str,
+  end: Str,
+  people: Int = 1,
+  date: Str = july_1,
+  title: Str? = none,
+) -> Reply {
+  var body =
+    json.object().put("date", date).put("start", start).put("end", end).put("people", people)
+  if title is some(text) { body = body.put("title", text) }
+  client.post("/bookings", body.finish())
 }
 
 test "a booking takes what was offered, and is shown only to its organizer and the librarian"
@@ -238,7 +250,7 @@ test "a booking takes what was offered, and is shown only to its organizer and t
     librarian = open_beach()
     (ann, bo) = (sign_up("ann"), sign_up("bo"))
     offered = ask(ann, "12:00", "13:00", 5)
-    booked = book(ann, "12:00", "13:00", 5)
+    booked = book(ann, "12:00", "13:00", 5, title: "ann reads")
     expect booked.status() == 201 and booked.json_at("places") == offered.json_at("places")
     expect booked.text_at("title") == "ann reads"
 
@@ -261,16 +273,17 @@ test "every reply that shows a booking names its organizer, as they signed up" w
     login = json.object().put("name", name).put("password", "sun and sand").finish()
     organizer = as_user("organizer").with_login(anonymous().post("/join", login))
     expect book(librarian, "12:00", "13:00", 6).text_at("organizer") == "librarian"
-    booked = book(organizer, "12:00", "13:00", 3)
+    booked = book(organizer, "12:00", "13:00", 3, title: "organizer reads")
     expect booked.text_at("organizer") == name
 
     path = "/bookings/{booked.text_at("id")}"
     expect organizer.get(path).text_at("organizer") == name
     expect librarian.get(path).text_at("organizer") == name
     expect organizer.get("/bookings").text_at("bookings.0.organizer") == name
-    expect librarian.get("/days/2027-07-01/bookings").text_at("bookings.1.organizer") == name
+    expect librarian.get("/days/{july_1}/bookings").text_at("bookings.1.organizer") == name
     for shared_path in [
-      "/offer?date=2027-07-01&start=13:00&end=14:00&people=1", "/days/2027-07-01/moves",
+      "/offer?date={july_1}&start=13:00&end=14:00&people=1",
+      "/days/{july_1}/moves",
     ] {
       reply = librarian.get(shared_path)
       expect reply.status() == 200 and not reply.contains("organizer") and not reply.contains(name)
@@ -369,12 +382,10 @@ test "an organizer lists what they have coming, and the librarian lists a whole 
     expect starts(ann.get("/bookings")) == ["12:00", "13:00"]
     skip_to("12:30")
     expect starts(ann.get("/bookings")) == ["13:00"]
-    expect starts(librarian.get("/days/2027-07-01/bookings")) == ["12:00", "12:30", "13:00"]
-    expect ann.get("/days/2027-07-01/bookings").status() == 403
+    expect starts(librarian.get("/days/{july_1}/bookings")) == ["12:00", "12:30", "13:00"]
+    expect ann.get("/days/{july_1}/bookings").status() == 403
   })
 }
-
-const july_1 = "2028-07-01"
 
 // Enters a beach whose only mat is shaded from 09:00 to 17:00 on the first six days of July 2028,
 // and returns the librarian.
@@ -407,19 +418,10 @@ fn enter_steady_sun(librarian: TestClient, days: Int) {
   expect librarian.put("/sun", `{"readings":[` + readings.join(",") + "]}").status() == 204
 }
 
-fn book_on(client: TestClient, date: Str, start: Str, end: Str, people: Int = 1) -> Reply {
-  body = json.object().put("date", date).put("start", start).put("end", end)
-  client.post("/bookings", body.put("people", people).finish())
-}
-
-fn ask_on(client: TestClient, date: Str, start: Str, end: Str, people: Int = 1) -> Reply {
-  client.get("/offer?date={date}&start={start}&end={end}&people={people}")
-}
-
 // Asks for `count` gatherings of one minute, back to back from `first`.
 fn book_minutes(client: TestClient, date: Str, first: Int, count: Int) -> List<Reply> {
   List.filled_by(count, i => {
-    book_on(client, date, replay.clock_text(first + i), replay.clock_text(first + i + 1))
+    book(client, replay.clock_text(first + i), replay.clock_text(first + i + 1), date: date)
   })
 }
 
@@ -454,7 +456,7 @@ test "organizers who book all they can still leave the librarian a story hour" w
       _ = book_minutes(sign_up("o{i}"), july_1, 600 + i * tries, tries)
     }
 
-    expect book_on(librarian, july_1, "15:00", "16:00").status() == 201
+    expect book(librarian, "15:00", "16:00").status() == 201
   })
 }
 
@@ -465,19 +467,19 @@ test "a date is full for organizers at 180 bookings, and for the librarian at 20
     for i in 1..18 { fill_minutes(sign_up("o{i}"), july_1, 600 + i * 10, 10) }
 
     for client in [newcomer, ann] {
-      refused = book_on(client, july_1, "14:00", "15:00")
+      refused = book(client, "14:00", "15:00")
       expect outcome(refused) == "409 day_full"
       expect refused.text_at("message")
         == "organizers can't book a day that has 180 bookings or more"
-      expect ask_on(client, july_1, "14:00", "15:00").body == refused.body
+      expect ask(client, "14:00", "15:00").body == refused.body
     }
 
-    expect ask_on(librarian, july_1, "14:00", "15:00").status() == 200
+    expect ask(librarian, "14:00", "15:00").status() == 200
     fill_minutes(librarian, july_1, 780, 20)
-    refused = book_on(librarian, july_1, "14:00", "15:00")
+    refused = book(librarian, "14:00", "15:00")
     expect outcome(refused) == "409 day_full"
     expect refused.text_at("message") == "a day can have 200 bookings"
-    expect ask_on(librarian, july_1, "14:00", "15:00").body == refused.body
+    expect ask(librarian, "14:00", "15:00").body == refused.body
 
     kill()
     start([])
@@ -500,14 +502,14 @@ test "of eight organizers who ask at once for a date's 180th booking, one gets i
 test "one organizer who books more as the first ones end can't fill today" with scenarios {
   with_server(() => {
     _ = open_one_mat()
-    skip_to("09:00", july_1)
+    skip_to("09:00")
     (ann, bo) = (sign_up("ann"), sign_up("bo"))
     for now in 540..780 by 60 {
-      skip_to(replay.clock_text(now), july_1)
+      skip_to(replay.clock_text(now))
       _ = book_minutes(ann, july_1, now + 10, 50)
     }
 
-    expect book_on(bo, july_1, "15:00", "16:00").status() == 201
+    expect book(bo, "15:00", "16:00").status() == 201
   })
 }
 
@@ -518,33 +520,33 @@ test "an organizer can have 10 bookings on a date, not counting cancelled ones" 
     booked = book_minutes(ann, july_1, 600, 10)
     expect booked.all(reply => reply.status() == 201 and reply.text_at("organizer") == "Ann")
 
-    expect ask_on(ann, july_1, "10:10", "10:11").status() == 200
-    refused = book_on(ann, july_1, "10:10", "10:11")
+    expect ask(ann, "10:10", "10:11").status() == 200
+    refused = book(ann, "10:10", "10:11")
     expect outcome(refused) == "409 too_many_bookings"
     expect refused.text_at("message")
       == "you can have 10 bookings on one date, counting those that have ended"
-    expect book_on(ann, "2028-07-02", "10:10", "10:11").status() == 201
+    expect book(ann, "10:10", "10:11", date: july_2).status() == 201
 
     expect ann.delete("/bookings/{booked[9].text_at("id")}").status() == 204
-    expect book_on(ann, july_1, "10:09", "10:10").status() == 201
-    expect outcome(book_on(ann, july_1, "10:10", "10:11")) == "409 too_many_bookings"
+    expect book(ann, "10:09", "10:10").status() == 201
+    expect outcome(book(ann, "10:10", "10:11")) == "409 too_many_bookings"
   })
 }
 
 test "bookings that have ended count toward the 10, even if they ended early" with scenarios {
   with_server(() => {
     _ = open_one_mat()
-    skip_to("09:00", july_1)
+    skip_to("09:00")
     (ann, bo) = (sign_up("Ann"), sign_up("Bo"))
     fill_minutes(ann, july_1, 600, 9)
-    id = book_on(ann, july_1, "10:10", "11:00").text_at("id")
-    skip_to("10:20", july_1)
+    id = book(ann, "10:10", "11:00").text_at("id")
+    skip_to("10:20")
     expect ann.post("/bookings/{id}/end", "").status() == 200
 
-    skip_to("10:30", july_1)
+    skip_to("10:30")
     expect ann.get("/bookings").int_at("bookings.size") == 0
-    expect outcome(book_on(ann, july_1, "14:00", "15:00")) == "409 too_many_bookings"
-    expect book_on(bo, july_1, "14:00", "15:00").status() == 201
+    expect outcome(book(ann, "14:00", "15:00")) == "409 too_many_bookings"
+    expect book(bo, "14:00", "15:00").status() == 201
   })
 }
 
@@ -572,8 +574,8 @@ test "an organizer holds at most 50 bookings that haven't ended, and the librari
     (librarian, ann) = (open_one_mat(), sign_up("Ann"))
     for day in 1..=5 { fill_minutes(ann, "2028-07-0{day}", 600, 10) }
 
-    expect ask_on(ann, "2028-07-06", "10:00", "10:01").status() == 200
-    refused = book_on(ann, "2028-07-06", "10:00", "10:01")
+    expect ask(ann, "10:00", "10:01", date: "2028-07-06").status() == 200
+    refused = book(ann, "10:00", "10:01", date: "2028-07-06")
     expect outcome(refused) == "409 too_many_bookings"
     expect refused.text_at("message") == "you can hold 50 bookings at once"
     fill_minutes(librarian, "2028-07-06", 600, 150)
@@ -588,7 +590,7 @@ test "bookings that were saved beyond the limits stay, with their names, and cou
   // A scene can't check a password that was hashed outside it, so this adds a second librarian.
   settings: [Str; 2] = ["LIBRARIAN_NAME=deputy", "LIBRARIAN_PASSWORD=deputy password"]
   scenarios.run(main, settings: settings, files: before_limits, () => {
-    skip_to("09:00", july_1)
+    skip_to("09:00")
     (librarian, newcomer) = (log_in("deputy"), sign_up("Nia"))
     day = librarian.get("/days/{july_1}/bookings")
     expect day.int_at("bookings.size") == 200
@@ -596,12 +598,12 @@ test "bookings that were saved beyond the limits stay, with their names, and cou
       expect day.text_at("bookings.{i}.organizer") == ["Ann", "Bo", "Cy", "Di"][i / 50]
     }
 
-    expect outcome(book_on(librarian, july_1, "15:00", "16:00")) == "409 day_full"
+    expect outcome(book(librarian, "15:00", "16:00")) == "409 day_full"
     expect librarian.delete("/bookings/{day.text_at("bookings.199.id")}").status() == 204
-    expect outcome(book_on(newcomer, july_1, "15:00", "16:00")) == "409 day_full"
-    expect book_on(librarian, july_1, "15:00", "16:00").status() == 201
+    expect outcome(book(newcomer, "15:00", "16:00")) == "409 day_full"
+    expect book(librarian, "15:00", "16:00").status() == 201
 
-    skip_to("09:58", july_1)
+    skip_to("09:58")
     expect librarian.post("/bookings/{day.text_at("bookings.0.id")}/end", "").text_at("organizer")
       == "Ann"
   })
@@ -618,10 +620,10 @@ test "the librarian can't take a booking's shade away until it has ended" with s
     refused = librarian.put(path, body)
     expect refused.status() == 409
       and refused.text_at("message")
-        == "this would spoil booking {id} on 2027-07-01 at 12:00: it isn't shaded throughout"
+        == "this would spoil booking {id} on 2028-07-01 at 12:00: it isn't shaded throughout"
     expect ask(librarian, "12:00", "13:00", 6).text_at("error") == "no_shade"
     expect librarian.get("/beach").int_at("awnings.size") == 1
-    expect librarian.get("/days/2027-07-01/sun").json_at("readings.0.azimuth") == "165"
+    expect librarian.get("/days/{july_1}/sun").json_at("readings.0.azimuth") == "165"
     expect librarian.put("/sun", sun_table.replace("165", "166")).status() == 204
 
     skip_to("12:59")
@@ -669,7 +671,7 @@ test "a group gets an umbrella once the awning is full, and nobody else gets tha
 }
 
 // Each of the day's moves, as "11:55 put_up Red".
-fn moves_for(client: TestClient, date: Str = "2027-07-01") -> List<Text> {
+fn moves_for(client: TestClient, date: Str = july_1) -> List<Text> {
   list = client.get("/days/{date}/moves")
   List.filled_by(list.int_at("moves.size"), i => {
     ["time", "action", "umbrella"].map(field => list.text_at("moves.{i}.{field}")).join(" ")
@@ -689,7 +691,7 @@ test "volunteers get the day's moves in order, and a cancellation changes them" 
     expect moves_for(volunteer) == ["11:55 put_up Red", "13:00 put_up Red", "14:00 put_away Red"]
 
     expect ann.delete("/bookings/{second}").status() == 204
-    list = volunteer.get("/days/2027-07-01/moves")
+    list = volunteer.get("/days/{july_1}/moves")
     expect list.int_at("moves.size") == 2
     expect list.json_at("moves.0")
       == `{"time":"11:55","umbrella":"Red","action":"put_up","to":{"x":1620,"y":300}}`
@@ -761,15 +763,15 @@ test "volunteers who follow the list keep every group in real shade all day" wit
       }
     }
 
-    moves = librarian.get("/days/2027-07-01/moves")
+    moves = librarian.get("/days/{july_1}/moves")
     expect ids.size >= 5 and moves.int_at("moves.size") >= 10
-    replay.expect_good_day(layout, librarian.get("/days/2027-07-01/bookings").body, moves.body)
+    replay.expect_good_day(layout, librarian.get("/days/{july_1}/bookings").body, moves.body)
   })
 }
 
 // The day's moves through this minute, as they're written.
 fn moves_due(client: TestClient, minute: Int) -> List<Text> {
-  list = client.get("/days/2027-07-01/moves")
+  list = client.get("/days/{july_1}/moves")
   moves = List.filled_by(list.int_at("moves.size"), i => {
     (list.text_at("moves.{i}.time"), list.json_at("moves.{i}"))
   })
@@ -796,7 +798,7 @@ test "as groups come, cancel and leave early, the list's past stays and its shad
       count = held.int_at("bookings.size")
       if action > 0 or count == 0 {
         (start, end) = (replay.clock_text(now + 6 + n % 30), replay.clock_text(now + 40 + n))
-        reply = book(librarian, start, end, 1 + n % 8)
+        reply = book(librarian, start, end, 1 + n % 8, title: "Story hour")
         expect reply.status() == 201 or reply.text_at("error") == "no_shade"
       } else {
         booking = "bookings.{n % count}"
@@ -814,9 +816,9 @@ test "as groups come, cancel and leave early, the list's past stays and its shad
       expect moves_due(librarian, now) == made
     }
 
-    moves = librarian.get("/days/2027-07-01/moves")
+    moves = librarian.get("/days/{july_1}/moves")
     expect ended > 0 and cancelled > 0 and moves.int_at("moves.size") >= 10
-    replay.expect_good_day(layout, librarian.get("/days/2027-07-01/bookings").body, moves.body)
+    replay.expect_good_day(layout, librarian.get("/days/{july_1}/bookings").body, moves.body)
   })
 }
 
@@ -849,14 +851,16 @@ fn set_up_organizer(name: Str) -> Customer {
   (organizer, spare, librarian) = (sign_up(name), log_in(name), log_in("librarian"))
   expect librarian.put("/sun", sun_table).status() == 204
   expect ask(organizer, "13:30", "13:40", 1).status() == 200
-  expect book(organizer, "13:00", "13:30", 1).status() == 201
+  title = "{name} reads"
+  expect book(organizer, "13:00", "13:30", title: title).status() == 201
 
   // One gathering is under way, so that it can be ended early.
   soon = clock.Now.at(Clock.now()).minute + 7
-  id = book(organizer, replay.clock_text(soon), replay.clock_text(soon + 20), 1).text_at("id")
+  id = book(organizer, replay.clock_text(soon), replay.clock_text(soon + 20), title: title)
+    .text_at("id")
   move_clock(2m)
   expect organizer.post("/bookings/{id}/end", "").status() == 200
-  closed = close(librarian, ["A1"], "2027-07-01", hours: ("13:20", "15:00"))
+  closed = close(librarian, ["A1"], hours: ("13:20", "15:00"))
   expect closed.status() == 201
   Customer {
     people: [organizer],
@@ -888,11 +892,6 @@ test "no sequence of requests breaks a rule or panics" (seed: request_search.See
   request_search.run(with_open_beach, seed, set_up_organizer)
 }
 
-fn book_titled(client: TestClient, title: Str) -> Reply {
-  body = json.object().put("date", "2027-07-01").put("start", "12:00").put("end", "13:00")
-  client.post("/bookings", body.put("people", 3).put("title", title).finish())
-}
-
 type Secret = organizer | title | id
 
 // The secret booking has the beach's last place and its only umbrella, so it shows in the moves,
@@ -903,17 +902,18 @@ test "Bo can't tell a booking's organizer, title or id" with scenarios {
   two_worlds.run(with_server, worlds => {
     _ = open_beach()
     (ann, bo, cy) = (sign_up("ann"), sign_up("bo"), sign_up("cy"))
-    expect book(bo, "12:00", "14:00", 6).status() == 201
+    expect book(bo, "12:00", "14:00", 6, title: "bo reads").status() == 201
     booked = worlds.secretly_either(
       owner: ann,
       outsiders: [bo, anonymous()],
-      () => book_titled(ann, "Pippi"),
+      () => book(ann, "12:00", "13:00", 3, title: "Pippi"),
       () => match secret {
-        :organizer => book_titled(cy, "Pippi")
-        :title => book_titled(ann, "Moomins")
+        :organizer => book(cy, "12:00", "13:00", 3, title: "Pippi")
+        :title => book(ann, "12:00", "13:00", 3, title: "Moomins")
         :id => {
-          expect ann.delete("/bookings/{book_titled(ann, "Pippi").text_at("id")}").status() == 204
-          book_titled(ann, "Pippi")
+          first = book(ann, "12:00", "13:00", 3, title: "Pippi")
+          expect ann.delete("/bookings/{first.text_at("id")}").status() == 204
+          book(ann, "12:00", "13:00", 3, title: "Pippi")
         }
       },
     )
@@ -937,8 +937,8 @@ test "Bo can't tell whose booking filled a date" with scenarios {
     fill_minutes(open_one_mat(), july_1, 600, 179)
     (ann, bo, cy) = (sign_up("ann"), sign_up("bo"), sign_up("cy"))
     refusals_seen = [ann, cy].map(holder => {
-      id = book_on(holder, july_1, "14:00", "15:00").text_at("id")
-      replies = [ask_on(bo, july_1, "15:00", "16:00"), book_on(bo, july_1, "15:00", "16:00")]
+      id = book(holder, "14:00", "15:00").text_at("id")
+      replies = [ask(bo, "15:00", "16:00"), book(bo, "15:00", "16:00")]
       expect replies.all(reply => outcome(reply) == "409 day_full")
       expect holder.delete("/bookings/{id}").status() == 204
       replies.map(reply => reply.body)
@@ -976,9 +976,6 @@ fn open_three_mats() -> TestClient {
   librarian
 }
 
-const july_2 = "2028-07-02"
-const july_3 = "2028-07-03"
-
 fn closure_body(
   things: List<Text>,
   first: Str = july_1,
@@ -1008,15 +1005,15 @@ test "nothing is offered while it's closed, and an umbrella's set-up counts" wit
     (librarian, ann) = (open_three_mats(), sign_up("Ann"))
     expect close(librarian, ["Red", "Blue"], july_1, july_2, ("12:00", "14:00")).status() == 201
     for date in [july_1, july_2] {
-      expect outcome(ask_on(ann, date, "11:00", "12:00", 5)) == "200"
-      expect outcome(ask_on(ann, date, "14:05", "15:00", 5)) == "200"
-      expect outcome(ask_on(ann, date, "11:00", "12:01", 5)) == "409 no_shade"
-      expect outcome(ask_on(ann, date, "14:04", "15:00", 5)) == "409 no_shade"
-      expect outcome(book_on(ann, date, "14:04", "15:00", 5)) == "409 no_shade"
-      expect ask_on(ann, date, "12:30", "13:30", 3).json_at("places") == `["A"]`
+      expect outcome(ask(ann, "11:00", "12:00", 5, date)) == "200"
+      expect outcome(ask(ann, "14:05", "15:00", 5, date)) == "200"
+      expect outcome(ask(ann, "11:00", "12:01", 5, date)) == "409 no_shade"
+      expect outcome(ask(ann, "14:04", "15:00", 5, date)) == "409 no_shade"
+      expect outcome(book(ann, "14:04", "15:00", 5, date)) == "409 no_shade"
+      expect ask(ann, "12:30", "13:30", 3, date).json_at("places") == `["A"]`
     }
 
-    expect outcome(ask_on(ann, july_3, "12:30", "13:30", 5)) == "200"
+    expect outcome(ask(ann, "12:30", "13:30", 5, july_3)) == "200"
   })
 }
 
@@ -1050,7 +1047,7 @@ const no_bookings = `"reseated":[],"ended":[],"cancelled":[]`
 
 test "members see each closure through its last date, oldest first" with scenarios {
   with_server(() => {
-    skip_to("09:00", july_1)
+    skip_to("09:00")
     (librarian, ann) = (open_three_mats(), sign_up("Ann"))
     fields = `"things":["B","A"],"first_date":"2028-07-02","last_date":"2028-07-03","reason":"wet"`
     wet = librarian.post("/closures", "\{{fields.replace(`"A"`, `"A","B"`)}}").text_at("id")
@@ -1058,15 +1055,15 @@ test "members see each closure through its last date, oldest first" with scenari
     today = close(librarian, ["Red"]).text_at("id")
     expect anonymous().get("/closures").status() == 401
 
-    skip_to("11:59", july_1)
+    skip_to("11:59")
     list = ann.get("/closures")
     expect each_at(list, "closures", "id") == [wet, noon, today]
     expect list.json_at("closures.0") == "\{\"id\":\"{wet}\",{fields},{no_bookings}}"
     expect list.text_at("closures.1.start") == "11:00" and list.text_at("closures.1.end") == "12:00"
 
-    skip_to("12:00", july_1)
+    skip_to("12:00")
     expect outcome(close(librarian, ["Red"], hours: ("11:00", "12:00"))) == "409 too_late"
-    skip_to("23:59", july_1)
+    skip_to("23:59")
     expect each_at(ann.get("/closures"), "closures", "id") == [wet, noon, today]
     skip_to("00:00", july_2)
     expect librarian.delete("/closures/{noon}").status() == 404
@@ -1084,14 +1081,14 @@ fn each_at(reply: Reply, list: Str, field: Str) -> List<Text> {
 
 test "there can be 200 closures that aren't over, even if more arrive at once" with scenarios {
   with_server(() => {
-    skip_to("09:00", july_1)
+    skip_to("09:00")
     librarian = open_three_mats()
     expect close(librarian, ["A"], hours: ("09:00", "10:00")).status() == 201
     for _ in 1..199 { expect close(librarian, ["A"]).status() == 201 }
 
     expect tasks.map_index(3, _ => outcome(close(librarian, ["B"]))).sorted()
       == ["201", "409 too_many_closures", "409 too_many_closures"]
-    skip_to("10:00", july_1)
+    skip_to("10:00")
     expect outcome(close(librarian, ["B"])) == "201"
     expect outcome(close(librarian, ["B"])) == "409 too_many_closures"
   })
@@ -1100,7 +1097,7 @@ test "there can be 200 closures that aren't over, even if more arrive at once" w
 test "a closure that would strand a booking is refused, unless it's forced" with scenarios {
   with_server(() => {
     (librarian, ann) = (open_three_mats(), sign_up("Ann"))
-    booked = book_on(ann, july_1, "10:00", "11:00", 5)
+    booked = book(ann, "10:00", "11:00", 5)
     refused = close(librarian, ["C"])
     expect outcome(refused) == "409 cannot_reseat"
     expect refused.json_at("bookings") == "[{booked.body}]"
@@ -1118,18 +1115,18 @@ test "a closure that would strand a booking is refused, unless it's forced" with
         + booked.body
         + "]}"
     expect ann.get("/bookings/{booked.text_at("id")}").status() == 404
-    expect moves_for(ann, july_1).is_empty()
+    expect moves_for(ann).is_empty()
   })
 }
 
 // Ann has C and Red from 10:00 to 12:00, and the clock shows `now`. Returns the librarian, and her
 // booking.
 fn with_red_booked(now: Str) -> (TestClient, Reply) {
-  skip_to("09:00", july_1)
+  skip_to("09:00")
   librarian = open_three_mats()
-  booked = book_on(sign_up("Ann"), july_1, "10:00", "12:00", 5)
+  booked = book(sign_up("Ann"), "10:00", "12:00", 5)
   expect booked.json_at("places") == `["C"]` and booked.text_at("umbrellas.0.umbrella") == "Red"
-  skip_to(now, july_1)
+  skip_to(now)
   (librarian, booked)
 }
 
@@ -1152,7 +1149,7 @@ test "a gathering that has begun is never reseated, and a forced closure ends it
     expect forced.json_at("ended") == "[{shorter}]"
     expect forced.json_at("reseated") == "[]" and forced.json_at("cancelled") == "[]"
     expect librarian.get("/bookings/{booked.text_at("id")}").body == shorter
-    expect moves_for(librarian, july_1) == ["09:55 put_up Red", "{end} put_away Red"]
+    expect moves_for(librarian) == ["09:55 put_up Red", "{end} put_away Red"]
 
     // What she's left with doesn't stand in the way of closing something else.
     expect close(librarian, ["Blue"]).json_at("ended") == "[]"
@@ -1181,10 +1178,10 @@ fn expect_a_closes_and_reopens(librarian: TestClient, viewer: TestClient, first:
 
   kill()
   start([])
-  expect ask_on(viewer, july_1, "14:00", "15:00", 3).json_at("places") == `["B"]`
+  expect ask(viewer, "14:00", "15:00", 3).json_at("places") == `["B"]`
   path = "/closures/{closed.text_at("id")}"
   expect librarian.delete(path).status() == 204
-  expect ask_on(viewer, july_1, "14:00", "15:00", 3).json_at("places") == `["A"]`
+  expect ask(viewer, "14:00", "15:00", 3).json_at("places") == `["A"]`
   expect viewer.get("/bookings/{first}").body == moved
   expect librarian.delete(path).status() == 404
 }
@@ -1193,7 +1190,7 @@ test "a closure reseats the booking that it hits, which stays there once it's li
     with scenarios {
   with_server(() => {
     (librarian, ann) = (open_three_mats(), sign_up("Ann"))
-    ids = [july_1, july_2].map(date => book_on(ann, date, "10:00", "11:00", 3).text_at("id"))
+    ids = [july_1, july_2].map(date => book(ann, "10:00", "11:00", 3, date).text_at("id"))
     expect_a_closes_and_reopens(librarian, ann, ids[0], ids[1])
   })
 }
@@ -1211,10 +1208,10 @@ test "a group whose umbrella is closed gets another, and the closed one can then
     with scenarios {
   with_server(() => {
     (librarian, ann) = (open_three_mats(), sign_up("Ann"))
-    expect book_on(ann, july_1, "10:00", "11:00", 5).text_at("umbrellas.0.umbrella") == "Red"
+    expect book(ann, "10:00", "11:00", 5).text_at("umbrellas.0.umbrella") == "Red"
     closed = close(librarian, ["Red"], july_1, july_3)
     expect seating(closed, "reseated") == ["Ann C Blue"]
-    expect moves_for(ann, july_1) == ["09:55 put_up Blue", "11:00 put_away Blue"]
+    expect moves_for(ann) == ["09:55 put_up Blue", "11:00 put_away Blue"]
 
     var without_red = three_mats()
     without_red.umbrellas.retain(umbrella => umbrella.name != "Red")
@@ -1227,8 +1224,8 @@ test "whoever booked first is reseated first, and the list of closures names nob
     with scenarios {
   with_server(() => {
     (librarian, ann, bob) = (open_three_mats(), sign_up("Ann"), sign_up("Bob"))
-    anns = book_on(ann, july_1, "10:30", "11:30", 3)
-    bobs = book_titled_on(bob, "10:00", "11:00", "Pippi")
+    anns = book(ann, "10:30", "11:30", 3)
+    bobs = book(bob, "10:00", "11:00", 3, title: "Pippi")
     expect anns.json_at("places") == `["A"]` and bobs.json_at("places") == `["B"]`
 
     refused = close(librarian, ["A", "B"])
@@ -1260,16 +1257,11 @@ fn closures_for(client: TestClient) -> List<Text> {
   List.filled_by(list.int_at("closures.size"), i => list.json_at("closures.{i}"))
 }
 
-fn book_titled_on(client: TestClient, start: Str, end: Str, title: Str) -> Reply {
-  body = json.object().put("date", july_1).put("start", start).put("end", end)
-  client.post("/bookings", body.put("people", 3).put("title", title).finish())
-}
-
 test "a reseated booking keeps its turn for a later closure" with scenarios {
   with_server(() => {
     (librarian, ann, bob) = (open_three_mats(), sign_up("Ann"), sign_up("Bob"))
-    expect book_on(ann, july_1, "10:00", "11:00", 3).status() == 201
-    expect book_on(bob, july_1, "10:00", "11:00", 3).status() == 201
+    expect book(ann, "10:00", "11:00", 3).status() == 201
+    expect book(bob, "10:00", "11:00", 3).status() == 201
     first = close(librarian, ["A"])
     expect seating(first, "reseated") == ["Ann C Red"]
     expect librarian.delete("/closures/{first.text_at("id")}").status() == 204
@@ -1286,7 +1278,7 @@ test "a group that's waiting holds what it had, and a stranded one frees it" wit
     expect close(librarian, ["B"]).status() == 201
     requests = [(ann, "11:00", 3), (bob, "12:00", 5)]
     for (client, end, people) in if is_bob_first { requests.reversed() } else { requests.list() } {
-      expect book_on(client, july_1, "10:00", end, people).status() == 201
+      expect book(client, "10:00", end, people).status() == 201
     }
 
     // Bob can't do without an umbrella after 11:30, and Ann can only move to his mat.
@@ -1318,7 +1310,7 @@ test "eight organizers who book as the librarian closes A all end up on B" with 
       if i == turn { return close(librarian, ["A"]) }
       n = if i < turn { i } else { i - 1 }
       (start, end) = (replay.clock_text(540 + n * 60), replay.clock_text(600 + n * 60))
-      book_on(organizers[n], july_1, start, end, 3)
+      book(organizers[n], start, end, 3)
     }))
 
     expect replies.all(reply => reply.status() == 201)
@@ -1338,9 +1330,9 @@ test "a booking and a closure that want the last mat at once don't both get it" 
   with_server(() => {
     (librarian, ann, bob) = (open_three_mats(), sign_up("Ann"), sign_up("Bob"))
     expect close(librarian, ["C"]).status() == 201
-    expect book_on(ann, july_1, "10:00", "11:00", 3).status() == 201
+    expect book(ann, "10:00", "11:00", 3).status() == 201
     outcomes = simulate(only: [], () => tasks.map_index(2, i => {
-      outcome(if i == 0 { close(librarian, ["A"]) } else { book_on(bob, july_1, "10:00", "11:00") })
+      outcome(if i == 0 { close(librarian, ["A"]) } else { book(bob, "10:00", "11:00") })
     }))
 
     seated = seating(librarian.get("/days/{july_1}/bookings"), "bookings")
@@ -1352,7 +1344,7 @@ test "a booking and a closure that want the last mat at once don't both get it" 
 test "two closures at once don't reseat a group on each other's things" with scenarios {
   with_server(() => {
     librarian = open_three_mats()
-    expect book_on(sign_up("Ann"), july_1, "10:00", "11:00", 3).status() == 201
+    expect book(sign_up("Ann"), "10:00", "11:00", 3).status() == 201
     replies = simulate(only: [], () => tasks.map_index(2, i => close(librarian, [["A", "B"][i]])))
     expect replies.all(reply => reply.status() == 201)
     expect seating(librarian.get("/days/{july_1}/bookings"), "bookings") == ["Ann C Red"]
@@ -1364,7 +1356,7 @@ test "whatever fails, a closure happens whole or not at all, and a retry doesn't
   with_server(() => {
     (librarian, ann) = (open_three_mats(), sign_up("Ann"))
     for (date, people) in [(july_1, 3), (july_2, 5), (july_3, 3)] {
-      expect book_on(ann, date, "10:00", "11:00", people).status() == 201
+      expect book(ann, "10:00", "11:00", people, date).status() == 201
     }
 
     keyed = librarian.with_header("idempotency-key", "a")
@@ -1402,12 +1394,12 @@ test "as things close through the day, the list's past stays and its shade is re
       count = held.int_at("bookings.size")
       if i % 4 < 3 or count == 0 {
         (start, end) = (replay.clock_text(now + 6 + n % 60), replay.clock_text(now + 70 + n))
-        reply = book(librarian, start, end, 1 + n % 8)
+        reply = book(librarian, start, end, 1 + n % 8, title: "Story hour")
         expect reply.status() == 201 or reply.text_at("error") == "no_shade"
       } else {
         things: List<Text> = [held.text_at("bookings.{n % count}.places.0"), "U{n % 6}"]
         (start, end) = (replay.clock_text(now + n % 40), replay.clock_text(now + 60))
-        reply = close(librarian, things, "2027-07-01", hours: (start[..], end[..]), force: true)
+        reply = close(librarian, things, hours: (start[..], end[..]), force: true)
         reseated += reply.int_at("reseated.size")
         ended += reply.int_at("ended.size")
         listed.push(reply.body)
@@ -1418,8 +1410,8 @@ test "as things close through the day, the list's past stays and its shade is re
     }
 
     expect reseated > 0 and ended > 0
-    moves = librarian.get("/days/2027-07-01/moves")
-    replay.expect_good_day(layout, librarian.get("/days/2027-07-01/bookings").body, moves.body)
+    moves = librarian.get("/days/{july_1}/moves")
+    replay.expect_good_day(layout, librarian.get("/days/{july_1}/bookings").body, moves.body)
   })
 }
 
@@ -1451,7 +1443,7 @@ test "an organizer can look up that a closure reseated them and why, even after 
     with scenarios {
   with_server(() => {
     (librarian, ann) = (open_three_mats(), sign_up("Ann"))
-    booked = book_titled_on(ann, "10:00", "11:00", "Story hour")
+    booked = book(ann, "10:00", "11:00", 3, title: "Story hour")
     closed = librarian.post("/closures", closure_body(["A"]).replace("}", `,"reason":"soaked"}`))
     list = ann.get("/closures")
     expect list.body == `{"closures":[` + closed.body + "]}"
@@ -1468,10 +1460,10 @@ test "an organizer can look up that a closure reseated them and why, even after 
 test "a booking that a closure cancelled is gone, but is listed as it was" with scenarios {
   with_server(() => {
     (librarian, ann) = (open_three_mats(), sign_up("Ann"))
-    booked = book_on(ann, july_1, "10:00", "11:00", 5)
+    booked = book(ann, "10:00", "11:00", 5)
     expect close(librarian, ["C"], force: true).status() == 201
     expect ann.get("/bookings/{booked.text_at("id")}").status() == 404
-    expect ann.get("/bookings").body == `{"bookings":[]}` and moves_for(ann, july_1).is_empty()
+    expect ann.get("/bookings").body == `{"bookings":[]}` and moves_for(ann).is_empty()
 
     list = ann.get("/closures")
     expect list.json_at("closures.0.cancelled") == "[{booked.body}]"
@@ -1494,7 +1486,7 @@ test "a booking that a closure cancelled is gone, but is listed as it was" with 
 test "a booking that two closures hit stays under both, until each is lifted" with scenarios {
   with_server(() => {
     (librarian, ann) = (open_three_mats(), sign_up("Ann"))
-    id = book_on(ann, july_1, "10:00", "11:00", 3).text_at("id")
+    id = book(ann, "10:00", "11:00", 3).text_at("id")
     (first, second) = (close(librarian, ["A"]), close(librarian, ["B"]))
     expect seating(first, "reseated") == ["Ann B"] and seating(second, "reseated") == ["Ann C Red"]
     expect closures_for(ann) == [first.body, second.body]
@@ -1513,9 +1505,9 @@ test "a closure shows the end that it gave a gathering, until midnight" with sce
     closed = close(librarian, ["Red"], hours: ("11:00", "17:00"), force: true)
     expect closed.text_at("ended.0.end") == "11:00" and closures_for(ann) == [closed.body]
 
-    skip_to("10:30", july_1)
+    skip_to("10:30")
     expect ann.post("/bookings/{booked.text_at("id")}/end", "").text_at("end") == "10:31"
-    skip_to("23:59", july_1)
+    skip_to("23:59")
     expect closures_for(ann) == [closed.body]
     skip_to("00:00", july_2)
     expect closures_for(ann).is_empty()
@@ -1529,18 +1521,18 @@ test "Bo can't tell the organizer or title of another booking that a closure hit
   set_time_limit(120s)
   fate = each(Fate.all)
   two_worlds.run(with_server, worlds => {
-    skip_to("09:00", july_1)
+    skip_to("09:00")
     librarian = open_three_mats()
     (ann, bo, cy) = (sign_up("ann"), sign_up("bo"), sign_up("cy"))
-    expect book_on(bo, july_1, "14:00", "15:00").status() == 201
+    expect book(bo, "14:00", "15:00").status() == 201
     booked = worlds.secretly_either(
       owner: ann,
       outsiders: [bo, anonymous()],
-      () => book_titled_on(ann, "10:00", "11:00", "Pippi"),
-      () => book_titled_on(cy, "10:00", "11:00", "Moomins"),
+      () => book(ann, "10:00", "11:00", 3, title: "Pippi"),
+      () => book(cy, "10:00", "11:00", 3, title: "Moomins"),
     )
 
-    if fate == :ended { skip_to("10:20", july_1) }
+    if fate == :ended { skip_to("10:20") }
     things: List<Text> = if fate == :cancelled { ["A", "B", "C"] } else { ["A"] }
     closed = close(librarian, things, force: true)
     expect each_at(closed, fate.name, "start").last() == "10:00"
@@ -1578,7 +1570,7 @@ test "a list of closures that's too long to send at once arrives whole" with sce
     librarian = open_three_mats()
     for minute in 600..800 {
       (start, end) = (replay.clock_text(minute), replay.clock_text(minute + 1))
-      expect book_titled_on(librarian, start, end, "я".repeat(200)).status() == 201
+      expect book(librarian, start, end, 3, title: "я".repeat(200)).status() == 201
     }
 
     closed = [close(librarian, ["A"]).body, close(librarian, ["B"], force: true).body]
@@ -1590,27 +1582,27 @@ test "a list of closures that's too long to send at once arrives whole" with sce
 test "the reason for a cancellation can be looked up until its closure's last date has ended"
     with scenarios {
   with_server(() => {
-    skip_to("08:30", july_1)
+    skip_to("08:30")
     (librarian, ann, bob) = (open_three_mats(), sign_up("Ann"), sign_up("Bob"))
-    booked = book_on(ann, july_1, "10:00", "12:00", 5)
+    booked = book(ann, "10:00", "12:00", 5)
     expect booked.json_at("places") == `["C"]` and booked.text_at("umbrellas.0.umbrella") == "Red"
     body = closure_body(["Red", "Blue"], hours: ("09:00", "09:58"))
       .replace("}", `,"force":true,"reason":"wind"}`)
     wind = librarian.post("/closures", body)
     expect wind.json_at("cancelled") == "[{booked.body}]" and wind.text_at("reason") == "wind"
 
-    skip_to("09:59", july_1)
+    skip_to("09:59")
     expect closures_for(ann) == [wind.body]
     expect closures_for(bob) == [wind.body.replace(booked.body, "")]
-    offered = ask_on(ann, july_1, "10:05", "12:00", 5)
+    offered = ask(ann, "10:05", "12:00", 5)
     expect offered.json_at("places") == `["C"]` and offered.text_at("umbrellas.0.umbrella") == "Red"
     expect outcome(librarian.post("/closures", body)) == "409 too_late"
 
-    skip_to("13:00", july_1)
+    skip_to("13:00")
     later = close(librarian, ["A"], july_2)
     kill()
     start([])
-    skip_to("23:59", july_1)
+    skip_to("23:59")
     expect closures_for(ann) == [wind.body, later.body]
     skip_to("00:00", july_2)
     expect closures_for(ann) == [later.body]
@@ -1621,12 +1613,12 @@ test "the reason for a cancellation can be looked up until its closure's last da
 test "a closure that's over is still listed and can be lifted, but isn't among the 200"
     with scenarios {
   with_server(() => {
-    skip_to("08:30", july_1)
+    skip_to("08:30")
     librarian = open_three_mats()
     ids = List.filled_by(200, _ => close(librarian, ["A"], hours: ("09:00", "10:00")).text_at("id"))
-    skip_to("09:59", july_1)
+    skip_to("09:59")
     expect outcome(close(librarian, ["A"], hours: ("14:00", "15:00"))) == "409 too_many_closures"
-    skip_to("10:00", july_1)
+    skip_to("10:00")
     expect outcome(close(librarian, ["A"], hours: ("14:00", "15:00"))) == "201"
 
     expect librarian.get("/closures").int_at("closures.size") == 201
@@ -1678,11 +1670,11 @@ test "under a large awning, umbrellas don't hold up a closure that needs none" w
 
     expect librarian.put("/beach", json.encode(layout)).status() == 204
     enter_sun(librarian, season(), [(18, 275.9, 28.4), (19, 285.4, 17.6)])
-    booked = season().map(date => book_on(librarian, date, "18:00", "19:00", 3))
+    booked = season().map(date => book(librarian, "18:00", "19:00", 3, date))
 
     layout.umbrellas = samples.thirty_umbrellas(300)
     expect librarian.put("/beach", json.encode(layout)).status() == 204
-    expect ask_on(librarian, july_1, "18:00", "19:00", 3).json_at("places") == `["P6"]`
+    expect ask(librarian, "18:00", "19:00", 3).json_at("places") == `["P6"]`
     expect_season_moves(librarian, booked, "P5", "P6")
   })
 }
@@ -1697,7 +1689,7 @@ test "far-off mats that touch don't hold up a closure that needs no umbrella" wi
     expect librarian.put("/beach", json.encode(layout)).status() == 204
     enter_sun(librarian, season(), List.filled_by(9, i => (9 + i, 180.0, 60.0)))
     booked = season().flat_map(date => {
-      [10, 12, 14].map(hour => book_on(librarian, date, "{hour}:00", "{hour + 1}:00", 3))
+      [10, 12, 14].map(hour => book(librarian, "{hour}:00", "{hour + 1}:00", 3, date))
     })
 
     expect_season_moves(librarian, booked, "A", "B")
@@ -1711,23 +1703,23 @@ test "where mats touch, a large group is seated or refused in time" with scenari
     expect librarian.put("/beach", json.encode(layout)).status() == 204
     enter_sun(librarian, [july_1], [(10, 101.6, 45.8), (11, 115.9, 56.2)])
 
-    offered = ask_on(librarian, july_1, "10:00", "11:00", 100)
+    offered = ask(librarian, "10:00", "11:00", 100)
     expect offered.int_at("places.size") == 34 and offered.int_at("umbrellas.size") == 3
-    expect outcome(ask_on(librarian, july_1, "10:00", "11:00", 300)) == "409 no_shade"
-    expect outcome(book_on(librarian, july_1, "10:00", "11:00", 300)) == "409 no_shade"
+    expect outcome(ask(librarian, "10:00", "11:00", 300)) == "409 no_shade"
+    expect outcome(book(librarian, "10:00", "11:00", 300)) == "409 no_shade"
   })
 }
 
 test "just after the clock is set back, a booking at the edge of the notice is answered"
     with scenarios {
   with_server(() => {
-    skip_to("10:20", july_1)
+    skip_to("10:20")
     _ = open_three_mats()
     ann = sign_up("Ann")
-    expect outcome(book_on(ann, july_1, "12:30", "12:50")) == "201"
+    expect outcome(book(ann, "12:30", "12:50")) == "201"
     move_clock(-50s)
-    expect outcome(book_on(ann, july_1, "10:25", "10:50")) == "409 too_late"
-    expect outcome(book_on(ann, july_1, "10:26", "10:50")) == "201"
+    expect outcome(book(ann, "10:25", "10:50")) == "409 too_late"
+    expect outcome(book(ann, "10:26", "10:50")) == "201"
   })
 }
 
@@ -1742,11 +1734,11 @@ test "however far the clock is set back, a request that searches is answered by 
     each((0, true), (2, true), (30, true), (59, true), (61, false), (3_600, false))
   is_restarted = each(false, true)
   with_server(() => {
-    skip_to("09:00", july_1)
+    skip_to("09:00")
     (librarian, ann, bob) = (open_three_mats(), sign_up("Ann"), sign_up("Bob"))
-    expect book_on(ann, july_1, "10:25", "11:00", 3).status() == 201
-    skip_to("10:20", july_1)
-    expect book_on(bob, july_1, "10:30", "11:00", 3).status() == 201
+    expect book(ann, "10:25", "11:00", 3).status() == 201
+    skip_to("10:20")
+    expect book(bob, "10:30", "11:00", 3).status() == 201
     move_clock(-1s * seconds)
     if is_restarted {
       kill()
@@ -1755,7 +1747,7 @@ test "however far the clock is set back, a request that searches is answered by 
 
     is_late = if is_restarted { seconds == 0 } else { has_begun }
     match searcher {
-      :booking => expect outcome(book_on(bob, july_1, "10:25", "10:30"))
+      :booking => expect outcome(book(bob, "10:25", "10:30"))
         == if is_late { "409 too_late" } else { "201" }
       :closure => {
         closed = close(librarian, ["A", "B"], force: true)
@@ -1770,11 +1762,10 @@ test "a list of bookings that's too long to send at once is whole, in order, and
     with scenarios {
   with_server(() => {
     (librarian, ann) = (open_three_mats(), sign_up("Ann"))
-    expect book_on(ann, july_2, "15:00", "16:00", 5).status() == 201
+    expect book(ann, "15:00", "16:00", 5, july_2).status() == 201
     latest_first = [july_3, july_1].flat_map(date => List.filled_by(100, i => {
       (start, end) = (replay.clock_text(799 - i), replay.clock_text(800 - i))
-      body = json.object().put("date", date).put("start", start).put("end", end).put("people", 3)
-      librarian.post("/bookings", body.put("title", "📚".repeat(200)).finish()).body
+      book(librarian, start, end, 3, date, "📚".repeat(200)).body
     }))
 
     whole = `{"bookings":[` + latest_first.reversed().join(",") + "]}"

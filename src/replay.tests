@@ -79,7 +79,7 @@ pub fn real_sun_table() -> Text {
     (east, north, up) = sun_at(360 + i * 10)
     azimuth = (-east).atan2(-north).to_degrees() + 180.0
     SunRow {
-      date: "2027-07-01",
+      date: "2028-07-01",
       time: clock_text(360 + i * 10),
       azimuth,
       elevation: up.asin().to_degrees(),
