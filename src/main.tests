@@ -10,18 +10,21 @@ import server/scenarios {
   Reply, TestClient, anonymous, as_user, kill, move_clock, power_loss, start,
 }
 import server/two_worlds
-import ./beach
+import ./beach { Awning, Beach, Place, Umbrella }
 import ./clock { ClockTime }
-import ./replay
+import ./replay { clock_text }
 import ./samples { small_beach }
 
 const july_1 = "2028-07-01"
 const july_2 = "2028-07-02"
 const july_3 = "2028-07-03"
 
-fn with_server(scenario: fn()) {
-  settings: [Str; 2] = ["LIBRARIAN_NAME=librarian", "LIBRARIAN_PASSWORD=librarian password"]
-  scenarios.run(main, settings: settings, scenario)
+fn with_server(scene: fn()) { with_server_on([], "librarian", scene) }
+
+// The disk starts with these files, and `librarian` is the name of an account that the server adds.
+fn with_server_on(files: [(Str, [u8])], librarian: Str, scene: fn()) {
+  (name, password) = ("LIBRARIAN_NAME={librarian}", "LIBRARIAN_PASSWORD={librarian} password")
+  scenarios.run(main, settings: [name, password], files: files, scene)
 }
 
 fn sign_up(name: Str) -> TestClient {
@@ -95,12 +98,12 @@ test "only the librarian enters the beach, and it has to make sense" with scenar
 }
 
 // As many things as a beach can have, each with a name of 40 characters that ends in `letter`s.
-fn fullest_beach(letter: Str) -> beach.Beach {
+fn fullest_beach(letter: Str) -> Beach {
   names = List.filled_by(
     160,
     i => "{Char(u32(0x410 + i % 32))}{Char(u32(0x410 + i / 32))}{letter.repeat(38)}",
   )
-  beach.Beach {
+  Beach {
     width: 100_000,
     depth: 100_000,
     places: List.filled_by(100, i => samples.mat(names[i], 10_000 + i * 200, 10_000)),
@@ -131,7 +134,7 @@ test "the fullest beach is accepted with Bulgarian names, indented" with scenari
 test "the largest value that a route takes fits its body, in any script" with scenarios {
   (letter, indent) = (each("a", "я", "📚"), each("", " ".repeat(8)))
   with_server(() => {
-    librarian = open_beach()
+    librarian = open_small_beach()
     wanted = json.object().put("date", july_1).put("start", "12:00").put("end", "13:00")
     booking = wanted.put("people", 1).put("title", letter.repeat(200)).finish()
     id = librarian.post("/bookings", escaped(json.pretty(booking, indent))).text_at("id")
@@ -141,18 +144,17 @@ test "the largest value that a route takes fits its body, in any script" with sc
     expect librarian.put("/beach", escaped(json.pretty(fullest, indent))).status() == 204
     expect librarian.get("/beach").body == fullest
 
-    beach.Beach { places, umbrellas, .. } = fullest_beach(letter)
+    Beach { places, umbrellas, .. } = fullest_beach(letter)
     things = places.map(it => it.name) + umbrellas.map(it => it.name)
-    dates = json.object().put("first_date", july_1).put("last_date", july_1)
-    closure = dates.put("things", things).put("reason", letter.repeat(200)).finish()
+    closure = closure_body(things).put("reason", letter.repeat(200)).finish()
     expect librarian.post("/closures", escaped(json.pretty(closure, indent))).status() == 201
   })
 }
 
 // Enters the small beach and the sun's table, and returns the librarian.
-fn open_beach() -> TestClient {
+fn open_small_beach() -> TestClient {
   librarian = log_in("librarian")
-  expect librarian.put("/beach", json.encode(small_beach())).status() == 204
+  enter_beach(librarian, small_beach())
   expect librarian.put("/sun", sun_table).status() == 204
   librarian
 }
@@ -164,12 +166,12 @@ test "every refusal says why in words" with scenarios {
     ("POST", "/join", `{"name":"ann","password":"sun and sand"}`),
     ("POST", "/login", `{"name":"librarian","password":"librarian password"}`),
     ("POST", "/bookings", `{"date":"2028-07-01","start":"12:00","end":"13:00","people":1}`),
-    ("POST", "/closures", closure_body(["A1"], hours: ("12:00", "13:00"))),
+    ("POST", "/closures", closure_body(["A1"], hours: ("12:00", "13:00")).finish()),
     ("PUT", "/beach", json.encode(small_beach())),
     ("PUT", "/sun", sun_table),
   )
   with_server(() => {
-    librarian = open_beach()
+    librarian = open_small_beach()
     parts = good.split('"').list()
     for at in 1..parts.size by 2 {
       for bad in ["", "x", "A1", "12:00", "x".repeat(5_000)] {
@@ -196,7 +198,7 @@ fn ask(client: TestClient, start: Str, end: Str, people: Int = 1, date: Str = ju
 
 test "an offer has places that stay shaded, or says why there's none" with scenarios {
   with_server(() => {
-    _ = open_beach()
+    _ = open_small_beach()
     ann = sign_up("ann")
     expect ask(ann, "12:00", "14:00", 6).body
       == `{"date":"2028-07-01","start":"12:00","end":"14:00","people":6,"places":["A1","A2"],"umbrellas":[]}`
@@ -212,7 +214,7 @@ test "an offer has places that stay shaded, or says why there's none" with scena
 
 test "volunteers need five minutes' notice" with scenarios {
   with_server(() => {
-    _ = open_beach()
+    _ = open_small_beach()
     skip_to("12:30")
     ann = sign_up("ann")
     expect ask(ann, "12:35", "13:00", 1).text_at("error") == "too_late"
@@ -224,7 +226,7 @@ test "volunteers need their notice across midnight too" with scenarios {
   with_server(() => {
     skip_to("23:58")
     night = sun_table.replace("07-01", "07-02").replace("12:00", "00:00").replace("13:00", "01:00")
-    librarian = open_beach()
+    librarian = open_small_beach()
     expect librarian.put("/sun", night).status() == 204
     expect book(librarian, "00:01", "00:30", date: july_2).status() == 409
   })
@@ -247,7 +249,7 @@ fn book(
 test "a booking takes what was offered, and is shown only to its organizer and the librarian"
     with scenarios {
   with_server(() => {
-    librarian = open_beach()
+    librarian = open_small_beach()
     (ann, bo) = (sign_up("ann"), sign_up("bo"))
     offered = ask(ann, "12:00", "13:00", 5)
     booked = book(ann, "12:00", "13:00", 5, title: "ann reads")
@@ -269,7 +271,7 @@ test "every reply that shows a booking names its organizer, as they signed up" w
   name = each("Ann", "Мария Иванова", "Ann@Example.COM")
   with_server(() => {
     skip_to("11:54")
-    librarian = open_beach()
+    librarian = open_small_beach()
     login = json.object().put("name", name).put("password", "sun and sand").finish()
     organizer = as_user("organizer").with_login(anonymous().post("/join", login))
     expect book(librarian, "12:00", "13:00", 6).text_at("organizer") == "librarian"
@@ -296,10 +298,8 @@ test "every reply that shows a booking names its organizer, as they signed up" w
 
 test "organizers who ask at once never get the same place" with scenarios {
   with_server(() => {
-    librarian = open_beach()
-    expect librarian.put("/beach", json.encode(beach.Beach { ..small_beach(), umbrellas: [] }))
-        .status()
-      == 204
+    librarian = open_small_beach()
+    enter_beach(librarian, Beach { ..small_beach(), umbrellas: [] })
     organizers = [sign_up("ann"), sign_up("bo"), sign_up("cy")]
     replies =
       simulate(only: [], () => tasks.map_index(3, i => book(organizers[i], "12:00", "13:00", 3)))
@@ -311,7 +311,7 @@ test "organizers who ask at once never get the same place" with scenarios {
 
 test "whatever fails, a confirmed booking is kept and a retry doesn't book twice" with scenarios {
   with_server(() => {
-    _ = open_beach()
+    _ = open_small_beach()
     ann = sign_up("ann")
     clients = [ann.with_header("idempotency-key", "a"), ann.with_header("idempotency-key", "b")]
     replies = simulate(() => tasks.map_index(2, i => book(clients[i], "12:00", "13:00", 3)))
@@ -328,7 +328,7 @@ test "whatever fails, a confirmed booking is kept and a retry doesn't book twice
 
 test "a repeat of the booking that took the last places gets its first reply" with scenarios {
   with_server(() => {
-    _ = open_beach()
+    _ = open_small_beach()
     ann = sign_up("ann").with_header("idempotency-key", "a")
     booked = book(ann, "12:00", "13:00", 6)
     expect booked.status() == 201 and book(ann, "12:00", "13:00", 6).body == booked.body
@@ -337,7 +337,7 @@ test "a repeat of the booking that took the last places gets its first reply" wi
 
 test "an organizer or the librarian can cancel a booking, which frees its places" with scenarios {
   with_server(() => {
-    librarian = open_beach()
+    librarian = open_small_beach()
     (ann, bo) = (sign_up("ann"), sign_up("bo"))
     id = book(ann, "12:00", "13:00", 6).text_at("id")
     expect bo.delete("/bookings/{id}").status() == 404
@@ -351,7 +351,7 @@ test "an organizer or the librarian can cancel a booking, which frees its places
 
 test "a booking can't be cancelled once its set-up has begun" with scenarios {
   with_server(() => {
-    _ = open_beach()
+    _ = open_small_beach()
     skip_to("12:00")
     ann = sign_up("ann")
     (early, late) = (book(ann, "12:35", "13:00", 3), book(ann, "12:36", "13:00", 3))
@@ -368,7 +368,7 @@ fn starts(list: Reply) -> List<Text> {
 test "an organizer lists what they have coming, and the librarian lists a whole day"
     with scenarios {
   with_server(() => {
-    _ = open_beach()
+    _ = open_small_beach()
     skip_to("09:00")
     (librarian, ann, bo) = (log_in("librarian"), sign_up("ann"), sign_up("bo"))
     for (client, start, end) in [
@@ -391,37 +391,23 @@ test "an organizer lists what they have coming, and the librarian lists a whole 
 // and returns the librarian.
 fn open_one_mat() -> TestClient {
   librarian = log_in("librarian")
-  one_mat = beach.Beach {
+  one_mat = Beach {
     width: 3_000,
     depth: 2_000,
     places: [samples.mat("Mat", 1_400, 950)],
-    awnings: [
-      beach.Awning { name: "Big", x: 500, y: 200, width: 2_000, depth: 1_600, height: 240 },
-    ],
+    awnings: [Awning { name: "Big", x: 500, y: 200, width: 2_000, depth: 1_600, height: 240 }],
     umbrellas: [],
   }
 
-  expect librarian.put("/beach", json.encode(one_mat)).status() == 204
-  enter_steady_sun(librarian, 6)
+  enter_beach(librarian, one_mat)
+  enter_sun(librarian, List.filled_by(6, i => "2028-07-0{1 + i}"), steady_sun)
   librarian
-}
-
-// The sun is due south at 60 degrees from 09:00 to 17:00, on the first days of July 2028.
-fn enter_steady_sun(librarian: TestClient, days: Int) {
-  readings = List.filled_by(days * 9, i => {
-    at = json.object()
-      .put("date", "2028-07-0{1 + i / 9}")
-      .put("time", "{(9 + i % 9).zero_pad(2)}:00")
-    at.put("azimuth", 180).put("elevation", 60).finish()
-  })
-
-  expect librarian.put("/sun", `{"readings":[` + readings.join(",") + "]}").status() == 204
 }
 
 // Asks for `count` gatherings of one minute, back to back from `first`.
 fn book_minutes(client: TestClient, date: Str, first: Int, count: Int) -> List<Reply> {
   List.filled_by(count, i => {
-    book(client, replay.clock_text(first + i), replay.clock_text(first + i + 1), date: date)
+    book(client, clock_text(first + i), clock_text(first + i + 1), date: date)
   })
 }
 
@@ -505,7 +491,7 @@ test "one organizer who books more as the first ones end can't fill today" with 
     skip_to("09:00")
     (ann, bo) = (sign_up("ann"), sign_up("bo"))
     for now in 540..780 by 60 {
-      skip_to(replay.clock_text(now))
+      skip_to(clock_text(now))
       _ = book_minutes(ann, july_1, now + 10, 50)
     }
 
@@ -582,14 +568,16 @@ test "an organizer holds at most 50 bookings that haven't ended, and the librari
   })
 }
 
+// A scene can't check a password that was hashed outside it, so this adds a second librarian, who's
+// named deputy.
+fn with_older_data(files: [(Str, [u8])], scene: fn()) { with_server_on(files, "deputy", scene) }
+
 // The store's files from before organizers had limits on a date. On the beach of `open_one_mat`,
 // Ann, Bo, Cy and Di each have 50 one-minute bookings on July 1, in turn from 10:00 to 13:20.
 const before_limits = embed "../test/before_limits/"
 
 test "bookings that were saved beyond the limits stay, with their names, and count" with scenarios {
-  // A scene can't check a password that was hashed outside it, so this adds a second librarian.
-  settings: [Str; 2] = ["LIBRARIAN_NAME=deputy", "LIBRARIAN_PASSWORD=deputy password"]
-  scenarios.run(main, settings: settings, files: before_limits, () => {
+  with_older_data(before_limits, () => {
     skip_to("09:00")
     (librarian, newcomer) = (log_in("deputy"), sign_up("Nia"))
     day = librarian.get("/days/{july_1}/bookings")
@@ -611,10 +599,10 @@ test "bookings that were saved beyond the limits stay, with their names, and cou
 
 test "the librarian can't take a booking's shade away until it has ended" with scenarios {
   with_server(() => {
-    librarian = open_beach()
+    librarian = open_small_beach()
     id = book(sign_up("ann"), "12:00", "13:00", 6).text_at("id")
     (path, body) = each(
-      ("/beach", json.encode(beach.Beach { ..small_beach(), awnings: [] })),
+      ("/beach", json.encode(Beach { ..small_beach(), awnings: [] })),
       ("/sun", sun_table.replace("165", "100")),
     )
     refused = librarian.put(path, body)
@@ -635,8 +623,8 @@ test "the librarian can't take a booking's shade away until it has ended" with s
 
 test "a booking and a change to the beach that would spoil it never both succeed" with scenarios {
   with_server(() => {
-    (librarian, ann) = (open_beach(), sign_up("ann"))
-    bare = json.encode(beach.Beach { ..small_beach(), awnings: [], umbrellas: [] })
+    (librarian, ann) = (open_small_beach(), sign_up("ann"))
+    bare = json.encode(Beach { ..small_beach(), awnings: [], umbrellas: [] })
     statuses = simulate(only: [], () => tasks.map_index(2, i => {
       if i == 0 {
         book(ann, "12:00", "13:00", 6).status()
@@ -652,10 +640,10 @@ test "a booking and a change to the beach that would spoil it never both succeed
 test "a group gets an umbrella once the awning is full, and nobody else gets that one"
     with scenarios {
   with_server(() => {
-    librarian = open_beach()
+    librarian = open_small_beach()
     var larger = small_beach()
     larger.places.push(samples.mat("C1", 2_200, 450))
-    expect librarian.put("/beach", json.encode(larger)).status() == 204
+    enter_beach(librarian, larger)
 
     ann = sign_up("ann")
     expect book(ann, "12:00", "14:00", 6).json_at("umbrellas") == "[]"
@@ -680,7 +668,7 @@ fn moves_for(client: TestClient, date: Str = july_1) -> List<Text> {
 
 test "volunteers get the day's moves in order, and a cancellation changes them" with scenarios {
   with_server(() => {
-    _ = open_beach()
+    _ = open_small_beach()
     (ann, volunteer) = (sign_up("ann"), sign_up("vi"))
     expect moves_for(volunteer).is_empty()
     expect book(ann, "12:00", "14:00", 6).status() == 201
@@ -702,7 +690,7 @@ test "volunteers get the day's moves in order, and a cancellation changes them" 
 
 test "a gathering that ends early frees its place, and its umbrella is put away" with scenarios {
   with_server(() => {
-    _ = open_beach()
+    _ = open_small_beach()
     skip_to("11:54")
     (ann, bo) = (sign_up("ann"), sign_up("bo"))
     expect book(ann, "12:00", "14:00", 6).status() == 201
@@ -724,10 +712,10 @@ test "a gathering that ends early frees its place, and its umbrella is put away"
 test "ending early leaves the moves that are already made in their order" with scenarios {
   with_server(() => {
     skip_to("11:54")
-    librarian = open_beach()
-    var open_sand = beach.Beach { ..small_beach(), awnings: [] }
+    librarian = open_small_beach()
+    var open_sand = Beach { ..small_beach(), awnings: [] }
     open_sand.umbrellas.push(samples.umbrella("Blue", 2_900, 300))
-    expect librarian.put("/beach", json.encode(open_sand)).status() == 204
+    enter_beach(librarian, open_sand)
 
     ann = sign_up("ann")
     first = book(ann, "12:00", "13:00", 3).text_at("id")
@@ -740,18 +728,29 @@ test "ending early leaves the moves that are already made in their order" with s
   })
 }
 
+// The scene starts at this time on 1 July, and is given the librarian. Afterward, the model in
+// replay.tests follows that day's moves and looks at every group's shade.
+fn with_real_sun(layout: replay.Layout, local_time: Str, scene: fn(TestClient)) {
+  with_server(() => {
+    skip_to(local_time)
+    librarian = log_in("librarian")
+    expect librarian.put("/beach", json.encode(layout)).status() == 204
+    expect librarian.put("/sun", replay.real_sun_table()).status() == 204
+    scene(librarian)
+
+    bookings = librarian.get("/days/{july_1}/bookings")
+    replay.expect_good_day(layout, bookings.body, librarian.get("/days/{july_1}/moves").body)
+  })
+}
+
 test "volunteers who follow the list keep every group in real shade all day" with scenarios {
   var rng = random.new(each(1..=20))
   layout = replay.random_layout(edit rng)
   requests = List.filled_by(40, _ => (450 + rng.below(540), 10 + rng.below(170), 1 + rng.below(12)))
-  with_server(() => {
-    librarian = log_in("librarian")
-    expect librarian.put("/beach", json.encode(layout)).status() == 204
-    expect librarian.put("/sun", replay.real_sun_table()).status() == 204
-
+  with_real_sun(layout, "07:00", librarian => {
     var ids = List<Text>()
     for i, (start, length, people) in requests {
-      reply = book(librarian, replay.clock_text(start), replay.clock_text(start + length), people)
+      reply = book(librarian, clock_text(start), clock_text(start + length), people)
       if reply.status() == 201 {
         ids.push(reply.text_at("id"))
       } else {
@@ -763,9 +762,7 @@ test "volunteers who follow the list keep every group in real shade all day" wit
       }
     }
 
-    moves = librarian.get("/days/{july_1}/moves")
-    expect ids.size >= 5 and moves.int_at("moves.size") >= 10
-    replay.expect_good_day(layout, librarian.get("/days/{july_1}/bookings").body, moves.body)
+    expect ids.size >= 5 and moves_for(librarian).size >= 10
   })
 }
 
@@ -776,7 +773,7 @@ fn moves_due(client: TestClient, minute: Int) -> List<Text> {
     (list.text_at("moves.{i}.time"), list.json_at("moves.{i}"))
   })
 
-  moves.filter(((at, _)) => at <= replay.clock_text(minute)).map(((_, move)) => move)
+  moves.filter(((at, _)) => at <= clock_text(minute)).map(((_, move)) => move)
 }
 
 test "as groups come, cancel and leave early, the list's past stays and its shade is real"
@@ -784,26 +781,21 @@ test "as groups come, cancel and leave early, the list's past stays and its shad
   var rng = random.new(each(1..=6))
   layout = replay.random_layout(edit rng)
   steps = List.filled_by(60, _ => (1 + rng.below(9), rng.below(3), rng.below(120)))
-  with_server(() => {
-    skip_to("08:00")
-    librarian = log_in("librarian")
-    expect librarian.put("/beach", json.encode(layout)).status() == 204
-    expect librarian.put("/sun", replay.real_sun_table()).status() == 204
-
+  with_real_sun(layout, "08:00", librarian => {
     var now = 480, ended = 0, cancelled = 0
     for (minutes, action, n) in steps {
       now += minutes
-      skip_to(replay.clock_text(now))
+      skip_to(clock_text(now))
       (made, held) = (moves_due(librarian, now), librarian.get("/bookings"))
       count = held.int_at("bookings.size")
       if action > 0 or count == 0 {
-        (start, end) = (replay.clock_text(now + 6 + n % 30), replay.clock_text(now + 40 + n))
+        (start, end) = (clock_text(now + 6 + n % 30), clock_text(now + 40 + n))
         reply = book(librarian, start, end, 1 + n % 8, title: "Story hour")
         expect reply.status() == 201 or reply.text_at("error") == "no_shade"
       } else {
         booking = "bookings.{n % count}"
         path = "/bookings/{held.text_at("{booking}.id")}"
-        if held.text_at("{booking}.start") > replay.clock_text(now + 5) {
+        if held.text_at("{booking}.start") > clock_text(now + 5) {
           expect librarian.delete(path).status() == 204
           cancelled += 1
         } else {
@@ -816,9 +808,7 @@ test "as groups come, cancel and leave early, the list's past stays and its shad
       expect moves_due(librarian, now) == made
     }
 
-    moves = librarian.get("/days/{july_1}/moves")
-    expect ended > 0 and cancelled > 0 and moves.int_at("moves.size") >= 10
-    replay.expect_good_day(layout, librarian.get("/days/{july_1}/bookings").body, moves.body)
+    expect ended > 0 and cancelled > 0 and moves_for(librarian).size >= 10
   })
 }
 
@@ -827,14 +817,14 @@ test "as groups come, cancel and leave early, the list's past stays and its shad
 fn with_open_beach(scenario: fn()) {
   with_server(() => {
     skip_to("12:00")
-    librarian = open_beach()
+    librarian = open_small_beach()
     var larger = small_beach()
     larger.awnings[0].depth = 1_800
     for i in 0..24 {
       larger.places.push(samples.mat("M{i}", 220 + i % 2 * 200, 550 + i / 2 * 100))
     }
 
-    expect librarian.put("/beach", json.encode(larger)).status() == 204
+    enter_beach(librarian, larger)
     scenario()
   })
 }
@@ -856,8 +846,7 @@ fn set_up_organizer(name: Str) -> Customer {
 
   // One gathering is under way, so that it can be ended early.
   soon = clock.Now.at(Clock.now()).minute + 7
-  id = book(organizer, replay.clock_text(soon), replay.clock_text(soon + 20), title: title)
-    .text_at("id")
+  id = book(organizer, clock_text(soon), clock_text(soon + 20), title: title).text_at("id")
   move_clock(2m)
   expect organizer.post("/bookings/{id}/end", "").status() == 200
   closed = close(librarian, ["A1"], hours: ("13:20", "15:00"))
@@ -900,7 +889,7 @@ test "Bo can't tell a booking's organizer, title or id" with scenarios {
   set_time_limit(120s)
   secret = each(Secret.all)
   two_worlds.run(with_server, worlds => {
-    _ = open_beach()
+    _ = open_small_beach()
     (ann, bo, cy) = (sign_up("ann"), sign_up("bo"), sign_up("cy"))
     expect book(bo, "12:00", "14:00", 6, title: "bo reads").status() == 201
     booked = worlds.secretly_either(
@@ -949,21 +938,19 @@ test "Bo can't tell whose booking filled a date" with scenarios {
 }
 
 // A and B are in the awning's shade, and C needs an umbrella. None adjoins another.
-fn three_mats() -> beach.Beach {
-  beach.Beach {
+fn three_mats() -> Beach {
+  Beach {
     width: 3_000,
     depth: 2_000,
     places: [
       samples.mat("A", 700, 950),
-      beach.Place { ..samples.mat("B", 1_100, 950), seats: 4 },
-      beach.Place { ..samples.mat("C", 2_200, 950), seats: 5 },
+      Place { ..samples.mat("B", 1_100, 950), seats: 4 },
+      Place { ..samples.mat("C", 2_200, 950), seats: 5 },
     ],
-    awnings: [
-      beach.Awning { name: "Big", x: 500, y: 200, width: 1_000, depth: 1_600, height: 240 },
-    ],
+    awnings: [Awning { name: "Big", x: 500, y: 200, width: 1_000, depth: 1_600, height: 240 }],
     umbrellas: [
-      beach.Umbrella { name: "Red", x: 100, y: 100, radius: 150, height: 220 },
-      beach.Umbrella { name: "Blue", x: 300, y: 100, radius: 140, height: 220 },
+      Umbrella { name: "Red", x: 100, y: 100, radius: 150, height: 220 },
+      Umbrella { name: "Blue", x: 300, y: 100, radius: 140, height: 220 },
     ],
   }
 }
@@ -971,8 +958,8 @@ fn three_mats() -> beach.Beach {
 // Enters that beach and the sun for 1 to 3 July 2028, and returns the librarian.
 fn open_three_mats() -> TestClient {
   librarian = log_in("librarian")
-  expect librarian.put("/beach", json.encode(three_mats())).status() == 204
-  enter_steady_sun(librarian, 3)
+  enter_beach(librarian, three_mats())
+  enter_sun(librarian, [july_1, july_2, july_3], steady_sun)
   librarian
 }
 
@@ -981,11 +968,10 @@ fn closure_body(
   first: Str = july_1,
   last: Str? = none,
   hours: (Str, Str)? = none,
-) -> Text {
-  var body =
+) -> json.Writer {
+  body =
     json.object().put("things", things).put("first_date", first).put("last_date", last else first)
-  if hours is some((start, end)) { body = body.put("start", start).put("end", end) }
-  body.finish()
+  if hours is some((start, end)) { body.put("start", start).put("end", end) } else { body }
 }
 
 fn close(
@@ -995,9 +981,12 @@ fn close(
   last: Str? = none,
   hours: (Str, Str)? = none,
   force: Bool = false,
+  reason: Str? = none,
 ) -> Reply {
-  body = closure_body(things, first, last, hours)
-  client.post("/closures", if force { body.replace("}", `,"force":true}`) } else { body })
+  var body = closure_body(things, first, last, hours)
+  if force { body = body.put("force", true) }
+  if reason is some(text) { body = body.put("reason", text) }
+  client.post("/closures", body.finish())
 }
 
 test "nothing is offered while it's closed, and an umbrella's set-up counts" with scenarios {
@@ -1029,9 +1018,10 @@ test "only the librarian closes things or lifts a closure, and it has to make se
     expect outcome(close(librarian, ["A"], july_2, july_1)) == "400 bad_dates"
     expect outcome(close(librarian, ["A"], july_1, "2029-07-02")) == "400 bad_dates"
     expect outcome(close(librarian, ["A"], hours: ("12:00", "12:00"))) == "400 bad_times"
-    for more in [`"start":"12:00"`, `"end":"12:00"`, `"reason":"` + "я".repeat(201) + `"`] {
-      expect librarian.post("/closures", closure_body(["A"]).replace("}", ",{more}}")).status()
-        == 400
+    expect close(librarian, ["A"], reason: "я".repeat(201)).status() == 400
+    for only_time in ["start", "end"] {
+      body = closure_body(["A"]).put(only_time, "12:00")
+      expect librarian.post("/closures", body.finish()).status() == 400
     }
 
     expect outcome(close(librarian, ["A"], "2020-07-01")) == "409 too_late"
@@ -1050,7 +1040,7 @@ test "members see each closure through its last date, oldest first" with scenari
     skip_to("09:00")
     (librarian, ann) = (open_three_mats(), sign_up("Ann"))
     fields = `"things":["B","A"],"first_date":"2028-07-02","last_date":"2028-07-03","reason":"wet"`
-    wet = librarian.post("/closures", "\{{fields.replace(`"A"`, `"A","B"`)}}").text_at("id")
+    wet = close(librarian, ["B", "A", "B"], july_2, july_3, reason: "wet").text_at("id")
     noon = close(librarian, ["Red"], hours: ("11:00", "12:00")).text_at("id")
     today = close(librarian, ["Red"]).text_at("id")
     expect anonymous().get("/closures").status() == 401
@@ -1215,7 +1205,7 @@ test "a group whose umbrella is closed gets another, and the closed one can then
 
     var without_red = three_mats()
     without_red.umbrellas.retain(umbrella => umbrella.name != "Red")
-    expect librarian.put("/beach", json.encode(without_red)).status() == 204
+    enter_beach(librarian, without_red)
     expect each_at(ann.get("/closures"), "closures", "id") == [closed.text_at("id")]
   })
 }
@@ -1309,7 +1299,7 @@ test "eight organizers who book as the librarian closes A all end up on B" with 
     replies = simulate(only: [], () => tasks.map_index(9, i => {
       if i == turn { return close(librarian, ["A"]) }
       n = if i < turn { i } else { i - 1 }
-      (start, end) = (replay.clock_text(540 + n * 60), replay.clock_text(600 + n * 60))
+      (start, end) = (clock_text(540 + n * 60), clock_text(600 + n * 60))
       book(organizers[n], start, end, 3)
     }))
 
@@ -1380,25 +1370,20 @@ test "as things close through the day, the list's past stays and its shade is re
   var rng = random.new(each(1..=6))
   layout = replay.random_layout(edit rng)
   steps = List.filled_by(60, _ => (1 + rng.below(7), rng.below(120)))
-  with_server(() => {
-    skip_to("08:00")
-    librarian = log_in("librarian")
-    expect librarian.put("/beach", json.encode(layout)).status() == 204
-    expect librarian.put("/sun", replay.real_sun_table()).status() == 204
-
+  with_real_sun(layout, "08:00", librarian => {
     var now = 480, reseated = 0, ended = 0, listed = List<Text>()
     for i, (minutes, n) in steps {
       now += minutes
-      skip_to(replay.clock_text(now))
+      skip_to(clock_text(now))
       (made, held) = (moves_due(librarian, now), librarian.get("/bookings"))
       count = held.int_at("bookings.size")
       if i % 4 < 3 or count == 0 {
-        (start, end) = (replay.clock_text(now + 6 + n % 60), replay.clock_text(now + 70 + n))
+        (start, end) = (clock_text(now + 6 + n % 60), clock_text(now + 70 + n))
         reply = book(librarian, start, end, 1 + n % 8, title: "Story hour")
         expect reply.status() == 201 or reply.text_at("error") == "no_shade"
       } else {
         things: List<Text> = [held.text_at("bookings.{n % count}.places.0"), "U{n % 6}"]
-        (start, end) = (replay.clock_text(now + n % 40), replay.clock_text(now + 60))
+        (start, end) = (clock_text(now + n % 40), clock_text(now + 60))
         reply = close(librarian, things, hours: (start[..], end[..]), force: true)
         reseated += reply.int_at("reseated.size")
         ended += reply.int_at("ended.size")
@@ -1410,8 +1395,6 @@ test "as things close through the day, the list's past stays and its shade is re
     }
 
     expect reseated > 0 and ended > 0
-    moves = librarian.get("/days/{july_1}/moves")
-    replay.expect_good_day(layout, librarian.get("/days/{july_1}/bookings").body, moves.body)
   })
 }
 
@@ -1426,9 +1409,7 @@ const booked_before_closures: List<Text> = [
 ]
 
 test "data from before closures opens as it was, and its bookings can be reseated" with scenarios {
-  // A scene can't check a password that was hashed outside it, so this adds a second librarian.
-  settings: [Str; 2] = ["LIBRARIAN_NAME=deputy", "LIBRARIAN_PASSWORD=deputy password"]
-  scenarios.run(main, settings: settings, files: before_closures, () => {
+  with_older_data(before_closures, () => {
     librarian = log_in("deputy")
     days = [july_1, july_2, july_3].map(date => librarian.get("/days/{date}/bookings"))
     expect days.map(day => day.json_at("bookings")) == booked_before_closures.map(it => "[{it}]")
@@ -1444,7 +1425,7 @@ test "an organizer can look up that a closure reseated them and why, even after 
   with_server(() => {
     (librarian, ann) = (open_three_mats(), sign_up("Ann"))
     booked = book(ann, "10:00", "11:00", 3, title: "Story hour")
-    closed = librarian.post("/closures", closure_body(["A"]).replace("}", `,"reason":"soaked"}`))
+    closed = close(librarian, ["A"], reason: "soaked")
     list = ann.get("/closures")
     expect list.body == `{"closures":[` + closed.body + "]}"
     expect list.text_at("closures.0.reason") == "soaked"
@@ -1475,7 +1456,7 @@ test "a booking that a closure cancelled is gone, but is listed as it was" with 
     var smaller = three_mats()
     smaller.places.retain(place => place.name != "C")
     smaller.umbrellas.retain(umbrella => umbrella.name != "Red")
-    expect librarian.put("/beach", json.encode(smaller)).status() == 204
+    enter_beach(librarian, smaller)
     expect ann.get("/closures").body == list.body
 
     // It doesn't count toward her 10.
@@ -1548,9 +1529,7 @@ test "Bo can't tell the organizer or title of another booking that a closure hit
 const before_reports = embed "../test/before_reports/"
 
 test "a closure from before there were reports has three empty lists" with scenarios {
-  // A scene can't check a password that was hashed outside it, so this adds a second librarian.
-  settings: [Str; 2] = ["LIBRARIAN_NAME=deputy", "LIBRARIAN_PASSWORD=deputy password"]
-  scenarios.run(main, settings: settings, files: before_reports, () => {
+  with_older_data(before_reports, () => {
     (librarian, id) = (log_in("deputy"), "0664a3d65a9379b21fd494db5ff9b4bc")
     fields = `"things":["A"],"first_date":"2028-07-01","last_date":"2028-07-01","reason":"soaked"`
     saved = "\{\"id\":\"{id}\",{fields},{no_bookings}}"
@@ -1569,7 +1548,7 @@ test "a list of closures that's too long to send at once arrives whole" with sce
   with_server(() => {
     librarian = open_three_mats()
     for minute in 600..800 {
-      (start, end) = (replay.clock_text(minute), replay.clock_text(minute + 1))
+      (start, end) = (clock_text(minute), clock_text(minute + 1))
       expect book(librarian, start, end, 3, title: "я".repeat(200)).status() == 201
     }
 
@@ -1586,9 +1565,8 @@ test "the reason for a cancellation can be looked up until its closure's last da
     (librarian, ann, bob) = (open_three_mats(), sign_up("Ann"), sign_up("Bob"))
     booked = book(ann, "10:00", "12:00", 5)
     expect booked.json_at("places") == `["C"]` and booked.text_at("umbrellas.0.umbrella") == "Red"
-    body = closure_body(["Red", "Blue"], hours: ("09:00", "09:58"))
-      .replace("}", `,"force":true,"reason":"wind"}`)
-    wind = librarian.post("/closures", body)
+    hours = ("09:00", "09:58")
+    wind = close(librarian, ["Red", "Blue"], hours: hours, force: true, reason: "wind")
     expect wind.json_at("cancelled") == "[{booked.body}]" and wind.text_at("reason") == "wind"
 
     skip_to("09:59")
@@ -1596,7 +1574,8 @@ test "the reason for a cancellation can be looked up until its closure's last da
     expect closures_for(bob) == [wind.body.replace(booked.body, "")]
     offered = ask(ann, "10:05", "12:00", 5)
     expect offered.json_at("places") == `["C"]` and offered.text_at("umbrellas.0.umbrella") == "Red"
-    expect outcome(librarian.post("/closures", body)) == "409 too_late"
+    again = close(librarian, ["Red", "Blue"], hours: hours, force: true, reason: "wind")
+    expect outcome(again) == "409 too_late"
 
     skip_to("13:00")
     later = close(librarian, ["A"], july_2)
@@ -1634,10 +1613,17 @@ fn season() -> List<Text> {
   first.through(time.Date { ..first, month: 9, day: 23 }).map(date => "{date}")
 }
 
+fn enter_beach(librarian: TestClient, layout: Beach) {
+  expect librarian.put("/beach", json.encode(layout)).status() == 204
+}
+
+// The sun is due south at 60 degrees from 09:00 to 17:00.
+const steady_sun = List.filled_by(9, i => (9 + i, 180.0, 60.0))
+
 // Each date gets these readings, which are an hour, an azimuth and an elevation.
 fn enter_sun(librarian: TestClient, dates: [Text], readings: [(Int, F64, F64)]) {
   rows = dates.flat_map(date => readings.map(((hour, azimuth, elevation)) => {
-    at = json.object().put("date", date).put("time", replay.clock_text(hour * 60))
+    at = json.object().put("date", date).put("time", clock_text(hour * 60))
     at.put("azimuth", azimuth).put("elevation", elevation).finish()
   }))
 
@@ -1659,7 +1645,7 @@ test "under a large awning, umbrellas don't hold up a closure that needs none" w
   with_server(() => {
     librarian = log_in("librarian")
     var layout = samples.large_beach(100, 40)
-    layout.awnings.push(beach.Awning {
+    layout.awnings.push(Awning {
       name: "Big",
       x: 4_700,
       y: 4_700,
@@ -1668,12 +1654,12 @@ test "under a large awning, umbrellas don't hold up a closure that needs none" w
       height: 400,
     })
 
-    expect librarian.put("/beach", json.encode(layout)).status() == 204
+    enter_beach(librarian, layout)
     enter_sun(librarian, season(), [(18, 275.9, 28.4), (19, 285.4, 17.6)])
     booked = season().map(date => book(librarian, "18:00", "19:00", 3, date))
 
     layout.umbrellas = samples.thirty_umbrellas(300)
-    expect librarian.put("/beach", json.encode(layout)).status() == 204
+    enter_beach(librarian, layout)
     expect ask(librarian, "18:00", "19:00", 3).json_at("places") == `["P6"]`
     expect_season_moves(librarian, booked, "P5", "P6")
   })
@@ -1686,8 +1672,8 @@ test "far-off mats that touch don't hold up a closure that needs no umbrella" wi
     layout.places = three_mats().places[..2] + layout.places
     layout.awnings = three_mats().awnings
     layout.umbrellas = samples.thirty_umbrellas(200)
-    expect librarian.put("/beach", json.encode(layout)).status() == 204
-    enter_sun(librarian, season(), List.filled_by(9, i => (9 + i, 180.0, 60.0)))
+    enter_beach(librarian, layout)
+    enter_sun(librarian, season(), steady_sun)
     booked = season().flat_map(date => {
       [10, 12, 14].map(hour => book(librarian, "{hour}:00", "{hour + 1}:00", 3, date))
     })
@@ -1699,8 +1685,8 @@ test "far-off mats that touch don't hold up a closure that needs no umbrella" wi
 test "where mats touch, a large group is seated or refused in time" with scenarios {
   with_server(() => {
     librarian = log_in("librarian")
-    layout = beach.Beach { ..samples.large_beach(100, 0), umbrellas: samples.thirty_umbrellas(500) }
-    expect librarian.put("/beach", json.encode(layout)).status() == 204
+    layout = Beach { ..samples.large_beach(100, 0), umbrellas: samples.thirty_umbrellas(500) }
+    enter_beach(librarian, layout)
     enter_sun(librarian, [july_1], [(10, 101.6, 45.8), (11, 115.9, 56.2)])
 
     offered = ask(librarian, "10:00", "11:00", 100)
@@ -1764,7 +1750,7 @@ test "a list of bookings that's too long to send at once is whole, in order, and
     (librarian, ann) = (open_three_mats(), sign_up("Ann"))
     expect book(ann, "15:00", "16:00", 5, july_2).status() == 201
     latest_first = [july_3, july_1].flat_map(date => List.filled_by(100, i => {
-      (start, end) = (replay.clock_text(799 - i), replay.clock_text(800 - i))
+      (start, end) = (clock_text(799 - i), clock_text(800 - i))
       book(librarian, start, end, 3, date, "📚".repeat(200)).body
     }))
 
