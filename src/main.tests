@@ -10,30 +10,25 @@ import server/scenarios {
   Reply, TestClient, anonymous, as_user, kill, move_clock, power_loss, start,
 }
 import server/two_worlds
-import ./beach { Awning, Beach, Place, Umbrella }
-import ./clock { ClockTime }
+import ./beach { Awning, Beach }
+import ./clock
 import ./replay { clock_text }
 import ./samples { small_beach }
+import ./scenes/set_ups {
+  enter_beach, enter_sun, open_one_mat, open_small_beach, open_three_mats, open_with_red_booked,
+  steady_sun, sun_table, three_mats, with_long_awning,
+}
+import ./scenes/steps {
+  ask, book, book_minutes, close, closure_body, closures_for, each_at, fill_minutes, july_1, july_2,
+  july_3, log_in, moves_for, no_bookings, outcome, seating, sign_up, skip_to,
+}
 
-const july_1 = "2028-07-01"
-const july_2 = "2028-07-02"
-const july_3 = "2028-07-03"
-
-fn with_server(scene: fn()) { with_server_on([], "librarian", scene) }
+pub fn with_server(scene: fn()) { with_server_on([], "librarian", scene) }
 
 // The disk starts with these files, and `librarian` is the name of an account that the server adds.
-fn with_server_on(files: [(Str, [u8])], librarian: Str, scene: fn()) {
+pub fn with_server_on(files: [(Str, [u8])], librarian: Str, scene: fn()) {
   (name, password) = ("LIBRARIAN_NAME={librarian}", "LIBRARIAN_PASSWORD={librarian} password")
   scenarios.run(main, settings: [name, password], files: files, scene)
-}
-
-fn sign_up(name: Str) -> TestClient {
-  as_user(name).with_login(anonymous().post("/join", "name={name}&password={name}+password", :form))
-}
-
-fn log_in(name: Str) -> TestClient {
-  as_user(name)
-    .with_login(anonymous().post("/login", "name={name}&password={name}+password", :form))
 }
 
 test "someone whose password is too short is told so" with scenarios {
@@ -42,16 +37,6 @@ test "someone whose password is too short is told so" with scenarios {
       == "the password is too short. It needs at least 8 characters"
   })
 }
-
-// The sun stays at 45 degrees, so a shadow falls as far away as its canopy is high. It's due south
-// at 13:00, and moves 15 degrees an hour.
-const sun_table = `
-  {"readings":[
-  {"date":"2028-07-01","time":"13:00","azimuth":180,"elevation":45},
-  {"date":"2028-07-01","time":"12:00","azimuth":165,"elevation":45},
-  {"date":"2028-07-01","time":"14:00","azimuth":195,"elevation":45},
-  {"date":"2028-07-01","time":"15:00","azimuth":210,"elevation":45}]}
-  `
 
 test "only the librarian enters the sun's table, and it has to make sense" with scenarios {
   with_server(() => {
@@ -151,14 +136,6 @@ test "the largest value that a route takes fits its body, in any script" with sc
   })
 }
 
-// Enters the small beach and the sun's table, and returns the librarian.
-fn open_small_beach() -> TestClient {
-  librarian = log_in("librarian")
-  enter_beach(librarian, small_beach())
-  expect librarian.put("/sun", sun_table).status() == 204
-  librarian
-}
-
 // Spoils one field of each route's body in turn. Some refusals are ours, and some are the
 // library's.
 test "every refusal says why in words" with scenarios {
@@ -182,18 +159,6 @@ test "every refusal says why in words" with scenarios {
       }
     }
   })
-}
-
-// Moves the clock to that time on a summer's day in Bulgaria. Sessions from March have ended by
-// then. It aims a second into the minute, since `move_clock` can fall a fraction of a millisecond
-// short.
-fn skip_to(local_time: Str, date: Str = july_1) {
-  moment = time.parse("{date}T{local_time}:01+03:00") else panic("that's a time")
-  move_clock(moment - Clock.now())
-}
-
-fn ask(client: TestClient, start: Str, end: Str, people: Int = 1, date: Str = july_1) -> Reply {
-  client.get("/offer?date={date}&start={start}&end={end}&people={people}")
 }
 
 test "an offer has places that stay shaded, or says why there's none" with scenarios {
@@ -230,20 +195,6 @@ test "volunteers need their notice across midnight too" with scenarios {
     expect librarian.put("/sun", night).status() == 204
     expect book(librarian, "00:01", "00:30", date: july_2).status() == 409
   })
-}
-
-fn book(
-  client: TestClient,
-  start: Str,
-  end: Str,
-  people: Int = 1,
-  date: Str = july_1,
-  title: Str? = none,
-) -> Reply {
-  var body =
-    json.object().put("date", date).put("start", start).put("end", end).put("people", people)
-  if title is some(text) { body = body.put("title", text) }
-  client.post("/bookings", body.finish())
 }
 
 test "a booking takes what was offered, and is shown only to its organizer and the librarian"
@@ -385,43 +336,6 @@ test "an organizer lists what they have coming, and the librarian lists a whole 
     expect starts(librarian.get("/days/{july_1}/bookings")) == ["12:00", "12:30", "13:00"]
     expect ann.get("/days/{july_1}/bookings").status() == 403
   })
-}
-
-// Enters a beach whose only mat is shaded from 09:00 to 17:00 on the first six days of July 2028,
-// and returns the librarian.
-fn open_one_mat() -> TestClient {
-  librarian = log_in("librarian")
-  one_mat = Beach {
-    width: 3_000,
-    depth: 2_000,
-    places: [samples.mat("Mat", 1_400, 950)],
-    awnings: [Awning { name: "Big", x: 500, y: 200, width: 2_000, depth: 1_600, height: 240 }],
-    umbrellas: [],
-  }
-
-  enter_beach(librarian, one_mat)
-  enter_sun(librarian, List.filled_by(6, i => "2028-07-0{1 + i}"), steady_sun)
-  librarian
-}
-
-// Asks for `count` gatherings of one minute, back to back from `first`.
-fn book_minutes(client: TestClient, date: Str, first: Int, count: Int) -> List<Reply> {
-  List.filled_by(count, i => {
-    book(client, clock_text(first + i), clock_text(first + i + 1), date: date)
-  })
-}
-
-fn fill_minutes(client: TestClient, date: Str, first: Int, count: Int) {
-  for reply in book_minutes(client, date, first, count) { expect reply.status() == 201 }
-}
-
-// A reply's status, and its error if it has one, as "409 day_full".
-fn outcome(reply: Reply) -> Text {
-  if reply.status() < 400 {
-    "{reply.status()}"
-  } else {
-    "{reply.status()} {reply.text_at("error")}"
-  }
 }
 
 // Sends one request for each client at once, each for another minute from 15:00 on, and returns
@@ -658,14 +572,6 @@ test "a group gets an umbrella once the awning is full, and nobody else gets tha
   })
 }
 
-// Each of the day's moves, as "11:55 put_up Red".
-fn moves_for(client: TestClient, date: Str = july_1) -> List<Text> {
-  list = client.get("/days/{date}/moves")
-  List.filled_by(list.int_at("moves.size"), i => {
-    ["time", "action", "umbrella"].map(field => list.text_at("moves.{i}.{field}")).join(" ")
-  })
-}
-
 test "volunteers get the day's moves in order, and a cancellation changes them" with scenarios {
   with_server(() => {
     _ = open_small_beach()
@@ -812,25 +718,8 @@ test "as groups come, cancel and leave early, the list's past stays and its shad
   })
 }
 
-// It's noon on a day that has a beach and a sun, so that gatherings can be booked and can begin.
-// These tests repeat the set-up's booking many times, so the awning is long enough for them all.
-fn with_open_beach(scenario: fn()) {
-  with_server(() => {
-    skip_to("12:00")
-    librarian = open_small_beach()
-    var larger = small_beach()
-    larger.awnings[0].depth = 1_800
-    for i in 0..24 {
-      larger.places.push(samples.mat("M{i}", 220 + i % 2 * 200, 550 + i / 2 * 100))
-    }
-
-    enter_beach(librarian, larger)
-    scenario()
-  })
-}
-
 test "in a rush, everyone gets a place while there is one" with scenarios {
-  with_open_beach(() => {
+  with_long_awning(() => {
     ann = sign_up("ann")
     replies = simulate(only: [], () => tasks.map_index(8, _ => book(ann, "13:00", "14:00", 3)))
     expect Set.of(replies.map(reply => reply.text_at("places.0"))).size == 8
@@ -869,7 +758,7 @@ test "each route keeps organizers apart" with scenarios {
   set_time_limit(5m)
 
   // Everyone shares one beach, and so its closures, its offers and its list of moves.
-  access_test.run(with_open_beach, set_up_organizer, [
+  access_test.run(with_long_awning, set_up_organizer, [
     :shared_reply("GET /beach"),
     :shared_reply("GET /closures"),
     :shared_reply("GET /offer"),
@@ -878,7 +767,7 @@ test "each route keeps organizers apart" with scenarios {
 }
 
 test "no sequence of requests breaks a rule or panics" (seed: request_search.Seed) with scenarios {
-  request_search.run(with_open_beach, seed, set_up_organizer)
+  request_search.run(with_long_awning, seed, set_up_organizer)
 }
 
 type Secret = organizer | title | id
@@ -937,58 +826,6 @@ test "Bo can't tell whose booking filled a date" with scenarios {
   })
 }
 
-// A and B are in the awning's shade, and C needs an umbrella. None adjoins another.
-fn three_mats() -> Beach {
-  Beach {
-    width: 3_000,
-    depth: 2_000,
-    places: [
-      samples.mat("A", 700, 950),
-      Place { ..samples.mat("B", 1_100, 950), seats: 4 },
-      Place { ..samples.mat("C", 2_200, 950), seats: 5 },
-    ],
-    awnings: [Awning { name: "Big", x: 500, y: 200, width: 1_000, depth: 1_600, height: 240 }],
-    umbrellas: [
-      Umbrella { name: "Red", x: 100, y: 100, radius: 150, height: 220 },
-      Umbrella { name: "Blue", x: 300, y: 100, radius: 140, height: 220 },
-    ],
-  }
-}
-
-// Enters that beach and the sun for 1 to 3 July 2028, and returns the librarian.
-fn open_three_mats() -> TestClient {
-  librarian = log_in("librarian")
-  enter_beach(librarian, three_mats())
-  enter_sun(librarian, [july_1, july_2, july_3], steady_sun)
-  librarian
-}
-
-fn closure_body(
-  things: List<Text>,
-  first: Str = july_1,
-  last: Str? = none,
-  hours: (Str, Str)? = none,
-) -> json.Writer {
-  body =
-    json.object().put("things", things).put("first_date", first).put("last_date", last else first)
-  if hours is some((start, end)) { body.put("start", start).put("end", end) } else { body }
-}
-
-fn close(
-  client: TestClient,
-  things: List<Text>,
-  first: Str = july_1,
-  last: Str? = none,
-  hours: (Str, Str)? = none,
-  force: Bool = false,
-  reason: Str? = none,
-) -> Reply {
-  var body = closure_body(things, first, last, hours)
-  if force { body = body.put("force", true) }
-  if reason is some(text) { body = body.put("reason", text) }
-  client.post("/closures", body.finish())
-}
-
 test "nothing is offered while it's closed, and an umbrella's set-up counts" with scenarios {
   with_server(() => {
     (librarian, ann) = (open_three_mats(), sign_up("Ann"))
@@ -1033,8 +870,6 @@ test "only the librarian closes things or lifts a closure, and it has to make se
   })
 }
 
-const no_bookings = `"reseated":[],"ended":[],"cancelled":[]`
-
 test "members see each closure through its last date, oldest first" with scenarios {
   with_server(() => {
     skip_to("09:00")
@@ -1062,11 +897,6 @@ test "members see each closure through its last date, oldest first" with scenari
     expect librarian.delete("/closures/{wet}").status() == 204
     expect ann.get("/closures").body == `{"closures":[]}`
   })
-}
-
-// One field of each item in one of a reply's lists.
-fn each_at(reply: Reply, list: Str, field: Str) -> List<Text> {
-  List.filled_by(reply.int_at("{list}.size"), i => reply.text_at("{list}.{i}.{field}"))
 }
 
 test "there can be 200 closures that aren't over, even if more arrive at once" with scenarios {
@@ -1109,17 +939,6 @@ test "a closure that would strand a booking is refused, unless it's forced" with
   })
 }
 
-// Ann has C and Red from 10:00 to 12:00, and the clock shows `now`. Returns the librarian, and her
-// booking.
-fn with_red_booked(now: Str) -> (TestClient, Reply) {
-  skip_to("09:00")
-  librarian = open_three_mats()
-  booked = book(sign_up("Ann"), "10:00", "12:00", 5)
-  expect booked.json_at("places") == `["C"]` and booked.text_at("umbrellas.0.umbrella") == "Red"
-  skip_to(now)
-  (librarian, booked)
-}
-
 test "a gathering that has begun is never reseated, and a forced closure ends it early"
     with scenarios {
   (now, hours, end) = each(
@@ -1129,7 +948,7 @@ test "a gathering that has begun is never reseated, and a forced closure ends it
     ("09:55", some(("09:00", "09:57")), "10:01"),
   )
   with_server(() => {
-    (librarian, booked) = with_red_booked(now)
+    (librarian, booked) = open_with_red_booked(now)
     refused = close(librarian, ["Red"], hours: hours)
     expect outcome(refused) == "409 cannot_reseat"
     expect refused.json_at("bookings") == "[{booked.body}]"
@@ -1148,7 +967,7 @@ test "a gathering that has begun is never reseated, and a forced closure ends it
 
 test "a closure that ends at the next minute hits nobody" with scenarios {
   with_server(() => {
-    (librarian, booked) = with_red_booked("10:20")
+    (librarian, booked) = open_with_red_booked("10:20")
     closed = close(librarian, ["Red"], hours: ("09:00", "10:21"), force: each(false, true))
     expect closed.status() == 201 and closed.json_at("ended") == "[]"
     expect librarian.get("/bookings/{booked.text_at("id")}").body == booked.body
@@ -1182,15 +1001,6 @@ test "a closure reseats the booking that it hits, which stays there once it's li
     (librarian, ann) = (open_three_mats(), sign_up("Ann"))
     ids = [july_1, july_2].map(date => book(ann, "10:00", "11:00", 3, date).text_at("id"))
     expect_a_closes_and_reopens(librarian, ann, ids[0], ids[1])
-  })
-}
-
-// Each booking in one of a reply's lists, as "Ann C Red".
-fn seating(reply: Reply, list: Str) -> List<Text> {
-  List.filled_by(reply.int_at("{list}.size"), i => {
-    at = "{list}.{i}"
-    umbrellas = each_at(reply, "{at}.umbrellas", "umbrella")
-    ([reply.text_at("{at}.organizer"), reply.text_at("{at}.places.0")] + umbrellas).join(" ")
   })
 }
 
@@ -1239,12 +1049,6 @@ test "whoever booked first is reseated first, and the list of closures names nob
       expect not seen.body.contains(secret)
     }
   })
-}
-
-// Each closure that's listed for this client, as it's written.
-fn closures_for(client: TestClient) -> List<Text> {
-  list = client.get("/closures")
-  List.filled_by(list.int_at("closures.size"), i => list.json_at("closures.{i}"))
 }
 
 test "a reseated booking keeps its turn for a later closure" with scenarios {
@@ -1481,7 +1285,7 @@ test "a booking that two closures hit stays under both, until each is lifted" wi
 
 test "a closure shows the end that it gave a gathering, until midnight" with scenarios {
   with_server(() => {
-    (librarian, booked) = with_red_booked("10:20")
+    (librarian, booked) = open_with_red_booked("10:20")
     ann = log_in("Ann")
     closed = close(librarian, ["Red"], hours: ("11:00", "17:00"), force: true)
     expect closed.text_at("ended.0.end") == "11:00" and closures_for(ann) == [closed.body]
@@ -1611,23 +1415,6 @@ test "a closure that's over is still listed and can be lifted, but isn't among t
 fn season() -> List<Text> {
   first = time.Date { year: 2028, month: 6, day: 1 }
   first.through(time.Date { ..first, month: 9, day: 23 }).map(date => "{date}")
-}
-
-fn enter_beach(librarian: TestClient, layout: Beach) {
-  expect librarian.put("/beach", json.encode(layout)).status() == 204
-}
-
-// The sun is due south at 60 degrees from 09:00 to 17:00.
-const steady_sun = List.filled_by(9, i => (9 + i, 180.0, 60.0))
-
-// Each date gets these readings, which are an hour, an azimuth and an elevation.
-fn enter_sun(librarian: TestClient, dates: [Text], readings: [(Int, F64, F64)]) {
-  rows = dates.flat_map(date => readings.map(((hour, azimuth, elevation)) => {
-    at = json.object().put("date", date).put("time", clock_text(hour * 60))
-    at.put("azimuth", azimuth).put("elevation", elevation).finish()
-  }))
-
-  expect librarian.put("/sun", `{"readings":[` + rows.join(",") + "]}").status() == 204
 }
 
 // Closes a mat for the season, and expects each of its bookings to move to the other and no more.
