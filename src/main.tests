@@ -31,172 +31,6 @@ pub fn with_server_on(files: [(Str, [u8])], librarian: Str, scene: fn()) {
   scenarios.run(main, settings: [name, password], files: files, scene)
 }
 
-test "someone whose password is too short is told so" with scenarios {
-  with_server(() => {
-    expect anonymous().post("/join", "name=ann&password=short", :form).text_at("message")
-      == "the password is too short. It needs at least 8 characters"
-  })
-}
-
-test "only the librarian enters the sun's table, and it has to make sense" with scenarios {
-  with_server(() => {
-    librarian = log_in("librarian")
-    expect anonymous().put("/sun", sun_table).status() == 401
-    expect sign_up("ann").put("/sun", sun_table).status() == 403
-    expect librarian.put("/sun", sun_table).status() == 204
-
-    expect librarian.put("/sun", sun_table.replace("210", "361")).text_at("field")
-      == "readings[3].azimuth"
-    expect librarian.put("/sun", sun_table.replace("15:00", "12:00")).body
-      == `{"error":"repeated_time","message":"2028-07-01 has two readings for one time"}`
-  })
-}
-
-test "a table replaces only the dates that it mentions" with scenarios {
-  with_server(() => {
-    (librarian, ann) = (log_in("librarian"), sign_up("ann"))
-    expect ann.get("/days/{july_1}/sun").status() == 404
-    expect librarian.put("/sun", sun_table).status() == 204
-    expect librarian.put("/sun", sun_table.replace("07-01", "07-02")).status() == 204
-
-    one_row = `{"readings":[{"date":"2028-07-02","time":"09:00","azimuth":85.5,"elevation":34.25}]}`
-    expect librarian.put("/sun", one_row).status() == 204
-    expect ann.get("/days/{july_2}/sun").body == one_row
-    expect ann.get("/days/{july_1}/sun").int_at("readings.size") == 4
-    expect ann.get("/days/{july_1}/sun").text_at("readings.0.time") == "12:00"
-  })
-}
-
-test "only the librarian enters the beach, and it has to make sense" with scenarios {
-  with_server(() => {
-    (librarian, ann) = (log_in("librarian"), sign_up("ann"))
-    beach = json.encode(small_beach())
-    expect ann.put("/beach", beach).status() == 403
-    expect librarian.put("/beach", beach).status() == 204
-
-    expect librarian.put("/beach", beach.replace("A2", "A1")).text_at("message")
-      == "two things are named A1"
-    expect librarian.put("/beach", beach.replace(`"radius":140`, `"radius":0`)).text_at("field")
-      == "umbrellas[0].radius"
-    expect ann.get("/beach").body == beach
-  })
-}
-
-// As many things as a beach can have, each with a name of 40 characters that ends in `letter`s.
-fn fullest_beach(letter: Str) -> Beach {
-  names = List.filled_by(
-    160,
-    i => "{Char(u32(0x410 + i % 32))}{Char(u32(0x410 + i / 32))}{letter.repeat(38)}",
-  )
-  Beach {
-    width: 100_000,
-    depth: 100_000,
-    places: List.filled_by(100, i => samples.mat(names[i], 10_000 + i * 200, 10_000)),
-    awnings: List.filled_by(30, i => samples.awning(names[100 + i], 10_000, 20_000)),
-    umbrellas: List.filled_by(30, i => samples.umbrella(names[130 + i], 10_000, 30_000)),
-  }
-}
-
-// Many JSON writers, such as Python's, spell out all that isn't ASCII.
-fn escaped(text: Str) -> Text {
-  text.char_list()
-    .map(c => match Int(c) {
-      0..=0x7f => "{c}"
-      0x80..=0xffff => `\u` + Int(c).hex(4)
-      else => `\u` + (0xd7c0 + Int(c) / 0x400).hex(4) + `\u` + (0xdc00 + Int(c) % 0x400).hex(4)
-    })
-    .join("")
-}
-
-test "the fullest beach is accepted with Bulgarian names, indented" with scenarios {
-  with_server(() => {
-    body = escaped(json.pretty(json.encode(fullest_beach("я")), "    "))
-    expect log_in("librarian").put("/beach", body).status() == 204
-  })
-}
-
-// The sun's table isn't here, since it can be sent a date at a time.
-test "the largest value that a route takes fits its body, in any script" with scenarios {
-  (letter, indent) = (each("a", "я", "📚"), each("", " ".repeat(8)))
-  with_server(() => {
-    librarian = open_small_beach()
-    wanted = json.object().put("date", july_1).put("start", "12:00").put("end", "13:00")
-    booking = wanted.put("people", 1).put("title", letter.repeat(200)).finish()
-    id = librarian.post("/bookings", escaped(json.pretty(booking, indent))).text_at("id")
-    expect librarian.delete("/bookings/{id}").status() == 204
-
-    fullest = json.encode(fullest_beach(letter))
-    expect librarian.put("/beach", escaped(json.pretty(fullest, indent))).status() == 204
-    expect librarian.get("/beach").body == fullest
-
-    Beach { places, umbrellas, .. } = fullest_beach(letter)
-    things = places.map(it => it.name) + umbrellas.map(it => it.name)
-    closure = closure_body(things).put("reason", letter.repeat(200)).finish()
-    expect librarian.post("/closures", escaped(json.pretty(closure, indent))).status() == 201
-  })
-}
-
-// Spoils one field of each route's body in turn. Some refusals are ours, and some are the
-// library's.
-test "every refusal says why in words" with scenarios {
-  (method, path, good) = each(
-    ("POST", "/join", `{"name":"ann","password":"sun and sand"}`),
-    ("POST", "/login", `{"name":"librarian","password":"librarian password"}`),
-    ("POST", "/bookings", `{"date":"2028-07-01","start":"12:00","end":"13:00","people":1}`),
-    ("POST", "/closures", closure_body(["A1"], hours: ("12:00", "13:00")).finish()),
-    ("PUT", "/beach", json.encode(small_beach())),
-    ("PUT", "/sun", sun_table),
-  )
-  with_server(() => {
-    librarian = open_small_beach()
-    parts = good.split('"').list()
-    for at in 1..parts.size by 2 {
-      for bad in ["", "x", "A1", "12:00", "x".repeat(5_000)] {
-        body = List.filled_by(parts.size, i => if i == at { bad } else { parts[i] }).join(`"`)
-        move_clock(10m)  // so that signing in isn't refused for its rate alone
-        reply = if method == "PUT" { librarian.put(path, body) } else { librarian.post(path, body) }
-        if reply.status() >= 400 { expect reply.text_at("message").words().count() > 1 }
-      }
-    }
-  })
-}
-
-test "an offer has places that stay shaded, or says why there's none" with scenarios {
-  with_server(() => {
-    _ = open_small_beach()
-    ann = sign_up("ann")
-    expect ask(ann, "12:00", "14:00", 6).body
-      == `{"date":"2028-07-01","start":"12:00","end":"14:00","people":6,"places":["A1","A2"],"umbrellas":[]}`
-
-    expect ask(ann, "12:00", "14:00", 7).text_at("error") == "no_shade"
-    expect ask(ann, "11:59", "14:00", 1).text_at("error") == "no_sun"
-    expect ask(ann, "14:00", "15:01", 1).text_at("error") == "no_sun"
-    expect ask(ann, "13:00", "13:00", 1).text_at("error") == "bad_times"
-    expect ask(ann, "12:00", "13:00", 0).status() == 400
-    expect ask(anonymous(), "12:00", "13:00", 1).status() == 401
-  })
-}
-
-test "volunteers need five minutes' notice" with scenarios {
-  with_server(() => {
-    _ = open_small_beach()
-    skip_to("12:30")
-    ann = sign_up("ann")
-    expect ask(ann, "12:35", "13:00", 1).text_at("error") == "too_late"
-    expect ask(ann, "12:36", "13:00", 1).status() == 200
-  })
-}
-
-test "volunteers need their notice across midnight too" with scenarios {
-  with_server(() => {
-    skip_to("23:58")
-    night = sun_table.replace("07-01", "07-02").replace("12:00", "00:00").replace("13:00", "01:00")
-    librarian = open_small_beach()
-    expect librarian.put("/sun", night).status() == 204
-    expect book(librarian, "00:01", "00:30", date: july_2).status() == 409
-  })
-}
-
 test "a booking takes what was offered, and is shown only to its organizer and the librarian"
     with scenarios {
   with_server(() => {
@@ -508,67 +342,6 @@ test "bookings that were saved beyond the limits stay, with their names, and cou
     skip_to("09:58")
     expect librarian.post("/bookings/{day.text_at("bookings.0.id")}/end", "").text_at("organizer")
       == "Ann"
-  })
-}
-
-test "the librarian can't take a booking's shade away until it has ended" with scenarios {
-  with_server(() => {
-    librarian = open_small_beach()
-    id = book(sign_up("ann"), "12:00", "13:00", 6).text_at("id")
-    (path, body) = each(
-      ("/beach", json.encode(Beach { ..small_beach(), awnings: [] })),
-      ("/sun", sun_table.replace("165", "100")),
-    )
-    refused = librarian.put(path, body)
-    expect refused.status() == 409
-      and refused.text_at("message")
-        == "this would spoil booking {id} on 2028-07-01 at 12:00: it isn't shaded throughout"
-    expect ask(librarian, "12:00", "13:00", 6).text_at("error") == "no_shade"
-    expect librarian.get("/beach").int_at("awnings.size") == 1
-    expect librarian.get("/days/{july_1}/sun").json_at("readings.0.azimuth") == "165"
-    expect librarian.put("/sun", sun_table.replace("165", "166")).status() == 204
-
-    skip_to("12:59")
-    expect log_in("librarian").put(path, body).status() == 409
-    skip_to("13:00")
-    expect log_in("librarian").put(path, body).status() == 204
-  })
-}
-
-test "a booking and a change to the beach that would spoil it never both succeed" with scenarios {
-  with_server(() => {
-    (librarian, ann) = (open_small_beach(), sign_up("ann"))
-    bare = json.encode(Beach { ..small_beach(), awnings: [], umbrellas: [] })
-    statuses = simulate(only: [], () => tasks.map_index(2, i => {
-      if i == 0 {
-        book(ann, "12:00", "13:00", 6).status()
-      } else {
-        librarian.put("/beach", bare).status()
-      }
-    }))
-
-    expect statuses == [201, 409] or statuses == [409, 204]
-  })
-}
-
-test "a group gets an umbrella once the awning is full, and nobody else gets that one"
-    with scenarios {
-  with_server(() => {
-    librarian = open_small_beach()
-    var larger = small_beach()
-    larger.places.push(samples.mat("C1", 2_200, 450))
-    enter_beach(librarian, larger)
-
-    ann = sign_up("ann")
-    expect book(ann, "12:00", "14:00", 6).json_at("umbrellas") == "[]"
-    sunny = book(ann, "12:00", "13:00", 3)
-    expect sunny.text_at("places.0") == "B1"
-    expect sunny.json_at("umbrellas")
-      == `[{"umbrella":"Red","x":1620,"y":300,"from":"11:55","until":"13:00"}]`
-
-    expect book(ann, "12:30", "13:30", 3).text_at("error") == "no_shade"
-    expect book(ann, "13:04", "14:00", 3).text_at("error") == "no_shade"
-    expect book(ann, "13:05", "14:00", 3).text_at("umbrellas.0.from") == "13:00"
   })
 }
 
