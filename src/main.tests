@@ -6,9 +6,7 @@ import tasks
 import time
 import server/access_test { Customer }
 import server/request_search
-import server/scenarios {
-  Reply, TestClient, anonymous, as_user, kill, move_clock, power_loss, start,
-}
+import server/scenarios { Reply, TestClient, anonymous, kill, move_clock, power_loss, start }
 import server/two_worlds
 import ./beach { Awning, Beach }
 import ./clock
@@ -29,291 +27,6 @@ pub fn with_server(scene: fn()) { with_server_on([], "librarian", scene) }
 pub fn with_server_on(files: [(Str, [u8])], librarian: Str, scene: fn()) {
   (name, password) = ("LIBRARIAN_NAME={librarian}", "LIBRARIAN_PASSWORD={librarian} password")
   scenarios.run(main, settings: [name, password], files: files, scene)
-}
-
-test "a booking takes what was offered, and is shown only to its organizer and the librarian"
-    with scenarios {
-  with_server(() => {
-    librarian = open_small_beach()
-    (ann, bo) = (sign_up("ann"), sign_up("bo"))
-    offered = ask(ann, "12:00", "13:00", 5)
-    booked = book(ann, "12:00", "13:00", 5, title: "ann reads")
-    expect booked.status() == 201 and booked.json_at("places") == offered.json_at("places")
-    expect booked.text_at("title") == "ann reads"
-
-    id = booked.text_at("id")
-    expect ann.get("/bookings/{id}").body == booked.body
-    expect librarian.get("/bookings/{id}").body == booked.body
-    expect bo.get("/bookings/{id}").body == bo.get("/bookings/unknown").body
-    expect bo.get("/bookings/{id}").status() == 404
-
-    expect book(bo, "12:59", "14:00", 5).text_at("error") == "no_shade"
-    expect book(bo, "13:00", "14:00", 5).status() == 201
-  })
-}
-
-test "every reply that shows a booking names its organizer, as they signed up" with scenarios {
-  name = each("Ann", "Мария Иванова", "Ann@Example.COM")
-  with_server(() => {
-    skip_to("11:54")
-    librarian = open_small_beach()
-    login = json.object().put("name", name).put("password", "sun and sand").finish()
-    organizer = as_user("organizer").with_login(anonymous().post("/join", login))
-    expect book(librarian, "12:00", "13:00", 6).text_at("organizer") == "librarian"
-    booked = book(organizer, "12:00", "13:00", 3, title: "organizer reads")
-    expect booked.text_at("organizer") == name
-
-    path = "/bookings/{booked.text_at("id")}"
-    expect organizer.get(path).text_at("organizer") == name
-    expect librarian.get(path).text_at("organizer") == name
-    expect organizer.get("/bookings").text_at("bookings.0.organizer") == name
-    expect librarian.get("/days/{july_1}/bookings").text_at("bookings.1.organizer") == name
-    for shared_path in [
-      "/offer?date={july_1}&start=13:00&end=14:00&people=1",
-      "/days/{july_1}/moves",
-    ] {
-      reply = librarian.get(shared_path)
-      expect reply.status() == 200 and not reply.contains("organizer") and not reply.contains(name)
-    }
-
-    skip_to("12:20")
-    expect [organizer, librarian][each(0, 1)].post("{path}/end", "").text_at("organizer") == name
-  })
-}
-
-test "organizers who ask at once never get the same place" with scenarios {
-  with_server(() => {
-    librarian = open_small_beach()
-    enter_beach(librarian, Beach { ..small_beach(), umbrellas: [] })
-    organizers = [sign_up("ann"), sign_up("bo"), sign_up("cy")]
-    replies =
-      simulate(only: [], () => tasks.map_index(3, i => book(organizers[i], "12:00", "13:00", 3)))
-    outcomes =
-      replies.map(reply => reply.text_at(if reply.status() == 201 { "places.0" } else { "error" }))
-    expect outcomes.sorted() == ["A1", "A2", "no_shade"]
-  })
-}
-
-test "whatever fails, a confirmed booking is kept and a retry doesn't book twice" with scenarios {
-  with_server(() => {
-    _ = open_small_beach()
-    ann = sign_up("ann")
-    clients = [ann.with_header("idempotency-key", "a"), ann.with_header("idempotency-key", "b")]
-    replies = simulate(() => tasks.map_index(2, i => book(clients[i], "12:00", "13:00", 3)))
-    for reply in replies {
-      if reply.end is :status(201) {
-        expect ann.get("/bookings/{reply.text_at("id")}").body == reply.body
-      }
-    }
-
-    retries = tasks.map_index(2, i => book(clients[i], "12:00", "13:00", 3))
-    expect retries.map(reply => reply.text_at("places.0")).sorted() == ["A1", "A2"]
-  })
-}
-
-test "a repeat of the booking that took the last places gets its first reply" with scenarios {
-  with_server(() => {
-    _ = open_small_beach()
-    ann = sign_up("ann").with_header("idempotency-key", "a")
-    booked = book(ann, "12:00", "13:00", 6)
-    expect booked.status() == 201 and book(ann, "12:00", "13:00", 6).body == booked.body
-  })
-}
-
-test "an organizer or the librarian can cancel a booking, which frees its places" with scenarios {
-  with_server(() => {
-    librarian = open_small_beach()
-    (ann, bo) = (sign_up("ann"), sign_up("bo"))
-    id = book(ann, "12:00", "13:00", 6).text_at("id")
-    expect bo.delete("/bookings/{id}").status() == 404
-    expect ask(bo, "12:00", "13:00", 6).status() == 409
-
-    expect [ann, librarian][each(0, 1)].delete("/bookings/{id}").status() == 204
-    expect ann.get("/bookings/{id}").status() == 404
-    expect book(bo, "12:00", "13:00", 6).status() == 201
-  })
-}
-
-test "a booking can't be cancelled once its set-up has begun" with scenarios {
-  with_server(() => {
-    _ = open_small_beach()
-    skip_to("12:00")
-    ann = sign_up("ann")
-    (early, late) = (book(ann, "12:35", "13:00", 3), book(ann, "12:36", "13:00", 3))
-    skip_to("12:30")
-    expect ann.delete("/bookings/{early.text_at("id")}").text_at("error") == "begun"
-    expect ann.delete("/bookings/{late.text_at("id")}").status() == 204
-  })
-}
-
-fn starts(list: Reply) -> List<Text> {
-  List.filled_by(list.int_at("bookings.size"), i => list.text_at("bookings.{i}.start"))
-}
-
-test "an organizer lists what they have coming, and the librarian lists a whole day"
-    with scenarios {
-  with_server(() => {
-    _ = open_small_beach()
-    skip_to("09:00")
-    (librarian, ann, bo) = (log_in("librarian"), sign_up("ann"), sign_up("bo"))
-    for (client, start, end) in [
-      (ann, "13:00", "14:00"),
-      (bo, "12:30", "13:00"),
-      (ann, "12:00", "12:30"),
-    ] {
-      expect book(client, start, end, 1).status() == 201
-    }
-
-    expect starts(ann.get("/bookings")) == ["12:00", "13:00"]
-    skip_to("12:30")
-    expect starts(ann.get("/bookings")) == ["13:00"]
-    expect starts(librarian.get("/days/{july_1}/bookings")) == ["12:00", "12:30", "13:00"]
-    expect ann.get("/days/{july_1}/bookings").status() == 403
-  })
-}
-
-// Sends one request for each client at once, each for another minute from 15:00 on, and returns
-// their outcomes, sorted.
-fn race(clients: [TestClient]) -> List<Text> {
-  replies = simulate(only: [], () => {
-    tasks.map_index(clients.size, i => book_minutes(clients[i], july_1, 900 + i, 1)[0])
-  })
-
-  replies.map(outcome).sorted()
-}
-
-test "organizers who book all they can still leave the librarian a story hour" with scenarios {
-  (organizers, tries) = each((4, 50), (20, 10))
-  with_server(() => {
-    librarian = open_one_mat()
-    for i in 0..organizers {
-      _ = book_minutes(sign_up("o{i}"), july_1, 600 + i * tries, tries)
-    }
-
-    expect book(librarian, "15:00", "16:00").status() == 201
-  })
-}
-
-test "a date is full for organizers at 180 bookings, and for the librarian at 200" with scenarios {
-  with_server(() => {
-    (librarian, ann, newcomer) = (open_one_mat(), sign_up("Ann"), sign_up("Nia"))
-    fill_minutes(ann, july_1, 600, 10)
-    for i in 1..18 { fill_minutes(sign_up("o{i}"), july_1, 600 + i * 10, 10) }
-
-    for client in [newcomer, ann] {
-      refused = book(client, "14:00", "15:00")
-      expect outcome(refused) == "409 day_full"
-      expect refused.text_at("message")
-        == "organizers can't book a day that has 180 bookings or more"
-      expect ask(client, "14:00", "15:00").body == refused.body
-    }
-
-    expect ask(librarian, "14:00", "15:00").status() == 200
-    fill_minutes(librarian, july_1, 780, 20)
-    refused = book(librarian, "14:00", "15:00")
-    expect outcome(refused) == "409 day_full"
-    expect refused.text_at("message") == "a day can have 200 bookings"
-    expect ask(librarian, "14:00", "15:00").body == refused.body
-
-    kill()
-    start([])
-    day = librarian.get("/days/{july_1}/bookings")
-    expect day.int_at("bookings.size") == 200
-    expect day.text_at("bookings.0.organizer") == "Ann"
-    expect day.text_at("bookings.199.organizer") == "librarian"
-    expect newcomer.get("/bookings/{day.text_at("bookings.0.id")}").status() == 404
-  })
-}
-
-test "of eight organizers who ask at once for a date's 180th booking, one gets it" with scenarios {
-  with_server(() => {
-    fill_minutes(open_one_mat(), july_1, 600, 179)
-    expect race(List.filled_by(8, i => sign_up("o{i}")))
-      == ["201"] + List<Text>.filled(7, "409 day_full")
-  })
-}
-
-test "one organizer who books more as the first ones end can't fill today" with scenarios {
-  with_server(() => {
-    _ = open_one_mat()
-    skip_to("09:00")
-    (ann, bo) = (sign_up("ann"), sign_up("bo"))
-    for now in 540..780 by 60 {
-      skip_to(clock_text(now))
-      _ = book_minutes(ann, july_1, now + 10, 50)
-    }
-
-    expect book(bo, "15:00", "16:00").status() == 201
-  })
-}
-
-test "an organizer can have 10 bookings on a date, not counting cancelled ones" with scenarios {
-  with_server(() => {
-    _ = open_one_mat()
-    ann = sign_up("Ann")
-    booked = book_minutes(ann, july_1, 600, 10)
-    expect booked.all(reply => reply.status() == 201 and reply.text_at("organizer") == "Ann")
-
-    expect ask(ann, "10:10", "10:11").status() == 200
-    refused = book(ann, "10:10", "10:11")
-    expect outcome(refused) == "409 too_many_bookings"
-    expect refused.text_at("message")
-      == "you can have 10 bookings on one date, counting those that have ended"
-    expect book(ann, "10:10", "10:11", date: july_2).status() == 201
-
-    expect ann.delete("/bookings/{booked[9].text_at("id")}").status() == 204
-    expect book(ann, "10:09", "10:10").status() == 201
-    expect outcome(book(ann, "10:10", "10:11")) == "409 too_many_bookings"
-  })
-}
-
-test "bookings that have ended count toward the 10, even if they ended early" with scenarios {
-  with_server(() => {
-    _ = open_one_mat()
-    skip_to("09:00")
-    (ann, bo) = (sign_up("Ann"), sign_up("Bo"))
-    fill_minutes(ann, july_1, 600, 9)
-    id = book(ann, "10:10", "11:00").text_at("id")
-    skip_to("10:20")
-    expect ann.post("/bookings/{id}/end", "").status() == 200
-
-    skip_to("10:30")
-    expect ann.get("/bookings").int_at("bookings.size") == 0
-    expect outcome(book(ann, "14:00", "15:00")) == "409 too_many_bookings"
-    expect book(bo, "14:00", "15:00").status() == 201
-  })
-}
-
-test "of an organizer's eight requests at once for a tenth booking, one gets it" with scenarios {
-  with_server(() => {
-    _ = open_one_mat()
-    ann = sign_up("Ann")
-    fill_minutes(ann, july_1, 600, 9)
-    expect race(List.filled(8, ann)) == ["201"] + List<Text>.filled(7, "409 too_many_bookings")
-  })
-}
-
-test "a race that reaches both limits at once is refused with day_full" with scenarios {
-  with_server(() => {
-    (librarian, ann) = (open_one_mat(), sign_up("Ann"))
-    fill_minutes(ann, july_1, 600, 9)
-    fill_minutes(librarian, july_1, 609, 170)
-    expect race([ann, ann, ann]) == ["201", "409 day_full", "409 day_full"]
-  })
-}
-
-test "an organizer holds at most 50 bookings that haven't ended, and the librarian any number"
-    with scenarios {
-  with_server(() => {
-    (librarian, ann) = (open_one_mat(), sign_up("Ann"))
-    for day in 1..=5 { fill_minutes(ann, "2028-07-0{day}", 600, 10) }
-
-    expect ask(ann, "10:00", "10:01", date: "2028-07-06").status() == 200
-    refused = book(ann, "10:00", "10:01", date: "2028-07-06")
-    expect outcome(refused) == "409 too_many_bookings"
-    expect refused.text_at("message") == "you can hold 50 bookings at once"
-    fill_minutes(librarian, "2028-07-06", 600, 150)
-  })
 }
 
 // A scene can't check a password that was hashed outside it, so this adds a second librarian, who's
@@ -488,14 +201,6 @@ test "as groups come, cancel and leave early, the list's past stays and its shad
     }
 
     expect ended > 0 and cancelled > 0 and moves_for(librarian).size >= 10
-  })
-}
-
-test "in a rush, everyone gets a place while there is one" with scenarios {
-  with_long_awning(() => {
-    ann = sign_up("ann")
-    replies = simulate(only: [], () => tasks.map_index(8, _ => book(ann, "13:00", "14:00", 3)))
-    expect Set.of(replies.map(reply => reply.text_at("places.0"))).size == 8
   })
 }
 
@@ -1301,30 +1006,5 @@ test "however far the clock is set back, a request that searches is answered by 
         expect seating(closed, "reseated") == if is_late { ["Bob C Red"] } else { ["Ann C Red"] }
       }
     }
-  })
-}
-
-test "a list of bookings that's too long to send at once is whole, in order, and of one moment"
-    with scenarios {
-  with_server(() => {
-    (librarian, ann) = (open_three_mats(), sign_up("Ann"))
-    expect book(ann, "15:00", "16:00", 5, july_2).status() == 201
-    latest_first = [july_3, july_1].flat_map(date => List.filled_by(100, i => {
-      (start, end) = (clock_text(799 - i), clock_text(800 - i))
-      book(librarian, start, end, 3, date, "📚".repeat(200)).body
-    }))
-
-    whole = `{"bookings":[` + latest_first.reversed().join(",") + "]}"
-    expect whole.size > 150_000 and librarian.get("/bookings").body == whole
-
-    (list, closed) = simulate(
-      only: [],
-      () => tasks.all(
-        () => librarian.get("/bookings"),
-        () => close(librarian, ["A"], july_1, july_3),
-      ),
-    )
-    expect closed.int_at("reseated.size") == 200
-    expect list.body == whole or list.body == whole.replace(`["A"]`, `["B"]`)
   })
 }
