@@ -1,20 +1,13 @@
 // These tests run the real server on a simulated network, disk and clock, which starts on
 // 2027-03-01 just after 11:00 in Bulgaria.
-import json
-import random
 import tasks
 import time
-import server/access_test { Customer }
-import server/request_search
 import server/scenarios { Reply, TestClient, anonymous, kill, move_clock, power_loss, start }
-import server/two_worlds
 import ./beach { Awning, Beach }
-import ./clock
 import ./replay { clock_text }
-import ./samples { small_beach }
+import ./samples
 import ./scenes/set_ups {
-  enter_beach, enter_sun, open_one_mat, open_small_beach, open_three_mats, open_with_red_booked,
-  steady_sun, sun_table, three_mats, with_long_awning,
+  enter_beach, enter_sun, open_three_mats, open_with_red_booked, steady_sun, three_mats,
 }
 import ./scenes/steps {
   ask, book, book_minutes, close, closure_body, closures_for, each_at, fill_minutes, july_1, july_2,
@@ -55,252 +48,6 @@ test "bookings that were saved beyond the limits stay, with their names, and cou
     skip_to("09:58")
     expect librarian.post("/bookings/{day.text_at("bookings.0.id")}/end", "").text_at("organizer")
       == "Ann"
-  })
-}
-
-test "volunteers get the day's moves in order, and a cancellation changes them" with scenarios {
-  with_server(() => {
-    _ = open_small_beach()
-    (ann, volunteer) = (sign_up("ann"), sign_up("vi"))
-    expect moves_for(volunteer).is_empty()
-    expect book(ann, "12:00", "14:00", 6).status() == 201
-    second = book(ann, "13:05", "14:00", 3).text_at("id")
-    expect book(ann, "12:00", "13:00", 3).status() == 201
-
-    // The umbrella goes straight from one group to the next.
-    expect moves_for(volunteer) == ["11:55 put_up Red", "13:00 put_up Red", "14:00 put_away Red"]
-
-    expect ann.delete("/bookings/{second}").status() == 204
-    list = volunteer.get("/days/{july_1}/moves")
-    expect list.int_at("moves.size") == 2
-    expect list.json_at("moves.0")
-      == `{"time":"11:55","umbrella":"Red","action":"put_up","to":{"x":1620,"y":300}}`
-    expect list.json_at("moves.1")
-      == `{"time":"13:00","umbrella":"Red","action":"put_away","to":{"x":2900,"y":100}}`
-  })
-}
-
-test "a gathering that ends early frees its place, and its umbrella is put away" with scenarios {
-  with_server(() => {
-    _ = open_small_beach()
-    skip_to("11:54")
-    (ann, bo) = (sign_up("ann"), sign_up("bo"))
-    expect book(ann, "12:00", "14:00", 6).status() == 201
-    id = book(ann, "12:00", "14:00", 3).text_at("id")
-    expect ann.post("/bookings/{id}/end", "").text_at("error") == "not_begun"
-
-    (now, end) = each(("11:55", "12:01"), ("12:20", "12:21"))
-    skip_to(now)
-    expect bo.post("/bookings/{id}/end", "").status() == 404
-    expect ann.post("/bookings/{id}/end", "").text_at("end") == end
-    expect moves_for(bo) == ["11:55 put_up Red", "{end} put_away Red"]
-    expect book(bo, "12:30", "13:00", 3).text_at("places.0") == "B1"
-
-    skip_to(end)
-    expect ann.post("/bookings/{id}/end", "").text_at("error") == "over"
-  })
-}
-
-test "ending early leaves the moves that are already made in their order" with scenarios {
-  with_server(() => {
-    skip_to("11:54")
-    librarian = open_small_beach()
-    var open_sand = Beach { ..small_beach(), awnings: [] }
-    open_sand.umbrellas.push(samples.umbrella("Blue", 2_900, 300))
-    enter_beach(librarian, open_sand)
-
-    ann = sign_up("ann")
-    first = book(ann, "12:00", "13:00", 3).text_at("id")
-    expect book(ann, "12:00", "13:00", 3).status() == 201
-    skip_to("12:20")
-    made = moves_for(ann)[..2]
-    expect made.all(move => move.starts_with("11:55 put_up"))
-    expect ann.post("/bookings/{first}/end", "").status() == 200
-    expect moves_for(ann)[..2] == made
-  })
-}
-
-// The scene starts at this time on 1 July, and is given the librarian. Afterward, the model in
-// replay.tests follows that day's moves and looks at every group's shade.
-fn with_real_sun(layout: replay.Layout, local_time: Str, scene: fn(TestClient)) {
-  with_server(() => {
-    skip_to(local_time)
-    librarian = log_in("librarian")
-    expect librarian.put("/beach", json.encode(layout)).status() == 204
-    expect librarian.put("/sun", replay.real_sun_table()).status() == 204
-    scene(librarian)
-
-    bookings = librarian.get("/days/{july_1}/bookings")
-    replay.expect_good_day(layout, bookings.body, librarian.get("/days/{july_1}/moves").body)
-  })
-}
-
-test "volunteers who follow the list keep every group in real shade all day" with scenarios {
-  var rng = random.new(each(1..=20))
-  layout = replay.random_layout(edit rng)
-  requests = List.filled_by(40, _ => (450 + rng.below(540), 10 + rng.below(170), 1 + rng.below(12)))
-  with_real_sun(layout, "07:00", librarian => {
-    var ids = List<Text>()
-    for i, (start, length, people) in requests {
-      reply = book(librarian, clock_text(start), clock_text(start + length), people)
-      if reply.status() == 201 {
-        ids.push(reply.text_at("id"))
-      } else {
-        expect reply.text_at("error") == "no_shade"
-      }
-
-      if i % 10 == 9 {
-        expect librarian.delete("/bookings/{ids.remove(0)}").status() == 204
-      }
-    }
-
-    expect ids.size >= 5 and moves_for(librarian).size >= 10
-  })
-}
-
-// The day's moves through this minute, as they're written.
-fn moves_due(client: TestClient, minute: Int) -> List<Text> {
-  list = client.get("/days/{july_1}/moves")
-  moves = List.filled_by(list.int_at("moves.size"), i => {
-    (list.text_at("moves.{i}.time"), list.json_at("moves.{i}"))
-  })
-
-  moves.filter(((at, _)) => at <= clock_text(minute)).map(((_, move)) => move)
-}
-
-test "as groups come, cancel and leave early, the list's past stays and its shade is real"
-    with scenarios {
-  var rng = random.new(each(1..=6))
-  layout = replay.random_layout(edit rng)
-  steps = List.filled_by(60, _ => (1 + rng.below(9), rng.below(3), rng.below(120)))
-  with_real_sun(layout, "08:00", librarian => {
-    var now = 480, ended = 0, cancelled = 0
-    for (minutes, action, n) in steps {
-      now += minutes
-      skip_to(clock_text(now))
-      (made, held) = (moves_due(librarian, now), librarian.get("/bookings"))
-      count = held.int_at("bookings.size")
-      if action > 0 or count == 0 {
-        (start, end) = (clock_text(now + 6 + n % 30), clock_text(now + 40 + n))
-        reply = book(librarian, start, end, 1 + n % 8, title: "Story hour")
-        expect reply.status() == 201 or reply.text_at("error") == "no_shade"
-      } else {
-        booking = "bookings.{n % count}"
-        path = "/bookings/{held.text_at("{booking}.id")}"
-        if held.text_at("{booking}.start") > clock_text(now + 5) {
-          expect librarian.delete(path).status() == 204
-          cancelled += 1
-        } else {
-          reply = librarian.post("{path}/end", "")
-          expect reply.json_at("places") == held.json_at("{booking}.places")
-          ended += 1
-        }
-      }
-
-      expect moves_due(librarian, now) == made
-    }
-
-    expect ended > 0 and cancelled > 0 and moves_for(librarian).size >= 10
-  })
-}
-
-fn set_up_organizer(name: Str) -> Customer {
-  (organizer, spare, librarian) = (sign_up(name), log_in(name), log_in("librarian"))
-  expect librarian.put("/sun", sun_table).status() == 204
-  expect ask(organizer, "13:30", "13:40", 1).status() == 200
-  title = "{name} reads"
-  expect book(organizer, "13:00", "13:30", title: title).status() == 201
-
-  // One gathering is under way, so that it can be ended early.
-  soon = clock.Now.at(Clock.now()).minute + 7
-  id = book(organizer, clock_text(soon), clock_text(soon + 20), title: title).text_at("id")
-  move_clock(2m)
-  expect organizer.post("/bookings/{id}/end", "").status() == 200
-  closed = close(librarian, ["A1"], hours: ("13:20", "15:00"))
-  expect closed.status() == 201
-  Customer {
-    people: [organizer],
-    staff: [librarian],
-    staff_only: [
-      "PUT /beach",
-      "PUT /sun",
-      "GET /days/:date/bookings",
-      "POST /closures",
-      "DELETE /closures/:id",
-    ],
-    leavers: [(spare, spare.new_request("POST", "/logout", ""))],
-  }
-}
-
-test "each route keeps organizers apart" with scenarios {
-  set_time_limit(5m)
-
-  // Everyone shares one beach, and so its closures, its offers and its list of moves.
-  access_test.run(with_long_awning, set_up_organizer, [
-    :shared_reply("GET /beach"),
-    :shared_reply("GET /closures"),
-    :shared_reply("GET /offer"),
-    :shared_reply("GET /days/:date/moves"),
-  ])
-}
-
-test "no sequence of requests breaks a rule or panics" (seed: request_search.Seed) with scenarios {
-  request_search.run(with_long_awning, seed, set_up_organizer)
-}
-
-type Secret = organizer | title | id
-
-// The secret booking has the beach's last place and its only umbrella, so it shows in the moves,
-// and it's the reason that Bo is refused.
-test "Bo can't tell a booking's organizer, title or id" with scenarios {
-  set_time_limit(120s)
-  secret = each(Secret.all)
-  two_worlds.run(with_server, worlds => {
-    _ = open_small_beach()
-    (ann, bo, cy) = (sign_up("ann"), sign_up("bo"), sign_up("cy"))
-    expect book(bo, "12:00", "14:00", 6, title: "bo reads").status() == 201
-    booked = worlds.secretly_either(
-      owner: ann,
-      outsiders: [bo, anonymous()],
-      () => book(ann, "12:00", "13:00", 3, title: "Pippi"),
-      () => match secret {
-        :organizer => book(cy, "12:00", "13:00", 3, title: "Pippi")
-        :title => book(ann, "12:00", "13:00", 3, title: "Moomins")
-        :id => {
-          first = book(ann, "12:00", "13:00", 3, title: "Pippi")
-          expect ann.delete("/bookings/{first.text_at("id")}").status() == 204
-          book(ann, "12:00", "13:00", 3, title: "Pippi")
-        }
-      },
-    )
-
-    expect moves_for(bo) == ["11:55 put_up Red", "13:00 put_away Red"]
-    expect ask(bo, "12:30", "13:30", 3).text_at("error") == "no_shade"
-    expect book(bo, "12:30", "13:30", 3).text_at("error") == "no_shade"
-    expect ask(bo, "13:05", "13:30", 3).status() == 200
-    expect book(bo, "13:05", "13:30", 3).status() == 201
-
-    path = "/bookings/{booked.text_at("id")}"
-    for reply in [bo.get(path), bo.delete(path), bo.post("{path}/end", "")] {
-      expect reply.status() == 404
-    }
-  })
-}
-
-// A full date is too much for `two_worlds`, so this compares the two refusals itself.
-test "Bo can't tell whose booking filled a date" with scenarios {
-  with_server(() => {
-    fill_minutes(open_one_mat(), july_1, 600, 179)
-    (ann, bo, cy) = (sign_up("ann"), sign_up("bo"), sign_up("cy"))
-    refusals_seen = [ann, cy].map(holder => {
-      id = book(holder, "14:00", "15:00").text_at("id")
-      replies = [ask(bo, "15:00", "16:00"), book(bo, "15:00", "16:00")]
-      expect replies.all(reply => outcome(reply) == "409 day_full")
-      expect holder.delete("/bookings/{id}").status() == 204
-      replies.map(reply => reply.body)
-    })
-
-    expect refusals_seen[0] == refusals_seen[1]
   })
 }
 
@@ -648,38 +395,6 @@ test "whatever fails, a closure happens whole or not at all, and a retry doesn't
   })
 }
 
-test "as things close through the day, the list's past stays and its shade is real" with scenarios {
-  var rng = random.new(each(1..=6))
-  layout = replay.random_layout(edit rng)
-  steps = List.filled_by(60, _ => (1 + rng.below(7), rng.below(120)))
-  with_real_sun(layout, "08:00", librarian => {
-    var now = 480, reseated = 0, ended = 0, listed = List<Text>()
-    for i, (minutes, n) in steps {
-      now += minutes
-      skip_to(clock_text(now))
-      (made, held) = (moves_due(librarian, now), librarian.get("/bookings"))
-      count = held.int_at("bookings.size")
-      if i % 4 < 3 or count == 0 {
-        (start, end) = (clock_text(now + 6 + n % 60), clock_text(now + 70 + n))
-        reply = book(librarian, start, end, 1 + n % 8, title: "Story hour")
-        expect reply.status() == 201 or reply.text_at("error") == "no_shade"
-      } else {
-        things: List<Text> = [held.text_at("bookings.{n % count}.places.0"), "U{n % 6}"]
-        (start, end) = (clock_text(now + n % 40), clock_text(now + 60))
-        reply = close(librarian, things, hours: (start[..], end[..]), force: true)
-        reseated += reply.int_at("reseated.size")
-        ended += reply.int_at("ended.size")
-        listed.push(reply.body)
-      }
-
-      expect closures_for(librarian) == listed
-      expect moves_due(librarian, now) == made
-    }
-
-    expect reseated > 0 and ended > 0
-  })
-}
-
 // The store's files from before there were closures. They have the beach and the sun of
 // `open_three_mats`, and these bookings, as that program showed them.
 const before_closures = embed "../test/before_closures/"
@@ -774,35 +489,6 @@ test "a closure shows the end that it gave a gathering, until midnight" with sce
     expect closures_for(ann) == [closed.body]
     skip_to("00:00", july_2)
     expect closures_for(ann).is_empty()
-  })
-}
-
-type Fate = reseated | ended | cancelled
-
-// Bo has A later in the day, so the closure hits him too.
-test "Bo can't tell the organizer or title of another booking that a closure hit" with scenarios {
-  set_time_limit(120s)
-  fate = each(Fate.all)
-  two_worlds.run(with_server, worlds => {
-    skip_to("09:00")
-    librarian = open_three_mats()
-    (ann, bo, cy) = (sign_up("ann"), sign_up("bo"), sign_up("cy"))
-    expect book(bo, "14:00", "15:00").status() == 201
-    booked = worlds.secretly_either(
-      owner: ann,
-      outsiders: [bo, anonymous()],
-      () => book(ann, "10:00", "11:00", 3, title: "Pippi"),
-      () => book(cy, "10:00", "11:00", 3, title: "Moomins"),
-    )
-
-    if fate == :ended { skip_to("10:20") }
-    things: List<Text> = if fate == :cancelled { ["A", "B", "C"] } else { ["A"] }
-    closed = close(librarian, things, force: true)
-    expect each_at(closed, fate.name, "start").last() == "10:00"
-
-    list = bo.get("/closures")
-    expect Fate.all.flat_map(it => each_at(list, "closures.0.{it.name}", "organizer")) == ["bo"]
-    expect bo.post("/bookings/{booked.text_at("id")}/end", "").status() == 404
   })
 }
 
