@@ -2,11 +2,11 @@
 import json
 import tasks
 import server/scenarios { anonymous }
-import ../beach { Beach }
+import ../beach { Beach, Place }
 import ../main { with_server }
 import ../samples { small_beach }
-import ./set_ups { open_small_beach, sun_table }
-import ./steps { ask, book, july_1, july_2, log_in, sign_up, skip_to }
+import ./set_ups { enter_beach, open_small_beach, open_three_mats, sun_table, three_mats }
+import ./steps { ask, book, july_1, july_2, log_in, outcome, sign_up, skip_to }
 
 with scenarios
 
@@ -91,5 +91,35 @@ test "a booking and a change to the beach that would spoil it never both succeed
     }))
 
     expect statuses == [201, 409] or statuses == [409, 204]
+  })
+}
+
+test "the librarian may move a booked place, so long as the booking stays good" {
+  with_server(() => {
+    (librarian, ann) = (open_three_mats(), sign_up("Ann"))
+    booked = book(ann, "10:00", "11:00", 3)
+    expect booked.json_at("places") == `["A"]`
+    id = booked.text_at("id")
+
+    var moved = three_mats()
+    moved.places[0].y = 1_400
+    enter_beach(librarian, moved)
+    expect ann.get("/bookings/{id}").body == booked.body
+
+    a = moved.places[0]
+    for (place, fault) in [
+      (Place { ..a, name: "A1" }, "one of its places is gone"),
+      (Place { ..a, seats: 2 }, "it has too few seats"),
+      (Place { ..a, x: 1_800 }, "it isn't shaded throughout"),
+    ] {
+      var changed = copy moved
+      changed.places[0] = place
+      refused = librarian.put("/beach", json.encode(changed))
+      expect outcome(refused) == "409 spoils_booking"
+      expect refused.text_at("message")
+        == "this would spoil booking {id} on 2028-07-01 at 10:00: {fault}"
+    }
+
+    expect ann.get("/beach").body == json.encode(moved)
   })
 }

@@ -2,10 +2,10 @@
 import tasks
 import server/scenarios { anonymous }
 import ../main { with_server }
-import ./set_ups { open_three_mats }
+import ./set_ups { enter_beach, open_three_mats, three_mats }
 import ./steps {
-  ask, book, close, closure_body, each_at, july_1, july_2, july_3, no_bookings, outcome, sign_up,
-  skip_to,
+  ask, book, close, closure_body, closures_for, each_at, july_1, july_2, july_3, no_bookings,
+  outcome, seating, sign_up, skip_to,
 }
 
 with scenarios
@@ -111,5 +111,37 @@ test "a closure that's over is still listed and can be lifted, but isn't among t
     expect librarian.delete("/closures/{ids[0]}").status() == 204
     expect librarian.get("/closures").int_at("closures.size") == 200
     expect librarian.delete("/closures/{ids[0]}").status() == 404
+  })
+}
+
+test "renaming a closed thing opens it, and renaming it back closes it again" {
+  with_server(() => {
+    librarian = open_three_mats()
+    closed = close(librarian, ["A"])
+    expect ask(librarian, "10:00", "11:00", 3).json_at("places") == `["B"]`
+
+    var renamed = three_mats()
+    renamed.places[0].name = "A1"
+    enter_beach(librarian, renamed)
+    expect ask(librarian, "10:00", "11:00", 3).json_at("places") == `["A1"]`
+    expect closures_for(librarian) == [closed.body] and closed.json_at("things") == `["A"]`
+
+    enter_beach(librarian, three_mats())
+    expect ask(librarian, "10:00", "11:00", 3).json_at("places") == `["B"]`
+  })
+}
+
+test "a closure gets the first refusal that applies" {
+  with_server(() => {
+    librarian = open_three_mats()
+    expect book(sign_up("Ann"), "10:00", "11:00", 5).status() == 201
+    expect seating(librarian.get("/days/{july_1}/bookings"), "bookings") == ["Ann C Red"]
+    ids = List.filled_by(200, _ => close(librarian, ["A"]).text_at("id"))
+
+    expect outcome(close(librarian, ["Z"], "2020-07-01")) == "400 bad_things"
+    expect outcome(close(librarian, ["C"], "2020-07-01")) == "409 too_late"
+    expect outcome(close(librarian, ["C"])) == "409 too_many_closures"
+    expect librarian.delete("/closures/{ids[0]}").status() == 204
+    expect outcome(close(librarian, ["C"])) == "409 cannot_reseat"
   })
 }

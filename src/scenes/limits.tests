@@ -3,7 +3,7 @@ import tasks
 import server/scenarios { TestClient, kill, start }
 import ../main { with_server }
 import ../replay { clock_text }
-import ./set_ups { open_one_mat }
+import ./set_ups { open_one_mat, open_three_mats }
 import ./steps { ask, book, book_minutes, fill_minutes, july_1, july_2, outcome, sign_up, skip_to }
 
 with scenarios
@@ -148,5 +148,18 @@ test "an organizer holds at most 50 bookings that haven't ended, and the librari
     expect outcome(refused) == "409 too_many_bookings"
     expect refused.text_at("message") == "you can hold 50 bookings at once"
     fill_minutes(librarian, "2028-07-06", 600, 150)
+  })
+}
+
+test "a booking gets the first refusal that applies, and the organizer's limit comes last" {
+  with_server(() => {
+    _ = open_three_mats()
+    ann = sign_up("Ann")
+    fill_minutes(ann, july_1, 600, 10)
+    expect outcome(book(ann, "11:00", "10:00", 1, "2020-07-01")) == "400 bad_times"
+    expect outcome(book(ann, "10:00", "11:00", 1, "2020-07-01")) == "409 too_late"
+    expect outcome(book(ann, "18:00", "19:00", 6)) == "409 no_sun"
+    expect outcome(book(ann, "14:00", "15:00", 6)) == "409 no_shade"
+    expect outcome(book(ann, "14:00", "15:00", 1)) == "409 too_many_bookings"
   })
 }

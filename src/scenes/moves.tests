@@ -3,8 +3,8 @@ import server/scenarios
 import ../beach { Beach }
 import ../main { with_server }
 import ../samples { small_beach }
-import ./set_ups { enter_beach, open_small_beach }
-import ./steps { book, july_1, moves_for, sign_up, skip_to }
+import ./set_ups { enter_beach, open_small_beach, open_with_red_booked, three_mats }
+import ./steps { book, july_1, log_in, moves_for, sign_up, skip_to }
 
 with scenarios
 
@@ -67,5 +67,28 @@ test "ending early leaves the moves that are already made in their order" {
     expect made.all(move => move.starts_with("11:55 put_up"))
     expect ann.post("/bookings/{first}/end", "").status() == 200
     expect moves_for(ann)[..2] == made
+  })
+}
+
+test "an umbrella is put away at its home as that is now, or with no spot once it's gone" {
+  with_server(() => {
+    (librarian, booked) = open_with_red_booked("12:00")
+    path = "/days/{july_1}/moves"
+    put_up = `{"time":"09:55","umbrella":"Red","action":"put_up","to":{"x":2290,"y":870}}`
+    expect librarian.get(path).json_at("moves")
+      == `[`
+        + put_up
+        + `,{"time":"12:00","umbrella":"Red","action":"put_away","to":{"x":100,"y":100}}]`
+
+    var changed = three_mats()
+    changed.umbrellas[0].y = 300
+    enter_beach(librarian, changed)
+    expect librarian.get(path).json_at("moves.1.to") == `{"x":100,"y":300}`
+
+    changed.umbrellas.retain(umbrella => umbrella.name != "Red")
+    enter_beach(librarian, changed)
+    expect librarian.get(path).json_at("moves")
+      == `[` + put_up + `,{"time":"12:00","umbrella":"Red","action":"put_away"}]`
+    expect log_in("Ann").get("/bookings/{booked.text_at("id")}").body == booked.body
   })
 }

@@ -2,8 +2,8 @@
 import server/scenarios { anonymous }
 import ../main { with_server }
 import ../samples { small_beach }
-import ./set_ups { enter_beach, open_small_beach, sun_table }
-import ./steps { ask, book, july_2, sign_up, skip_to }
+import ./set_ups { enter_beach, open_small_beach, open_three_mats, sun_table }
+import ./steps { ask, book, close, july_2, outcome, seating, sign_up, skip_to }
 
 with scenarios
 
@@ -60,5 +60,19 @@ test "volunteers need their notice across midnight too" {
     librarian = open_small_beach()
     expect librarian.put("/sun", night).status() == 204
     expect book(librarian, "00:01", "00:30", date: july_2).status() == 409
+  })
+}
+
+test "a place isn't handed between umbrellas, and the next booking needs time for its set-up" {
+  with_server(() => {
+    (librarian, ann) = (open_three_mats(), sign_up("Ann"))
+    expect close(librarian, ["Red"], hours: ("12:25", "17:00")).status() == 201
+    expect close(librarian, ["Blue"], hours: ("09:00", "11:00")).status() == 201
+
+    expect outcome(book(ann, "10:30", "13:00", 5)) == "409 no_shade"
+    expect book(ann, "10:30", "12:00", 5).text_at("umbrellas.0.from") == "10:25"
+    expect outcome(book(ann, "12:00", "13:00", 5)) == "409 no_shade"
+    expect book(ann, "12:05", "13:00", 5).text_at("umbrellas.0.from") == "12:00"
+    expect seating(ann.get("/bookings"), "bookings") == ["Ann C Red", "Ann C Blue"]
   })
 }

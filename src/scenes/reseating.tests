@@ -6,7 +6,7 @@ import ../replay { clock_text }
 import ./set_ups { enter_beach, open_three_mats, open_with_red_booked, three_mats }
 import ./steps {
   ask, book, book_minutes, close, closures_for, each_at, july_1, july_2, july_3, moves_for,
-  no_bookings, outcome, seating, sign_up,
+  no_bookings, outcome, seating, sign_up, skip_to,
 }
 
 with scenarios
@@ -264,5 +264,25 @@ test "whatever fails, a closure happens whole or not at all, and a retry doesn't
     expect seating(retry, "reseated") == ["Ann B", "Ann B"]
     expect seating(retry, "cancelled") == ["Ann C Red"]
     expect closures_for(ann) == [retry.body]
+  })
+}
+
+test "a stranded gathering of one minute is kept as it was, and listed as ended" {
+  with_server(() => {
+    skip_to("09:00")
+    (librarian, ann) = (open_three_mats(), sign_up("Ann"))
+    booked = book(ann, "10:00", "10:01", 3)
+    expect booked.json_at("places") == `["A"]`
+
+    skip_to("09:57")
+    expect outcome(close(librarian, ["A"])) == "409 cannot_reseat"
+    forced = close(librarian, ["A"], force: true)
+    expect forced.status() == 201 and forced.json_at("ended") == "[{booked.body}]"
+    expect ann.get("/bookings/{booked.text_at("id")}").body == booked.body
+
+    // It still has A, so only a closure of that strands it again.
+    expect outcome(close(librarian, ["A"])) == "409 cannot_reseat"
+    other = close(librarian, ["B"])
+    expect other.status() == 201 and other.body.contains(no_bookings)
   })
 }
