@@ -1,9 +1,6 @@
-import ./samples { closing, small_beach }
-import ./schedule { Booking }
+import ./beach { Beach }
+import ./samples { add_booking, between, closing, july_1, small_beach }
 import ./sun { Reading, SunDay }
-import ./beach
-
-const july_1 = time.Date { year: 2027, month: 7, day: 1 }
 
 // The sun is due south at 45 degrees, all day and all night.
 fn endless_day() -> SunDay {
@@ -23,15 +20,9 @@ fn wanted_at(date: time.Date, start: clock.Minute) -> Wanted {
   }
 }
 
-fn add_booking(edit state: State, take plan: Plan) {
-  var schedule = state.schedule(july_1)
-  expect schedule.add(Booking { id: "{schedule.bookings.size}", organizer: "bo", title: "", plan })
-  state.schedules.put(july_1, schedule)
-}
-
 fn add_minutes(edit state: State, plan: Plan, count: Int) {
   for start in 700..700 + count {
-    add_booking(edit state, Plan { ..plan, period: Period { start, end: start + 1 } })
+    add_booking(edit state, "{start}", "bo", Plan { ..plan, period: between(start, start + 1) })
   }
 }
 
@@ -54,7 +45,7 @@ test "an offer is open until something that it counted on changes" {
   meanwhile = each(Meanwhile.all)
   match meanwhile {
     :nothing => {}
-    :taken => add_booking(edit state, plan)
+    :taken => add_booking(edit state, "1", "bo", plan)
     :closed => state.closures.put("1", closing(plan.places))
     :one_left => add_minutes(edit state, plan, most - 1)
     :day_filled => add_minutes(edit state, plan, most)
@@ -70,10 +61,10 @@ test "an offer is open until something that it counted on changes" {
 test "whatever is offered has five real minutes of set-up, and once begun or over it stays so" {
   date = each(
     july_1,
-    time.Date { ..july_1, month: 3, day: 28 },
-    time.Date { ..july_1, month: 10, day: 31 },
+    time.Date { year: 2027, month: 3, day: 28 },
+    time.Date { year: 2027, month: 10, day: 31 },
   )
-  var state = State { beach: beach.Beach { ..small_beach(), awnings: [] } }
+  var state = State { beach: Beach { ..small_beach(), awnings: [] } }
   state.sun.put(date, endless_day())
 
   // What the beach's clock shows at each real minute, from the evening before.

@@ -3,7 +3,14 @@ import time
 import ./beach { Awning, Beach, Coordinate, Name, Place, Umbrella }
 import ./clock { Minute, Period, minutes_per_day }
 import ./closure { Closure }
+import ./plan { Plan }
+import ./schedule { Booking }
+import ./state { State }
 import ./sun { Ray, Sky }
+
+pub const july_1 = time.Date { year: 2028, month: 7, day: 1 }
+pub const june_30 = time.Date { ..july_1, month: 6, day: 30 }
+pub const july_2 = time.Date { ..july_1, day: 2 }
 
 // It's 180 by 90 cm, and seats three.
 pub fn mat(name: Str, x: Coordinate, y: Coordinate) -> Place {
@@ -51,8 +58,21 @@ pub fn steady_sky() -> Sky {
 
 pub fn between(start: Minute, end: Minute) -> Period { Period { start, end } }
 
-// It's for 1 July 2027 alone.
+// It's for 1 July alone.
 pub fn closing(take things: List<Name>, hours: Period? = none) -> Closure {
-  date = time.Date { year: 2027, month: 7, day: 1 }
-  Closure { things, first_date: date, last_date: date, hours }
+  Closure { things, first_date: july_1, last_date: july_1, hours }
+}
+
+// Puts a booking straight into the state, with no search and none of `State.rules`. It mustn't
+// clash with another.
+pub fn add_booking(
+  edit state: State,
+  id: Str,
+  organizer: Str,
+  plan: Plan,
+  date: time.Date = july_1,
+) {
+  var schedule = state.schedule(date)
+  expect schedule.add(Booking { id, organizer, title: "for {id}", plan })
+  state.schedules.put(date, schedule)
 }

@@ -6,13 +6,11 @@ import ./clearing { Fate, Hit }
 import ./clock { ClockTime }
 import ./offers { Wanted }
 import ./report { Entry, Report }
-import ./samples { awning, between, mat, umbrella }
+import ./samples { add_booking, awning, between, closing, july_1, july_2, june_30, mat, umbrella }
 import ./schedule { Booking }
 import ./sun { Reading }
 
-const july_1 = time.Date { year: 2027, month: 7, day: 1 }
-const july_2 = time.Date { ..july_1, day: 2 }
-const june_30 = Now { date: time.Date { ..july_1, month: 6, day: 30 }, minute: 1_439 }
+const night_before = Now { date: june_30, minute: 1_439 }
 
 fn sun_from(azimuth: sun.Azimuth) -> SunDay {
   SunDay {
@@ -22,8 +20,9 @@ fn sun_from(azimuth: sun.Azimuth) -> SunDay {
   }
 }
 
-// Six mats in a row. The awning shades about two, and there are three umbrellas for the rest.
-fn empty_beach() -> State {
+// Six mats in a row, with nothing booked. The awning shades about two, and there are three
+// umbrellas for the rest.
+fn row_of_mats() -> State {
   var state = State {
     beach: Beach {
       width: 3_000,
@@ -46,10 +45,8 @@ fn offer(state: State, now: Now, date: time.Date, period: Period, people: People
 }
 
 fn book(edit state: State, id: Str, date: time.Date, period: Period, people: People) {
-  plan = offer(state, june_30, date, period, people) else return
-  var schedule = state.schedule(date)
-  expect schedule.add(Booking { id, organizer: "ann", title: "for {id}", plan })
-  state.schedules.put(date, schedule)
+  plan = offer(state, night_before, date, period, people) else return
+  add_booking(edit state, id, "ann", plan, date)
 }
 
 fn random_period(edit rng: random.Rng) -> Period {
@@ -129,13 +126,13 @@ test "a closure does just what the model does at its write, whatever came after 
   meanwhile = each(Meanwhile.all)
   var fates = List<Fate>(), stale = 0
   for seed in 1..=40 {
-    var rng = random.new(u64(seed)), state = empty_beach()
+    var rng = random.new(u64(seed)), state = row_of_mats()
     state.closures.put("old", random_closure(edit rng))
     for i in 0..14 { book_at_random(edit state, edit rng, "{i}") }
 
     closure = random_closure(edit rng)
     var now = if seed % 2 == 0 {
-      june_30
+      night_before
     } else {
       Now { date: july_1, minute: 590 + rng.below(90) }
     }
@@ -174,23 +171,23 @@ test "a closure does just what the model does at its write, whatever came after 
 }
 
 test "a booking at another time of day costs a closure no search" {
-  var state = empty_beach()
+  var state = row_of_mats()
   book(edit state, "hit", july_1, between(600, 660), 3)
-  closure = samples.closing(["M0"], between(600, 660))
-  made = Searches().completed(state, closure, june_30)
+  closure = closing(["M0"], between(600, 660))
+  made = Searches().completed(state, closure, night_before)
   book(edit state, "later", july_1, between(665, 700), 12)
   expect state.schedule(july_1).stands().size > 0
-  expect made.close(edit state, "new", closure, june_30).map(hit => hit.booking.id) == ["hit"]
+  expect made.close(edit state, "new", closure, night_before).map(hit => hit.booking.id) == ["hit"]
 }
 
 test "the next closure drops the reports of those whose last date has ended" {
-  var state = empty_beach()
+  var state = row_of_mats()
   for (id, last_date) in [("ended", july_1), ("listed", july_2)] {
-    closure = Closure { ..samples.closing(["M0"], between(600, 660)), last_date }
-    _ = Searches().close(edit state, id, closure, june_30)
+    closure = Closure { ..closing(["M0"], between(600, 660)), last_date }
+    _ = Searches().close(edit state, id, closure, night_before)
   }
 
-  new = Closure { ..samples.closing(["M1"]), last_date: july_2 }
+  new = Closure { ..closing(["M1"]), last_date: july_2 }
   _ = Searches().close(edit state, "new", new, Now { date: july_2, minute: 660 })
   expect state.reports.all().keys() == ["listed", "new"]
 }

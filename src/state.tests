@@ -4,10 +4,8 @@ import tasks
 import ./beach { Name, Spot }
 import ./plan { Plan, Stand }
 import ./report { Entry }
-import ./samples { between, closing, mat, small_beach }
+import ./samples { add_booking, between, closing, july_1, july_2, june_30, mat, small_beach }
 import ./sun { Reading }
-
-const july_1 = time.Date { year: 2027, month: 7, day: 1 }
 
 // Returns the name of the rule that refuses this edit, if any does. The user "lib" is the
 // librarian.
@@ -17,7 +15,7 @@ fn broken_rule(before: State, user_id: Str, make_edit: fn(edit State)) -> Text? 
 
 // The same, at a time on July 1.
 fn broken_at(local_time: Str, before: State, user_id: Str, make_edit: fn(edit State)) -> Text? {
-  moment = time.parse("2027-07-01T{local_time}:00+03:00") else panic("that's a time")
+  moment = time.parse("{july_1}T{local_time}:00+03:00") else panic("that's a time")
   role = if user_id == "lib" { access.librarian_role } else { 0 }
   var after = copy before, tx = saved_state.fake_tx(user_id, moment, role)
   make_edit(edit after)
@@ -61,11 +59,10 @@ fn sun_at(azimuth: sun.Azimuth) -> SunDay {
   }
 }
 
+// The booking is from 10:00 to 11:00, and its id is the place's name.
 fn book(edit state: State, organizer: Str, place: Name) {
-  var schedule = state.schedule(july_1)
   plan = Plan { people: 3, period: between(600, 660), places: [place], stands: [] }
-  expect schedule.add(Booking { id: place, organizer, title: "", plan })
-  state.schedules.put(july_1, schedule)
+  add_booking(edit state, place, organizer, plan)
 }
 
 fn with_anns_booking() -> State {
@@ -107,13 +104,12 @@ test "a booking is made before its set-up begins" {
 }
 
 test "no set-up begins before 04:00, while the clock may still jump" {
-  (start, july_2) = (each(0, 244, 245), time.Date { ..july_1, day: 2 })
-  var before = State { beach: small_beach() }, schedule = Schedule()
+  start = each(0, 244, 245)
+  var before = State { beach: small_beach() }
   readings = List.filled_by(2, i => Reading { minute: start + i, azimuth: 180.0, elevation: 45.0 })
   before.sun.put(july_2, SunDay { readings })
   plan = Plan { people: 3, period: between(start, start + 1), places: ["A1"], stands: [] }
-  expect schedule.add(Booking { id: "1", organizer: "lib", title: "", plan })
-  expect broken_rule(before, "lib", state => state.schedules.put(july_2, schedule))
+  expect broken_rule(before, "lib", state => add_booking(edit state, "1", "lib", plan, july_2))
     == if start < 245 { "a booking is made before its set-up begins" } else { none }
 }
 
@@ -202,7 +198,6 @@ test "a booking isn't made longer" {
 
 test "a booking keeps its date" {
   var before = with_anns_booking()
-  july_2 = time.Date { ..july_1, day: 2 }
   before.sun.put(july_2, sun_at(180.0))
   broken = broken_rule(before, each("ann", "lib"), state => {
     state.schedules.remove(july_1)
@@ -214,13 +209,12 @@ test "a booking keeps its date" {
 
 // Ann's booking, and then this organizer's, of one minute each, until the day has `count`.
 fn with_bookings(count: Int, organizer: Str) -> State {
-  var state = with_anns_booking(), schedule = state.schedule(july_1)
+  var state = with_anns_booking()
   for i in 1..count {
     plan = Plan { people: 1, period: between(700 + i, 701 + i), places: ["A1"], stands: [] }
-    expect schedule.add(Booking { id: "{i}", organizer, title: "", plan })
+    add_booking(edit state, "{i}", organizer, plan)
   }
 
-  state.schedules.put(july_1, schedule)
   state
 }
 
@@ -312,14 +306,16 @@ test "a booking is only reseated if it has something closed, and its set-up hasn
   expect broken_by_reseating("09:54", "Red", _ => {}) == only_ends_early
 }
 
+type Fixed = start | end | people | title | organizer
+
 test "a reseated booking keeps all but its places and umbrellas" {
-  change = each(0..5)
+  change = each(Fixed.all)
   broken = broken_by_reseating("09:00", "A1", booking => match change {
-    0 => booking.plan.period.start = 601
-    1 => booking.plan.period.end = 659
-    2 => booking.plan.people = 2
-    3 => booking.title = "another"
-    else => booking.organizer = "bo"
+    :start => booking.plan.period.start = 601
+    :end => booking.plan.period.end = 659
+    :people => booking.plan.people = 2
+    :title => booking.title = "another"
+    :organizer => booking.organizer = "bo"
   })
 
   expect broken == only_ends_early
@@ -370,8 +366,10 @@ test "no report is kept without its closure" {
   expect broken_rule(before, "lib", state => state.reports.put("2", of_anns_booking())) == rule
 }
 
+// What a write does as well as removing a closure, so that it's more than a lifting.
+type Besides = remove_another | add_another | cancel_booking
+
 test "before its last date has ended, a closure only goes by being lifted" {
-  june_30 = time.Date { ..july_1, month: 6, day: 30 }
   (date, broken) = each<(time.Date, Text?)>(
     (july_1, some("a closure stays through its last date, unless it's lifted")),
     (june_30, none),
@@ -381,13 +379,13 @@ test "before its last date has ended, a closure only goes by being lifted" {
   for id in ["1", "2"] { before.closures.put(id, over) }
 
   expect broken_at("23:59", before, "lib", state => state.closures.remove("1")) is none
-  also = each(0..3)
+  besides = each(Besides.all)
   refused = broken_at("09:00", before, "lib", state => {
     state.closures.remove("1")
-    match also {
-      0 => state.closures.remove("2")
-      1 => state.closures.put("3", closing(["A2"]))
-      else => state.schedules.remove(july_1)
+    match besides {
+      :remove_another => state.closures.remove("2")
+      :add_another => state.closures.put("3", closing(["A2"]))
+      :cancel_booking => state.schedules.remove(july_1)
     }
   })
 
@@ -399,13 +397,10 @@ test "counting and listing bookings takes no more memory than one date's" {
   places = List<Name>.filled_by(100, i => "{"я".repeat(37)}{i}")
   dates = july_1.through(time.Date { ..july_1, month: 10, day: 8 })
   for date in dates {
-    var schedule = Schedule()
     for start in 600..610 {
       plan = Plan { people: 300, period: between(start, start + 1), places, stands: [] }
-      expect schedule.add(Booking { id: "{date} {start}", organizer: "lib", title: "", plan })
+      add_booking(edit state, "{date} {start}", "lib", plan, date)
     }
-
-    state.schedules.put(date, schedule)
   }
 
   // They take over 10 MB in all.
