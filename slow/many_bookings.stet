@@ -8,29 +8,20 @@ import json { Json }
 import tasks
 import time
 import web
-import ../test/built { Awning, Login, Place, Reading, librarian, log_in, start }
-
-data Wanted is Json { date: time.Date, start: Text, end: Text, people: Int, title: Text = "" }
-data Booking is Json { id: Text }
-data Bookings is Json { bookings: List<Booking> }
-
-fn clock_text(minute: Int) -> Text { "{(minute / 60).zero_pad(2)}:{(minute % 60).zero_pad(2)}" }
+import ../test/built {
+  Awning, Beach, Booking, Bookings, Closed, Login, Reading, Wanted, book, clock_text, enter_beach,
+  enter_sun, hundred_mats, librarian, log_in, start,
+}
 
 fn mat_name(i: Int) -> Text { "Постелка под голямата тента, номер {i.zero_pad(3)}" }
 
-fn beach(width: Int) -> Text {
-  places = List.filled_by(100, i => {
-    (x, y) = (5_000 + i % 10 * 220, 5_000 + i / 10 * 130)
-    Place { name: mat_name(i), kind: "mat", x, y, width: 180, depth: 90, seats: 3 }
-  })
-
-  awnings = [Awning { name: "Big", x: 4_000, y: 4_000, width: 4_000, depth: 4_000, height: 240 }]
-  size = json.object().put("width", width).put("depth", 10_000)
-  size.put("places", places).put("awnings", awnings).put("umbrellas", List<Text>()).finish()
+fn shaded_beach() -> Beach {
+  big = Awning { name: "Big", x: 4_000, y: 4_000, width: 4_000, depth: 4_000, height: 240 }
+  Beach { ..hundred_mats(mat_name), awnings: [big] }
 }
 
-fn sun(dates: [time.Date], elevation: F64) -> Text {
-  readings = dates.flat_map(date => {
+fn sun(dates: [time.Date], elevation: F64) -> List<Reading> {
+  dates.flat_map(date => {
     List.filled_by(9, i => Reading {
       date,
       time: clock_text(540 + i * 60),
@@ -38,20 +29,13 @@ fn sun(dates: [time.Date], elevation: F64) -> Text {
       elevation,
     })
   })
-
-  json.object().put("readings", readings).finish()
-}
-
-fn put(api: web.Client, route: Str, body: Text) {
-  _ = api.request("/{route}", web.Request { method: "PUT", body: :json(body) })
 }
 
 // Books 45 minutes back to back on each date, and returns each date's bookings.
 fn book_minutes(api: web.Client, dates: [time.Date], first: Int) -> List<List<Booking>> {
   tasks.map(dates, max_tasks: 4, date => List.filled_by(45, i => {
     (from, to) = (clock_text(first + i), clock_text(first + i + 1))
-    wanted = Wanted { date, start: from, end: to, people: 300, title: "Час на приказките" }
-    api.post_json<Booking>("/bookings", json.encode(wanted))
+    book(api, Wanted { date, start: from, end: to, people: 300, title: "Час на приказките" })
   }))
 }
 
@@ -65,26 +49,27 @@ fn expect_list(api: web.Client, by_date: [List<Booking>]) {
 // Each other route that reads the bookings has to succeed too.
 fn try_other_routes(api: web.Client, organizer: web.Client, dates: [time.Date]) {
   (first, last) = (dates[0], dates[dates.size - 1])
-  wanted = json.encode(Wanted { date: first, start: "16:00", end: "17:00", people: 1 })
+  wanted = Wanted { date: first, start: "16:00", end: "17:00", people: 1 }
   for client in [api, organizer] {
     _ = client.get("/offer?date={first}&start=16:00&end=17:00&people=1")
-    id = client.post_json<Booking>("/bookings", wanted).id
+    id = book(client, wanted).id
     _ = client.get("/bookings/{id}")
     _ = client.request("/bookings/{id}", web.Request { method: "DELETE" })
   }
 
-  own = organizer.post_json<Booking>("/bookings", wanted)
+  own = book(organizer, wanted)
   closure = json.object().put("things", [mat_name(0)]).put("start", "16:00").put("end", "17:00")
   body = closure.put("first_date", first).put("last_date", last).finish()
-  id = api.post_json<Booking>("/closures", body).id
+  closed = api.post_json<Closed>("/closures", body)
+  if closed.reseated.map(it => it.id) != [own.id] { panic("the organizer wasn't reseated") }
   _ = api.get("/closures")
-  _ = api.request("/closures/{id}", web.Request { method: "DELETE" })
-  expect_list(organizer, [[own]])
+  _ = api.request("/closures/{closed.id}", web.Request { method: "DELETE" })
+  expect_list(organizer, [closed.reseated])
 
   _ = api.get("/days/{first}/bookings")
   _ = api.get("/days/{first}/moves")
-  put(api, "beach", beach(10_001))
-  put(api, "sun", sun(dates, 61.0))
+  enter_beach(api, Beach { ..shaded_beach(), width: 10_001 })
+  enter_sun(api, sun(dates, 61.0))
 }
 
 fn main() {
@@ -96,17 +81,17 @@ fn main() {
 
   first = time.date(Clock.now() + 48h)
   dates = first.through(first.plus_days(299) else panic("the calendar has ended"))
-  put(api, "beach", beach(10_000))
-  put(api, "sun", sun(dates, 60.0))
+  enter_beach(api, shaded_beach())
+  enter_sun(api, sun(dates, 60.0))
 
   early = book_minutes(api, dates, 600)
   expect_list(api, early)
   expect_list(organizer, [])
 
   late = book_minutes(api, dates, 645)
-  small = json.encode(Wanted { date: first, start: "15:00", end: "16:00", people: 1 })
+  small = Wanted { date: first, start: "15:00", end: "16:00", people: 1 }
   var all = List.filled_by(dates.size, i => early[i] + late[i])
-  all[0].push(api.post_json<Booking>("/bookings", small))
+  all[0].push(book(api, small))
   expect_list(api, all)
   try_other_routes(api, organizer, dates)
 

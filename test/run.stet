@@ -8,14 +8,13 @@ import tasks
 import time
 import unix
 import web
-import ./built { Awning, Place, Reading, librarian, log_in, start }
+import ./built {
+  Awning, Beach, Booking, Bookings, Closed, Reading, Umbrella, Wanted, book, clock_text,
+  enter_beach, enter_sun, hundred_mats, librarian, log_in, start,
+}
 
-data Umbrella is Json { name: Text, x: Int, y: Int, radius: Int, height: Int }
-data Wanted is Json { date: time.Date, start: Text, end: Text, people: Int }
-data Booking is Json { id: Text, places: List<Text> }
 data Move is Json { time: Text, umbrella: Text }
 data Moves is Json { moves: List<Move> }
-data Bookings is Json { bookings: List<Booking> }
 
 data Closure is Json {
   things: List<Text>,
@@ -24,31 +23,25 @@ data Closure is Json {
   force: Bool,
 }
 
-data Closed is Json { reseated: List<Booking>, cancelled: List<Booking> }
 data Closures is Json { closures: List<Closed> }
 
-fn year_of_sun(first: time.Date) -> Text {
+fn year_of_sun(first: time.Date) -> List<Reading> {
   var readings = List<Reading>()
   for date in first.through(first.plus_days(365) else panic("the calendar has ended")) {
     for minute in 0..1_440 by 5 {
       readings.push(Reading {
         date,
-        time: "{(minute / 60).zero_pad(2)}:{(minute % 60).zero_pad(2)}",
+        time: clock_text(minute),
         azimuth: F64(minute) / 4.0,
         elevation: 70.0 - F64((minute - 720).abs()) / 8.0,
       })
     }
   }
 
-  json.object().put("readings", readings).finish()
+  readings
 }
 
-fn fullest_beach() -> Text {
-  places = List.filled_by(100, i => {
-    (x, y) = (5_000 + i % 10 * 220, 5_000 + i / 10 * 130)
-    Place { name: "P{i}", kind: "mat", x, y, width: 180, depth: 90, seats: 3 }
-  })
-
+fn fullest_beach() -> Beach {
   awnings = List.filled_by(30, i => Awning {
     name: "A{i}",
     x: i * 300,
@@ -60,8 +53,7 @@ fn fullest_beach() -> Text {
 
   umbrellas =
     List.filled_by(30, i => Umbrella { name: "U{i}", x: i * 110, y: 0, radius: 500, height: 220 })
-  size = json.object().put("width", 10_000).put("depth", 10_000)
-  size.put("places", places).put("awnings", awnings).put("umbrellas", umbrellas).finish()
+  Beach { ..hundred_mats(i => "P{i}"), awnings, umbrellas }
 }
 
 // A large search takes seconds, so a small group that comes just after it should be done first.
@@ -71,7 +63,7 @@ fn post_large<T: Json + Owned>(api: web.Client, date: time.Date, route: Str, bod
     () => (api.post_json<T>("/{route}", body), Clock.monotonic()),
     () => {
       _ = tasks.sleep(200ms)
-      id = api.post_json<Booking>("/bookings", json.encode(small)).id
+      id = book(api, small).id
       _ = api.request("/bookings/{id}", web.Request { method: "DELETE" })
       Clock.monotonic()
     },
@@ -87,12 +79,7 @@ fn close_for_year(api: web.Client, first_date: time.Date, large: Booking) -> Clo
   last_date = first_date.plus_days(365) else panic("the calendar has ended")
   dates = first_date.through(last_date)
   booked = List.filled_by(27, i => dates[1 + i * 14]).map(date => {
-    api.post_json<Booking>("/bookings", json.encode(Wanted {
-      date,
-      start: "12:00",
-      end: "12:10",
-      people: 1,
-    }))
+    book(api, Wanted { date, start: "12:00", end: "12:10", people: 1 })
   })
 
   mat = booked[0].places[0]
@@ -114,8 +101,8 @@ fn main() {
   var server = start()
   api = log_in(librarian)
   date = time.date(Clock.now() + 48h)
-  _ = api.request("/sun", web.Request { method: "PUT", body: :json(year_of_sun(date)) })
-  _ = api.request("/beach", web.Request { method: "PUT", body: :json(fullest_beach()) })
+  enter_sun(api, year_of_sun(date))
+  enter_beach(api, fullest_beach())
   large = Wanted { date, start: "07:00", end: "17:00", people: 300 }
   booking = post_large<Booking>(api, date, "bookings", json.encode(large))
   if booking.places.size != 100 { panic("the group didn't get every place") }
