@@ -2,7 +2,6 @@
 part clearing_proofs
 
 import time
-import server/store
 import ./clock { Now }
 import ./closure { Closure }
 import ./plan { Plan }
@@ -21,7 +20,7 @@ pub fn Hit.is_stranded(self) -> Bool { @fate is not :reseated(_) }
 // Puts the closure in force, deals with each booking that it hits, as `force` would, and saves its
 // report. Returns the hits date by date, in the order that they were booked. `find` is given a
 // date, its other bookings and a group's old plan, and returns a new one if there is any.
-pub fn close<E>(
+pub fn put_in_force<E>(
   edit state: State,
   id: Str,
   closure: Closure,
@@ -54,7 +53,7 @@ pub fn close<E>(
 
   claim every other: Text { other == id or is_kept_or_forgotten(old state, state, other) }
 
-  forget_unlisted(edit state.closures, edit state.reports, now)
+  forget_unlisted(edit state, now)
   state.closures.put(id, closure)
   var hits = List<Hit>()
   dates = state.schedules.all().keys()
@@ -86,7 +85,7 @@ pub fn close<E>(
       proof unchanged_day_keeps_promises(
         state.schedule(date),
         date,
-        state.closures_on(date, now),
+        state.closures_in_force(date, now),
         closure,
         now,
       )
@@ -94,7 +93,7 @@ pub fn close<E>(
     }
 
     var schedule = state.schedule(date)
-    in_force = state.closures_on(date, now)
+    in_force = state.closures_in_force(date, now)
     of_day = clear_day(edit schedule, date, closure, in_force, now, find)
     proof cleared_day_keeps_promises(
       Change { date, now, before: state.schedule(date), after: schedule, closures: in_force },
@@ -126,35 +125,26 @@ fn report_of(hits: [Hit]) -> Report {
 }
 
 // Every offer reads all the closures, so they mustn't pile up.
-fn forget_unlisted(
-  edit closures: store.Table<Text, Closure>,
-  edit reports: store.Table<Text, Frozen<Report>>,
-  now: Now,
-) {
+fn forget_unlisted(edit state: State, now: Now) {
   claim every id: Text {
-    closures.row(id) is none or identical(closures.row(id), (old closures).row(id))
+    state.closures.row(id) is none
+      or identical(state.closures.row(id), (old state).closures.row(id))
   }
 
   claim every id: Text {
-    if (old closures).row(id) is some(it) and now.date <= it.last_date { closures.row(id) == it }
-  }
-
-  claim every id: Text {
-    if closures.row(id) is none and (old closures).row(id) is not none {
-      reports.row(id) is none
-    } else {
-      identical(reports.row(id), (old reports).row(id))
+    if (old state).closures.row(id) is some(it) and now.date <= it.last_date {
+      state.closures.row(id) == it
     }
   }
 
-  for (id, closure) in closures.all().to_list() {
-    if closure.is_listed(now) { continue }
-    closures.remove(id)
-    reports.remove(id)
+  claim every id: Text { is_kept_or_forgotten(old state, state, id) }
+
+  for (id, closure) in state.closures.all().to_list() {
+    if not closure.is_listed(now) { state.remove_closure(id) }
   }
 }
 
-// `in_force` has all of the date's closures, including the new one.
+// `in_force` has the closures that are in force on the date, including the new one.
 fn clear_day<E>(
   edit schedule: Schedule,
   date: time.Date,

@@ -10,7 +10,7 @@ spec fn is_cleared_on(
 ) -> Bool {
   match (before.schedules.row(date), after.schedules.row(date)) {
     (some(was), some(left)) => keeps_promises(
-      Change { date, now, before: was, after: left, closures: after.closures_on(date, now) },
+      Change { date, now, before: was, after: left, closures: after.closures_in_force(date, now) },
       new,
     )
     (none, none) => true

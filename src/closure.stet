@@ -1,4 +1,16 @@
 // Mats, tables and umbrellas that the librarian has taken out of use for a time.
+//
+// A closure's life has three stages, which it goes through as time passes:
+//
+// 1. It's *in force* on each date that it covers, from when it's saved until its end on the last
+//    one. Only then is it in `State.closures_in_force`, which offers, bookings and the rules on
+//    writes go by, and only then is it among the 200 that there may be.
+// 2. From that end it's *over*, and closes nothing. It's still *listed* until midnight, as it has
+//    been since it was saved, so members see it with its report, and the librarian can lift it.
+// 3. From midnight it's no longer listed, and no caller can tell that it's there. The next closure
+//    to be made removes it.
+//
+// Lifting a closure removes it at once. Either way its report goes too, in `State.remove_closure`.
 import time
 import ./beach { Name }
 import ./clock { Now, Period, minutes_per_day }
@@ -15,7 +27,12 @@ pub data Closure {
   reason: Reason? = none,
 }
 
+// Whether it's one of the closure's dates, whatever stage that has reached.
 pub fn Closure.covers(self, date: time.Date) -> Bool { @first_date <= date and date <= @last_date }
+
+pub fn Closure.shares_date_with(self, other: Closure) -> Bool {
+  @first_date <= other.last_date and other.first_date <= @last_date
+}
 
 fn Closure.start(self) -> Int { @hours?.start else 0 }
 

@@ -90,7 +90,7 @@ fn confirm(
     now = Now.at(tx.now)
     admit(state, now, closure)
     id = tx.new_id()
-    hits = made.close(edit state, id, closure, now) catch _ {
+    hits = made.apply(edit state, id, closure, now) catch _ {
       tx.rollback()  // so that the request may write again
       fail error.conflict(code: "stale")
     }
@@ -114,7 +114,7 @@ fn admit(state: State, now: Now, closure: Closure) {
     fail error.conflict("that time is already over", code: "too_late")
   }
 
-  if state.listed_closures(now).count(((_, it)) => not it.is_over(now)) >= most_closures {
+  if state.count_closures_in_force(now) >= most_closures {
     fail error.conflict(
       "there can be {most_closures} closures that aren't over",
       code: "too_many_closures",
@@ -154,8 +154,7 @@ fn list(caller: SignedIn<Text>, edit out: http.Stream, request: Request) {
 fn lift(librarian: Staff<Text>, request: Request, id: Str) -> Response {
   database.write(request, librarian, (state, tx) => {
     if not error.found(state.closures.get(id)).is_listed(Now.at(tx.now)) { fail error.not_found() }
-    state.closures.remove(id)
-    state.reports.remove(id)
+    state.remove_closure(id)
     http.empty(204)
   })
 }

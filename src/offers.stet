@@ -21,7 +21,7 @@ pub fn find(state: State, now: Now, role: Int, wanted: Wanted) -> Plan {
   claim if succeeds {
     faults.is_good(state.beach, state.sky(wanted.date), result)
       and state.schedule(wanted.date).has_room_for(result)
-      and closure.allow(state.closures_on(wanted.date, now), result)
+      and closure.allow(state.closures_in_force(wanted.date, now), result)
       and result.people == wanted.people
       and result.period.start == wanted.start.minute
       and result.period.end == wanted.end.minute
@@ -43,7 +43,7 @@ pub fn find(state: State, now: Now, role: Int, wanted: Wanted) -> Plan {
           state.beach,
           state.sky(wanted.date),
           state.schedule(wanted.date),
-          state.closures_on(wanted.date, now),
+          state.closures_in_force(wanted.date, now),
           period,
           wanted.people,
         ) {
@@ -90,7 +90,7 @@ pub fn find(state: State, now: Now, role: Int, wanted: Wanted) -> Plan {
     state.beach,
     sky,
     schedule,
-    state.closures_on(wanted.date, now),
+    state.closures_in_force(wanted.date, now),
     period,
     wanted.people,
   ) else fail error.conflict("no adjoining places were found that stay shaded", code: "no_shade")
@@ -103,6 +103,6 @@ pub fn is_open(state: State, now: Now, role: Int, date: time.Date, plan: Plan) -
   plan.is_in_time(date, now)
     and schedule.bookings.size < access.day_limit(role)
     and schedule.has_room_for(plan)
-    and closure.allow(state.closures_on(date, now), plan)
+    and closure.allow(state.closures_in_force(date, now), plan)
     and faults.find(state.beach, state.sky(date), plan) is none
 }

@@ -12,7 +12,8 @@ import ./shade
 import ./sun { Ray, Sky }
 
 // Returns the best plan that the search finds, which has the fewest umbrellas, then the fewest
-// empty seats, and then the fewest moves. `closures` are those that cover the schedule's date.
+// empty seats, and then the fewest moves. `closures` all cover the schedule's date, and have each
+// that's in force on it. Those that are over may be left out.
 pub fn find_plan(
   beach: Beach,
   sky: Sky,

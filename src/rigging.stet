@@ -9,7 +9,7 @@ import ./sun { Ray }
 import ./tracking { Duty }
 
 // What a search has to work with. `rays` runs from the period's start through its end, `booked`
-// has the other groups' stands, and `closures` has the date's.
+// has the other groups' stands, and `closures` has at least those in force on the date.
 pub data Scene {
   beach: Beach,
   period: Period,

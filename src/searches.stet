@@ -15,7 +15,8 @@ import ./schedule { Schedule }
 import ./state { State }
 import ./sun { SunDay }
 
-// What the librarian has entered for a closure's dates.
+// What the librarian has entered for a closure's dates. It has the other closures at every stage,
+// even those that are over, in case the clock is set back before the write.
 data Setting { beach: Beach, sun: List<(time.Date, SunDay)>, closures: List<Closure> }
 
 fn Setting.of(state: State, closure: Closure) -> Setting {
@@ -23,10 +24,13 @@ fn Setting.of(state: State, closure: Closure) -> Setting {
   Setting {
     beach: state.beach,
     sun: state.sun.all().from(first_date).through(last_date).to_list(),
-    closures: state.closures.all().values().filter(other => {
-      other.first_date <= last_date and first_date <= other.last_date
-    }),
+    closures: state.closures.all().values().filter(other => other.shares_date_with(closure)),
   }
+}
+
+// Any that are over only close time that has gone, so they change nothing that's found for now.
+fn Setting.closures_covering(self, date: time.Date) -> List<Closure> {
+  @closures.filter(it => it.covers(date))
 }
 
 // The rest of what a search depends on: the group, which of the beach's places are free for it, and
@@ -54,16 +58,19 @@ pub type Searches { setting: Setting? = none, answers: Map<Question, Plan?> = Ma
 
 pub fn Searches.new() -> Searches { Searches {} }
 
+// A closure only gets its id in the write. A dry run needs one that no saved closure has, and
+// theirs are never empty.
+const trial_id = ""
+
 // Returns these searches, with any others that the closure needs as things now stand.
 pub fn Searches.completed(self, state: State, closure: Closure, now: Now) -> Searches {
   setting = Setting.of(state, closure)
   var answers = if @setting == setting { copy @answers } else { Map() }, trial = copy state
 
   // allow(lost-edit): this is a dry run.
-  _ = clearing.close(edit trial, "", closure, now, (date, others, was) => {
+  _ = clearing.put_in_force(edit trial, trial_id, closure, now, (date, others, was) => {
     answers.get_or_insert_by(Question.of(state.beach, date, others, was), () => {
-      // These include any that are over, in case the clock is set back before the write.
-      closures = setting.closures.filter(it => it.covers(date)) + [copy closure]
+      closures = setting.closures_covering(date) + [copy closure]
       planner.find_plan(state.beach, state.sky(date), others, closures, was.period, was.people)
     })
   })
@@ -74,8 +81,9 @@ pub fn Searches.completed(self, state: State, closure: Closure, now: Now) -> Sea
 // The closure needs a search that hasn't been made.
 pub data Stale {}
 
-// Does as `clearing.close` does, and makes no search. It may fail with the state half edited.
-pub fn Searches.close(
+// Does as `clearing.put_in_force` does, and makes no search. It may fail with the state half
+// edited.
+pub fn Searches.apply(
   self,
   edit state: State,
   id: Str,
@@ -85,7 +93,7 @@ pub fn Searches.close(
   setting = Setting.of(state, closure)
   is_current = @setting == setting
   before = copy state
-  hits = clearing.close(edit state, id, closure, now, (date, others, was) => {
+  hits = clearing.put_in_force(edit state, id, closure, now, (date, others, was) => {
     if not is_current { fail Stale {} }
     @answers.get(Question.of(setting.beach, date, others, was)) else fail Stale {}
   })

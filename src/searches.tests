@@ -151,11 +151,11 @@ test "a closure does just what the model does at its write, whatever came after 
     }
 
     var expected = copy state, actual = copy state
-    hits = made.close(edit actual, "new", closure, now) catch _ {
+    hits = made.apply(edit actual, "new", closure, now) catch _ {
       stale += 1
       made = made.completed(state, closure, now)
       actual = copy state
-      made.close(edit actual, "new", closure, now)
+      made.apply(edit actual, "new", closure, now)
     }
 
     expect hits == close_slowly(edit expected, "new", closure, now)
@@ -177,17 +177,17 @@ test "a booking at another time of day costs a closure no search" {
   made = Searches().completed(state, closure, night_before)
   book(edit state, "later", july_1, between(665, 700), 12)
   expect state.schedule(july_1).stands().size > 0
-  expect made.close(edit state, "new", closure, night_before).map(hit => hit.booking.id) == ["hit"]
+  expect made.apply(edit state, "new", closure, night_before).map(hit => hit.booking.id) == ["hit"]
 }
 
 test "the next closure drops the reports of those whose last date has ended" {
   var state = row_of_mats()
   for (id, last_date) in [("ended", july_1), ("listed", july_2)] {
     closure = Closure { ..closing(["M0"], between(600, 660)), last_date }
-    _ = Searches().close(edit state, id, closure, night_before)
+    _ = Searches().apply(edit state, id, closure, night_before)
   }
 
   new = Closure { ..closing(["M1"]), last_date: july_2 }
-  _ = Searches().close(edit state, "new", new, Now { date: july_2, minute: 660 })
+  _ = Searches().apply(edit state, "new", new, Now { date: july_2, minute: 660 })
   expect state.reports.all().keys() == ["listed", "new"]
 }

@@ -49,16 +49,11 @@ pub fn State.sky(self, date: time.Date) -> Sky { (@sun.get(date) else SunDay {})
 
 pub fn State.schedule(self, date: time.Date) -> Schedule { @schedules.get(date) else Schedule() }
 
-// The closures that cover the date, and aren't over.
-pub fn State.closures_on(self, date: time.Date, now: Now) -> List<Closure> {
-  in_force(@closures, date, now)
-}
-
-// Any number that are over may still be listed, so this looks at each without copying it.
-fn in_force(closures: store.Table<Text, Closure>, date: time.Date, now: Now) -> List<Closure> {
+// The closures that cover the date, and aren't over. closure.stet sets out a closure's life.
+pub fn State.closures_in_force(self, date: time.Date, now: Now) -> List<Closure> {
   claim every it in result { it.first_date <= date and date <= it.last_date }
   claim every id: Text {
-    if closures.row(id) is some(it)
+    if @closures.row(id) is some(it)
         and it.first_date <= date
         and date <= it.last_date
         and not it.is_over(now) {
@@ -66,9 +61,15 @@ fn in_force(closures: store.Table<Text, Closure>, date: time.Date, now: Now) -> 
     }
   }
 
-  closures.all().keys().filter_map(id => {
-    if try closures.read(id, it => it.is_in_force(date, now)) { closures.get(id) } else { none }
+  // Any number that are over may still be listed, so this looks at each without copying it.
+  @closures.all().keys().filter_map(id => {
+    if try @closures.read(id, it => it.is_in_force(date, now)) { @closures.get(id) } else { none }
   })
+}
+
+// How many closures are in force on some date.
+pub fn State.count_closures_in_force(self, now: Now) -> Int {
+  @closures.all().values().count(it => not it.is_over(now))
 }
 
 // The closures that members are shown, with their ids, oldest first.
@@ -82,6 +83,11 @@ pub fn State.listed_closures(self, now: Now) -> List<(Text, Closure)> {
 
 // A closure from before reports were kept has an empty one.
 pub fn State.report(self, id: Str) -> Frozen<Report> { @reports.get(id) else Frozen.of(Report {}) }
+
+pub fn State.remove_closure(edit self, id: Str) {
+  @closures.remove(id)
+  @reports.remove(id)
+}
 
 fn State.booking(self, id: Str) -> (time.Date, Booking)? {
   (date, schedule) = try @schedules.find(it => it.booking_id, id)

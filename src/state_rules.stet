@@ -107,7 +107,7 @@ fn new_booking_rules(before: State, after: State, now: Now, edit tx: Tx) {
   )
   proved require is_booked_in_time
 
-  // A proof would need `Searches.close` to claim this of each day. All that's proved of a closure
+  // A proof would need `Searches.apply` to claim this of each day. All that's proved of a closure
   // is that if every booking was good before, they all are afterward.
   tx.guard_rule(
     "a booking is shaded, joined and large enough when it's saved",
@@ -213,7 +213,7 @@ inline fn all_changed_days(
 ) -> Bool {
   empty = Schedule()
   after.schedules.all_changes(before.schedules, (date, was, new) => {
-    closures = after.closures_on(date, now)
+    closures = after.closures_in_force(date, now)
     rule(Change { date, now, before: was else empty, after: new else empty, closures })
   })
 }
