@@ -11,7 +11,8 @@ import ./offers { Wanted }
 import ./plan { People, Plan }
 import ./replies { Moves }
 import ./schedule { Booking, Title }
-import ./state { database, State, write_time }
+import ./stale { Stale, write_time }
+import ./state { database, State }
 import ./views { BookingView, PlanView }
 
 pub fn add_routes(edit router: http.Router<Text>) {
@@ -67,9 +68,7 @@ fn try_to_book(caller: SignedIn<Text>, request: Request, new: NewBooking, now: N
     return database.write(request, caller, (_, _) => fail refusal)
   }
 
-  confirm(caller, request, date, title, plan) catch error.Error { code: "stale", .. } {
-    return none
-  }
+  confirm(caller, request, date, title, plan)
 }
 
 fn confirm(
@@ -78,15 +77,12 @@ fn confirm(
   date: time.Date,
   title: Title,
   plan: Plan,
-) -> Response {
-  database.write(request, caller, (state, tx) => {
+) -> Response? {
+  stale.try_write(request, caller, (state, tx) => {
     now = Now.at(tx.now)
 
     // This comes first, so that a date that has just filled gives day_full to everyone.
-    if not offers.is_open(state, now, tx.role, date, plan) {
-      tx.rollback()  // so that the request may write again
-      fail error.conflict(code: "stale")
-    }
+    if not offers.is_open(state, now, tx.role, date, plan) { fail Stale {} }
 
     var schedule = state.schedule(date)
     if not access.may_book_more_on(tx.user_id, tx.role, schedule) {

@@ -11,7 +11,8 @@ import ./clock { ClockTime, Now, Period }
 import ./closure { Closure, Reason }
 import ./refusals
 import ./searches { Searches }
-import ./state { database, State, write_time }
+import ./stale { write_time }
+import ./state { database, State }
 import ./views
 
 const most_dates = 366
@@ -69,31 +70,25 @@ fn close(librarian: Staff<Text>, request: Request, new: NewClosure) -> Response 
   closure = new.checked()
   var made = Searches()
   loop {
-    return confirm(
-      librarian, request, closure, new.force, made,
-    ) catch error.Error { code: "stale", .. } {
-      now = write_time()
-      made = database.read(request, state => made.completed(state, closure, now))
-      continue
-    }
+    if confirm(librarian, request, closure, new.force, made) is some(response) { return response }
+    now = write_time()
+    made = database.read(request, state => made.completed(state, closure, now))
   }
 }
 
+// Returns none, and saves nothing, if the closure needs a search that hasn't been made.
 fn confirm(
   librarian: Staff<Text>,
   request: Request,
   closure: Closure,
   force: Bool,
   made: Searches,
-) -> Response {
-  database.write(request, librarian, (state, tx) => {
+) -> Response? {
+  stale.try_write(request, librarian, (state, tx) => {
     now = Now.at(tx.now)
     admit(state, now, closure)
     id = tx.new_id()
-    hits = made.apply(edit state, id, closure, now) catch _ {
-      tx.rollback()  // so that the request may write again
-      fail error.conflict(code: "stale")
-    }
+    hits = made.apply(edit state, id, closure, now)
 
     // The store discards the edits of a write that's refused.
     stranded = hits.filter(hit => hit.is_stranded())

@@ -12,6 +12,7 @@ import ./plan { People, Plan, Stand, set_up_minutes }
 import ./planner
 import ./promises { Change }
 import ./schedule { Schedule }
+import ./stale { Stale }
 import ./state { State }
 import ./sun { SunDay }
 
@@ -78,11 +79,8 @@ pub fn Searches.completed(self, state: State, closure: Closure, now: Now) -> Sea
   Searches { setting, answers }
 }
 
-// The closure needs a search that hasn't been made.
-pub data Stale {}
-
-// Does as `clearing.put_in_force` does, and makes no search. It may fail with the state half
-// edited.
+// Does as `clearing.put_in_force` does, and makes no search. If it needs one that hasn't been made,
+// it fails with Stale, and may leave the state half edited.
 pub fn Searches.apply(
   self,
   edit state: State,

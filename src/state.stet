@@ -3,7 +3,6 @@
 part state_rules, state_proofs
 
 import time
-import server/rules
 import server/saved_state { Tx }
 import server/store
 import ./access
@@ -38,12 +37,6 @@ pub type State {
 pub State is store.Tables
 
 pub const database = saved_state.Database<State>.new()
-
-// The time that a write would go by. It stands still while the clock makes up a step back of up to
-// a minute, so a search that went by the clock could be turned down again and again.
-pub fn write_time() -> Now {
-  database.change(rules.no_caller(), (_, tx) => Now.at(tx.now))
-}
 
 pub fn State.sky(self, date: time.Date) -> Sky { (@sun.get(date) else SunDay {}).sky() }
 
