@@ -7,6 +7,7 @@ import server/slots
 import server/verbs { Verbs }
 import ./access
 import ./clock { ClockTime, Now }
+import ./long_lists
 import ./offers { Wanted }
 import ./plan { People, Plan }
 import ./replies { Moves }
@@ -119,17 +120,9 @@ fn list_own(caller: SignedIn<Text>, edit out: http.Stream, request: Request) {
   state = database.state()
   accounts = database.members()
   counts = request.compute(() => state.upcoming_counts(caller.id, now))
-  out.send_with(http.json(200, ""), to => {
-    to.add(`{"bookings":[`)
-    for i, (date, _) in counts {
-      if i > 0 { to.add(",") }
-      to.add(request.compute(() => {
-        own = state.upcoming_on(caller.id, date, now)
-        own.map(booking => json.encode(views.of_booking(accounts, date, booking))).join(",")
-      }))
-    }
-
-    to.add("]}")
+  long_lists.send(edit out, request, "bookings", counts, ((date, _)) => {
+    state.upcoming_on(caller.id, date, now)
+      .map(booking => views.of_booking(accounts, date, booking))
   })
 }
 

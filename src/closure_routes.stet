@@ -9,6 +9,7 @@ import ./beach { Name }
 import ./clearing { Hit }
 import ./clock { ClockTime, Now, Period }
 import ./closure { Closure, Reason }
+import ./long_lists
 import ./refusals
 import ./searches { Searches }
 import ./stale { write_time }
@@ -132,17 +133,9 @@ fn list(caller: SignedIn<Text>, edit out: http.Stream, request: Request) {
     state.listed_closures(now).map(((id, closure)) => (id, closure, state.report(id)))
   })
 
-  out.send_with(http.json(200, ""), to => {
-    to.add(`{"closures":[`)
-    for i, (id, closure, report) in listed {
-      if i > 0 { to.add(",") }
-      accounts = database.members()
-      to.add(request.compute(() => {
-        json.encode(views.of_closure(accounts, id, closure, report.seen_by(caller.id, caller.role)))
-      }))
-    }
-
-    to.add("]}")
+  accounts = database.members()
+  long_lists.send(edit out, request, "closures", listed, ((id, closure, report)) => {
+    [views.of_closure(accounts, id, closure, report.seen_by(caller.id, caller.role))]
   })
 }
 
