@@ -16,12 +16,12 @@ pub const most_on_date = 10
 pub const most_upcoming = 50
 
 // Bookings that have ended count, or an organizer could fill today as their first ones end.
-pub fn may_book_more_on(member_id: Str, role: Int, schedule: Schedule) -> Bool {
+pub fn is_under_limit_on_date(member_id: Str, role: Int, schedule: Schedule) -> Bool {
   schedule.bookings.count(booking => booking.organizer == member_id) < most_on_date
     or is_librarian(role)
 }
 
-pub fn may_book_more(role: Int, upcoming: Int) -> Bool {
+pub fn is_under_limit_of_upcoming(role: Int, upcoming: Int) -> Bool {
   upcoming < most_upcoming or is_librarian(role)
 }
 

@@ -11,7 +11,7 @@ import ./long_lists
 import ./offers { Wanted }
 import ./plan { People, Plan }
 import ./replies { Moves }
-import ./schedule { Booking, Title }
+import ./schedule { Booking, Schedule, Title }
 import ./stale { Stale, write_time }
 import ./state { database, State }
 import ./views { BookingView, PlanView }
@@ -86,26 +86,31 @@ fn confirm(
     if not offers.is_open(state, now, tx.role, date, plan) { fail Stale {} }
 
     var schedule = state.schedule(date)
-    if not access.may_book_more_on(tx.user_id, tx.role, schedule) {
-      fail error.conflict(
-        "you can have {access.most_on_date} bookings on one date, counting those that have ended",
-        code: "too_many_bookings",
-      )
-    }
-
-    upcoming = state.upcoming_counts(tx.user_id, now).sum(((_, count)) => count)
-    if not access.may_book_more(tx.role, upcoming) {
-      fail error.conflict(
-        "you can hold {access.most_upcoming} bookings at once",
-        code: "too_many_bookings",
-      )
-    }
+    check_organizer_limits(state, now, tx.user_id, tx.role, schedule)
 
     booking = Booking { id: tx.new_id(), organizer: tx.user_id, title, plan }
     if not schedule.add(booking) { panic("the schedule has room for an open offer") }
     state.schedules.put(date, schedule)
     Created(views.of_booking(tx.members, date, booking)).respond()
   })
+}
+
+// Fails if the member may have no more bookings, on the schedule's date or in all.
+fn check_organizer_limits(state: State, now: Now, member_id: Str, role: Int, schedule: Schedule) {
+  if not access.is_under_limit_on_date(member_id, role, schedule) {
+    fail error.conflict(
+      "you can have {access.most_on_date} bookings on one date, counting those that have ended",
+      code: "too_many_bookings",
+    )
+  }
+
+  upcoming = state.upcoming_counts(member_id, now).sum(((_, count)) => count)
+  if not access.is_under_limit_of_upcoming(role, upcoming) {
+    fail error.conflict(
+      "you can hold {access.most_upcoming} bookings at once",
+      code: "too_many_bookings",
+    )
+  }
 }
 
 fn show(caller: SignedIn<Text>, request: Request, id: Str) -> BookingView {
@@ -169,9 +174,8 @@ fn end_early(caller: SignedIn<Text>, request: Request, id: Str) -> Response {
     }
 
     end = max(now.minute, booking.plan.period.start) + 1
-    shorter = Booking { ..booking, plan: booking.plan.until(end) }
     var schedule = state.schedule(date)
-    schedule.shorten(id, end)
+    shorter = schedule.shorten(id, end)
     state.schedules.put(date, schedule)
     http.json_of(200, views.of_booking(tx.members, date, shorter))
   })

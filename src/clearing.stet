@@ -184,9 +184,8 @@ fn clear_day<E>(
     first = new.first_hit(date, now, was) else continue
     spec (earlier, before) = (hits, schedule)
     if was.has_begun(date, now) {
-      end = max(first, was.period.start + 1)
-      schedule.shorten(booking.id, end)
-      hits.push(Hit { date, booking, fate: :ended(was.until(end)) })
+      shorter = schedule.shorten(booking.id, max(first, was.period.start + 1))
+      hits.push(Hit { date, booking, fate: :ended(shorter.plan) })
       proof hit_is_accounted_for(earlier, hits, date, booking, before, schedule)
       continue
     }

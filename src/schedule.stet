@@ -110,9 +110,7 @@ pub fn Schedule.add(edit self, take booking: Booking) -> Bool {
     == ((old self).find(old booking.id) is none and (old self).has_room_for(old booking.plan))
   claim @bookings == if result { old @bookings + [old booking] } else { old @bookings }
 
-  if @find(booking.id) is not none or not @has_room_for(booking.plan) { return false }
-  @bookings.push(booking)
-  true
+  @insert(@bookings.size, booking)
 }
 
 // The same, but it takes this turn in the order of booking, and not the last.
@@ -138,10 +136,11 @@ pub fn Schedule.remove(edit self, id: Str) {
   @bookings.retain(booking => booking.id != id)
 }
 
-// Ends the booking at `end`. It keeps its turn in the list, which settles the order of the moves
-// within a minute.
-pub fn Schedule.shorten(edit self, id: Str, end: Int) {
+// Ends the booking at `end`, and returns it as it then is. It keeps its turn in the list, which
+// settles the order of the moves within a minute.
+pub fn Schedule.shorten(edit self, id: Str, end: Int) -> Booking {
   require @find(id) is some(booking) and end > booking.plan.period.start
+  claim @bookings.has(result) and result.id == id
   claim @bookings.size == (old @bookings).size
   claim every i, was in old @bookings {
     @bookings[i] == if was.id == id { Booking { ..was, plan: was.plan.until(end) } } else { was }
@@ -149,4 +148,5 @@ pub fn Schedule.shorten(edit self, id: Str, end: Int) {
 
   at = @bookings.find_where(booking => booking.id == id) else panic("it was found")
   @bookings[at].plan = @bookings[at].plan.until(end)
+  @bookings[at]
 }

@@ -239,7 +239,7 @@ test "a booking that's beyond the limits can be cancelled, or ended early" {
   before = with_bookings(200, "ann")
   var cancelled = before.schedule(july_1), ended = before.schedule(july_1)
   cancelled.remove("1")
-  ended.shorten("A1", 621)
+  _ = ended.shorten("A1", 621)
   schedule = [cancelled, ended][each(0, 1)]
   expect broken_at("10:20", before, "ann", state => state.schedules.put(july_1, schedule)) is none
 }
