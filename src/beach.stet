@@ -118,7 +118,7 @@ pub fn Beach.can_close(self, name: Str) -> Bool {
 
 // Whether the umbrella's pole may stand at the spot. Other umbrellas' homes are always kept clear,
 // since a cancellation can leave one at home.
-pub fn Beach.has_room_for(self, umbrella: Umbrella, spot: Spot) -> Bool {
+pub fn Beach.allows_pole(self, umbrella: Umbrella, spot: Spot) -> Bool {
   claim result == @is_clear_for(umbrella, spot)
 
   if spot == umbrella.home() { return true }

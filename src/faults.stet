@@ -24,7 +24,7 @@ pub fn find(beach: Beach, sky: Sky, plan: Plan) -> Fault? {
 
   for stand in plan.stands {
     umbrella = beach.umbrella(stand.umbrella) else return :missing_umbrella
-    if not beach.has_room_for(umbrella, stand.spot) { return :no_room_for_pole }
+    if not beach.allows_pole(umbrella, stand.spot) { return :no_room_for_pole }
   }
 
   if shade.is_shaded(beach, sky, plan) { none } else { :in_the_sun }

@@ -12,8 +12,8 @@ import ./shade
 import ./sun { Ray, Sky }
 
 // Returns the best plan that the search finds, which has the fewest umbrellas, then the fewest
-// empty seats, and then the fewest moves. `closures` all cover the schedule's date, and have each
-// that's in force on it. Those that are over may be left out.
+// empty seats, then the fewest moves, and then the fewest places. `closures` all cover the
+// schedule's date, and have each that's in force on it. Those that are over may be left out.
 pub fn find_plan(
   beach: Beach,
   sky: Sky,
@@ -93,9 +93,19 @@ data Group { places: List<Place> = [], rigging: Rigging = Rigging {} }
 
 fn Group.seats(self) -> Int { @places.sum(place => Int(place.seats)) }
 
-// Less is better.
-fn Group.cost(self) -> (Int, Int, Int, Int) {
-  (@rigging.rigs.size, @seats(), @rigging.stands().size, @places.size)
+// Groups are compared by these fields, in this order, and the least wins. They're all for the same
+// people, so the fewest seats means the fewest empty ones. Each stand begins with a move.
+data Cost { umbrellas: Int, seats: Int, stands: Int, places: Int }
+
+Cost is Ordered
+
+fn Group.cost(self) -> Cost {
+  Cost {
+    umbrellas: @rigging.rigs.size,
+    seats: @seats(),
+    stands: @rigging.stands().size,
+    places: @places.size,
+  }
 }
 
 // Adds the place if it can be kept in the shade along with the others.

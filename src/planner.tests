@@ -37,6 +37,12 @@ test "a small group leaves the large table for others" {
   expect places_for(beach, 5) == ["A1"]
 }
 
+test "of two plans with as many seats, the one with fewer places wins" {
+  var beach = without_umbrellas()
+  beach.places.push(Place { ..mat("Large", 220, 600), seats: 6 })
+  expect places_for(beach, 6) == ["Large"]
+}
+
 fn plan_on(beach: Beach, people: People, sky: Sky = steady_sky()) -> Plan {
   find_plan(beach, sky, Schedule(), [], morning, people) else panic("there's no plan")
 }

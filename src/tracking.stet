@@ -39,6 +39,14 @@ pub fn follow(beach: Beach, umbrella: Umbrella, duty: Duty, taken: [Stand]) -> L
   stands
 }
 
+// Stands are compared by these fields, in this order, and the least wins. So the longest wins, then
+// one at home, and then the one that's best centred on its work. The westernmost, and then the
+// southernmost, breaks a tie.
+data Rank { minutes_left: Int, is_away_from_home: Bool, off_center: Int, x: Int, y: Int }
+
+Rank is Ordered
+
+// Returns the best stand that begins at `start`, or none if no spot lasts long enough.
 fn longest_stand(
   beach: Beach,
   umbrella: Umbrella,
@@ -46,31 +54,38 @@ fn longest_stand(
   start: Minute,
   taken: [Stand],
 ) -> Stand? {
+  // A stand's length is counted from when its shade is first needed, and so leaves out set-up.
   first = max(start, duty.start)
   sweeps = sweeps_within(duty.targets[first - duty.start..], umbrella.radius)
-  var shortest = min(shortest_stand, duty.end() - first)
-  least = try sweeps.get(shortest - 1)
+  least_allowed = min(shortest_stand, duty.end() - first)
+  least_sweep = try sweeps.get(least_allowed - 1)
   reach = Period { start, end: first + sweeps.size }
   others = taken.filter(stand => stand.period.overlaps(reach))
 
-  // The longest stand wins, then one at home, and then the one that's best centred on its work.
-  // The westernmost, and then the southernmost, breaks a tie.
-  var best: Stand? = none, best_score = (0, false, 0, 0, 0)
-  for spot in spots_over(beach, least, umbrella) {
+  var best: Stand? = none, best_rank: Rank? = none
+  for spot in spots_over(beach, least_sweep, umbrella) {
+    // A stand that's shorter than the best so far can't win, and one test rules most of those out.
+    to_match = if best is some(it) { it.period.end - first } else { least_allowed }
     disc = Disc { center: spot.point(), radius: umbrella.radius }
-    if not disc.contains(sweeps[shortest - 1]) { continue }
-    var end = first + shortest + sweeps[shortest..].partition_point(sweep => disc.contains(sweep))
+    if not disc.contains(sweeps[to_match - 1]) { continue }
+
+    var end = first + to_match + sweeps[to_match..].partition_point(sweep => disc.contains(sweep))
     for other in others {
       if other.spot.crowds(spot) { end = min(end, other.period.start) }
     }
 
-    if end - first < shortest { continue }
-    off_center = disc.center.squared_distance(sweeps[end - first - 1].center())
-    score = (end, spot == umbrella.home(), -off_center, -spot.x, -spot.y)
-    if score > best_score and beach.has_room_for(umbrella, spot) {
+    if end - first < to_match { continue }
+    rank = Rank {
+      minutes_left: duty.end() - end,
+      is_away_from_home: spot != umbrella.home(),
+      off_center: disc.center.squared_distance(sweeps[end - first - 1].center()),
+      x: spot.x,
+      y: spot.y,
+    }
+
+    if (best_rank is not some(known) or rank < known) and beach.allows_pole(umbrella, spot) {
       best = Stand { umbrella: umbrella.name, spot, period: Period { start, end } }
-      best_score = score
-      shortest = end - first  // No shorter stand can win now.
+      best_rank = rank
     }
   }
 
@@ -89,8 +104,14 @@ fn sweeps_within(targets: [Rect], radius: Int) -> List<Rect> {
   sweeps
 }
 
+// A canopy that spans its target with less than this to spare is over it from only a few points of
+// the grid. Trying them all is then quicker than working out the open sand. Either way the same
+// stand wins, so this only bears on speed.
+const tight_fit = 2 * grid
+
 // The umbrella's home, and the points of the grid from which its canopy is over the target. Places
-// that touch, or an awning, can cover thousands of those, so it only looks at the open sand.
+// that touch, or an awning, can cover thousands of those, so unless the fit is tight it only looks
+// at the open sand. The caller still has to see that a pole may stand at each.
 fn spots_over(beach: Beach, target: Rect, umbrella: Umbrella) -> List<Spot> {
   var spots: List<Spot> = [umbrella.home()]
   radius = umbrella.radius
@@ -101,10 +122,9 @@ fn spots_over(beach: Beach, target: Rect, umbrella: Umbrella) -> List<Spot> {
     north: target.south + radius,
   }
 
-  if target.fits_circle(radius - 2 * grid) {
+  if target.fits_circle(radius - tight_fit) {
     for sand in beach.open_sand(around) { add_spots(edit spots, sand, target, radius) }
   } else {
-    // The canopy only just spans the target, so it's quicker to try the few points that there are.
     add_spots(edit spots, around, target, radius)
   }
 

@@ -92,7 +92,7 @@ fn plain_stand(
       (end, swept) = (end + 1, swept.joined(target))
     }
 
-    if end < min(first + 15, duty.end()) or not beach.has_room_for(umbrella, spot) { return none }
+    if end < min(first + 15, duty.end()) or not beach.allows_pole(umbrella, spot) { return none }
     rank = (-end, spot != umbrella.home(), spot.point().squared_distance(swept.center()))
     (rank, Stand { umbrella: umbrella.name, spot, period: between(start, end) })
   })
