@@ -62,19 +62,18 @@ fn longest_stand(
   reach = Period { start, end: first + sweeps.size }
   others = taken.filter(stand => stand.period.overlaps(reach))
 
-  var best: Stand? = none, best_rank: Rank? = none
+  // A stand only has a chance if it's at least the length allowed, and as long as the best so far.
+  var best: Stand? = none, best_rank: Rank? = none, length_to_match = least_allowed
   for spot in spots_over(beach, least_sweep, umbrella) {
-    // A stand that's shorter than the best so far can't win, and one test rules most of those out.
-    to_match = if best is some(it) { it.period.end - first } else { least_allowed }
     disc = Disc { center: spot.point(), radius: umbrella.radius }
-    if not disc.contains(sweeps[to_match - 1]) { continue }
-
-    var end = first + to_match + sweeps[to_match..].partition_point(sweep => disc.contains(sweep))
+    if not disc.contains(sweeps[length_to_match - 1]) { continue }
+    further = sweeps[length_to_match..].partition_point(sweep => disc.contains(sweep))
+    var end = first + length_to_match + further
     for other in others {
       if other.spot.crowds(spot) { end = min(end, other.period.start) }
     }
 
-    if end - first < to_match { continue }
+    if end - first < length_to_match { continue }
     rank = Rank {
       minutes_left: duty.end() - end,
       is_away_from_home: spot != umbrella.home(),
@@ -86,6 +85,7 @@ fn longest_stand(
     if (best_rank is not some(known) or rank < known) and beach.allows_pole(umbrella, spot) {
       best = Stand { umbrella: umbrella.name, spot, period: Period { start, end } }
       best_rank = rank
+      length_to_match = end - first
     }
   }
 
