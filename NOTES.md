@@ -39,8 +39,7 @@ None.
   empty seats, then the one with the fewest moves, and then the one with the fewest places.
 
 ### Umbrellas
-- A pole may stand at the edge of a place or an awning that has open sand beside it. Canopies may
-  overlap.
+- Canopies may overlap, though poles keep their distance.
 - An umbrella may always be opened at its home, even if the librarian has put that on a place or
   under an awning. Its other spots are on a 10 cm grid.
 - An umbrella is reserved from five minutes before its shade is first needed until it's last needed.
